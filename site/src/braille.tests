@@ -1,0 +1,54 @@
+fn written(text: Str) -> Text {
+  transcribe(text).map(cell => if cell == blank { " " } else { "{cell}" }).join("")
+}
+
+test "each letter has the dots that a braille chart gives it" {
+  chart = "1 12 14 145 15 124 1245 125 24 245 13 123 134 1345 135 1234 12345 1235 234 2345 136 1236 2456 1346 13456 1356"
+  var found = List<Text>()
+  for cell in transcribe("abcdefghijklmnopqrstuvwxyz") {
+    found.push([1, 2, 3, 4, 5, 6].filter(dot => is_raised(cell, dot)).map(dot => "{dot}").join(""))
+  }
+
+  expect found.join(" ") == chart
+}
+
+test "words are spelled out, with no contractions, capitals or accents" {
+  expect written("The Café") == "⠞⠓⠑ ⠉⠁⠋⠑"
+  expect written("Jo’s (old)") == "⠚⠕⠄⠎ ⠐⠣⠕⠇⠙⠐⠜"
+  expect written("who? ?") == "⠺⠓⠕⠦ ⠰⠦"
+}
+
+test "digits can't be mistaken for letters" {
+  expect written("1234567890") == "⠼⠁⠃⠉⠙⠑⠋⠛⠓⠊⠚"
+  expect written("221b") == "⠼⠃⠃⠁⠰⠃"
+  expect written("2nd") == "⠼⠃⠝⠙"
+  expect written("1.5 a") == "⠼⠁⠲⠑ ⠁"
+  expect written("1-2") == "⠼⠁⠤⠼⠃"
+  expect written("1★a") == "⠼⠁⠰⠁"
+}
+
+expect unwritable("Café 2") == ""
+expect unwritable("★ 椅 ★") == "★椅"
+
+test "lines break between words, and inside only a word that's too long" {
+  expect wrap("the old  oak table", 7) == ["the old", "oak", "table"]
+  expect wrap("a chesterfield", 7) == ["a", "chester", "field"]
+  expect wrap("act 12", 6) == ["act", "12"]
+  expect wrap("  ", 7).is_empty()
+}
+
+test "wrapping loses nothing, and no line is too long" (picks: List<u8>, spare: u8) {
+  text = picks.map(pick => ["a", "k", "7", " ", "(", "."][pick % 6]).join("")
+  most_cells = 4 + Int(spare % 20)
+  lines = wrap(text, most_cells)
+  expect lines.join("").replace(" ", "") == text.replace(" ", "")
+  expect lines.all(line => 1 <= transcribe(line).size <= most_cells)
+}
+
+expect dots(transcribe("ax"), Point(0, 10_000)) == [
+  Point(750, 10_750), Point(6750, 10_750), Point(6750, 15_750), Point(9250, 10_750),
+  Point(9250, 15_750),
+]
+
+expect width(2) == 10_000 and height == 6500
+expect cells_that_fit(10_000) == 2 and cells_that_fit(9999) == 1
