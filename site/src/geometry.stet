@@ -1,8 +1,180 @@
-// Points and boxes on the paper. Every length on the paper is a whole number of micrometers, with x
-// running to the right and y running down from the top left corner.
+// Shapes on the paper, and the gaps between them. Every length on the paper is a whole number of
+// micrometers, with x running to the right and y running down from the top left corner.
 
 pub const mm = 1000
 
 pub data Point { x: Int, y: Int }
 
 pub fn Point.new(x: Int, y: Int) -> Point { Point { x, y } }
+pub fn Point.plus(self, other: Point) -> Point { Point(@x + other.x, @y + other.y) }
+pub fn Point.minus(self, other: Point) -> Point { Point(@x - other.x, @y - other.y) }
+pub fn Point.length(self) -> Int { nearest(F64(@x * @x + @y * @y).sqrt()) }
+
+pub fn nearest(length: F64) -> Int { length.round().to_int() else panic("a length isn't finite") }
+
+// A step of length 1.
+pub data Direction { x: F64, y: F64 }
+
+pub const compass: List<Direction> = [
+  Direction { x: 1.0, y: 0.0 },
+  Direction { x: -1.0, y: 0.0 },
+  Direction { x: 0.0, y: 1.0 },
+  Direction { x: 0.0, y: -1.0 },
+]
+
+pub fn Direction.of(step: Point) -> Direction? {
+  length = F64(step.x * step.x + step.y * step.y).sqrt()
+  if length == 0.0 { return none }
+  Direction { x: F64(step.x) / length, y: F64(step.y) / length }
+}
+
+// Angles run clockwise, from pointing right.
+pub fn Direction.at(degrees: F64) -> Direction {
+  Direction { x: degrees.to_radians().cos(), y: degrees.to_radians().sin() }
+}
+
+pub fn Direction.opposite(self) -> Direction { Direction { x: -@x, y: -@y } }
+
+pub fn Direction.times(self, length: F64) -> Point {
+  Point(nearest(@x * length), nearest(@y * length))
+}
+
+// How far a point lies in this direction.
+pub fn Direction.reach(self, point: Point) -> F64 { F64(point.x) * @x + F64(point.y) * @y }
+
+// Where a thing stands, and which way its width runs.
+pub data Pose { center: Point, across: Direction }
+
+// The place on the paper of a point that's measured from the thing's center, before it was turned.
+pub fn Pose.at(self, x: Int, y: Int) -> Point {
+  Point(
+    @center.x + nearest(F64(x) * @across.x - F64(y) * @across.y),
+    @center.y + nearest(F64(x) * @across.y + F64(y) * @across.x),
+  )
+}
+
+pub data Rect { left: Int, top: Int, right: Int, bottom: Int }
+
+pub fn Rect.width(self) -> Int { @right - @left }
+pub fn Rect.height(self) -> Int { @bottom - @top }
+pub fn Rect.center(self) -> Point { Point((@left + @right) / 2, (@top + @bottom) / 2) }
+
+pub fn Rect.grown(self, margin: Int) -> Rect {
+  Rect {
+    left: @left - margin,
+    top: @top - margin,
+    right: @right + margin,
+    bottom: @bottom + margin,
+  }
+}
+
+pub fn Rect.joined(self, other: Rect) -> Rect {
+  Rect {
+    left: min(@left, other.left),
+    top: min(@top, other.top),
+    right: max(@right, other.right),
+    bottom: max(@bottom, other.bottom),
+  }
+}
+
+pub fn Rect.holds(self, other: Rect) -> Bool {
+  @left <= other.left and other.right <= @right and @top <= other.top and other.bottom <= @bottom
+}
+
+// A quick way to rule out most pairs of shapes, before measuring the gap between them.
+pub fn Rect.is_within(self, distance: Int, other: Rect) -> Bool {
+  other.left - @right < distance
+    and @left - other.right < distance
+    and other.top - @bottom < distance
+    and @top - other.bottom < distance
+}
+
+pub fn Rect.shape(self) -> Shape {
+  Shape {
+    corners: [
+      Point(@left, @top),
+      Point(@right, @top),
+      Point(@right, @bottom),
+      Point(@left, @bottom),
+    ],
+  }
+}
+
+// Everything within `radius` of a convex polygon. With two corners it's a thick line, or a circle
+// if they're the same point.
+pub data Shape { corners: List<Point>, radius: Int = 0 } where corners.size >= 2
+
+pub fn Shape.box(pose: Pose, width: Int, depth: Int) -> Shape {
+  (x, y) = (width / 2, depth / 2)
+  Shape { corners: [pose.at(-x, -y), pose.at(x, -y), pose.at(x, y), pose.at(-x, y)] }
+}
+
+// A circle, or if it's longer one way, two half circles with straight sides between them.
+pub fn Shape.round(pose: Pose, width: Int, depth: Int) -> Shape {
+  radius = min(width, depth) / 2
+  (x, y) = (width / 2 - radius, depth / 2 - radius)
+  Shape { corners: [pose.at(-x, -y), pose.at(x, y)], radius }
+}
+
+pub fn Shape.line(from: Point, to: Point, thickness: Int) -> Shape {
+  Shape { corners: [from, to], radius: thickness / 2 }
+}
+
+pub fn Shape.shifted(self, step: Point) -> Shape {
+  Shape { corners: @corners.map(corner => corner.plus(step)), radius: @radius }
+}
+
+pub fn Shape.bounds(self) -> Rect {
+  var found = spot(@corners[0])
+  for corner in @corners { found = found.joined(spot(corner)) }
+  found.grown(@radius)
+}
+
+fn spot(point: Point) -> Rect {
+  Rect { left: point.x, top: point.y, right: point.x, bottom: point.y }
+}
+
+pub fn Shape.sides(self) -> List<(Point, Point)> {
+  List.filled_by(@corners.size, i => (@corners[i], @corners[(i + 1) % @corners.size]))
+}
+
+// The directions that the shape's straight sides face.
+pub fn Shape.facings(self) -> List<Direction> {
+  @sides().filter_map(((from, to)) => Direction.of(Point(to.y - from.y, from.x - to.x)))
+}
+
+// How far the shape's farthest point lies in a direction.
+pub fn Shape.reach(self, direction: Direction) -> F64 {
+  var farthest = direction.reach(@corners[0])
+  for corner in @corners { farthest = max(farthest, direction.reach(corner)) }
+  farthest + F64(@radius)
+}
+
+// The width of the empty band that's crossed by going in `direction` from this shape to the other.
+pub fn Shape.gap_along(self, direction: Direction, other: Shape) -> F64 {
+  -other.reach(direction.opposite()) - @reach(direction)
+}
+
+// The shortest distance between two shapes, which is negative if they overlap. The widest empty
+// band between them lies either along a side, or square to the line between two corners.
+pub fn Shape.gap(self, other: Shape) -> Int {
+  var directions = @facings() + other.facings().map(facing => facing.opposite()) + [compass[0]]
+  for corner in @corners {
+    directions.append(other.corners.filter_map(far => Direction.of(far.minus(corner))))
+  }
+
+  var widest = -F64.infinity()
+  for direction in directions { widest = max(widest, @gap_along(direction, other)) }
+  nearest(widest)
+}
+
+// Whether the path from `from` to `to` goes from one side of a line to the other, between its ends.
+pub fn crosses(from: Point, to: Point, line: Shape) -> Bool {
+  (start, end) = (line.corners[0], line.corners[1])
+  side_of(from, start, end) * side_of(to, start, end) < 0
+    and side_of(start, from, to) * side_of(end, from, to) <= 0
+}
+
+fn side_of(point: Point, start: Point, end: Point) -> Int {
+  ((end.x - start.x) * (point.y - start.y) - (end.y - start.y) * (point.x - start.x)).clamp(-1, 1)
+}

@@ -1,0 +1,60 @@
+fn pose(x: Int, y: Int, degrees: F64 = 0.0) -> Pose {
+  Pose { center: Point(x, y), across: Direction.at(degrees) }
+}
+
+test "gaps that were worked out by hand" {
+  square = Shape.box(pose(0, 0), 2000, 2000)
+  expect square.gap(Shape.box(pose(5000, 500), 2000, 2000)) == 3000
+  expect square.gap(Shape.box(pose(5000, 6000), 2000, 2000)) == 5000
+  expect square.gap(Shape.box(pose(5000, 0, 45.0), 2000, 2000)) == 2586
+  expect square.gap(Shape.round(pose(4000, 5000), 2000, 2000)) == 4000
+  expect square.gap(Shape.line(Point(-9000, 3000), Point(9000, 3000), 1000)) == 1500
+  expect square.gap(square) == -2000
+}
+
+expect pose(100, 100, 90.0).at(10, 0) == Point(100, 110)
+expect Shape.round(pose(0, 0), 40, 10).bounds() == Rect { left: -20, top: -5, right: 20, bottom: 5 }
+
+test "a path crosses a line only between its ends" {
+  wall = Shape.line(Point(0, 0), Point(100, 0), 2)
+  expect crosses(Point(50, -5), Point(60, 5), wall)
+  expect crosses(Point(100, -5), Point(100, 5), wall)
+  expect not crosses(Point(101, -5), Point(101, 5), wall)
+  expect not crosses(Point(50, -5), Point(50, -1), wall)
+}
+
+data Sample { x: u8, y: u8, width: u8, depth: u8, degrees: u8, is_round: Bool }
+
+fn Sample.shape(self) -> Shape {
+  placed = pose(Int(@x) * 200, Int(@y) * 200, F64(@degrees))
+  (width, depth) = (2000 + Int(@width) * 50, 2000 + Int(@depth) * 50)
+  if @is_round { Shape.round(placed, width, depth) } else { Shape.box(placed, width, depth) }
+}
+
+// Points all the way round a shape's polygon, no more than 0.25 mm apart.
+fn walk(shape: Shape) -> List<Point> {
+  shape.sides().flat_map(((from, to)) => List.filled_by(60, i => {
+    Point(from.x + (to.x - from.x) * i / 60, from.y + (to.y - from.y) * i / 60)
+  }))
+}
+
+fn surrounds(shape: Shape, point: Point) -> Bool {
+  shape.sides().all(((from, to)) => side_of(point, from, to) > 0)
+}
+
+test "a gap is the distance between the two nearest points" (first: Sample, second: Sample) {
+  (a, b) = (first.shape(), second.shape())
+  far_points = walk(b)
+  var closest = Int.max_value()
+  for near in walk(a) {
+    for far in far_points { closest = min(closest, far.minus(near).length()) }
+  }
+
+  measured = closest - a.radius - b.radius
+  if surrounds(a, b.corners[0]) or surrounds(b, a.corners[0]) {
+    expect a.gap(b) < 0
+  } else {
+    expect a.gap(b) <= measured + 2
+    expect max(a.gap(b), 0) >= measured - 250
+  }
+}
