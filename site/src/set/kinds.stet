@@ -1,0 +1,33 @@
+// The kinds of thing that a set is made of.
+
+// A line, such as a wall, and an opening in one have a length but no depth. A fixture is built in.
+// A floor is something that other things stand on, so only its edge is raised.
+pub table Role | has_depth: Bool | is_barrier: Bool {
+  line         | false           | true
+  opening      | false           | false
+  fixture      | true            | false
+  floor        | true            | true
+  furniture    | true            | false
+}
+
+// The width and the depth are what a new piece starts with, in centimeters.
+pub table Kind | title: Str    | role: Role | is_round: Bool | width: Int | depth: Int {
+  wall         | "Wall"        | :line      | false          | 300        | 10
+  curtain      | "Curtain"     | :line      | false          | 300        | 10
+  edge         | "Stage edge"  | :line      | false          | 400        | 10
+  door         | "Door"        | :opening   | false          | 90         | 10
+  window       | "Window"      | :opening   | false          | 120        | 10
+  fireplace    | "Fireplace"   | :fixture   | false          | 130        | 45
+  steps        | "Steps"       | :fixture   | false          | 100        | 80
+  platform     | "Platform"    | :floor     | false          | 300        | 200
+  rug          | "Rug"         | :floor     | false          | 240        | 160
+  table        | "Table"       | :furniture | false          | 140        | 80
+  round_table  | "Round table" | :furniture | true           | 90         | 90
+  chair        | "Chair"       | :furniture | false          | 45         | 45
+  sofa         | "Sofa"        | :furniture | false          | 190        | 85
+  bed          | "Bed"         | :furniture | false          | 140        | 200
+  cabinet      | "Cabinet"     | :furniture | false          | 120        | 45
+  lamp         | "Lamp"        | :furniture | true           | 25         | 25
+  plant        | "Plant"       | :furniture | true           | 40         | 40
+  prop         | "Prop"        | :furniture | false          | 20         | 20
+}
