@@ -10,6 +10,7 @@ pub type Refusal = full | label_taken(by: Text)
 
 pub type Pieces { pub readonly all: List<Piece> }
   claim @all.size <= most_pieces
+  // allow(slow-guard): The claim above keeps the list short.
   claim every j in 0..@all.size {
     every i in 0..j { @all[i].label != @all[j].label and @all[i].id != @all[j].id }
   }

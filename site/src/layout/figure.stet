@@ -1,0 +1,77 @@
+// A piece as it's drawn on the paper.
+import ../geometry { Point, Pose, Shape, mm }
+import ../set/kinds { Kind }
+import ../set/piece { Piece }
+import ./frame { Scale }
+
+// A finger can't tell the shape of anything smaller than this.
+pub const smallest_symbol = 9 * mm
+
+pub const outline_thickness = 800
+
+// Lines and openings are as thick at every scale.
+table fixed_depth(kind: Kind) -> Int? {
+  :wall            => 2000
+  :curtain         => 4000
+  :edge            => 1200
+  :door or :window => 6000
+  else             => none
+}
+
+// `home` is where the center would be if nothing had been moved.
+pub data Figure { piece: Piece, home: Point, pose: Pose, width: Int, depth: Int }
+
+pub fn Figure.of(piece: Piece, scale: Scale) -> Figure {
+  claim result.width >= smallest_symbol and result.width >= piece.width * scale.per_cm
+  claim if piece.kind.role.has_depth {
+    result.depth >= smallest_symbol and result.depth >= piece.depth * scale.per_cm
+  }
+
+  pose = scale.pose(piece)
+  Figure {
+    piece,
+    home: pose.center,
+    pose,
+    width: max(piece.width * scale.per_cm, smallest_symbol),
+    depth: fixed_depth(piece.kind) else max(piece.depth * scale.per_cm, smallest_symbol),
+  }
+}
+
+pub fn Figure.moved_to(self, center: Point) -> Figure {
+  Figure { ..self, pose: Pose { ..@pose, center } }
+}
+
+pub fn Figure.shift(self) -> Point { @pose.center.minus(@home) }
+
+// How many times its true size the figure is, along the side that grew most.
+pub fn Figure.enlargement(self, scale: Scale) -> F64 {
+  wider = F64(@width) / F64(@piece.width * scale.per_cm)
+  deeper = F64(@depth) / F64(@piece.depth * scale.per_cm)
+  if @piece.kind.role.has_depth { max(wider, deeper) } else { wider }
+}
+
+// All of the figure's ink is inside this.
+pub fn Figure.outline(self) -> Shape {
+  if @piece.kind.role == :line {
+    Shape.line(@pose.at(-@width / 2, 0), @pose.at(@width / 2, 0), @depth)
+  } else if @piece.kind.is_round {
+    Shape.round(@pose, @width, @depth)
+  } else {
+    Shape.box(@pose, @width, @depth)
+  }
+}
+
+// What other things have to keep clear of. They may stand on a floor, but not on its edge.
+pub fn Figure.parts(self) -> List<Shape> {
+  if @piece.kind.role != :floor { return [@outline()] }
+  edge = Shape.box(@pose, @width - outline_thickness, @depth - outline_thickness)
+  edge.sides().map(((from, to)) => Shape.line(from, to, outline_thickness))
+}
+
+pub fn Figure.gap_to(self, shape: Shape) -> Int {
+  @parts().map(part => part.gap(shape)).min() else panic("a figure has a part")
+}
+
+pub fn Figure.gap(self, other: Figure) -> Int {
+  other.parts().map(part => @gap_to(part)).min() else panic("a figure has a part")
+}
