@@ -1,5 +1,5 @@
 // A piece as it's drawn on the paper.
-import ../geometry { Point, Pose, Shape, mm }
+import ../geometry { Point, Pose, Rect, Shape, mm, nearest }
 import ../set/kinds { Kind }
 import ../set/piece { Piece }
 import ./frame { Scale }
@@ -59,6 +59,16 @@ pub fn Figure.outline(self) -> Shape {
   } else {
     Shape.box(@pose, @width, @depth)
   }
+}
+
+// A box round the outline. It's worked out directly, since it's needed for every pair of figures.
+pub fn Figure.bounds(self) -> Rect {
+  (cos, sin) = (@pose.across.x.abs(), @pose.across.y.abs())
+  length = if @piece.kind.role == :line { @width + @depth } else { @width }
+  x = nearest((F64(length) * cos + F64(@depth) * sin) / 2.0)
+  y = nearest((F64(length) * sin + F64(@depth) * cos) / 2.0)
+  center = @pose.center
+  Rect { left: center.x - x, top: center.y - y, right: center.x + x, bottom: center.y + y }
 }
 
 // What other things have to keep clear of. They may stand on a floor, but not on its edge.
