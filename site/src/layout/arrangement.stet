@@ -1,0 +1,98 @@
+// Figures that can be pushed about, but never out of order.
+import ../geometry { Point, Rect, mm }
+import ../set/piece { Piece }
+import ./axis { Axis, Slot }
+import ./figure { Figure }
+import ./frame { Scale }
+
+// Past this much in either direction, the drawing would say more that's false than useful.
+const farthest_move = 20 * mm
+
+// Each figure is of the piece at the same position. One is drawn left of another just if it's left
+// of it on the stage, and lower on the sheet just if it's in front.
+pub spec fn keeps_order(figures: [Figure], pieces: [Piece]) -> Bool {
+  figures.size == pieces.size
+    and (every i in 0..pieces.size { figures[i].piece == pieces[i] })
+    and (every i in 0..pieces.size {
+      every j in 0..pieces.size {
+        (pieces[i].x < pieces[j].x) == (figures[i].pose.center.x < figures[j].pose.center.x)
+          and (pieces[i].y < pieces[j].y) == (figures[i].pose.center.y > figures[j].pose.center.y)
+      }
+    })
+}
+
+pub type Arrangement {
+  pub readonly pieces: List<Piece>,
+  unmoved: List<Figure>,
+  across: Axis,
+  down: Axis,
+}
+  claim @unmoved.size == @pieces.size
+    and @across.slots.size == @pieces.size
+    and @down.slots.size == @pieces.size
+  claim every i, piece in @pieces {
+    @unmoved[i].piece == piece
+      and @across.slots[i].truth == piece.x
+      and @down.slots[i].truth == -piece.y
+  }
+
+pub fn Arrangement.new(pieces: [Piece], scale: Scale, field: Rect) -> Arrangement {
+  claim result.pieces == pieces
+
+  unmoved = pieces.map(piece => Figure.of(piece, scale))
+  across = unmoved.map(figure => {
+    bounds = figure.bounds()
+    slot(
+      figure,
+      figure.piece.x,
+      figure.home.x,
+      bounds.left - field.left,
+      field.right - bounds.right,
+    )
+  })
+
+  down = unmoved.map(figure => {
+    bounds = figure.bounds()
+    slot(
+      figure,
+      -figure.piece.y,
+      figure.home.y,
+      bounds.top - field.top,
+      field.bottom - bounds.bottom,
+    )
+  })
+
+  Arrangement {
+    pieces,
+    unmoved,
+    across: Axis(across, scale.origin.x, scale.per_cm),
+    down: Axis(down, scale.origin.y, scale.per_cm),
+  }
+}
+
+fn slot(figure: Figure, truth: Int, at: Int, room_before: Int, room_after: Int) -> Slot {
+  freedom = if figure.piece.is_movable() { farthest_move } else { 0 }
+  Slot {
+    truth,
+    at,
+    low: at - room_before.clamp(0, freedom),
+    high: at + room_after.clamp(0, freedom),
+  }
+}
+
+pub fn Arrangement.figure(self, index: Size) -> Figure {
+  @unmoved[index].moved_to(Point(@across.slots[index].at, @down.slots[index].at))
+}
+
+pub fn Arrangement.figures(self) -> List<Figure> {
+  claim keeps_order(result, @pieces)
+
+  List.filled_by(@pieces.size, index => @figure(index))
+}
+
+// Moves a figure by as much of `step` as it can, and returns how much that was.
+pub fn Arrangement.shove(edit self, index: Size, step: Point) -> Point {
+  claim @pieces == old @pieces
+
+  Point(@across.shove(index, step.x), @down.shove(index, step.y))
+}

@@ -1,0 +1,90 @@
+// Easing crowded furniture apart. This is a search that may not find room, even where there is
+// some. Whatever it tries, the Arrangement keeps the order.
+import ../geometry { Point, Rect, crosses }
+import ../set/piece { Piece }
+import ./arrangement { Arrangement, keeps_order }
+import ./crowding { Crowding }
+import ./figure { Figure }
+import ./frame { Scale }
+import ./pushes
+
+const most_rounds = 60
+
+// Each push goes a little too far, or a row of chairs would only ever get nearer to having room.
+const overshoot = 200
+
+pub fn spread(pieces: [Piece], scale: Scale, field: Rect, gap: Int) -> List<Figure> {
+  claim keeps_order(result, pieces)
+
+  var arrangement = Arrangement(pieces, scale, field)
+  var best = arrangement.figures(), least_trouble: (Int, Int)? = none
+  for _ in 0..most_rounds {
+    figures = arrangement.figures()
+    crowded = crowding.find(figures, scale, gap)
+    trouble = (crowded.size, crowded.sum(pair => gap - pair.gap))
+    if (least_trouble.map(least => trouble < least) else true) and not crosses_a_barrier(figures) {
+      (best, least_trouble) = (figures, trouble)
+    }
+
+    if not ease_all(edit arrangement, crowded, gap) { break }
+  }
+
+  best
+}
+
+// Whether anything has been moved through a wall or a curtain, or on or off a rug or a platform.
+fn crosses_a_barrier(figures: [Figure]) -> Bool {
+  lines =
+    figures.filter(figure => figure.piece.kind.role.is_barrier).flat_map(figure => figure.parts())
+  figures.any(figure => lines.any(line => crosses(figure.home, figure.pose.center, line)))
+}
+
+// Returns whether anything moved.
+fn ease_all(edit arrangement: Arrangement, crowded: [Crowding], gap: Int) -> Bool {
+  claim arrangement.pieces == old arrangement.pieces
+
+  // Each pair has the one that can move first. Fixed pieces have the last word.
+  is_fixed = arrangement.pieces.map(piece => not piece.is_movable())
+  pairs = crowded.map(pair => if is_fixed[pair.first] {
+    (pair.second, pair.first)
+  } else {
+    (pair.first, pair.second)
+  })
+
+  var has_moved = false
+  for (mover, other) in pairs.sorted_by(pair => is_fixed[pair.1]) {
+    if not is_fixed[mover] and ease(edit arrangement, mover, other, gap) { has_moved = true }
+  }
+
+  has_moved
+}
+
+// Takes the shortest way apart that isn't blocked, and returns whether there was one.
+fn ease(edit arrangement: Arrangement, mover: Size, other: Size, gap: Int) -> Bool {
+  claim arrangement.pieces == old arrangement.pieces
+
+  obstacle = arrangement.figure(other)
+  var has_moved = false
+  for part in obstacle.parts() {
+    figure = arrangement.figure(mover)
+    if part.gap(figure.outline()) >= gap { continue }
+    for step in pushes.clear_of(figure, obstacle, part, gap + overshoot) {
+      if separate(edit arrangement, mover, other, step) {
+        has_moved = true
+        break
+      }
+    }
+  }
+
+  has_moved
+}
+
+// The two share the step, unless one is blocked and the other has to go the rest of the way.
+fn separate(edit arrangement: Arrangement, mover: Size, other: Size, step: Point) -> Bool {
+  claim arrangement.pieces == old arrangement.pieces
+
+  var gained = arrangement.shove(mover, Point(step.x / 2, step.y / 2))
+  gained = gained.minus(arrangement.shove(other, gained.minus(step)))
+  gained = gained.plus(arrangement.shove(mover, step.minus(gained)))
+  gained != Point(0, 0)
+}
