@@ -10,24 +10,52 @@ const touching = 10
 pub data Crowding { first: Size, second: Size, gap: Int }
 
 pub fn find(figures: [Figure], scale: Scale, wanted: Int) -> List<Crowding> {
-  claim every j in 0..figures.size {
-    every i in 0..j {
-      if tight_gap(figures[i], figures[j], scale, wanted) is not none {
-        any found in result { found.first == i and found.second == j }
+  claim every second in 0..figures.size {
+    every first in 0..second {
+      if tight_gap(figures[first], figures[second], scale, wanted) is some(gap) {
+        result.has(Crowding { first, second, gap })
       }
     }
   }
 
   var crowded = List<Crowding>()
-  for second, b in figures {
-    for first in 0..second {
-      if tight_gap(figures[first], b, scale, wanted) is some(gap) {
-        crowded.push(Crowding { first, second, gap })
-      }
+  for second in 0..figures.size {
+    invariant every j in 0..second {
+      every i in 0..j { is_found(crowded, figures, i, j, scale, wanted) }
     }
+
+    crowded.append(with_earlier(figures, second, scale, wanted))
   }
 
   crowded
+}
+
+fn with_earlier(figures: [Figure], second: Size, scale: Scale, wanted: Int) -> List<Crowding> {
+  claim every first in 0..second { is_found(result, figures, first, second, scale, wanted) }
+
+  var crowded = List<Crowding>()
+  for first in 0..second {
+    invariant every i in 0..first { is_found(crowded, figures, i, second, scale, wanted) }
+
+    gap = tight_gap(figures[first], figures[second], scale, wanted) else continue
+    crowded.push(Crowding { first, second, gap })
+  }
+
+  crowded
+}
+
+spec fn is_found(
+  crowded: [Crowding],
+  figures: [Figure],
+  first: Size,
+  second: Size,
+  scale: Scale,
+  wanted: Int,
+) -> Bool {
+  require first < second < figures.size
+
+  gap = tight_gap(figures[first], figures[second], scale, wanted) else return true
+  crowded.has(Crowding { first, second, gap })
 }
 
 // The gap between two figures, if it's less than they need.
