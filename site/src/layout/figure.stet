@@ -9,6 +9,9 @@ pub const smallest_symbol = 9 * mm
 
 pub const outline_thickness = 800
 
+// The solid bar that stands for a seat's back, a sofa's arm or a bed's head.
+pub const bar_thickness = 2500
+
 // Lines and openings are as thick at every scale.
 table fixed_depth(kind: Kind) -> Int? {
   :wall            => 2000
@@ -69,6 +72,27 @@ pub fn Figure.bounds(self) -> Rect {
   y = nearest((F64(length) * sin + F64(@depth) * cos) / 2.0)
   center = @pose.center
   Rect { left: center.x - x, top: center.y - y, right: center.x + x, bottom: center.y + y }
+}
+
+// The empty middle of a symbol that's drawn in outline, where its label may go.
+pub fn Figure.hollow(self) -> Shape? {
+  (line, bar) = (outline_thickness, bar_thickness)
+  match @piece.kind {
+    :round_table => Shape.round(@pose, @width - 2 * line, @depth - 2 * line)
+    :table => @inset(line, line)
+    :chair => @inset(bar, line)
+    :sofa => @inset(bar, bar)
+    :bed => @inset(@pillow_depth() + line, line)
+    else => none
+  }
+}
+
+// How far down a bed the line is that marks off its pillows.
+pub fn Figure.pillow_depth(self) -> Int { max(@depth / 4, 2 * bar_thickness) }
+
+fn Figure.inset(self, back: Int, sides: Int) -> Shape {
+  middle = Pose { ..@pose, center: @pose.at(0, (back - outline_thickness) / 2) }
+  Shape.box(middle, @width - 2 * sides, @depth - back - outline_thickness)
 }
 
 // What other things have to keep clear of. They may stand on a floor, but not on its edge.
