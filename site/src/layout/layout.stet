@@ -1,0 +1,75 @@
+// From a measured set to the place of everything on the sheet, with a list of what didn't fit.
+import ../geometry { Rect, mm }
+import ../set/plan { Plan }
+import ./arrangement { keeps_order }
+import ./crowding { Crowding, tight_gap }
+import ./figure { Figure }
+import ./frame { Frame, Scale }
+import ./spread { spread }
+import ./tags { Tag }
+
+// The numbers are positions among the figures.
+pub type Problem = crowded(Crowding) | unlabeled(Size) | outside(Size)
+
+// There's a figure and a tag for each of the plan's pieces, in the same order.
+pub data Layout {
+  plan: Plan,
+  frame: Frame,
+  scale: Scale,
+  figures: List<Figure>,
+  tags: List<Tag?>,
+  problems: List<Problem>,
+}
+
+pub fn Layout.of(plan: Plan) -> Layout {
+  // Spreading never reverses which is left of or in front of another.
+  claim keeps_order(result.figures, plan.pieces.all)
+
+  // Anything that can't be given enough space is listed.
+  claim every second in 0..result.figures.size {
+    every first in 0..second {
+      if tight_gap(result.figures[first], result.figures[second], result.scale, plan.gap * mm)
+          is some(gap) {
+        result.problems.has(:crowded(Crowding { first, second, gap }))
+      }
+    }
+  }
+
+  claim every i, figure in result.figures {
+    fits_or_is_listed(result.problems, i, figure, result.tags[i], result.frame.field)
+  }
+
+  (frame, gap) = (Frame.of(plan), plan.gap * mm)
+  scale = Scale.fitting(plan, frame.field)
+  figures = spread(plan.pieces.all, scale, frame.field, gap)
+  placed = tags.place(figures, frame.field, gap)
+  crowded = crowding.find(figures, scale, gap).map(pair => Problem.crowded(pair))
+  problems = crowded + misfits(figures, placed, frame.field)
+  Layout { plan, frame, scale, figures, tags: placed, problems }
+}
+
+fn misfits(figures: [Figure], placed: [Tag?], field: Rect) -> List<Problem> {
+  require placed.size == figures.size
+  claim every i, figure in figures { fits_or_is_listed(result, i, figure, placed[i], field) }
+
+  var problems = List<Problem>()
+  for i, figure in figures {
+    invariant every j in 0..i { fits_or_is_listed(problems, j, figures[j], placed[j], field) }
+
+    if not field.holds(figure.outline().bounds()) { problems.push(:outside(i)) }
+    if placed[i] is none { problems.push(:unlabeled(i)) }
+  }
+
+  problems
+}
+
+spec fn fits_or_is_listed(
+  problems: [Problem],
+  i: Size,
+  figure: Figure,
+  tag: Tag?,
+  field: Rect,
+) -> Bool {
+  (tag is not none or problems.has(:unlabeled(i)))
+    and (field.holds(figure.outline().bounds()) or problems.has(:outside(i)))
+}

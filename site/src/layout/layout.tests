@@ -1,0 +1,80 @@
+import ../geometry { crosses }
+import ../set/plan { Paper }
+import ../set/samples
+import ./helpers { Sketch, at_one_to_forty, sized }
+
+test "the samples have room for everything" {
+  expect Layout.of(samples.morning_room()).problems.is_empty()
+  expect Layout.of(samples.garret()).problems.is_empty()
+}
+
+test "a chair in a closet is listed as crowded, and as having no label" {
+  walls = [sized(:wall, 400, 400, 600), sized(:wall, 400, 464, 600)]
+  layout = Layout.of(at_one_to_forty(walls + [sized(:chair, 400, 432, 40, 40)]))
+  expect layout.problems.has(:unlabeled(2))
+  expect layout.problems.any(problem => problem is :crowded(_))
+}
+
+test "a symbol that's enlarged past the field is listed" {
+  plan = at_one_to_forty([sized(:prop, 1, 400, 2, 2)])
+  layout = Layout.of(plan)
+  narrow = Rect { ..layout.frame.field, left: 20_751 }
+  expect misfits(layout.figures, layout.tags, narrow) == [:outside(0)]
+}
+
+test "the largest and the smallest stage both fit every paper" (paper: Paper, is_landscape: Bool) {
+  huge = at_one_to_forty([
+    sized(:rug, 0, 0, 5000, 5000, turn: 450),
+    sized(:bed, 5000, 5000, 5000, 5000, turn: 450),
+  ])
+  tiny = Plan {
+    ..at_one_to_forty([sized(:prop, 0, 0, 1, 1, turn: 450)]),
+    stage_width: 100,
+    stage_depth: 100,
+  }
+
+  for plan in [huge, tiny] {
+    expect not Layout.of(Plan { ..plan, paper, is_landscape }).problems
+      .any(problem => problem is :outside(_))
+  }
+}
+
+test "only furniture moves, never far, and never through a wall" (sketch: Sketch) {
+  figures = Layout.of(sketch.plan()).figures
+  for figure in figures {
+    limit = if figure.piece.kind.role == :furniture { 20_000 } else { 0 }
+    expect figure.shift().x.abs() <= limit and figure.shift().y.abs() <= limit
+    for other in figures.filter(
+      it => it.piece.kind is :wall | :curtain | :edge | :rug | :platform
+    ) {
+      expect not other.parts().any(line => crosses(figure.home, figure.pose.center, line))
+    }
+  }
+}
+
+test "furniture is listed just if it's short of the chosen gap" (sketch: Sketch) {
+  layout = Layout.of(sketch.plan())
+  for second, b in layout.figures {
+    for first, a in layout.figures[..second] {
+      if not a.piece.is_movable() and not b.piece.is_movable() { continue }
+      gap = a.gap(b)
+      expect layout.problems.has(:crowded(Crowding { first, second, gap }))
+        == (gap < sketch.gap * 1000)
+    }
+  }
+}
+
+test "a label is in the field, clear of the others, and a fingertip from other pieces" (
+  sketch: Sketch,
+) {
+  layout = Layout.of(sketch.plan())
+  for owner, placed in layout.tags {
+    tag = placed else continue
+    expect layout.frame.field.holds(tag.box)
+    for i, figure in layout.figures {
+      if i == owner { continue }
+      expect figure.gap_to(tag.box.shape()) >= sketch.gap * 1000
+      if layout.tags[i] is some(other) { expect other.box.shape().gap(tag.box.shape()) >= 6000 }
+    }
+  }
+}
