@@ -10,6 +10,11 @@ pub fn Point.plus(self, other: Point) -> Point { Point(@x + other.x, @y + other.
 pub fn Point.minus(self, other: Point) -> Point { Point(@x - other.x, @y - other.y) }
 pub fn Point.length(self) -> Int { nearest(F64(@x * @x + @y * @y).sqrt()) }
 
+// The point that's `part` out of `whole` of the way to another.
+pub fn Point.toward(self, other: Point, part: Int, whole: Int) -> Point {
+  Point(@x + (other.x - @x) * part / whole, @y + (other.y - @y) * part / whole)
+}
+
 pub fn nearest(length: F64) -> Int { length.round().to_int() else panic("a length isn't finite") }
 
 // A step of length 1.

@@ -78,7 +78,11 @@ pub fn Figure.bounds(self) -> Rect {
 pub fn Figure.hollow(self) -> Shape? {
   (line, bar) = (outline_thickness, bar_thickness)
   match @piece.kind {
-    :round_table => Shape.round(@pose, @width - 2 * line, @depth - 2 * line)
+    :round_table => {
+      // A circle is drawn as short straight lines, which cut a little way inside it.
+      rims = 2 * line + min(@width, @depth) / 400
+      Shape.round(@pose, @width - rims, @depth - rims)
+    }
     :table => @inset(line, line)
     :chair => @inset(bar, line)
     :sofa => @inset(bar, bar)

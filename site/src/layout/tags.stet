@@ -86,7 +86,7 @@ fn anchors(shape: Shape) -> List<Anchor> {
     for (from, to) in shape.sides() {
       side = to.minus(from)
       outward = Direction.of(Point(side.y, -side.x)) else continue
-      along = from.plus(Point(side.x * tenths / 10, side.y * tenths / 10))
+      along = from.toward(to, tenths, 10)
       found.push(Anchor { point: along.plus(outward.times(F64(shape.radius))), outward })
     }
   }

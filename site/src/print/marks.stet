@@ -1,0 +1,28 @@
+// What a master is made of. The screen, the PDF and the SVG all draw these same marks.
+import ../braille { Cell }
+import ../geometry { Point }
+
+// Black is raised and white is flat. There's no gray, which would swell unevenly.
+pub type Ink = black | white
+
+// A stroke has round ends and corners. Braille has no size to give, since it has only one.
+pub type Mark =
+  | stroke(points: List<Point>, thickness: Int)
+  | fill(corners: List<Point>, ink: Ink)
+  | braille(cells: List<Cell>, corner: Point)
+
+pub data Sheet { name: Text, width: Int, height: Int, marks: List<Mark> }
+
+pub fn words(text: Str, corner: Point) -> Mark { :braille(braille.transcribe(text), corner) }
+
+pub fn ring(corners: [Point], thickness: Int) -> Mark { :stroke(corners + [corners[0]], thickness) }
+
+// Dashes that begin and end with the line. They're stretched a little to make that so.
+pub fn dashes(from: Point, to: Point, dash: Int, space: Int, thickness: Int) -> List<Mark> {
+  count = max((to.minus(from).length() + space) / (dash + space), 2)
+  whole = count * (dash + space) - space
+  List.filled_by(count, i => {
+    start = i * (dash + space)
+    Mark.stroke([from.toward(to, start, whole), from.toward(to, start + dash, whole)], thickness)
+  })
+}

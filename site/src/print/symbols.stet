@@ -1,0 +1,132 @@
+// The raised symbol for each kind of piece. They differ in texture, which a finger notices before
+// it notices shape. Points here are measured from a figure's center, and its back is at the top.
+import ../geometry { Direction, Point, Rect, Shape, mm }
+import ../layout/figure { Figure, bar_thickness, outline_thickness, smallest_symbol }
+import ../layout/frame { Scale }
+import ../set/kinds { Kind }
+import ../set/piece { Piece }
+import ./marks { Mark, dashes, ring }
+
+pub const sample_width = 18 * mm
+pub const sample_depth = 10 * mm
+
+pub fn draw(figure: Figure) -> List<Mark> {
+  shape = figure.outline()
+  cleared = Mark.fill(shape.corners, :white)
+  match figure.piece.kind {
+    :wall => [:stroke(shape.corners, figure.depth)]
+    :curtain => [zigzag(figure)]
+    :edge => dashes(shape.corners[0], shape.corners[1], 9 * mm, 4 * mm, figure.depth)
+    :door => [cleared] + arms(figure, 1500)
+    :window => [cleared, border(figure)]
+    :fireplace => [cleared, back(figure, 4 * mm)] + arms(figure, 3 * mm)
+    :steps => [cleared, border(figure)] + treads(figure)
+    :platform => broken_border(figure, 3 * mm, 2500)
+    :rug => broken_border(figure, 300, 2 * mm)
+    :table | :round_table => [border(figure)]
+    :chair => [border(figure), back(figure, bar_thickness)]
+    :sofa => [border(figure), back(figure, bar_thickness)] + arms(figure, bar_thickness)
+    :bed => [border(figure), back(figure, bar_thickness), crossbar(figure, figure.pillow_depth())]
+    :cabinet => [border(figure)] + diagonals(figure)
+    :lamp => [border(figure), :fill(oval(figure, 3 * mm, 3 * mm, 24), :black)]
+    :plant => spokes(figure)
+    :prop => thick_border(figure)
+  }
+}
+
+// A small figure that stands for its kind, as in the key.
+pub fn sample(kind: Kind, center: Point) -> Figure {
+  is_square = kind.width <= kind.depth
+  usual = Figure.of(
+    Piece { ..Piece(kind, 0, 0), depth: 1 },
+    Scale { per_cm: sample_depth, origin: center },
+  )
+  ends = if kind.role == :line { usual.depth } else { 0 }
+  Figure { ..usual, width: if is_square { sample_depth } else { sample_width - ends } }
+}
+
+// The path of a line that runs just inside the figure's outline.
+fn inner_edge(figure: Figure, round_steps: Size = 48) -> List<Point> {
+  (width, depth) = (figure.width - outline_thickness, figure.depth - outline_thickness)
+  if figure.piece.kind.is_round { return oval(figure, width, depth, round_steps) }
+  Shape.box(figure.pose, width, depth).corners
+}
+
+fn oval(figure: Figure, width: Int, depth: Int, steps: Size) -> List<Point> {
+  radius = min(width, depth) / 2
+  List.filled_by(steps, step => {
+    out = Direction.at(360.0 * (F64(step) + 0.5) / F64(steps)).times(F64(radius))
+    figure.pose.at(
+      out.x + out.x.clamp(-1, 1) * (width / 2 - radius),
+      out.y + out.y.clamp(-1, 1) * (depth / 2 - radius),
+    )
+  })
+}
+
+fn border(figure: Figure) -> Mark { ring(inner_edge(figure), outline_thickness) }
+
+fn broken_border(figure: Figure, dash: Int, space: Int) -> List<Mark> {
+  figure.parts()
+    .flat_map(side => dashes(side.corners[0], side.corners[1], dash, space, outline_thickness))
+}
+
+// A small prop comes out solid. A large one is left hollow, since wide areas of black blister.
+fn thick_border(figure: Figure) -> List<Mark> {
+  (whole, thickness) = (area(figure), smallest_symbol / 2 + mm)
+  front = bar(figure, Rect { ..whole, top: whole.bottom - thickness })
+  [back(figure, thickness), front] + arms(figure, thickness)
+}
+
+fn area(figure: Figure) -> Rect {
+  (x, y) = (figure.width / 2, figure.depth / 2)
+  Rect { left: -x, top: -y, right: x, bottom: y }
+}
+
+fn bar(figure: Figure, rect: Rect) -> Mark {
+  :fill(rect.shape().corners.map(corner => figure.pose.at(corner.x, corner.y)), :black)
+}
+
+fn back(figure: Figure, thickness: Int) -> Mark {
+  whole = area(figure)
+  bar(figure, Rect { ..whole, bottom: whole.top + thickness })
+}
+
+fn arms(figure: Figure, thickness: Int) -> List<Mark> {
+  whole = area(figure)
+  [
+    bar(figure, Rect { ..whole, right: whole.left + thickness }),
+    bar(figure, Rect { ..whole, left: whole.right - thickness }),
+  ]
+}
+
+fn crossbar(figure: Figure, from_back: Int) -> Mark {
+  (x, y) = ((figure.width - outline_thickness) / 2, from_back - figure.depth / 2)
+  :stroke([figure.pose.at(-x, y), figure.pose.at(x, y)], outline_thickness)
+}
+
+fn treads(figure: Figure) -> List<Mark> {
+  count = max(figure.depth / (4 * mm), 3)
+  List.filled_by(count - 1, i => crossbar(figure, figure.depth * (i + 1) / count))
+}
+
+fn diagonals(figure: Figure) -> List<Mark> {
+  corners = inner_edge(figure)
+  List.filled_by(2, i => Mark.stroke([corners[i], corners[i + 2]], outline_thickness))
+}
+
+fn spokes(figure: Figure) -> List<Mark> {
+  inner_edge(figure, round_steps: 8)
+    .map(tip => Mark.stroke([figure.pose.center, tip], outline_thickness))
+}
+
+fn zigzag(figure: Figure) -> Mark {
+  (folds, swing) = (figure.width / (3 * mm), (figure.depth - outline_thickness) / 2)
+  points = List.filled_by(folds + 1, i => {
+    figure.pose.at(
+      figure.width * i / folds - figure.width / 2,
+      if i % 2 == 0 { swing } else { -swing },
+    )
+  })
+
+  :stroke(points, outline_thickness)
+}
