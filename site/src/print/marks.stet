@@ -1,6 +1,6 @@
 // What a master is made of. The screen, the PDF and the SVG all draw these same marks.
 import ../braille { Cell }
-import ../geometry { Point }
+import ../geometry { Point, Rect }
 
 // Black is raised and white is flat. There's no gray, which would swell unevenly.
 pub type Ink = black | white
@@ -25,4 +25,10 @@ pub fn dashes(from: Point, to: Point, dash: Int, space: Int, thickness: Int) -> 
     start = i * (dash + space)
     Mark.stroke([from.toward(to, start, whole), from.toward(to, start + dash, whole)], thickness)
   })
+}
+
+// A solid triangle at the top right of every sheet tells a reader which way up to hold it.
+pub fn corner_mark(content: Rect) -> Mark {
+  (x, y, side) = (content.right, content.top, braille.height)
+  :fill([Point(x - side, y), Point(x, y), Point(x, y + side)], :black)
 }

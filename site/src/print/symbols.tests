@@ -1,18 +1,10 @@
 import ../layout/helpers { Doodle, sized }
+import ./reading { inked }
 
 fn figure_of(it: Doodle) -> Figure {
   Figure.of(sized(it.kind, 0, 0, Int(it.width) + 1, Int(it.depth) + 1, turn: it.turn), Scale {
     per_cm: 250,
   })
-}
-
-fn inked(mark: Mark) -> List<Shape> {
-  match mark {
-    :stroke(points, thickness) =>
-      List.filled_by(points.size - 1, i => Shape.line(points[i], points[i + 1], thickness))
-    :fill(corners, :black) => [Shape { corners }]
-    else => []
-  }
 }
 
 // The layout measures outlines and hollows, so its gaps are only real if the ink keeps to them.

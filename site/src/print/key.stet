@@ -1,0 +1,100 @@
+// The key, which says in braille what each label stands for.
+import ../braille
+import ../geometry { Point, Rect, mm }
+import ../layout/layout { Layout }
+import ../set/piece { Piece }
+import ../set/pieces { Pieces }
+import ./marks { Mark, Sheet, corner_mark, words }
+import ./symbols
+
+// Each row has the label, then the symbol and then the name, at these distances from its left.
+const symbol_indent = 21 * mm
+const name_indent = symbol_indent + symbols.sample_width + 6 * mm
+
+const between_rows = 5 * mm
+const between_columns = 14 * mm
+const narrowest_column = 180 * mm
+
+// A symbol is taller than a line of braille, by this much above it and below.
+const overhang = (symbols.sample_depth - braille.height) / 2
+
+// `sheet` counts from 0, and `lines` is the name, broken to fit the column.
+pub data Row { piece: Piece, lines: List<Text>, sheet: Int, corner: Point }
+
+// The pieces in the order of their labels, which is how a reader looks one up.
+pub fn in_order(pieces: Pieces) -> List<Piece> {
+  claim is_permutation(result, pieces.all)
+  claim every piece in pieces.all { result.count(entry => entry.label == piece.label) == 1 }
+
+  pieces.all.sorted_by(piece => piece.label[..])
+}
+
+// The rows run down each column, and on to as many sheets as they need.
+pub fn rows(layout: Layout) -> List<Row> {
+  claim result.map(row => row.piece) == in_order(layout.plan.pieces)
+
+  body = body_of(layout)
+  columns = max(body.width() / narrowest_column, 1)
+  pitch = (body.width() + between_columns) / columns
+  var found = List<Row>(), column = 0, y = body.top
+  for piece in in_order(layout.plan.pieces) {
+    lines = braille.wrap(
+      wording(layout, piece),
+      braille.cells_that_fit(pitch - between_columns - name_indent),
+    )
+    height = lines.size * braille.line_pitch
+    if y + height > body.bottom { (column, y) = (column + 1, body.top) }
+    corner = Point(body.left + column % columns * pitch, y + overhang)
+    found.push(Row { piece, lines, sheet: column / columns, corner })
+    y += height + between_rows
+  }
+
+  found
+}
+
+pub fn sheets(layout: Layout) -> List<Sheet> {
+  (all_rows, frame) = (rows(layout), layout.frame)
+  count = (all_rows.last()?.sheet else 0) + 1
+  List.filled_by(count, sheet => {
+    name = if count == 1 { "Key" } else { "Key {sheet + 1} of {count}" }
+    heading = paragraph([name] + title_lines(layout), Point(frame.content.left, frame.content.top))
+    entries = all_rows.filter(row => row.sheet == sheet).flat_map(draw)
+    Sheet {
+      name,
+      width: frame.sheet.width(),
+      height: frame.sheet.height(),
+      marks: [corner_mark(frame.content)] + heading + entries,
+    }
+  })
+}
+
+// A reader shouldn't be left hunting for a label that isn't on the drawing.
+pub fn wording(layout: Layout, piece: Piece) -> Text {
+  at = layout.figures.find_where(figure => figure.piece.id == piece.id) else panic("no such piece")
+  if layout.tags[at] is none { "{piece.name} (no label)" } else { piece.name }
+}
+
+fn title_lines(layout: Layout) -> List<Text> {
+  braille.wrap(layout.plan.title, braille.cells_that_fit(layout.frame.content.width()))
+}
+
+// What's left of a sheet under its heading.
+fn body_of(layout: Layout) -> Rect {
+  content = layout.frame.content
+  Rect {
+    ..content,
+    top: content.top + (1 + title_lines(layout).size) * braille.line_pitch + between_rows,
+  }
+}
+
+fn draw(row: Row) -> List<Mark> {
+  symbol_center =
+    row.corner.plus(Point(symbol_indent + symbols.sample_width / 2, braille.height / 2))
+  [words(row.piece.label, row.corner)]
+    + symbols.draw(symbols.sample(row.piece.kind, symbol_center))
+    + paragraph(row.lines, row.corner.plus(Point(name_indent, 0)))
+}
+
+fn paragraph(lines: [Text], corner: Point) -> List<Mark> {
+  List.filled_by(lines.size, i => words(lines[i], corner.plus(Point(0, i * braille.line_pitch))))
+}

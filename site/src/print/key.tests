@@ -1,0 +1,33 @@
+import ../layout/helpers { at_one_to_forty, sized }
+import ../set/plan { Paper, Plan }
+import ./reading { is_readable, lines_of }
+
+test "the key has the title, and then each label and name in the labels' order" {
+  plan =
+    at_one_to_forty([Piece(:table, 300, 300), Piece(:chair, 600, 300), Piece(:chair, 900, 300)])
+  expect sheets(Layout.of(plan)).map(lines_of)
+    == [["key", "untitled set", "ch", "chair", "cr", "chair #b", "tb", "table"]]
+}
+
+test "an empty stage still has a key" {
+  expect sheets(Layout.of(Plan())).map(lines_of) == [["key", "untitled set"]]
+}
+
+test "the key says so if a label had to be left off the drawing" {
+  plan = at_one_to_forty([
+    sized(:wall, 400, 400, 600), sized(:wall, 400, 464, 600), Piece(:lamp, 400, 432),
+  ])
+  expect rows(Layout.of(plan)).map(row => row.lines.join("/"))
+    == ["Lamp (no label)", "Wall 2", "Wall"]
+}
+
+test "the longest key has every label once, on any paper" (paper: Paper, is_landscape: Bool) {
+  name = "An overstuffed Victorian button-backed armchair"
+  chairs = List.filled_by(80, i => Piece { ..Piece(:chair, i % 10 * 150, i / 10 * 100), name })
+  plan = Plan { ..at_one_to_forty(chairs), title: name, paper, is_landscape }
+  all_sheets = sheets(Layout.of(plan))
+  expect all_sheets[1].name == "Key 2 of {all_sheets.size}"
+  expect all_sheets.all(is_readable)
+  lines = all_sheets.flat_map(lines_of)
+  for piece in plan.pieces.all { expect lines.count(line => line == piece.label) == 1 }
+}
