@@ -1,4 +1,5 @@
 // From a measured set to the place of everything on the sheet, with a list of what didn't fit.
+import ../braille
 import ../geometry { Rect, mm }
 import ../set/plan { Plan }
 import ./arrangement { keeps_order }
@@ -9,11 +10,18 @@ import ./spread { spread }
 import ./tags { Tag }
 
 // The numbers are positions among the figures.
-pub type Problem = crowded(Crowding) | unlabeled(Size) | outside(Size)
+pub type Problem =
+  | crowded(Crowding)
+  | unlabeled(Size)
+  | outside(Size)
+  | long_title
+  | unwritable(signs: Text)
 
-// There's a figure and a tag for each of the plan's pieces, in the same order.
+// There's a figure and a tag for each of the plan's pieces, in the same order. The heading is as
+// much of the title as fits above them.
 pub data Layout {
   plan: Plan,
+  heading: Text,
   frame: Frame,
   scale: Scale,
   figures: List<Figure>,
@@ -44,8 +52,19 @@ pub fn Layout.of(plan: Plan) -> Layout {
   figures = spread(plan.pieces.all, scale, frame.field, gap)
   placed = tags.place(figures, frame.field, gap)
   crowded = crowding.find(figures, scale, gap).map(pair => Problem.crowded(pair))
-  problems = crowded + misfits(figures, placed, frame.field)
-  Layout { plan, frame, scale, figures, tags: placed, problems }
+
+  // The end of the top line is kept for the mark that shows which way up the sheet goes.
+  title = braille.wrap(plan.title, braille.cells_that_fit(frame.content.width() - 12 * mm))
+  problems = crowded + misfits(figures, placed, frame.field) + wording_problems(plan, title.size)
+  Layout { plan, heading: title[0], frame, scale, figures, tags: placed, problems }
+}
+
+fn wording_problems(plan: Plan, title_lines: Int) -> List<Problem> {
+  var problems = List<Problem>()
+  if title_lines > 1 { problems.push(:long_title) }
+  signs = braille.unwritable(plan.title + plan.pieces.all.map(piece => piece.name).join(""))
+  if not signs.is_empty() { problems.push(:unwritable(signs)) }
+  problems
 }
 
 fn misfits(figures: [Figure], placed: [Tag?], field: Rect) -> List<Problem> {

@@ -2,12 +2,13 @@
 
 // A line, such as a wall, and an opening in one have a length but no depth. A fixture is built in.
 // A floor is something that other things stand on, so only its edge is raised.
-pub table Role | has_depth: Bool | is_barrier: Bool {
-  line         | false           | true
-  opening      | false           | false
-  fixture      | true            | false
-  floor        | true            | true
-  furniture    | true            | false
+// A higher layer is drawn over a lower one.
+pub table Role | has_depth: Bool | is_barrier: Bool | layer: Int {
+  line         | false           | true             | 2
+  opening      | false           | false            | 3
+  fixture      | true            | false            | 1
+  floor        | true            | true             | 0
+  furniture    | true            | false            | 4
 }
 
 // The width and the depth are what a new piece starts with, in centimeters.

@@ -1,0 +1,67 @@
+// The black-and-white master: the drawing, and then its key.
+import ../braille
+import ../geometry { Point, Rect, mm }
+import ../layout/frame { Scale }
+import ../layout/layout { Layout }
+import ../layout/tags { leader_thickness }
+import ./key
+import ./marks { Mark, Sheet, corner_mark, words }
+import ./symbols
+
+pub fn sheets(layout: Layout) -> List<Sheet> { [drawing(layout)] + key.sheets(layout) }
+
+pub fn drawing(layout: Layout) -> Sheet {
+  (sheet, content) = (layout.frame.sheet, layout.frame.content)
+  var marks: List<Mark> = [
+    corner_mark(content),
+    words(layout.heading, Point(content.left, content.top)),
+  ]
+  for figure in layout.figures.sorted_by(it => it.piece.kind.role.layer) {
+    marks.append(symbols.draw(figure))
+  }
+
+  for i, figure in layout.figures {
+    tag = layout.tags[i] else continue
+    marks.push(words(figure.piece.label, Point(tag.box.left, tag.box.top)))
+    if tag.leader is some(line) { marks.push(:stroke(line.corners, leader_thickness)) }
+  }
+
+  marks.append(footer(content, layout.scale))
+  Sheet { name: "Plan", width: sheet.width(), height: sheet.height(), marks }
+}
+
+pub data ScaleBar { stands_for: Text, length: Int }
+
+// The shortest round distance that's long enough to measure with a finger.
+pub fn scale_bar(scale: Scale) -> ScaleBar {
+  cm = [10, 20, 50, 100, 200, 500, 1000].first_where(it => it * scale.per_cm >= 20 * mm) else 2000
+  ScaleBar {
+    stands_for: if cm < 100 { "{cm} cm" } else { "{cm / 100} m" },
+    length: cm * scale.per_cm,
+  }
+}
+
+// The scale bar is on the left, and the word "audience" is as near the middle as that allows.
+fn footer(content: Rect, scale: Scale) -> List<Mark> {
+  bar = scale_bar(scale)
+  (top, middle) = (content.bottom - braille.height, content.bottom - braille.height / 2)
+  (left, right) = (content.left, content.left + bar.length)
+  caption = right + 5 * mm
+  audience =
+    max(content.center().x - width_of("audience") / 2, caption + width_of(bar.stands_for) + 18 * mm)
+  [
+    :stroke(
+      [
+        Point(left, top + mm),
+        Point(left, middle + mm),
+        Point(right, middle + mm),
+        Point(right, top + mm),
+      ],
+      mm,
+    ),
+    words(bar.stands_for, Point(caption, top)),
+    words("audience", Point(audience, top)),
+  ]
+}
+
+fn width_of(text: Str) -> Int { braille.width(braille.transcribe(text).size) }
