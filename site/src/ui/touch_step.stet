@@ -1,0 +1,57 @@
+// The second step: choosing the paper, and seeing what had to change for the set to be read by
+// touch.
+import extra/zoomable { Zoomable }
+import ../print/master
+import ../set/plan { Paper, Plan }
+import ./paper
+import ./work
+
+pub view TouchStep() {
+  live sheet = master.drawing(work.layout)
+
+  <div class="workspace">
+    <div>
+      <div class="desk" style.--shape={F64(@sheet.width) / F64(@sheet.height)}>
+        <Zoomable label="Zoom in on the touch plan">
+          <paper.Paper sheet={@sheet} label="The touch plan">
+            <g class="raised"><paper.Marks marks={@sheet.marks}/></g>
+          </paper.Paper>
+        </Zoomable>
+      </div>
+    </div>
+    <aside><PaperSettings/></aside>
+  </div>
+}
+
+view PaperSettings() {
+  <section>
+    <h2>"Paper"</h2>
+    <div class="pair">
+      <label>
+        "Size"
+        <select value={work.plan.paper} on.change={work.save(Plan { ..work.plan, paper: value })}>
+          for choice in Paper.all { <option value={choice.name}>{choice.title}</option> }
+        </select>
+      </label>
+      <label>
+        "Way round"
+        <select
+          value={if work.plan.is_landscape { "landscape" } else { "portrait" }}
+          on.change={work.save(Plan { ..work.plan, is_landscape: value == "landscape" })}
+        >
+          <option value="landscape">"Landscape"</option>
+          <option value="portrait">"Portrait"</option>
+        </select>
+      </label>
+    </div>
+    <label>
+      "Gap for a fingertip"
+      <select value={work.plan.gap} on.change={work.save(Plan { ..work.plan, gap: value })}>
+        for gap in 3..=10 { <option value="{gap}">"{gap} mm"</option> }
+      </select>
+    </label>
+    <p class="hint" id="scale">
+      "The scale is about 1:{work.layout.scale.ratio()}. Braille is the same size on every paper."
+    </p>
+  </section>
+}
