@@ -11,7 +11,8 @@
   --trouble: #d92d20;
 }
 
-aside h2 { font-size: 1.2rem }
+h1, h2 { font-family: var(--font-heading) }
+aside h2 { margin: 0; font-size: 1.2rem }
 aside p { margin: 0 }
 aside section { display: grid; gap: 0.7rem }
 aside section + section { border-top: 1px solid var(--border); padding-top: 1rem }

@@ -12,7 +12,7 @@ pub fn morning_room() -> Plan {
     place(:door, "Hall door", 540, 520, 110, 10),
     place(:window, "Window", 259, 520, 140, 10),
     place(:door, "Music room door", 34, 161, 85, 10, turn: 2804),
-    place(:fireplace, "Fireplace", 822, 271, 130, 36, turn: 796),
+    place(:fireplace, "Fireplace", 826, 271, 130, 36, turn: 796),
     place(:sofa, "Sofa", 640, 215, 180, 80, turn: 250),
     place(:lamp, "Standard lamp", 762, 190, 20, 20),
     place(:round_table, "Tea table", 290, 200, 90, 90),

@@ -3,8 +3,12 @@
 import extra/zoomable { Zoomable }
 import ../print/master
 import ../set/plan { Paper, Plan }
+import ./findings
 import ./paper
+import ./pencil
 import ./work
+
+var shows_notes = true
 
 pub view TouchStep() {
   live sheet = master.drawing(work.layout)
@@ -14,12 +18,29 @@ pub view TouchStep() {
       <div class="desk" style.--shape={F64(@sheet.width) / F64(@sheet.height)}>
         <Zoomable label="Zoom in on the touch plan">
           <paper.Paper sheet={@sheet} label="The touch plan">
-            <g class="raised"><paper.Marks marks={@sheet.marks}/></g>
+            if @shows_notes { <pencil.Underlay layout={work.layout}/> }
+            <paper.Marks marks={@sheet.marks}/>
+            if @shows_notes { <pencil.Overlay layout={work.layout}/> }
           </paper.Paper>
         </Zoomable>
       </div>
+      <Legend/>
+      <findings.Changes/>
     </div>
-    <aside><PaperSettings/></aside>
+    <aside><PaperSettings/><findings.Problems/></aside>
+  </div>
+}
+
+view Legend() {
+  <div class="legend">
+    <label>
+      <input type="checkbox" role="switch" checked={edit @shows_notes}/>"Show notes in color"
+    </label>
+    if @shows_notes {
+      <span><i class="swatch-true"></i>"True place and size"</span>
+      <span><i class="swatch-move"></i>"How far it moved"</span>
+      <span><i class="swatch-trouble"></i>"Short of space"</span>
+    }
   </div>
 }
 

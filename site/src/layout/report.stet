@@ -1,0 +1,92 @@
+// What the layout changed and what it couldn't do, in words for the describer.
+import fields
+import ../geometry { Point, mm }
+import ./crowding { Crowding }
+import ./layout { Layout, Problem }
+
+// `moved` is in micrometers on the paper, and `moved_on_stage` in centimeters.
+pub data Change {
+  id: Int,
+  label: Text,
+  name: Text,
+  moved: Int,
+  moved_on_stage: Int,
+  direction: Text,
+  enlargement: F64,
+}
+
+pub Change is fields.Fields
+
+// Every piece that isn't drawn at its true place and size.
+pub fn changes(layout: Layout) -> List<Change> {
+  all = layout.figures.map(figure => Change {
+    id: figure.piece.id,
+    label: figure.piece.label,
+    name: figure.piece.name,
+    moved: figure.shift().length(),
+    moved_on_stage: layout.scale.on_stage(figure.shift().length()),
+    direction: direction(figure.shift()),
+    enlargement: figure.enlargement(layout.scale),
+  })
+
+  all.filter(change => change.moved > 0 or change.enlargement > 1.0)
+}
+
+// A part of the move that's less than a third of the other isn't mentioned.
+fn direction(shift: Point) -> Text {
+  var ways = List<Str>()
+  if shift.y.abs() * 3 > shift.x.abs() {
+    ways.push(if shift.y > 0 { "forward" } else { "back" })
+  }
+
+  if shift.x.abs() * 3 > shift.y.abs() {
+    ways.push(if shift.x > 0 { "right" } else { "left" })
+  }
+
+  ways.join(" and ")
+}
+
+pub fn millimeters(length: Int) -> Text { "{(F64(length) / F64(mm)).to_fixed(1)} mm" }
+
+pub fn verdict(layout: Layout) -> Text {
+  if not layout.problems.is_empty() {
+    return "{layout.problems.size.with_noun("problem", "problems")} to check"
+  }
+
+  if layout.figures.is_empty() { "The stage is empty" } else { "Everything has room" }
+}
+
+pub fn explain(problem: Problem, layout: Layout) -> Text {
+  match problem {
+    :crowded(pair) => explain_crowding(pair, layout)
+    :unlabeled(i) => "{layout.figures[i].piece.name} has no room for its label."
+    :outside(i) => "{layout.figures[i].piece.name} runs over the edge of the drawing."
+    :long_title => "Only “{layout.heading}” fits above the drawing. The key has the whole title."
+    :unwritable(signs) => "The braille leaves out these characters: {signs}"
+  }
+}
+
+fn explain_crowding(pair: Crowding, layout: Layout) -> Text {
+  (a, b) = (layout.figures[pair.first], layout.figures[pair.second])
+  both = "{a.piece.name} and {b.piece.name}"
+  if pair.gap <= 0 and a.home == b.home {
+    return "{both} have the same center, so there's no way to part them."
+  }
+
+  if pair.gap <= 0 { return "{both} run into each other." }
+
+  // This rounds down, so that a gap that's just short never reads as enough.
+  "{both} are only {millimeters(pair.gap / 100 * 100)} apart."
+}
+
+// The positions of the figures that a problem is about.
+pub fn involved(problem: Problem) -> List<Size> {
+  match problem {
+    :crowded(pair) => [pair.first, pair.second]
+    :unlabeled(i) | :outside(i) => [i]
+    :long_title | :unwritable(_) => []
+  }
+}
+
+expect [Point(-9, 2), Point(5, 5), Point(0, -1), Point(0, 0)].map(direction)
+  == ["left", "forward and right", "back", ""]

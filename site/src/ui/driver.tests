@@ -1,0 +1,13 @@
+// Helpers for the page tests.
+import json
+import test_tabs { BrowserTab, open_tab }
+import ../layout/helpers { at_one_to_forty }
+import ../set/piece { Piece }
+
+// Opens the page on a stage of 14.8 m by 8 m with these pieces, which A3 shows at 1:40.
+pub fn open_with(pieces: [Piece]) -> BrowserTab {
+  tab = open_tab("/")
+  tab.store(:local, "plan", json.encode(at_one_to_forty(pieces)))
+  tab.reload()
+  tab
+}

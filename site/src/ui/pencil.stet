@@ -1,0 +1,54 @@
+// Notes for a sighted describer, which are drawn with the touch plan but are never printed.
+import ../geometry { Shape }
+import ../layout/layout { Layout }
+import ../layout/report
+import ../print/svg { in_mm, points }
+
+// Where each changed piece really is, and a glow round each one that has a problem.
+pub view Underlay(layout: Layout) {
+  for figure in layout.figures key figure.piece.id {
+    if figure.pose.center != figure.home or figure.enlargement(layout.scale) > 1.0 {
+      <g class="true-place"><Blot shape={layout.scale.true_outline(figure.piece)}/></g>
+    }
+  }
+  for i in Set.of(layout.problems.flat_map(report.involved)) {
+    <g class="in-trouble">
+      for j, part in layout.figures[i].parts() key j {
+        <Blot shape={Shape { ..part, radius: part.radius + 2000 }}/>
+      }
+    </g>
+  }
+}
+
+// Each move as a line from the true center, and each label in print.
+pub view Overlay(layout: Layout) {
+  for i, figure in layout.figures key figure.piece.id {
+    if figure.pose.center != figure.home {
+      <polyline class="move" points={points([figure.home, figure.pose.center])}/>
+      <circle
+        class="move-end"
+        cx={in_mm(figure.pose.center.x)}
+        cy={in_mm(figure.pose.center.y)}
+        r="1"
+      />
+    }
+    if layout.tags[i] is some(tag) {
+      <text
+        x={in_mm(tag.box.center().x)}
+        y={in_mm(
+          if tag.box.bottom < figure.pose.center.y {
+            tag.box.top - 1200
+          } else {
+            tag.box.bottom + 4000
+          }
+        )}
+      >
+        {figure.piece.label}
+      </text>
+    }
+  }
+}
+
+view Blot(shape: Shape) {
+  <polygon points={points(shape.corners)} stroke-width={in_mm(2 * shape.radius)}/>
+}

@@ -1,0 +1,67 @@
+import test_tabs { css, open_tab, role }
+import ../layout/helpers { sized }
+import ./driver { open_with }
+
+with test_tabs
+
+test "the scale follows the paper, and is still there after a reload" {
+  tab = open_tab("/")
+  expect tab.attribute(role(:img, "The touch plan"), "viewBox") == "0 0 420 297"
+  tab.type("Size", "A4")
+  tab.type("Way round", "Portrait")
+  tab.reload()
+  expect tab.attribute(role(:img, "The touch plan"), "viewBox") == "0 0 210 297"
+
+  // That leaves 160 mm for a stage of 9 m.
+  expect tab.has_text(css("#scale"), "about 1:56.")
+}
+
+test "it shows how far each piece was moved, and how much it was enlarged" {
+  tab = open_with([
+    sized(:chair, 100, 100, 40, 40),
+    sized(:chair, 140, 100, 40, 40),
+    sized(:prop, 1200, 200, 12, 18),
+    sized(:wall, 700, 600, 400),
+    sized(:cabinet, 600, 580, 100, 40),
+  ])
+  expect tab.texts(css("#changes td")).chunks(6).map(row => row.join("|")) == [
+    "Cabinet|cb|6.2 mm|25 cm|forward|no",
+    "Chair|ch|2.6 mm|10 cm|left|no",
+    "Chair 2|cr|2.6 mm|10 cm|right|no",
+    "Prop|pr|0.0 mm|0 cm||× 3.00",
+  ]
+  expect tab.texts(css(".verdict")) == ["Everything has room"]
+  expect tab.texts(css(".paper text")) == ["ch", "cr", "pr", "wl", "cb"]
+  expect (tab.count(css(".true-place")), tab.count(css(".move")), tab.count(css(".in-trouble")))
+    == (4, 3, 0)
+
+  // The first chair's true place, its move, and the bar of its back.
+  for points in [
+    "45,218.5 55,218.5 55,228.5 45,228.5",
+    "50,223.5 47.4,223.5",
+    "42.4,218.5 52.4,218.5 52.4,221 42.4,221",
+  ] {
+    expect tab.count(css(".paper [points='{points}']")) == 1
+  }
+
+  tab.click("Show notes in color")
+  expect tab.count(css(".true-place, .move, .paper text")) == 0
+}
+
+test "what lacks space is listed, until the gap is small enough" {
+  tab = open_with([sized(:door, 300, 400, 90), sized(:window, 405, 400, 90)])
+  expect tab.texts(css(".problems span")) == ["Door and Window are only 3.7 mm apart."]
+  expect tab.texts(css(".verdict")) == ["1 problem to check"]
+  expect tab.count(css(".in-trouble")) == 2
+  tab.type("Gap for a fingertip", "3 mm")
+  expect tab.texts(css(".verdict")) == ["Everything has room"]
+  expect tab.is_visible("Everything is drawn at its true place and size.")
+}
+
+test "a lamp in the very middle of a huge table gets both of its problems explained" {
+  tab = open_with([sized(:table, 400, 400, 400, 400), sized(:lamp, 400, 400, 40, 40)])
+  expect tab.texts(css(".problems span")) == [
+    "Table and Lamp have the same center, so there's no way to part them.",
+    "Lamp has no room for its label.",
+  ]
+}
