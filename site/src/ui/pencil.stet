@@ -1,5 +1,5 @@
 // Notes for a sighted describer, which are drawn with the touch plan but are never printed.
-import ../geometry { Shape }
+import ../geometry { Point, Rect, Shape }
 import ../layout/layout { Layout }
 import ../layout/report
 import ../print/svg { in_mm, points }
@@ -33,20 +33,16 @@ pub view Overlay(layout: Layout) {
       />
     }
     if layout.tags[i] is some(tag) {
-      <text
-        x={in_mm(tag.box.center().x)}
-        y={in_mm(
-          if tag.box.bottom < figure.pose.center.y {
-            tag.box.top - 1200
-          } else {
-            tag.box.bottom + 4000
-          }
-        )}
-      >
+      <text x={in_mm(tag.box.center().x)} y={in_mm(baseline(tag.box, figure.pose.center))}>
         {figure.piece.label}
       </text>
     }
   }
+}
+
+// The print goes on the side of the braille that's away from its piece.
+fn baseline(label: Rect, piece: Point) -> Int {
+  if label.bottom < piece.y { label.top - 1500 } else { label.bottom + 4000 }
 }
 
 view Blot(shape: Shape) {

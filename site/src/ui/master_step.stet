@@ -1,0 +1,101 @@
+// The last step: the sheets exactly as they'll be printed, and the files to print them from.
+import fields
+import icons { Icon }
+import extra/data_table
+import ../braille
+import ../layout/report
+import ../print/key
+import ../print/marks { Sheet }
+import ../print/master
+import ../print/pdf
+import ../print/svg
+import ./findings
+import ./paper { Marks, Paper }
+import ./work
+
+pub view MasterStep() {
+  live sheets = master.sheets(work.layout)
+
+  <div class="workspace">
+    <div class="sheets">
+      for sheet in @sheets key sheet.name {
+        <figure>
+          <Paper sheet={sheet} label={sheet.name}><Marks marks={sheet.marks}/></Paper>
+          <figcaption>
+            {sheet.name}
+            <button
+              class="small ghost"
+              aria-label="Download {sheet.name} as SVG"
+              on.click={download_svg(sheet)}
+            >
+              <Icon name={icons.download}/>"SVG"
+            </button>
+          </figcaption>
+        </figure>
+      }
+      <div class="whole-row"><PrintKey/></div>
+    </div>
+    <aside>
+      <section>
+        <h2>"The master"</h2>
+        <button
+          class="primary"
+          on.click={work.download(pdf.write(@sheets), ".pdf", "application/pdf")}
+        >
+          <Icon name={icons.download}/>"Download PDF"
+        </button>
+        <Instructions sheet_count={@sheets.size}/>
+      </section>
+      <findings.Problems/>
+    </aside>
+  </div>
+}
+
+fn download_svg(sheet: Sheet) {
+  work.download(svg.write(sheet), " - {sheet.name}.svg", "image/svg+xml")
+}
+
+view Instructions(sheet_count: Int) {
+  bar = report.millimeters(master.scale_bar(work.layout.scale).length)
+
+  <ol class="instructions">
+    <li>
+      "Print the {sheet_count} sheets on "
+      <b>{work.plan.paper.title}</b>
+      " at "
+      <b>"actual size"</b>
+      ". “Fit to page” would resize the braille."
+    </li>
+    <li>"Check with a ruler that the posts of the scale bar are " <b>{bar}</b> " apart."</li>
+    <li>"Copy the sheets onto swell paper, and heat it to raise everything that's black."</li>
+  </ol>
+}
+
+data KeyLine { label: Text, braille: Text, name: Text }
+pub KeyLine is fields.Fields
+
+fn key_lines() -> List<KeyLine> {
+  key.rows(work.layout).map(row => KeyLine {
+    label: row.piece.label,
+    braille: braille.transcribe(row.piece.label).map(cell => "{cell}").join(""),
+    name: key.wording(work.layout, row.piece),
+  })
+}
+
+view PrintKey() {
+  live columns = [
+    data_table.column("label", "Label"),
+    data_table.column("braille", "In braille", sortable: false, cell_class: "braille"),
+    data_table.column("name", "Stands for"),
+  ]
+  live table = data_table.table(key_lines(), line => line.label, @columns, is_paged: false)
+
+  <h2>"The key in print"</h2>
+  <data_table.Table
+    table={@table}
+    label="Key"
+    id="key"
+    cards={false}
+    empty="There's nothing on the stage yet."
+  />
+}

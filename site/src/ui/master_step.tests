@@ -1,0 +1,41 @@
+import test_tabs { css }
+import ../set/piece { Piece }
+import ./driver { open_with }
+
+with test_tabs
+
+test "the master comes with its key, and with the length that its scale bar should be" {
+  tab = open_with([Piece(:table, 300, 300), Piece(:chair, 600, 300)])
+  tab.click("Print the master")
+  expect tab.texts(css("#key td")) == ["ch", "⠉⠓", "Chair", "tb", "⠞⠃", "Table"]
+  expect tab.texts(css(".instructions b")) == ["A3", "actual size", "25.0 mm"]
+  expect tab.count(css("figure")) == 2
+
+  tab.click("Download PDF")
+  [file] = tab.downloads() else panic("expected one download")
+  expect file.name == "Untitled set.pdf"
+  expect file.text().contains("/Count 2")
+    and file.text().contains("/MediaBox [0 0 1190.551 841.890]")
+}
+
+test "the downloaded braille is the same size on every paper" {
+  tab = open_with([Piece(:table, 300, 300)])
+  for (paper, width) in [("A4", "297"), ("A3", "420"), ("Tabloid, 11 × 17 in", "431.8")] {
+    tab.click("Check the spacing")
+    tab.type("Size", paper)
+    tab.click("Print the master")
+    tab.click("Download Plan as SVG")
+    file = tab.downloads().last()?.text() else panic("expected a download")
+    expect file.contains("width=\"{width}mm\"")
+    dots = file.lines().filter(line => line.starts_with("<circle"))
+    expect dots.all(dot => dot.ends_with("r='0.75'/>"))
+
+    // The title begins with a u, which is dots 1, 3 and 6, and then with dot 1 of an n.
+    expect dots[..4].map(dot => dot[8..29]) == [
+      "cx='12.75' cy='12.75'",
+      "cx='12.75' cy='17.75'",
+      "cx='15.25' cy='17.75'",
+      "cx='18.75' cy='12.75'",
+    ]
+  }
+}
