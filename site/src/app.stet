@@ -1,5 +1,7 @@
 import widgets/tabs
+import widgets/toasts
 import ./ui/master_step { MasterStep }
+import ./ui/stage_step { StageStep }
 import ./ui/touch_step { TouchStep }
 import ./ui/work { Step }
 
@@ -25,10 +27,12 @@ view Page() {
     <main>
       <tabs.Panel id="steps">
         match work.step {
+          :stage => <StageStep/>
           :touch => <TouchStep/>
           :master => <MasterStep/>
         }
       </tabs.Panel>
     </main>
+    <toasts.ToastList/>
   </div>
 }

@@ -32,7 +32,7 @@ pub data Scale { per_cm: Int, origin: Point = Point(0, 0) } where per_cm >= 1
 
 // The largest scale at which the whole set fits in the middle of the field.
 pub fn Scale.fitting(plan: Plan, field: Rect) -> Scale {
-  (room, whole) = (field.grown(-surround), extent(plan))
+  (room, whole) = (field.grown(-surround), extent(plan, Scale { per_cm: 1 }))
   per_cm = min(room.width() / whole.width(), room.height() / whole.height())
   middle = Point((whole.left + whole.right) * per_cm / 2, (whole.top + whole.bottom) * per_cm / 2)
   Scale { per_cm, origin: room.center().minus(middle) }
@@ -58,12 +58,11 @@ pub fn Scale.on_stage(self, length: Int) -> Int { (length + @per_cm / 2) / @per_
 // The 40 of "about 1:40".
 pub fn Scale.ratio(self) -> Int { @on_stage(10 * mm) }
 
-// The stage and whatever hangs over its edges, in centimeters from its front left corner.
-pub fn extent(plan: Plan) -> Rect {
-  var whole = Rect { left: 0, top: -plan.stage_depth, right: plan.stage_width, bottom: 0 }
-  for piece in plan.pieces.all {
-    whole = whole.joined(Scale { per_cm: 1 }.true_outline(piece).bounds())
-  }
-
+// The stage and whatever hangs over its edges.
+pub fn extent(plan: Plan, scale: Scale) -> Rect {
+  (left, bottom) = (scale.origin.x, scale.origin.y)
+  (width, depth) = (plan.stage_width * scale.per_cm, plan.stage_depth * scale.per_cm)
+  var whole = Rect { left, top: bottom - depth, right: left + width, bottom }
+  for piece in plan.pieces.all { whole = whole.joined(scale.true_outline(piece).bounds()) }
   whole
 }

@@ -3,6 +3,7 @@ import json
 import test_tabs { BrowserTab, open_tab }
 import ../layout/helpers { at_one_to_forty }
 import ../set/piece { Piece }
+import ../set/plan { Plan }
 
 // Opens the page on a stage of 14.8 m by 8 m with these pieces, which A3 shows at 1:40.
 pub fn open_with(pieces: [Piece]) -> BrowserTab {
@@ -10,4 +11,10 @@ pub fn open_with(pieces: [Piece]) -> BrowserTab {
   tab.store(:local, "plan", json.encode(at_one_to_forty(pieces)))
   tab.reload()
   tab
+}
+
+pub fn saved(tab: BrowserTab) -> Plan { json.decode<Plan>(tab.stored(:local, "plan") else "") }
+
+pub fn saved_places(tab: BrowserTab) -> List<(Int, Int)> {
+  saved(tab).pieces.all.map(piece => (piece.x, piece.y))
 }

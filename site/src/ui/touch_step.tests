@@ -1,15 +1,24 @@
-import test_tabs { css, open_tab, role }
+import test_tabs { BrowserTab, css, open_tab, role }
 import ../layout/helpers { sized }
+import ../set/piece { Piece }
 import ./driver { open_with }
 
 with test_tabs
 
+fn check_spacing(pieces: [Piece]) -> BrowserTab {
+  tab = open_with(pieces)
+  tab.click("Check the spacing")
+  tab
+}
+
 test "the scale follows the paper, and is still there after a reload" {
   tab = open_tab("/")
+  tab.click("Open the touch plan")
   expect tab.attribute(role(:img, "The touch plan"), "viewBox") == "0 0 420 297"
   tab.type("Size", "A4")
   tab.type("Way round", "Portrait")
   tab.reload()
+  tab.click("Check the spacing")
   expect tab.attribute(role(:img, "The touch plan"), "viewBox") == "0 0 210 297"
 
   // That leaves 160 mm for a stage of 9 m.
@@ -17,7 +26,7 @@ test "the scale follows the paper, and is still there after a reload" {
 }
 
 test "it shows how far each piece was moved, and how much it was enlarged" {
-  tab = open_with([
+  tab = check_spacing([
     sized(:chair, 100, 100, 40, 40),
     sized(:chair, 140, 100, 40, 40),
     sized(:prop, 1200, 200, 12, 18),
@@ -49,7 +58,7 @@ test "it shows how far each piece was moved, and how much it was enlarged" {
 }
 
 test "what lacks space is listed, until the gap is small enough" {
-  tab = open_with([sized(:door, 300, 400, 90), sized(:window, 405, 400, 90)])
+  tab = check_spacing([sized(:door, 300, 400, 90), sized(:window, 405, 400, 90)])
   expect tab.texts(css(".problems span")) == ["Door and Window are only 3.7 mm apart."]
   expect tab.texts(css(".verdict")) == ["1 problem to check"]
   expect tab.count(css(".in-trouble")) == 2
@@ -59,7 +68,7 @@ test "what lacks space is listed, until the gap is small enough" {
 }
 
 test "a lamp in the very middle of a huge table gets both of its problems explained" {
-  tab = open_with([sized(:table, 400, 400, 400, 400), sized(:lamp, 400, 400, 40, 40)])
+  tab = check_spacing([sized(:table, 400, 400, 400, 400), sized(:lamp, 400, 400, 40, 40)])
   expect tab.texts(css(".problems span")) == [
     "Table and Lamp have the same center, so there's no way to part them.",
     "Lamp has no room for its label.",

@@ -1,24 +1,54 @@
 // The plan that's being worked on, which is saved in the browser at every change.
 import storage
+import widgets/toasts
 import ../layout/layout { Layout }
+import ../set/piece { Piece }
+import ../set/pieces { Refusal, most_pieces }
 import ../set/plan { Plan }
 import ../set/samples
 
 pub table Step | title: Str {
+  stage        | "Set the stage"
   touch        | "Check the spacing"
   master       | "Print the master"
 }
 
-pub var step = Step.touch
+pub var step = Step.stage
+
+var selected_id: Int? = none
 
 live store = storage.slot("plan", samples.morning_room())
 
 pub live plan = @store.value
 pub live layout = Layout.of(@plan)
+pub live selected: Piece? = if @selected_id is some(id) { @plan.pieces.find(id) } else { none }
 
 pub fn go_to(next: Step) { @step = next }
 
+pub fn select(id: Int?) { @selected_id = id }
+
 pub fn save(changed: Plan) { @store.set(changed) }
+
+pub fn update(piece: Piece) {
+  var changed = copy @plan
+  changed.pieces.update(piece) catch refusal { return explain(refusal) }
+  save(changed)
+}
+
+pub fn remove(id: Int) {
+  var changed = copy @plan
+  changed.pieces.remove(id)
+  save(changed)
+}
+
+pub fn refuse(reason: Str) { toasts.show(reason, kind: :error) }
+
+fn explain(refusal: Refusal) {
+  match refusal {
+    :full => refuse("A plan can have up to {most_pieces} pieces.")
+    :label_taken(by) => refuse("That label already stands for {by}.")
+  }
+}
 
 // Every file is named after the plan.
 pub fn download(contents: Str, ending: Str, content_type: Str) {

@@ -1,0 +1,78 @@
+import test_tabs { BrowserTab, css }
+import ../layout/helpers { sized }
+import ./driver { open_with, saved, saved_places }
+
+with test_tabs
+
+// Points at a spot that's given in centimeters from the left and the front.
+fn point(tab: BrowserTab, x: Int, y: Int) { tab.point_at(css("#stage"), F64(x * 10), F64(-y * 10)) }
+
+fn start_drag(tab: BrowserTab, from: (Int, Int), to: (Int, Int)) {
+  point(tab, from.0, from.1)
+  tab.pointer_down()
+  point(tab, to.0, to.1)
+}
+
+fn drawn_at(tab: BrowserTab) -> Text? { tab.attribute(css("#piece-1 > g"), "transform") }
+
+test "a piece follows the pointer, and is saved when it's let go" {
+  tab = open_with([Piece(:table, 300, 300)])
+  start_drag(tab, (310, 290), (510, 390))
+  expect drawn_at(tab) == "translate(5000 -4000) rotate(0)"
+  expect saved_places(tab) == [(300, 300)]
+  tab.pointer_up()
+  point(tab, 900, 100)
+  expect drawn_at(tab) == "translate(5000 -4000) rotate(0)"
+  expect saved_places(tab) == [(500, 400)]
+}
+
+test "Escape abandons a drag" {
+  tab = open_with([Piece(:table, 300, 300)])
+  start_drag(tab, (300, 300), (500, 400))
+  expect drawn_at(tab) == "translate(5000 -4000) rotate(0)"
+  tab.press("escape")
+  point(tab, 600, 400)
+  tab.pointer_up()
+  expect drawn_at(tab) == "translate(3000 -3000) rotate(0)"
+  expect saved_places(tab) == [(300, 300)]
+}
+
+test "the handles resize and turn the piece that's selected" {
+  tab = open_with([sized(:table, 300, 300, 200, 100)])
+  tab.click(css("#piece-1"))
+  start_drag(tab, (400, 250), (500, 150))
+  tab.pointer_up()
+  start_drag(tab, (350, 401), (700, 250))
+  tab.pointer_up()
+  table = saved(tab).pieces.all[0]
+  expect (table.x, table.y, table.width, table.depth, table.turn) == (350, 250, 300, 200, 900)
+}
+
+test "a click doesn't pull a door into a wall" {
+  tab = open_with([sized(:door, 300, 370, 90), sized(:wall, 300, 400, 400)])
+  tab.click(css("#piece-1"))
+  expect saved_places(tab)[0] == (300, 370)
+}
+
+test "the keys move a piece, and remove it" {
+  tab = open_with([Piece(:table, 300, 300), Piece(:chair, 600, 300)])
+  tab.click(css("#piece-1"))
+  for key in ["up", "up", "right", "shift+left", "shift+down"] { tab.press(key) }
+  expect saved_places(tab) == [(304, 309), (600, 300)]
+  tab.press("delete")
+  tab.press("delete")
+  expect saved_places(tab) == [(600, 300)]
+}
+
+test "a second finger doesn't take over a drag, and a canceled touch changes nothing" {
+  tab = open_with([Piece(:table, 300, 300), Piece(:table, 900, 300)])
+  tab.finger_down(css("#stage"), 3000.0, -3000.0)
+  tab.finger_move(css("#stage"), 5000.0, -4000.0)
+  tab.finger_down(css("#stage"), 9000.0, -3000.0, finger: 2)
+  tab.finger_move(css("#stage"), 9000.0, -6000.0, finger: 2)
+  tab.finger_up(finger: 2)
+  expect drawn_at(tab) == "translate(5000 -4000) rotate(0)"
+  tab.cancel_touch()
+  expect drawn_at(tab) == "translate(3000 -3000) rotate(0)"
+  expect saved_places(tab) == [(300, 300), (900, 300)]
+}
