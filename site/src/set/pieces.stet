@@ -56,9 +56,13 @@ pub fn Pieces.remove(edit self, id: Int) {
 
 // The piece as it would be under a new name, with a label to suit.
 pub fn Pieces.renamed(self, piece: Piece, name: Name) -> Piece {
-  if piece.is_label_chosen or name == piece.name { return Piece { ..piece, name } }
+  named = Piece { ..piece, name }
+  if piece.is_label_chosen or name == piece.name { named } else { @relabeled(named) }
+}
+
+pub fn Pieces.relabeled(self, piece: Piece) -> Piece {
   taken = @all.filter(other => other.id != piece.id).map(other => other.label)
-  Piece { ..piece, name, label: labels.suggest(name, taken) }
+  Piece { ..piece, label: labels.suggest(piece.name, taken), is_label_chosen: false }
 }
 
 fn Pieces.unused_id(self) -> Int {

@@ -22,3 +22,5 @@ h2 { margin: 0; font-size: 1.2rem }
   font-size: 0.9rem;
   overflow-wrap: anywhere;
 }
+
+.problems button { flex: none }

@@ -20,7 +20,15 @@ pub view Problems() {
     if not work.layout.problems.is_empty() {
       <ul class="problems" tabindex="0" aria-label="Problems">
         for i, problem in work.layout.problems key i {
-          <li><span>{report.explain(problem, work.layout)}</span></li>
+          <li>
+            <span>{report.explain(problem, work.layout)}</span>
+            if report.involved(problem).last() is some(index) {
+              piece = work.layout.figures[index].piece
+              <button class="link" aria-label="Edit {piece.name}" on.click={work.inspect(piece.id)}>
+                "Edit"
+              </button>
+            }
+          </li>
         }
       </ul>
       <p class="hint">

@@ -10,3 +10,15 @@
 }
 
 .preview :global(.paper) { max-height: 14rem }
+
+.kinds { --ground: transparent; display: flex; flex-wrap: wrap; margin-block: -0.4rem }
+.kinds button { flex: 1 0 auto; flex-direction: column; gap: 0.2rem; height: auto; padding: 0.4rem 0.2rem; font-size: 0.72rem }
+.kinds svg { width: 2.3rem; height: 1.4rem }
+
+@media (max-width: 1200px) {
+  .kinds { display: grid; grid-template-columns: repeat(9, 1fr) }
+}
+
+@media (max-width: 600px) {
+  .kinds { grid-template-columns: repeat(6, 1fr) }
+}

@@ -6,6 +6,7 @@ import ../set/piece { Piece }
 import ../set/pieces { Refusal, most_pieces }
 import ../set/plan { Plan }
 import ../set/samples
+import ../set/vacancy
 
 pub table Step | title: Str {
   stage        | "Set the stage"
@@ -28,6 +29,19 @@ pub fn go_to(next: Step) { @step = next }
 pub fn select(id: Int?) { @selected_id = id }
 
 pub fn save(changed: Plan) { @store.set(changed) }
+
+// Puts a piece that's like `model` on a free part of the stage, ready to be moved by the keys.
+pub fn add(model: Piece) {
+  var changed = copy @plan
+  id = changed.pieces.add(vacancy.put_down(model, @plan)) catch refusal { return explain(refusal) }
+  save(changed)
+  inspect(id)
+}
+
+pub fn inspect(id: Int) {
+  (@step, @selected_id) = (:stage, id)
+  Window.focus("piece-{id}")
+}
 
 pub fn update(piece: Piece) {
   var changed = copy @plan

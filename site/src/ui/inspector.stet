@@ -1,0 +1,135 @@
+// Fields for the exact measurements of the selected piece, or else of the stage.
+import icons { Icon }
+import unicode
+import ../set/labels { Label }
+import ../set/piece { Name, Piece, longest }
+import ../set/plan { Plan }
+import ./work
+
+type Meters = Decimal(2)
+type Degrees = Decimal(1)
+
+pub view Inspector() {
+  <section>
+    <select
+      aria-label="What to measure"
+      class="subject"
+      value={work.selected?.id}
+      on.change={work.select(value)}
+    >
+      <option value="">"The stage"</option>
+      for piece in work.plan.pieces.all { <option value="{piece.id}">{piece.name}</option> }
+    </select>
+    if work.selected is some(piece) {
+      <PieceFields key={piece.id} piece={piece}/>
+    } else {
+      <StageFields/>
+    }
+  </section>
+}
+
+view StageFields() {
+  <NameField
+    label="Title"
+    name={work.plan.title}
+    on.enter={work.save(Plan { ..work.plan, title: value })}
+  />
+  <div class="pair">
+    <LengthField
+      label="Stage width"
+      cm={work.plan.stage_width}
+      least={100}
+      on.enter={work.save(Plan { ..work.plan, stage_width: value })}
+    />
+    <LengthField
+      label="Stage depth"
+      cm={work.plan.stage_depth}
+      least={100}
+      on.enter={work.save(Plan { ..work.plan, stage_depth: value })}
+    />
+  </div>
+  <p class="hint">
+    "Left and right are as the audience sees them. Select a piece to name it, and to type in its measurements."
+  </p>
+}
+
+view PieceFields(piece: Piece) {
+  fn set_label(typed: Str) {
+    if typed.is_blank() { return work.update(work.plan.pieces.relabeled(piece)) }
+    label = Label.of(unicode.lower(typed.trim()))
+      else return work.refuse("A label is two or three letters, from a to z.")
+    work.update(Piece { ..piece, label, is_label_chosen: true })
+  }
+
+  <NameField
+    label="Name in the key"
+    name={piece.name}
+    on.enter={work.update(work.plan.pieces.renamed(piece, value))}
+  />
+  <div class="pair">
+    <label>
+      "Braille label"
+      <input autocapitalize="none" value={piece.label[..]} on.change={set_label(value)}/>
+    </label>
+    <label>
+      "Turn (°)"
+      <input
+        value={Degrees.units(piece.turn)}
+        on.change={work.update(Piece { ..piece, turn: value.units.floor_mod(3600) })}
+      />
+    </label>
+    <LengthField
+      label="Center from left"
+      cm={piece.x}
+      least={0}
+      on.enter={work.update(Piece { ..piece, x: value })}
+    />
+    <LengthField
+      label="Center from front"
+      cm={piece.y}
+      least={0}
+      on.enter={work.update(Piece { ..piece, y: value })}
+    />
+    <LengthField
+      label={if piece.kind.role == :line { "Length" } else { "Width" }}
+      cm={piece.width}
+      least={1}
+      on.enter={work.update(Piece { ..piece, width: value })}
+    />
+    if piece.kind.role.has_depth {
+      <LengthField
+        label="Depth"
+        cm={piece.depth}
+        least={1}
+        on.enter={work.update(Piece { ..piece, depth: value })}
+      />
+    }
+  </div>
+  <div class="pair">
+    <button on.click={work.add(piece)}><Icon name={icons.copy_plus}/>"Duplicate"</button>
+    <button on.click={work.remove(piece.id)}><Icon name={icons.trash}/>"Remove"</button>
+  </div>
+}
+
+view NameField(label: Str, name: Str, on.enter: Name) {
+  fn enter(typed: Str) {
+    on.enter(
+      Name.of(unicode.trim(typed))
+        else return work.refuse("{label} has to have 1 to 60 characters.")
+    )
+  }
+
+  <label>{label} <input value={name} on.change={enter(value)}/></label>
+}
+
+// It's typed in meters, and sent in centimeters.
+view LengthField(label: Str, cm: Int, least: Int, on.enter: Int) {
+  fn enter(typed: Meters) {
+    if least <= typed.units <= longest { return on.enter(typed.units) }
+    work.refuse("{label} has to be from {Meters.units(least)} to {longest / 100} m.")
+  }
+
+  <label>
+    "{label} (m)" <input inputmode="decimal" value={Meters.units(cm)} on.change={enter(value)}/>
+  </label>
+}

@@ -1,0 +1,100 @@
+import test_tabs { BrowserTab, css }
+import ../layout/helpers { sized }
+import ./driver { open_with, saved, saved_places }
+
+with test_tabs
+
+fn enter(tab: BrowserTab, field: Str, text: Str) {
+  tab.type(field, text)
+  tab.press("enter")
+}
+
+test "a piece is added, named and measured" {
+  tab = open_with([])
+  tab.click("Add table")
+  enter(tab, "Name in the key", " Writing desk ")
+  enter(tab, "Center from left (m)", "2.5")
+  enter(tab, "Center from front (m)", "1.25")
+  enter(tab, "Width (m)", "1")
+  enter(tab, "Depth (m)", "0.6")
+  enter(tab, "Turn (°)", "-22.5")
+  expect saved(tab).pieces.all == [
+    Piece {
+      ..sized(:table, 250, 125, 100, 60, turn: 3375),
+      id: 1,
+      name: "Writing desk",
+      label: "wd",
+    },
+  ]
+  expect tab.attribute(css("#piece-1 > g"), "transform") == "translate(2500 -1250) rotate(337.5)"
+  expect ["width", "height"].map(side => tab.attribute(css("#piece-1 .body"), side) else "")
+    == ["1000", "600"]
+}
+
+test "a new piece can be moved by the keys at once, and duplicated" {
+  tab = open_with([])
+  tab.click("Add chair")
+  tab.press("right")
+  tab.click("Duplicate")
+  expect tab.value("Name in the key") == "Chair 2"
+  expect saved_places(tab) == [(745, 400), (650, 400)]
+  tab.click("Remove")
+  expect saved_places(tab) == [(745, 400)]
+}
+
+test "an entry that can't be used is explained, and the field goes back" {
+  tab = open_with([Piece(:table, 300, 300), Piece(:chair, 600, 300)])
+  before = saved(tab)
+  tab.type("What to measure", "Chair")
+  for (field, typed, kept, message) in [
+    ("Braille label", "TB", "ch", "That label already stands for Table."),
+    ("Braille label", "c2", "ch", "A label is two or three letters, from a to z."),
+    ("Name in the key", "  ", "Chair", "Name in the key has to have 1 to 60 characters."),
+    ("Width (m)", "0", "0.45", "Width has to be from 0.01 to 50 m."),
+    ("Depth (m)", "120", "0.45", "Depth has to be from 0.01 to 50 m."),
+  ] {
+    enter(tab, field, typed)
+    expect tab.is_visible(message) and tab.value(field) == kept
+  }
+
+  expect saved(tab) == before
+}
+
+test "a chosen label outlasts a new name, until it's cleared" {
+  tab = open_with([Piece(:chair, 600, 300)])
+  tab.click(css("#piece-1"))
+  enter(tab, "Braille label", "KIN")
+  enter(tab, "Name in the key", "Throne")
+  expect tab.value("Braille label") == "kin"
+  enter(tab, "Braille label", "")
+  expect tab.value("Braille label") == "th"
+}
+
+test "a name that's left half typed goes to its own piece, and not the next one clicked" {
+  tab = open_with([Piece(:table, 300, 300), Piece(:chair, 600, 300)])
+  tab.click(css("#piece-1"))
+  tab.type("Name in the key", "Altar")
+  tab.click(css("#piece-2"))
+  expect saved(tab).pieces.all.map(piece => piece.name) == ["Altar", "Chair"]
+  expect tab.value("Name in the key") == "Chair"
+}
+
+test "a smaller stage leaves the pieces where they were measured" {
+  tab = open_with([Piece(:table, 1200, 700)])
+  enter(tab, "Title", "Endgame")
+  enter(tab, "Stage width (m)", "6")
+  enter(tab, "Stage depth (m)", "4")
+  plan = saved(tab)
+  expect (plan.title, plan.stage_width, plan.stage_depth) == ("Endgame", 600, 400)
+  expect saved_places(tab) == [(1200, 700)]
+  expect tab.texts(css(".verdict")) == ["Everything has room"]
+}
+
+test "a problem leads to its piece, where it can be put right" {
+  tab = open_with([sized(:door, 300, 400, 90), sized(:window, 405, 400, 90)])
+  tab.click("Check the spacing")
+  tab.click("Edit Window")
+  expect tab.texts(css(".verdict")) == ["1 problem to check"]
+  tab.press("right")
+  expect tab.texts(css(".verdict")) == ["Everything has room"]
+}
