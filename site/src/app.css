@@ -12,6 +12,8 @@ h1 { font-size: 1.35rem; margin: 0; white-space: nowrap }
 hgroup p { margin: 0; font-size: 0.78rem; color: var(--muted-foreground) }
 header :global([role=tablist]) { margin-inline: auto; border: 0; box-shadow: none }
 
+.toolbar { display: flex; gap: 0.25rem }
+
 .step-number {
   display: inline-grid;
   place-items: center;

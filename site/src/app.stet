@@ -1,12 +1,33 @@
+import icons { Icon }
+import widgets/shortcuts { Command }
 import widgets/tabs
 import widgets/toasts
+import widgets/tooltips
 import ./ui/master_step { MasterStep }
 import ./ui/stage_step { StageStep }
 import ./ui/touch_step { TouchStep }
 import ./ui/work { Step }
 
+type Shortcut = undo | redo
+
+const commands = [
+  Command { id: Shortcut.undo, label: "Undo", keys: "mod+z" },
+  Command { id: Shortcut.redo, label: "Redo", keys: "mod+shift+z" },
+  Command { id: Shortcut.redo, label: "Redo", keys: "mod+y" },
+]
+
 view Page() {
-  <div class="app">
+  var listener = shortcuts.Listener()
+
+  fn press(key: KeyEvent) {
+    shortcut = @listener.press(key, commands) else return
+    match shortcut {
+      :undo => work.undo_change()
+      :redo => work.redo_change()
+    }
+  }
+
+  <div on.keydown={press(event)}>
     <header>
       <hgroup>
         <h1>"Touchable Stage Plan"</h1>
@@ -23,6 +44,7 @@ view Page() {
           <span class="step-number" aria-hidden="true">"{Int(step) + 1}"</span> {step.title}
         }
       </tabs.Tabs>
+      <Toolbar/>
     </header>
     <main>
       <tabs.Panel id="steps">
@@ -34,5 +56,29 @@ view Page() {
       </tabs.Panel>
     </main>
     <toasts.ToastList/>
+    <tooltips.Tooltips/>
+  </div>
+}
+
+view Toolbar() {
+  <div class="toolbar">
+    <button
+      class="ghost icon"
+      aria-label="Undo"
+      data-tip="Undo"
+      disabled={not work.can_undo}
+      on.click={work.undo_change()}
+    >
+      <Icon name={icons.undo_2}/>
+    </button>
+    <button
+      class="ghost icon"
+      aria-label="Redo"
+      data-tip="Redo"
+      disabled={not work.can_redo}
+      on.click={work.redo_change()}
+    >
+      <Icon name={icons.redo_2}/>
+    </button>
   </div>
 }

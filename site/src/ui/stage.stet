@@ -10,7 +10,7 @@ const meter = 1000
 
 // `offset` is none until the pointer has gone far enough for this not to be a click.
 data Drag {
-  piece_id: Int,
+  piece: Piece,
   grip: Grip,
   pointer_id: Int,
   from_x: F64,
@@ -26,10 +26,8 @@ pub view Stage() {
   live window = @extent.grown(48 * @pixel)
 
   // The plan doesn't change until a drag ends, so one that's abandoned leaves nothing behind.
-  live held: Piece? = if @drag is some(drag)
-      and drag.offset is some(offset)
-      and work.plan.pieces.find(drag.piece_id) is some(piece) {
-    dragging.dragged(piece, drag.grip, offset, work.plan)
+  live held: Piece? = if @drag is some(drag) and drag.offset is some(offset) {
+    dragging.dragged(drag.piece, drag.grip, offset, work.plan)
   } else {
     none
   }
@@ -39,11 +37,18 @@ pub view Stage() {
     .sorted_by(piece => (piece.kind.role.layer, -piece.width * piece.depth))
     .map(piece => if @held is some(held) and held.id == piece.id { held } else { piece })
 
+  // Undo or another tab can take a piece away in mid-drag, and then its release is never heard.
+  task abandon_stale_drag {
+    run while @drag is some(drag) and work.selected != drag.piece
+
+    @drag = none
+  }
+
   fn pick_up(piece_id: Int, grip: Grip, pointer: PointerEvent) {
     if pointer.button != 0 or @held is not none { return }
     work.select(piece_id)
     @drag = Drag {
-      piece_id,
+      piece: work.selected else return,
       grip,
       pointer_id: pointer.id,
       from_x: pointer.client_x,
@@ -63,7 +68,7 @@ pub view Stage() {
     current = @drag else return
     if pointer.id != current.pointer_id { return }
     if @held is some(piece) { work.update(piece) }
-    Window.focus("piece-{current.piece_id}")
+    Window.focus("piece-{current.piece.id}")
     @drag = none
   }
 
@@ -108,9 +113,10 @@ pub view Stage() {
     <g aria-hidden="true">
       for piece in @pieces { <NameTag piece={piece} pixel={@pixel}/> }
     </g>
-    if @pieces.first_where(it => work.selected?.id == it.id) is some(piece) {
+    if work.selected is some(piece) {
       for i, grip in grips(piece, @pixel) key i {
-        point = grip_point(piece, grip)
+        if @held is not none and @drag?.grip != grip { continue }
+        point = grip_point(@held else piece, grip)
         <circle
           class="grip"
           class.knob={grip is :knob(_)}

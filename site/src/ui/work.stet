@@ -1,5 +1,6 @@
 // The plan that's being worked on, which is saved in the browser at every change.
 import storage
+import extra/undo { History }
 import widgets/toasts
 import ../layout/layout { Layout }
 import ../set/piece { Piece }
@@ -17,18 +18,37 @@ pub table Step | title: Str {
 pub var step = Step.stage
 
 var selected_id: Int? = none
+var history = History<Plan>.new(max_steps: 200)
 
-live store = storage.slot("plan", samples.morning_room())
+// After another tab has changed the plan, Undo here would erase its work.
+live store = storage.slot("plan", samples.morning_room(), on.outside_change: @history.clear())
 
 pub live plan = @store.value
 pub live layout = Layout.of(@plan)
+pub live can_undo = @history.can_undo()
+pub live can_redo = @history.can_redo()
 pub live selected: Piece? = if @selected_id is some(id) { @plan.pieces.find(id) } else { none }
 
 pub fn go_to(next: Step) { @step = next }
 
 pub fn select(id: Int?) { @selected_id = id }
 
-pub fn save(changed: Plan) { @store.set(changed) }
+// Each save that changes something is one step for Undo.
+pub fn save(changed: Plan) {
+  if changed == @plan { return }
+  @history.record(@plan)
+  @store.set(changed)
+}
+
+pub fn undo_change() {
+  var earlier = copy @plan
+  if @history.undo(edit earlier) { @store.set(earlier) }
+}
+
+pub fn redo_change() {
+  var later = copy @plan
+  if @history.redo(edit later) { @store.set(later) }
+}
 
 // Puts a piece that's like `model` on a free part of the stage, ready to be moved by the keys.
 pub fn add(model: Piece) {
