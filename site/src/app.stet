@@ -4,6 +4,7 @@ import widgets/tabs
 import widgets/toasts
 import widgets/tooltips
 import ./ui/master_step { MasterStep }
+import ./ui/plan_menu { PlanMenu }
 import ./ui/stage_step { StageStep }
 import ./ui/touch_step { TouchStep }
 import ./ui/work { Step }
@@ -47,6 +48,11 @@ view Page() {
       <Toolbar/>
     </header>
     <main>
+      if work.is_unreadable {
+        <p class="alert warning" role="alert">
+          "The plan that was saved in this browser couldn't be read, so this is a sample."
+        </p>
+      }
       <tabs.Panel id="steps">
         match work.step {
           :stage => <StageStep/>
@@ -80,5 +86,6 @@ view Toolbar() {
     >
       <Icon name={icons.redo_2}/>
     </button>
+    <PlanMenu/>
   </div>
 }

@@ -24,6 +24,7 @@ var history = History<Plan>.new(max_steps: 200)
 live store = storage.slot("plan", samples.morning_room(), on.outside_change: @history.clear())
 
 pub live plan = @store.value
+pub live is_unreadable = @store.is_unreadable
 pub live layout = Layout.of(@plan)
 pub live can_undo = @history.can_undo()
 pub live can_redo = @history.can_redo()

@@ -1,0 +1,53 @@
+// Starting another plan, and keeping plans in files.
+import icons { Icon }
+import json
+import uploads
+import widgets/menus
+import widgets/toasts
+import ../set/plan { Plan }
+import ../set/samples
+import ./work
+
+pub view PlanMenu() {
+  <menus.Menu class="ghost">
+    view label() { <Icon name={icons.file_plus}/> "New" }
+    <menus.MenuItem on.click={start(Plan())}>"Empty stage"</menus.MenuItem>
+    <menus.MenuItem on.click={start(samples.morning_room())}>
+      "Sample: a morning room"
+    </menus.MenuItem>
+    <menus.MenuItem on.click={start(samples.garret())}>"Sample: a garret"</menus.MenuItem>
+  </menus.Menu>
+  <uploads.FileButton
+    class="ghost"
+    accept=".json"
+    multiple={false}
+    on.files={for file in value { open(file) }}
+  >
+    <Icon name={icons.folder_open}/>"Open"
+  </uploads.FileButton>
+  <button
+    class="ghost"
+    data-tip="Save this plan as a file"
+    on.click={work.download(json.encode(work.plan), ".json", "application/json")}
+  >
+    <Icon name={icons.save}/>"Save"
+  </button>
+}
+
+fn start(plan: Plan) {
+  work.select(none)
+  work.go_to(:stage)
+  if plan == work.plan { return }
+  work.save(plan)
+  toasts.show("Opened “{plan.title}”. Undo brings back the plan that you had.")
+}
+
+action open(file: File) {
+  queue if running
+
+  text = await Files.read_text(file) else return work.refuse("That file couldn't be read as text.")
+  start(
+    json.try_decode<Plan>(text)
+      else return work.refuse("That file isn't a plan that this page saved.")
+  )
+}

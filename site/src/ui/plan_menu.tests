@@ -1,0 +1,49 @@
+import test_tabs { BrowserTab, becomes_true, css }
+import ../set/piece { Piece }
+import ./driver { open_with, saved }
+
+with test_tabs
+
+fn choose(tab: BrowserTab, name: Str, contents: Str) {
+  tab.add_file(name, "application/json", contents)
+  tab.type(css("input[type=file]"), name)
+}
+
+test "a plan that's saved to a file can be opened again, more than once" {
+  tab = open_with([Piece(:table, 300, 300), Piece(:chair, 600, 300)])
+  original = saved(tab)
+  tab.click("Save")
+  for _ in 0..2 {
+    tab.click("New")
+    tab.click("Empty stage")
+    expect tab.texts(css(".verdict")) == ["The stage is empty"]
+    choose(tab, "plan.json", tab.downloads()[0].text())
+    expect saved(tab) == original
+  }
+}
+
+test "Undo brings back the plan that a sample replaced" {
+  tab = open_with([Piece(:table, 300, 300)])
+  original = saved(tab)
+  tab.click("New")
+  tab.click("Sample: a garret")
+  expect tab.value("Title") == "La bohème, the garret"
+  tab.click("Undo")
+  expect saved(tab) == original
+}
+
+test "a file in which two pieces share a label is refused" {
+  tab = open_with([Piece(:table, 300, 300), Piece(:chair, 600, 300)])
+  original = saved(tab)
+  choose(tab, "edited.json", json.encode(original).replace(`"ch"`, `"tb"`))
+  expect becomes_true(5s, () => tab.is_visible("That file isn't a plan that this page saved."))
+  expect saved(tab) == original
+}
+
+test "the page says so if the browser's saved plan is damaged" {
+  tab = open_with([])
+  expect tab.count(css("main .alert")) == 0
+  tab.store(:local, "plan", "[")
+  tab.reload()
+  expect tab.has_text(css("main .alert"), "couldn't be read")
+}
