@@ -12,10 +12,10 @@ pub const sample_depth = 10 * mm
 
 pub fn draw(figure: Figure) -> List<Mark> {
   shape = figure.outline()
-  cleared = Mark.fill(shape.corners, :white)
+  cleared = Mark.fill(Shape.box(figure.pose, figure.width, figure.depth).corners, :white)
   match figure.piece.kind {
     :wall => [:stroke(shape.corners, figure.depth)]
-    :curtain => [zigzag(figure)]
+    :curtain => [cleared, zigzag(figure)]
     :edge => dashes(shape.corners[0], shape.corners[1], 9 * mm, 4 * mm, figure.depth)
     :door => [cleared] + arms(figure, 1500)
     :window => [cleared, border(figure)]
@@ -70,9 +70,9 @@ fn broken_border(figure: Figure, dash: Int, space: Int) -> List<Mark> {
     .flat_map(side => dashes(side.corners[0], side.corners[1], dash, space, outline_thickness))
 }
 
-// A small prop comes out solid. A large one is left hollow, since wide areas of black blister.
+// A prop is heavy but never solid, since a wide area of black blisters when it's heated.
 fn thick_border(figure: Figure) -> List<Mark> {
-  (whole, thickness) = (area(figure), smallest_symbol / 2 + mm)
+  (whole, thickness) = (area(figure), smallest_symbol / 3)
   front = bar(figure, Rect { ..whole, top: whole.bottom - thickness })
   [back(figure, thickness), front] + arms(figure, thickness)
 }
