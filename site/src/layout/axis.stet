@@ -24,12 +24,15 @@ pub proof fn keeps_order(axis: Axis, i: Size, j: Size) {
   claim (axis.slots[i].truth < axis.slots[j].truth) == (axis.slots[i].at < axis.slots[j].at)
 }
 
-// The slots have to start true to scale. At least a quarter of each distance is then kept.
+// At least a quarter of each true distance is kept.
+pub fn least_lead(per_cm: Int) -> Int { per_cm.ceil_div(4) }
+
+// The slots have to start true to scale.
 pub fn Axis.new(take slots: List<Slot>, origin: Int, per_cm: Int) -> Axis {
   require per_cm >= 1 and slots.all(slot => slot.at == origin + slot.truth * per_cm)
   claim result.slots == slots
 
-  Axis { slots, lead: per_cm.ceil_div(4) }
+  Axis { slots, lead: least_lead(per_cm) }
 }
 
 // Moves a piece by `distance`, and carries along any others that it would come too near to passing.

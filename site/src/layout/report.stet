@@ -1,7 +1,9 @@
 // What the layout changed and what it couldn't do, in words for the describer.
 import fields
 import ../geometry { Point, mm }
+import ../set/piece { Piece }
 import ./crowding { Crowding }
+import ./holds
 import ./layout { Layout, Problem }
 
 // `moved` is in micrometers on the paper, and `moved_on_stage` in centimeters.
@@ -58,7 +60,7 @@ pub fn verdict(layout: Layout) -> Text {
 
 pub fn explain(problem: Problem, layout: Layout) -> Text {
   match problem {
-    :crowded(pair) => explain_crowding(pair, layout)
+    :crowded(pair) => explain_crowding(pair, layout) + explain_hold(pair, layout)
     :unlabeled(i) => "{layout.figures[i].piece.name} has no room for its label."
     :outside(i) => "{layout.figures[i].piece.name} runs over the edge of the drawing."
     :long_title => "Only “{layout.heading}” fits above the drawing. The key has the whole title."
@@ -77,6 +79,25 @@ fn explain_crowding(pair: Crowding, layout: Layout) -> Text {
 
   // This rounds down, so that a gap that's just short never reads as enough.
   "{both} are only {millimeters(pair.gap / 100 * 100)} apart."
+}
+
+fn explain_hold(pair: Crowding, layout: Layout) -> Text {
+  for (mover, other) in [(pair.second, pair.first), (pair.first, pair.second)] {
+    name = layout.figures[mover].piece.name
+    hold = holds.find(layout.figures[mover], layout.figures[other], layout) else continue
+    return match hold {
+      :level_with(fixed) => " {name} has to stay in line with the center of {fixed}."
+      :short_of(fixed) => " {name} can't pass the center of {fixed}."
+    }
+  }
+
+  ""
+}
+
+// The piece to change to mend a problem. Furniture is easier to move than a wall.
+pub fn piece_to_edit(problem: Problem, layout: Layout) -> Piece? {
+  pieces = involved(problem).map(i => layout.figures[i].piece)
+  pieces.last_where(piece => piece.is_movable()) else try pieces.last()
 }
 
 // The positions of the figures that a problem is about.

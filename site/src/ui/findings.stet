@@ -22,8 +22,7 @@ pub view Problems() {
         for i, problem in work.layout.problems key i {
           <li>
             <span>{report.explain(problem, work.layout)}</span>
-            if report.involved(problem).last() is some(index) {
-              piece = work.layout.figures[index].piece
+            if report.piece_to_edit(problem, work.layout) is some(piece) {
               <button class="link" aria-label="Edit {piece.name}" on.click={work.inspect(piece.id)}>
                 "Edit"
               </button>
@@ -32,7 +31,7 @@ pub view Problems() {
         }
       </ul>
       <p class="hint">
-        "For more room, try larger paper or a smaller gap, or leave out what the play doesn't need."
+        "For more room, try larger paper or a smaller gap, nudge a piece, or leave out what the play doesn't need."
       </p>
     }
   </section>
