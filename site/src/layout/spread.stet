@@ -10,6 +10,10 @@ import ./pushes
 
 const most_rounds = 60
 
+// A heap of furniture has thousands of crowded pairs, and every round for all of them takes
+// seconds.
+const most_pushes = 8000
+
 // Each push goes a little too far, or a row of chairs would only ever get nearer to having room.
 const overshoot = 200
 
@@ -17,7 +21,7 @@ pub fn spread(pieces: [Piece], scale: Scale, field: Rect, gap: Int) -> List<Figu
   claim keeps_order(result, pieces)
 
   var arrangement = Arrangement(pieces, scale, field)
-  var best = arrangement.figures(), least_trouble: (Int, Int)? = none
+  var best = arrangement.figures(), least_trouble: (Int, Int)? = none, pushes_left = most_pushes
   for _ in 0..most_rounds {
     figures = arrangement.figures()
     crowded = crowding.find(figures, scale, gap)
@@ -26,7 +30,8 @@ pub fn spread(pieces: [Piece], scale: Scale, field: Rect, gap: Int) -> List<Figu
       (best, least_trouble) = (figures, trouble)
     }
 
-    if not ease_all(edit arrangement, crowded, gap) { break }
+    if pushes_left <= 0 or not ease_all(edit arrangement, crowded, gap) { break }
+    pushes_left -= crowded.size
   }
 
   best
