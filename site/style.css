@@ -21,6 +21,9 @@ aside section + section { border-top: 1px solid var(--border); padding-top: 1rem
 .workspace { display: grid; grid-template-columns: minmax(0, 1fr) 19.5rem; gap: 1.5rem; align-items: start }
 .workspace > * { display: grid; grid-template-columns: minmax(0, 1fr); gap: 1rem }
 
+/* On the right, a toast would cover the fields that it's about. */
+.toasts { --toasts-inset: auto auto 1rem 1rem }
+
 .pair { display: grid; grid-template-columns: repeat(2, minmax(0, 1fr)); gap: 0.6rem }
 .pair :is(input, select) { width: 100%; min-width: 0 }
 .hint { color: var(--muted-foreground); font-size: 0.85rem; margin: 0 }

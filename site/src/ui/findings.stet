@@ -43,7 +43,7 @@ pub view Changes() {
     data_table.column("label", "Label"),
     data_table.column("moved", "Moved on paper", numeric: true),
     data_table.column("moved_on_stage", "As if on stage", numeric: true),
-    data_table.column("direction", "Which way"),
+    data_table.column("direction", "Which way", width: 190),
     data_table.column("enlargement", "Enlarged", numeric: true),
   ]
   live table = data_table.table(

@@ -4,11 +4,21 @@ import ../layout/layout { Layout }
 import ../layout/report
 import ../print/svg { in_mm, points }
 
-// Where each changed piece really is, and a glow round each one that has a problem.
+// Where each changed piece really is, a line along its move, and a glow round each one that has a
+// problem.
 pub view Underlay(layout: Layout) {
   for figure in layout.figures key figure.piece.id {
     if figure.pose.center != figure.home or figure.enlargement(layout.scale) > 1.0 {
       <g class="true-place"><Blot shape={layout.scale.true_outline(figure.piece)}/></g>
+    }
+    if figure.pose.center != figure.home {
+      <polyline class="move" points={points([figure.home, figure.pose.center])}/>
+      <circle
+        class="move-end"
+        cx={in_mm(figure.pose.center.x)}
+        cy={in_mm(figure.pose.center.y)}
+        r="1"
+      />
     }
   }
   for i in Set.of(layout.problems.flat_map(report.involved)) {
@@ -20,18 +30,9 @@ pub view Underlay(layout: Layout) {
   }
 }
 
-// Each move as a line from the true center, and each label in print.
+// Each label in print.
 pub view Overlay(layout: Layout) {
   for i, figure in layout.figures key figure.piece.id {
-    if figure.pose.center != figure.home {
-      <polyline class="move" points={points([figure.home, figure.pose.center])}/>
-      <circle
-        class="move-end"
-        cx={in_mm(figure.pose.center.x)}
-        cy={in_mm(figure.pose.center.y)}
-        r="1"
-      />
-    }
     if layout.tags[i] is some(tag) {
       <text x={in_mm(tag.box.center().x)} y={in_mm(baseline(tag.box, figure.pose.center))}>
         {figure.piece.label}

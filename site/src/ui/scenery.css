@@ -19,5 +19,15 @@ path { fill: none }
 .is-edge .body { fill: none; stroke: none }
 .is-edge path { stroke: #ece5d6; stroke-width: 3px; stroke-dasharray: 14 8 }
 
-text { fill: #e9e2d6; text-anchor: middle; dominant-baseline: central; pointer-events: none }
-.on-piece text { fill: #261d17; font-weight: 600 }
+text {
+  fill: #f3ede2;
+  stroke: #2a2423;
+  stroke-width: 0.25em;
+  stroke-linejoin: round;
+  paint-order: stroke;
+  text-anchor: middle;
+  dominant-baseline: central;
+  pointer-events: none;
+}
+
+.on-piece text { fill: #261d17; stroke: none; font-weight: 600 }

@@ -78,7 +78,7 @@ pub view Stage() {
     aria-label="The stage from above"
     tabindex="-1"
     viewBox="{@window.left} {@window.top} {@window.width()} {@window.height()}"
-    font-size={12 * @pixel}
+    font-size={13 * @pixel}
     style.--shape={F64(@window.width()) / F64(@window.height())}
     on.pointermove={follow(event)}
     on.pointerup={put_down(event)}
@@ -87,6 +87,7 @@ pub view Stage() {
   >
     <rect
       class="wings"
+      role="presentation"
       x={@window.left}
       y={@window.top}
       width="100%"
