@@ -34,3 +34,7 @@ main { max-width: 110rem; margin: auto; padding: 1.1rem 1.5rem 2rem }
   header :global([role=tab]) { font-size: 0.8rem }
   .step-number { display: none }
 }
+
+/* A browser scales a page to fit its paper, so the only braille that's printed is the PDF's. */
+@media screen { .printout-note { display: none } }
+@media print { main :global(svg.paper) { display: none } }

@@ -48,6 +48,9 @@ view Page() {
       <Toolbar/>
     </header>
     <main>
+      <p class="printout-note">
+        "The drawings are left out here, since their braille would be the wrong size. Print them from the PDF in step 3."
+      </p>
       if work.is_unreadable {
         <p class="alert warning" role="alert">
           "The plan that was saved in this browser couldn't be read, so this is a sample."

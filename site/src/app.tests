@@ -1,4 +1,4 @@
-import test_tabs { css, open_tab }
+import test_tabs { css, open_tab, role }
 import ./set/piece { Piece }
 import ./ui/driver { open_with, saved_places }
 
@@ -50,4 +50,21 @@ test "two tabs work on one plan, and neither can undo the other's change" {
 test "random clicking and typing breaks nothing" {
   set_time_limit(120s)
   open_tab("/").run_random_steps(80)
+}
+
+test "the browser's own printout has no braille of the wrong size" {
+  tab = open_tab("/")
+  tab.click("Print the master")
+  expect tab.is_visible(role(:img, "Plan")) and not tab.is_visible(css(".printout-note"))
+  tab.set_printing(true)
+  expect not tab.is_visible(role(:img, "Plan")) and tab.is_visible(css(".printout-note"))
+}
+
+test "every step fits a phone" {
+  tab = open_tab("/")
+  tab.resize(390, 800)
+  for step in Step.all {
+    tab.click(step.title)
+    expect not tab.overflows_horizontally(css("html"))
+  }
 }
