@@ -2,7 +2,6 @@ polygon { fill: currentColor; stroke: currentColor; stroke-linejoin: round; stro
 .true-place { color: var(--pencil); opacity: 0.22 }
 .in-trouble { color: var(--trouble); opacity: 0.3 }
 .move { stroke: var(--pencil); stroke-width: 0.7; stroke-linecap: round }
-.move-end { fill: var(--pencil); stroke: var(--swell-paper); stroke-width: 0.3 }
 
 text {
   font: 700 4.4px var(--font-sans);

@@ -13,12 +13,6 @@ pub view Underlay(layout: Layout) {
     }
     if figure.pose.center != figure.home {
       <polyline class="move" points={points([figure.home, figure.pose.center])}/>
-      <circle
-        class="move-end"
-        cx={in_mm(figure.pose.center.x)}
-        cy={in_mm(figure.pose.center.y)}
-        r="1"
-      />
     }
   }
   for i in Set.of(layout.problems.flat_map(report.involved)) {
