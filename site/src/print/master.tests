@@ -1,7 +1,7 @@
 import ../layout/helpers { Sketch, at_one_to_forty }
-import ../set/piece { Piece }
+import ../set/piece { Name, Piece }
 import ../set/plan { Plan }
-import ./reading { is_readable, lines_of }
+import ./reading { inked, is_readable, lines_of, spelled }
 
 test "the drawing has the title, the labels, the scale and the audience" {
   layout = Layout.of(at_one_to_forty([Piece(:table, 300, 300), Piece(:lamp, 600, 300)]))
@@ -37,4 +37,36 @@ test "a label is on the drawing once, unless it's listed" (sketch: Sketch) {
     expect lines.count(line => line == piece.label)
       == if layout.problems.has(:unlabeled(i)) { 0 } else { 1 }
   }
+}
+
+test "a label is nearest its own piece, or on a leader that touches it" (sketch: Sketch) {
+  layout = Layout.of(sketch.plan())
+  marks = drawing(layout).marks
+  for i, figure in layout.figures {
+    label = marks.first_where(
+      it => it is :braille(cells, _) and spelled(cells) == figure.piece.label
+    ) else continue
+    box = inked(label)[0]
+    if layout.tags[i]?.leader is some(line) {
+      expect marks.has(:stroke(line.corners, 400)) and figure.gap_to(line) <= 0
+    } else {
+      expect layout.figures.all(other => other == figure or figure.gap_to(box) < other.gap_to(box))
+    }
+  }
+}
+
+test "any title and name can be set in braille" (title: Name, name: Name) {
+  plan = Plan {
+    ..at_one_to_forty([Piece { ..Piece(:chair, 300, 300), name }]),
+    title,
+    paper: :a4,
+    is_landscape: false,
+  }
+
+  expect sheets(Layout.of(plan)).all(is_readable)
+}
+
+test "a title that has no braille at all leaves its line empty, and is listed" {
+  layout = Layout.of(Plan { ..Plan(), title: "★" })
+  expect lines_of(drawing(layout))[0] == "" and layout.problems == [:unwritable("★")]
 }

@@ -10,6 +10,7 @@ pub fn inked(mark: Mark) -> List<Shape> {
       List.filled_by(points.size - 1, i => Shape.line(points[i], points[i + 1], thickness))
     :fill(corners, :black) => [Shape { corners }]
     :fill(_, :white) => []
+    :braille(cells, _) if cells.is_empty() => []
     :braille(cells, at) => [
       Rect {
         left: at.x,
@@ -41,7 +42,7 @@ pub fn is_readable(sheet: Sheet) -> Bool {
   shapes = sheet.marks.map(inked)
   for i, mark in sheet.marks {
     if mark is not :braille(_, _) { continue }
-    box = shapes[i][0]
+    box = shapes[i].first() else continue
     area = box.bounds()
     if not page.holds(area) { return false }
     for j, others in shapes {

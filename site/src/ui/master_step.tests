@@ -39,3 +39,22 @@ test "the downloaded braille is the same size on every paper" {
     ]
   }
 }
+
+test "the screen has a label's dots where the file does" {
+  tab = open_with([Piece(:table, 300, 300)])
+  tab.click("Print the master")
+  tab.click("Download Plan as SVG")
+  file = tab.downloads()[0].text()
+
+  // The table's center is at 100, 173.5. Its label is dots 2, 3, 4 and 5, and then dots 1 and 2.
+  for (x, y) in [
+    (95.75, 173.5), (95.75, 176.0), (98.25, 171.0), (98.25, 173.5), (101.75, 171.0),
+    (101.75, 173.5),
+  ] {
+    expect tab.count(css("[aria-label=Plan] circle[cx='{x}'][cy='{y}'][r='0.75']")) == 1
+    expect file.contains("cx='{x}' cy='{y}'")
+  }
+
+  expect tab.count(css("[aria-label=Plan] circle"))
+    == file.lines().count(line => line.starts_with("<circle"))
+}
