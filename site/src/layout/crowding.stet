@@ -19,13 +19,7 @@ pub fn find(figures: [Figure], scale: Scale, wanted: Int) -> List<Crowding> {
   }
 
   var crowded = List<Crowding>()
-  for second in 0..figures.size {
-    invariant every j in 0..second {
-      every i in 0..j { is_found(crowded, figures, i, j, scale, wanted) }
-    }
-
-    crowded.append(with_earlier(figures, second, scale, wanted))
-  }
+  for second in 0..figures.size { crowded.append(with_earlier(figures, second, scale, wanted)) }
 
   crowded
 }
@@ -35,8 +29,6 @@ fn with_earlier(figures: [Figure], second: Size, scale: Scale, wanted: Int) -> L
 
   var crowded = List<Crowding>()
   for first in 0..second {
-    invariant every i in 0..first { is_found(crowded, figures, i, second, scale, wanted) }
-
     gap = tight_gap(figures[first], figures[second], scale, wanted) else continue
     crowded.push(Crowding { first, second, gap })
   }

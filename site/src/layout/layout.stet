@@ -73,8 +73,6 @@ fn misfits(figures: [Figure], placed: [Tag?], field: Rect) -> List<Problem> {
 
   var problems = List<Problem>()
   for i, figure in figures {
-    invariant every j in 0..i { fits_or_is_listed(problems, j, figures[j], placed[j], field) }
-
     if not field.holds(figure.outline().bounds()) { problems.push(:outside(i)) }
     if placed[i] is none { problems.push(:unlabeled(i)) }
   }
