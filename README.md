@@ -19,7 +19,7 @@ The proofs are about calls that return. That the layout never panics is only tes
 
 **Spreading never reverses which is left of or in front of another.** It's proved that in the finished layout, one piece's center is left of another's just if it is on the stage, and likewise for in front. So pieces that are in line stay in line. That each symbol is drawn where the layout puts it is only tested.
 
-**Braille keeps its size at every scale.** It's proved that a run of braille has all of its raised dots and no others, 2.5 mm apart in cells 6 mm apart. Turning print into cells is only tested. So are the 1.5 mm width of a dot, and that the PDF and the SVG keep these sizes. A printer can still shrink a page, so the PDF asks it not to, and the page gives a length to check with a ruler.
+**Braille keeps its size at every scale.** It's proved that a run of braille has all of its raised dots and no others, 2.5 mm apart in cells 6 mm apart. Which dots each character has is only tested. So are the 1.5 mm width of a dot, and that the PDF and the SVG keep these sizes. A printer can still shrink a page, so the PDF asks it not to, and the page gives a length to check with a ruler.
 
 **Each label is unique, and is in the key exactly once.** It's proved that no two pieces share a label, and that the key's rows have each piece's label once. A plan that's read from a file or from the browser is checked for that, and refused if it fails. Drawing the rows on their sheets is only tested.
 
