@@ -31,3 +31,10 @@ test "the longest key has every label once, on any paper" (paper: Paper, is_land
   lines = all_sheets.flat_map(lines_of)
   for piece in plan.pieces.all { expect lines.count(line => line == piece.label) == 1 }
 }
+
+test "each row has its own piece's symbol, between the label and the name" {
+  sheet = sheets(Layout.of(at_one_to_forty([Piece(:wall, 300, 300), Piece(:lamp, 900, 300)])))[0]
+  drawn = sheet.marks[1..].filter(mark => mark is not :braille(_, _))
+  wall = Mark.stroke([Point(34_000, 57_000), Point(50_000, 57_000)], 2000)
+  expect drawn == symbols.draw(symbols.sample(:lamp, Point(42_000, 42_000))) + [wall]
+}

@@ -70,3 +70,14 @@ test "a title that has no braille at all leaves its line empty, and is listed" {
   layout = Layout.of(Plan { ..Plan(), title: "★" })
   expect lines_of(drawing(layout))[0] == "" and layout.problems == [:unwritable("★")]
 }
+
+test "a door cuts a gap in its wall, even if the wall was added later" {
+  marks =
+    drawing(Layout.of(at_one_to_forty([Piece(:door, 300, 400), Piece(:wall, 300, 400)]))).marks
+  wall = Mark.stroke([Point(62_500, 148_500), Point(137_500, 148_500)], 2000)
+  gap = Mark.fill(
+    Rect { left: 88_750, top: 145_500, right: 111_250, bottom: 151_500 }.shape().corners,
+    :white,
+  )
+  expect marks.filter(mark => mark == wall or mark == gap) == [wall, gap]
+}

@@ -98,3 +98,11 @@ test "a problem leads to its piece, where it can be put right" {
   tab.press("right")
   expect tab.texts(css(".verdict")) == ["Everything has room"]
 }
+
+test "the fields show the measurements of the stage, and then of the piece that's selected" {
+  tab = open_with([sized(:table, 250, 125, 110, 60, turn: 305)])
+  expect (tab.value("Stage width (m)"), tab.value("Stage depth (m)")) == ("14.80", "8.00")
+  tab.type("What to measure", "Table")
+  fields = ["Center from left (m)", "Center from front (m)", "Width (m)", "Depth (m)", "Turn (°)"]
+  expect fields.map(field => tab.value(field)) == ["2.50", "1.25", "1.10", "0.60", "30.5"]
+}
