@@ -1,6 +1,9 @@
 // Plans for the tests of the layout.
+import random { Rng }
 import ../set/kinds { Kind }
-import ../set/piece { Length, Piece, Position, Turn }
+import ../set/labels { Label }
+import ../set/piece { Length, Piece, Position, Turn, longest }
+import ../set/pieces { most_pieces }
 import ../set/plan { Gap, Paper, Plan }
 
 pub fn sized(
@@ -24,8 +27,10 @@ pub fn at_one_to_forty(pieces: [Piece]) -> Plan {
 
 pub data Doodle { kind: Kind, x: u8, y: u8, width: u8, depth: u8, turn: Turn }
 
-// Any set, on a stage that's small enough for its pieces to get in each other's way.
-pub data Sketch { doodles: List<Doodle>, paper: Paper, is_landscape: Bool, gap: Gap }
+// Any set. The doodles are close enough to get in each other's way, and they shrink well when a
+// test fails. Generated lists are short and their numbers small, so the seed picks the stage and
+// the rest of the pieces.
+pub data Sketch { doodles: List<Doodle>, seed: u32, paper: Paper, is_landscape: Bool, gap: Gap }
   where doodles.size <= 12
 
 pub fn Sketch.plan(self) -> Plan {
@@ -35,5 +40,68 @@ pub fn Sketch.plan(self) -> Plan {
     _ = plan.pieces.add(sized(it.kind, Int(it.x) * 3, Int(it.y) * 2, width, depth, turn: it.turn))
   }
 
+  // Generated seeds repeat, so the rest of the sketch is stirred in.
+  var rng = random.stream(@seed, @gap + 11 * Int(@paper) + 55 * @doodles.sum(it => 1 + it.turn))
+  if rng.chance(0.25) { return plan }
+  count = if rng.chance(0.08) { rng.between(25, most_pieces) } else { rng.between(2, 24) }
+  filled(plan, count, edit rng)
+}
+
+// A plan with as many pieces as it can hold.
+pub fn full_set(seed: Int, paper: Paper) -> Plan {
+  var rng = random.new(seed)
+  filled(Plan { ..Plan(), paper }, most_pieces, edit rng)
+}
+
+fn filled(take plan: Plan, count: Int, edit rng: Rng) -> Plan {
+  sides = [100, 400, 900, 1500, longest, rng.between(100, longest), rng.between(500, 2000)]
+  (plan.stage_width, plan.stage_depth) = (one_of(sides, edit rng), one_of(sides, edit rng))
+  while plan.pieces.all.size < count { _ = plan.pieces.add(another_piece(plan, edit rng)) }
+
+  for piece in copy plan.pieces.all {
+    letters = List.filled_by(3, _ => "{Char(u8(rng.between(97, 122)))}").join("")
+    label = Label.of(letters) else panic("that's three letters")
+    if rng.chance(0.4) and plan.pieces.all.all(other => other.label != label) {
+      plan.pieces.update(Piece { ..piece, label, is_label_chosen: true })
+    }
+  }
+
   plan
+}
+
+// A set is built by lining pieces up, so some go on an earlier one, or against it, or level with
+// it.
+fn another_piece(plan: Plan, edit rng: Rng) -> Piece {
+  kind = one_of(Kind.all, edit rng)
+  usual = Piece(kind, rng.between(0, plan.stage_width), rng.between(0, plan.stage_depth))
+  piece = Piece {
+    ..usual,
+    width: one_of([usual.width, usual.width, rng.between(1, 2 * usual.width)], edit rng),
+    depth: one_of([usual.depth, usual.depth, rng.between(1, 2 * usual.depth)], edit rng),
+    turn: one_of([0, 900 * rng.below(4), rng.below(3600)], edit rng),
+  }
+
+  other = rng.choice(plan.pieces.all.filter(it => it.is_movable() == piece.is_movable()))
+    else return piece
+  beside = other.y + (other.depth + piece.depth) / 2 + rng.between(-15, 30)
+  match rng.below(8) {
+    0 => Piece { ..piece, x: other.x, y: other.y, turn: other.turn }
+    1 => Piece { ..piece, x: other.x, y: other.y, turn: other.turn, width: other.width }
+    2 | 3 => Piece { ..piece, x: other.x, y: beside.clamp(0, longest), turn: other.turn }
+    4 => Piece { ..piece, y: (other.y + rng.between(-1, 1)).clamp(0, longest) }
+    else => piece
+  }
+}
+
+fn one_of<T: Copy>(choices: [T], edit rng: Rng) -> T { choices[rng.below(choices.size)] }
+
+test "the generated sets have small and large stages, many pieces, and labels of three letters" {
+  plans = List.filled_by(200, seed => {
+    Sketch { doodles: [], seed: u32(seed), paper: :a3, is_landscape: true, gap: 5 }.plan()
+  })
+
+  expect plans.any(plan => plan.pieces.all.size > 60)
+  for side in [100, 900, 5000] { expect plans.any(plan => plan.stage_depth == side) }
+  expect plans.any(plan => plan.pieces.all.any(piece => piece.label.size == 3))
+  expect full_set(1, :a4).pieces.all.size == 80
 }
