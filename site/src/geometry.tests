@@ -1,3 +1,6 @@
+import random
+import ./ruler
+
 fn pose(x: Int, y: Int, degrees: F64 = 0.0) -> Pose {
   Pose { center: Point(x, y), across: Direction.at(degrees) }
 }
@@ -56,5 +59,26 @@ test "a gap is the distance between the two nearest points" (first: Sample, seco
   } else {
     expect a.gap(b) <= measured + 2
     expect max(a.gap(b), 0) >= measured - 250
+  }
+}
+
+// Generated numbers are mostly small, and shapes that are made from them mostly overlap.
+test "a gap is what a plain ruler measures, to a micrometer" (seed: u32) {
+  var rng = random.new(seed)
+  shapes = List.filled_by(12, _ => {
+    degrees = if rng.chance(0.5) { 90 * rng.below(4) } else { rng.below(360) }
+    placed = pose(rng.below(20) * 2000, rng.below(20) * 2000, F64(degrees))
+    (width, depth) = (rng.between(1000, 30_000), rng.between(1000, 9000))
+    match rng.below(4) {
+      0 => Shape.line(placed.at(0, 0), placed.at(width, 0), depth)
+      1 => Shape.round(placed, depth, depth)
+      else => Shape.box(placed, width, depth)
+    }
+  })
+
+  for a in shapes {
+    for b in shapes {
+      expect (F64(max(a.gap(b), 0)) - ruler.distance(a, b)).abs() <= 1.0
+    }
   }
 }

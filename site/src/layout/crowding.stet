@@ -1,35 +1,67 @@
 // Finding the figures that have less than a fingertip between them.
 import ../geometry { Shape }
+import ../set/kinds { Kind }
+import ../set/piece { Piece }
 import ./figure { Figure }
 import ./frame { Scale }
 
-// Pieces that are within this many centimeters of each other on the stage count as touching.
-const touching = 10
+// Whether pieces meet is measured on the stage, so that the paper has no say in it.
+const on_stage = Scale { per_cm: 1000 }
+
+// Pieces that are within 10 cm of each other count as touching. The rest allows for rounding.
+const touching = 10 * on_stage.per_cm + 5
 
 // `first` and `second` are positions in a list of figures.
 pub data Crowding { first: Size, second: Size, gap: Int }
 
-pub fn find(figures: [Figure], scale: Scale, wanted: Int) -> List<Crowding> {
+spec fn is_short(a: Figure, b: Figure, wanted: Int) -> Bool {
+  a.bounds().is_within(wanted, b.bounds()) and a.gap(b) < wanted
+}
+
+// The only pairs that are let off. The kinds are spelled out, so that no change to their roles can
+// let off any more.
+spec fn may_touch(a: Piece, b: Piece) -> Bool {
+  (is_built_onto(a.kind, b.kind) or is_built_onto(b.kind, a.kind)) and meet_on_stage(a, b)
+}
+
+spec fn is_built_onto(a: Kind, b: Kind) -> Bool {
+  match b {
+    :wall | :curtain | :edge | :rug | :platform =>
+      a is :wall | :curtain | :edge | :rug | :platform | :door | :window | :fireplace | :steps
+    :door => a == :steps
+    else => false
+  }
+}
+
+pub spec fn is_crowded(pair: Crowding, figures: [Figure], wanted: Int) -> Bool {
+  pair.first < pair.second < figures.size
+    and tight_gap(figures[pair.first], figures[pair.second], wanted) == pair.gap
+}
+
+pub fn find(figures: [Figure], wanted: Int) -> List<Crowding> {
   claim every second in 0..figures.size {
     every first in 0..second {
-      if tight_gap(figures[first], figures[second], scale, wanted) is some(gap) {
+      if tight_gap(figures[first], figures[second], wanted) is some(gap) {
         result.has(Crowding { first, second, gap })
       }
     }
   }
 
+  claim every pair in result { is_crowded(pair, figures, wanted) }
+
   var crowded = List<Crowding>()
-  for second in 0..figures.size { crowded.append(with_earlier(figures, second, scale, wanted)) }
+  for second in 0..figures.size { crowded.append(with_earlier(figures, second, wanted)) }
 
   crowded
 }
 
-fn with_earlier(figures: [Figure], second: Size, scale: Scale, wanted: Int) -> List<Crowding> {
-  claim every first in 0..second { is_found(result, figures, first, second, scale, wanted) }
+fn with_earlier(figures: [Figure], second: Size, wanted: Int) -> List<Crowding> {
+  claim every first in 0..second { is_found(result, figures, first, second, wanted) }
+  claim every pair in result { is_crowded(pair, figures, wanted) }
 
   var crowded = List<Crowding>()
   for first in 0..second {
-    gap = tight_gap(figures[first], figures[second], scale, wanted) else continue
+    gap = tight_gap(figures[first], figures[second], wanted) else continue
     crowded.push(Crowding { first, second, gap })
   }
 
@@ -41,34 +73,51 @@ spec fn is_found(
   figures: [Figure],
   first: Size,
   second: Size,
-  scale: Scale,
   wanted: Int,
 ) -> Bool {
   require first < second < figures.size
 
-  gap = tight_gap(figures[first], figures[second], scale, wanted) else return true
+  gap = tight_gap(figures[first], figures[second], wanted) else return true
   crowded.has(Crowding { first, second, gap })
 }
 
 // The gap between two figures, if it's less than they need.
-pub fn tight_gap(a: Figure, b: Figure, scale: Scale, wanted: Int) -> Int? {
+pub fn tight_gap(a: Figure, b: Figure, wanted: Int) -> Int? {
+  claim (result is not none) == (is_short(a, b, wanted) and not may_touch(a.piece, b.piece))
+  claim if result is some(gap) { gap == a.gap(b) }
+
+  // Furniture is never let off, and two doors or windows are never left to feel like one.
+  claim if is_short(a, b, wanted) and result is none {
+    not a.piece.is_movable()
+      and not b.piece.is_movable()
+      and not (a.piece.kind is :door | :window and b.piece.kind is :door | :window)
+  }
+
   if not a.bounds().is_within(wanted, b.bounds()) { return none }
   gap = a.gap(b)
-  if gap < wanted and not are_joined(a, b, scale) { gap } else { none }
+  if gap < wanted and not are_joined(a.piece, b.piece) { gap } else { none }
 }
 
 // Walls meet at corners, a door is in its wall and steps lead up to a door. Such pieces are meant
 // to touch on the paper too.
-fn are_joined(a: Figure, b: Figure, scale: Scale) -> Bool {
-  if a.piece.is_movable() or b.piece.is_movable() { return false }
-  can_join = a.piece.kind.role.is_barrier
-    or b.piece.kind.role.is_barrier
-    or (a.piece.kind, b.piece.kind) is (:door, :steps) | (:steps, :door)
-  can_join and true_parts(a, scale).any(part => {
-    true_parts(b, scale).any(other => part.gap(other) <= touching * scale.per_cm)
-  })
+fn are_joined(a: Piece, b: Piece) -> Bool {
+  claim result == may_touch(a, b)
+
+  if a.is_movable() or b.is_movable() { return false }
+  can_join = a.kind.role.is_barrier
+    or b.kind.role.is_barrier
+    or (a.kind, b.kind) is (:door, :steps) | (:steps, :door)
+  can_join and meet_on_stage(a, b)
 }
 
-fn true_parts(figure: Figure, scale: Scale) -> List<Shape> {
-  if figure.piece.kind.role == :floor { figure.parts() } else { [scale.true_outline(figure.piece)] }
+fn meet_on_stage(a: Piece, b: Piece) -> Bool {
+  others = true_parts(b)
+  true_parts(a).any(part => others.any(other => part.gap(other) <= touching))
+}
+
+// Things stand on a floor without meeting it, so only its edge counts.
+fn true_parts(piece: Piece) -> List<Shape> {
+  outline = on_stage.true_outline(piece)
+  if piece.kind.role != :floor { return [outline] }
+  outline.sides().map(((from, to)) => Shape.line(from, to, 0))
 }

@@ -3,7 +3,7 @@ import ../braille
 import ../geometry { Rect, mm }
 import ../set/plan { Plan }
 import ./arrangement { keeps_order }
-import ./crowding { Crowding, tight_gap }
+import ./crowding { Crowding, is_crowded, tight_gap }
 import ./figure { Figure }
 import ./frame { Frame, Scale }
 import ./spread { spread }
@@ -36,11 +36,15 @@ pub fn Layout.of(plan: Plan) -> Layout {
   // Anything that can't be given enough space is listed.
   claim every second in 0..result.figures.size {
     every first in 0..second {
-      if tight_gap(result.figures[first], result.figures[second], result.scale, plan.gap * mm)
-          is some(gap) {
+      if tight_gap(result.figures[first], result.figures[second], plan.gap * mm) is some(gap) {
         result.problems.has(:crowded(Crowding { first, second, gap }))
       }
     }
+  }
+
+  // The list can't keep that rule by naming pairs that have room.
+  claim every problem in result.problems {
+    if problem is :crowded(pair) { is_crowded(pair, result.figures, plan.gap * mm) }
   }
 
   claim every i, figure in result.figures {
@@ -51,7 +55,7 @@ pub fn Layout.of(plan: Plan) -> Layout {
   scale = Scale.fitting(plan, frame.field)
   figures = spread(plan.pieces.all, scale, frame.field, gap)
   placed = tags.place(figures, frame.field, gap)
-  crowded = crowding.find(figures, scale, gap).map(pair => Problem.crowded(pair))
+  crowded = crowding.find(figures, gap).map(pair => Problem.crowded(pair))
 
   // The end of the top line is kept for the mark that shows which way up the sheet goes.
   title = braille.wrap(plan.title, braille.cells_that_fit(frame.content.width() - 12 * mm))
@@ -60,6 +64,8 @@ pub fn Layout.of(plan: Plan) -> Layout {
 }
 
 fn wording_problems(plan: Plan, title_lines: Int) -> List<Problem> {
+  claim every problem in result { problem is not :crowded(_) }
+
   var problems = List<Problem>()
   if title_lines > 1 { problems.push(:long_title) }
   signs = braille.unwritable(plan.title + plan.pieces.all.map(piece => piece.name).join(""))
@@ -70,6 +76,7 @@ fn wording_problems(plan: Plan, title_lines: Int) -> List<Problem> {
 fn misfits(figures: [Figure], placed: [Tag?], field: Rect) -> List<Problem> {
   require placed.size == figures.size
   claim every i, figure in figures { fits_or_is_listed(result, i, figure, placed[i], field) }
+  claim every problem in result { problem is not :crowded(_) }
 
   var problems = List<Problem>()
   for i, figure in figures {

@@ -2,6 +2,7 @@ import ../geometry { crosses }
 import ../set/plan { Paper }
 import ../set/samples
 import ./helpers { Sketch, at_one_to_forty, sized }
+import ./joints { is_meant_to_touch }
 
 test "the samples have room for everything" {
   expect Layout.of(samples.morning_room()).problems.is_empty()
@@ -52,14 +53,16 @@ test "only furniture moves, never far, and never through a wall" (sketch: Sketch
   }
 }
 
-test "furniture is listed just if it's short of the chosen gap" (sketch: Sketch) {
+test "a pair is listed just if it's short of the chosen gap and isn't meant to touch" (
+  sketch: Sketch,
+) {
   layout = Layout.of(sketch.plan())
   for second, b in layout.figures {
     for first, a in layout.figures[..second] {
-      if not a.piece.is_movable() and not b.piece.is_movable() { continue }
       gap = a.gap(b)
+      may_touch = is_meant_to_touch(a.piece, b.piece) else continue
       expect layout.problems.has(:crowded(Crowding { first, second, gap }))
-        == (gap < sketch.gap * 1000)
+        == (gap < sketch.gap * 1000 and not may_touch)
     }
   }
 }

@@ -24,7 +24,7 @@ pub fn spread(pieces: [Piece], scale: Scale, field: Rect, gap: Int) -> List<Figu
   var best = arrangement.figures(), least_trouble: (Int, Int)? = none, pushes_left = most_pushes
   for _ in 0..most_rounds {
     figures = arrangement.figures()
-    crowded = crowding.find(figures, scale, gap)
+    crowded = crowding.find(figures, gap)
     trouble = (crowded.size, crowded.sum(pair => gap - pair.gap))
     if (least_trouble.map(least => trouble < least) else true) and not crosses_a_barrier(figures) {
       (best, least_trouble) = (figures, trouble)
