@@ -1,0 +1,146 @@
+// The rules of SPEC.md, checked on the ink of a file. Only the scale, and what the describer is
+// told, come from the layout.
+import ../braille
+import ../geometry { Point }
+import ../layout/helpers { Sketch, full_set }
+import ../layout/joints { is_meant_to_touch }
+import ../layout/layout { Layout }
+import ../layout/report
+import ../ruler
+import ../set/plan { Paper }
+import ../set/samples
+import ./ink { Symbol, find_symbols }
+import ./marks { Mark, Sheet }
+import ./master
+import ./pdf
+import ./printout { read_pdf }
+import ./reading { is_readable, spelled }
+import ./symbols
+
+// In micrometers. Each corner of a turned symbol is rounded to one.
+const rounding = 2.0
+
+pub fn audit(sheets: [Sheet], layout: Layout) {
+  found = find_symbols(sheets[0], layout.plan.pieces.all, layout.scale.per_cm)
+  check_order(found)
+  check_moves(found, layout)
+  check_gaps(found, layout)
+  check_scale_bar(sheets[0], layout)
+  check_labels(sheets[0], layout)
+  check_key(sheets[1..], layout)
+  expect sheets.all(is_readable)
+}
+
+fn check_order(found: [Symbol]) {
+  middles = found.map(symbol => symbol.middle())
+  for i, a in found {
+    for j, b in found {
+      expect (middles[i].0 < middles[j].0 - rounding) == (a.piece.x < b.piece.x)
+      expect (middles[i].1 > middles[j].1 + rounding) == (a.piece.y < b.piece.y)
+    }
+  }
+}
+
+// The table of changes says how far the ink is from the piece's true place.
+fn check_moves(found: [Symbol], layout: Layout) {
+  (changes, scale) = (report.changes(layout), layout.scale)
+  for symbol in found {
+    (piece, middle) = (symbol.piece, symbol.middle())
+    right = middle.0 - F64(scale.origin.x + piece.x * scale.per_cm)
+    forward = middle.1 - F64(scale.origin.y - piece.y * scale.per_cm)
+    told = changes.first_where(change => change.id == piece.id)?.moved else 0
+    expect (right.hypot(forward) - F64(told)).abs() <= rounding
+  }
+}
+
+// Ink that's short of the gap is listed, and the list never claims more room than the ink has.
+fn check_gaps(found: [Symbol], layout: Layout) {
+  (black, wanted) = (found.map(symbol => symbol.black()), layout.plan.gap * 1000)
+  var told = Map<(Int, Int), Int>()
+  for problem in layout.problems {
+    if problem is :crowded(pair) { told[(pair.first, pair.second)] = pair.gap }
+  }
+
+  for second, b in found {
+    for first, a in found[..second] {
+      least = told.get((first, second)) else wanted
+      if least <= 0 or is_meant_to_touch(a.piece, b.piece) != false { continue }
+      expect ruler.least_distance(black[first], black[second], least) >= F64(least) - rounding
+    }
+  }
+}
+
+// The drawing ends with the scale bar, its length in two words, and "audience".
+fn check_scale_bar(drawing: Sheet, layout: Layout) {
+  [:stroke(bar, _), :braille(number, _), :braille(unit, _), :braille(audience, at)] =
+    drawing.marks[drawing.marks.size - 4..] else panic("there's no scale bar")
+  digits = spelled(number)[1..].bytes.map(letter => "{(Int(letter) - Int('a') + 1) % 10}").join("")
+  cm = (digits.to_int() else panic("that's no number")) * if spelled(unit) == "m" { 100 } else { 1 }
+  expect bar[3].x - bar[0].x == cm * layout.scale.per_cm
+  expect spelled(audience) == "audience" and at.y == drawing.height - 18_500
+}
+
+// Between the title and the scale bar are the labels, once each, but for those that are listed.
+fn check_labels(drawing: Sheet, layout: Layout) {
+  printed = drawing.marks.filter_map(mark => match mark {
+    :braille(cells, at) if 12_000 < at.y < drawing.height - 18_500 => some(spelled(cells))
+    else => none
+  })
+
+  var expected = List<Text>()
+  for i, piece in layout.plan.pieces.all {
+    if not layout.problems.has(:unlabeled(i)) { expected.push(piece.label) }
+  }
+
+  expect printed.sorted() == expected.sorted() and Set.of(printed).size == printed.size
+}
+
+data Entry { label: Text, corner: Point, symbol: List<Mark> = [], name: List<Text> = [] }
+
+// The key has one entry for each piece, with its symbol beside its label, and then its name.
+fn check_key(key: [Sheet], layout: Layout) {
+  (entries, pieces) = (key.flat_map(entries_on), layout.plan.pieces.all)
+  expect entries.map(entry => entry.label) == pieces.map(piece => Text(piece.label)).sorted()
+  for i, piece in pieces {
+    [entry] = entries.filter(it => it.label == piece.label) else panic("it isn't in the key once")
+    beside = entry.corner.plus(Point(30_000, 3250))
+    expect entry.symbol == symbols.draw(symbols.sample(piece.kind, beside))
+    note = if layout.problems.has(:unlabeled(i)) { " (no label)" } else { "" }
+    expect entry.name.join(" ") == spelled(braille.transcribe(piece.name + note))
+  }
+}
+
+// A label is a word that a symbol follows. A sheet's first mark is the triangle in its corner.
+fn entries_on(sheet: Sheet) -> List<Entry> {
+  var entries = List<Entry>()
+  for i in 1..sheet.marks.size {
+    if sheet.marks[i] is not :braille(_, _) {
+      entries[entries.size - 1].symbol.push(sheet.marks[i])
+    }
+
+    :braille(cells, corner) = sheet.marks[i] else continue
+    if i + 1 < sheet.marks.size and sheet.marks[i + 1] is not :braille(_, _) {
+      entries.push(Entry { label: spelled(cells), corner })
+    } else if not entries.is_empty() {
+      entries[entries.size - 1].name.push(spelled(cells))
+    }
+  }
+
+  entries
+}
+
+fn audit_pdf(layout: Layout) { audit(read_pdf(pdf.write(master.sheets(layout))), layout) }
+
+test "the ink of any set keeps the rules" (sketch: Sketch) {
+  set_time_limit(120s)
+  audit_pdf(Layout.of(sketch.plan()))
+}
+
+test "the ink of a full set keeps the rules, on every paper" {
+  set_time_limit(120s)
+  for seed, paper in Paper.all { audit_pdf(Layout.of(full_set(seed, paper))) }
+}
+
+test "the ink of the samples keeps the rules" {
+  for plan in [samples.morning_room(), samples.garret()] { audit_pdf(Layout.of(plan)) }
+}
