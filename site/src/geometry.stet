@@ -125,10 +125,6 @@ pub fn Shape.line(from: Point, to: Point, thickness: Int) -> Shape {
   Shape { corners: [from, to], radius: thickness / 2 }
 }
 
-pub fn Shape.shifted(self, step: Point) -> Shape {
-  Shape { corners: @corners.map(corner => corner.plus(step)), radius: @radius }
-}
-
 pub fn Shape.bounds(self) -> Rect {
   var found = spot(@corners[0])
   for corner in @corners { found = found.joined(spot(corner)) }
@@ -171,6 +167,31 @@ pub fn Shape.gap(self, other: Shape) -> Int {
   var widest = -F64.infinity()
   for direction in directions { widest = max(widest, @gap_along(direction, other)) }
   nearest(widest)
+}
+
+// The length of the longest piece of this line that touches none of the others, which count as
+// having square corners.
+pub fn Shape.longest_stretch_clear_of(self, others: [Shape]) -> Int {
+  var (longest, reached) = (0.0, 0.0)
+  for (start, end) in others.filter_map(other => @stretch_on(other)).sorted_by(it => it.0) {
+    (longest, reached) = (max(longest, start - reached), max(reached, end))
+  }
+
+  nearest(max(longest, 1.0 - reached) * F64(@corners[1].minus(@corners[0]).length()))
+}
+
+// Where this line starts and stops touching another shape, from 0 at one end to 1 at the other.
+fn Shape.stretch_on(self, other: Shape) -> (F64, F64)? {
+  var (start, end) = (0.0, 1.0)
+  for side in other.facings().flat_map(it => [it, Direction { x: -it.y, y: it.x }]) {
+    room = other.reach(side) + F64(@radius) - side.reach(@corners[0])
+    run = side.reach(@corners[1].minus(@corners[0]))
+    if run > 0.0 { end = min(end, room / run) }
+    if run < 0.0 { start = max(start, room / run) }
+    if run == 0.0 and room < 0.0 { return none }
+  }
+
+  if start <= end { (start, end) } else { none }
 }
 
 // Whether the path from `from` to `to` goes from one side of a line to the other, between its ends.

@@ -26,6 +26,17 @@ test "a path crosses a line only between its ends" {
   expect not crosses(Point(50, -5), Point(50, -1), wall)
 }
 
+test "the longest clear stretch of a line is between what it touches, or at an end" {
+  line = Shape.line(Point(0, 0), Point(1000, 0), 20)
+  posts = [800, 100, 150].map(x => Shape.box(pose(x, 0), 100, 100))
+  expect line.longest_stretch_clear_of(posts) == 530
+  expect line.longest_stretch_clear_of(posts[..1]) == 740
+  expect line.longest_stretch_clear_of(posts[1..]) == 790
+  expect [20, 21].map(y => line.longest_stretch_clear_of([
+    Shape.line(Point(0, y), Point(600, y), 20),
+  ])) == [380, 1000]
+}
+
 data Sample { x: u8, y: u8, width: u8, depth: u8, degrees: u8, is_round: Bool }
 
 fn Sample.shape(self) -> Shape {

@@ -100,7 +100,7 @@ pub fn tight_gap(a: Figure, b: Figure, wanted: Int) -> Int? {
 
 // Walls meet at corners, a door is in its wall and steps lead up to a door. Such pieces are meant
 // to touch on the paper too.
-fn are_joined(a: Piece, b: Piece) -> Bool {
+pub fn are_joined(a: Piece, b: Piece) -> Bool {
   claim result == may_touch(a, b)
 
   if a.is_movable() or b.is_movable() { return false }

@@ -64,6 +64,11 @@ pub fn Figure.outline(self) -> Shape {
   }
 }
 
+// Whether the symbol is drawn on a patch of white, which wipes out what was drawn there before it.
+pub fn Figure.wipes_paper(self) -> Bool {
+  @piece.kind is :curtain | :door | :window | :fireplace | :steps
+}
+
 // A box round the outline. It's worked out directly, since it's needed for every pair of figures.
 pub fn Figure.bounds(self) -> Rect {
   (cos, sin) = (@pose.across.x.abs(), @pose.across.y.abs())

@@ -6,12 +6,14 @@ import ./arrangement { keeps_order }
 import ./crowding { Crowding, is_crowded, tight_gap }
 import ./figure { Figure }
 import ./frame { Frame, Scale }
+import ./hiding { hidden_by }
 import ./spread { spread }
 import ./tags { Tag }
 
 // The numbers are positions among the figures.
 pub type Problem =
   | crowded(Crowding)
+  | hidden(Size, by: List<Size>)
   | unlabeled(Size)
   | outside(Size)
   | long_title
@@ -47,6 +49,11 @@ pub fn Layout.of(plan: Plan) -> Layout {
     if problem is :crowded(pair) { is_crowded(pair, result.figures, plan.gap * mm) }
   }
 
+  // A piece that's let off for touching is still listed if too little of it is left to feel.
+  claim every i in 0..result.figures.size {
+    if hidden_by(result.figures, i) is some(by) { result.problems.has(:hidden(i, by)) }
+  }
+
   claim every i, figure in result.figures {
     fits_or_is_listed(result.problems, i, figure, result.tags[i], result.frame.field)
   }
@@ -59,8 +66,26 @@ pub fn Layout.of(plan: Plan) -> Layout {
 
   // The end of the top line is kept for the mark that shows which way up the sheet goes.
   title = braille.wrap(plan.title, braille.cells_that_fit(frame.content.width() - 12 * mm))
-  problems = crowded + misfits(figures, placed, frame.field) + wording_problems(plan, title.size)
+  problems = crowded
+    + hidden(figures)
+    + misfits(figures, placed, frame.field)
+    + wording_problems(plan, title.size)
   Layout { plan, heading: title[0], frame, scale, figures, tags: placed, problems }
+}
+
+fn hidden(figures: [Figure]) -> List<Problem> {
+  claim every i in 0..figures.size {
+    if hidden_by(figures, i) is some(by) { result.has(:hidden(i, by)) }
+  }
+
+  claim every problem in result { problem is not :crowded(_) }
+
+  var problems = List<Problem>()
+  for i in 0..figures.size {
+    if hidden_by(figures, i) is some(by) { problems.push(:hidden(i, by)) }
+  }
+
+  problems
 }
 
 fn wording_problems(plan: Plan, title_lines: Int) -> List<Problem> {

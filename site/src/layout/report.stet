@@ -61,6 +61,7 @@ pub fn verdict(layout: Layout) -> Text {
 pub fn explain(problem: Problem, layout: Layout) -> Text {
   match problem {
     :crowded(pair) => explain_crowding(pair, layout) + explain_hold(pair, layout)
+    :hidden(i, by) => explain_hiding(i, by, layout)
     :unlabeled(i) => "{layout.figures[i].piece.name} has no room for its label."
     :outside(i) => "{layout.figures[i].piece.name} runs over the edge of the drawing."
     :long_title => "Only “{layout.heading}” fits above the drawing. The key has the whole title."
@@ -79,6 +80,17 @@ fn explain_crowding(pair: Crowding, layout: Layout) -> Text {
 
   // This rounds down, so that a gap that's just short never reads as enough.
   "{both} are only {millimeters(pair.gap / 100 * 100)} apart."
+}
+
+fn explain_hiding(hidden: Size, by: [Size], layout: Layout) -> Text {
+  names = by.map(i => layout.figures[i].piece.name[..])
+  covers = if names.size <= 2 {
+    names.join(" and ")
+  } else {
+    "{names[0]} and {names.size - 1} other pieces"
+  }
+
+  "{layout.figures[hidden].piece.name} is hidden by {covers}, so too little of it can be felt."
 }
 
 fn explain_hold(pair: Crowding, layout: Layout) -> Text {
@@ -104,7 +116,7 @@ pub fn piece_to_edit(problem: Problem, layout: Layout) -> Piece? {
 pub fn involved(problem: Problem) -> List<Size> {
   match problem {
     :crowded(pair) => [pair.first, pair.second]
-    :unlabeled(i) | :outside(i) => [i]
+    :hidden(i, _) | :unlabeled(i) | :outside(i) => [i]
     :long_title | :unwritable(_) => []
   }
 }

@@ -20,3 +20,13 @@ test "a problem names the fixed piece whose order holds the furniture back" {
 
 expect explained([sized(:door, 300, 400, 90), sized(:window, 380, 400, 90)])
   == ["Door and Window run into each other."]
+
+test "a hidden piece is named, with what hides it" {
+  (curtain, door) = (sized(:curtain, 300, 400, 90), sized(:door, 300, 400, 90))
+  expect explained([curtain, door])[0]
+    == "Curtain is hidden by Door, so too little of it can be felt."
+  expect explained([curtain, door, curtain])[0]
+    == "Curtain is hidden by Door and Curtain 2, so too little of it can be felt."
+  expect explained([curtain, door, curtain, curtain])[0]
+    == "Curtain is hidden by Door and 2 other pieces, so too little of it can be felt."
+}

@@ -25,6 +25,7 @@ pub fn audit(sheets: [Sheet], layout: Layout) {
   check_order(found)
   check_moves(found, layout)
   check_gaps(found, layout)
+  check_nothing_is_lost(found, sheets[0], layout)
   check_scale_bar(sheets[0], layout)
   check_labels(sheets[0], layout)
   check_key(sheets[1..], layout)
@@ -67,6 +68,19 @@ fn check_gaps(found: [Symbol], layout: Layout) {
       if least <= 0 or is_meant_to_touch(a.piece, b.piece) != false { continue }
       expect ruler.least_distance(black[first], black[second], least) >= F64(least) - rounding
     }
+  }
+}
+
+// Pieces that are meant to touch can still wipe each other out, or be drawn one on the other.
+fn check_nothing_is_lost(found: [Symbol], drawing: Sheet, layout: Layout) {
+  for i, symbol in found {
+    is_listed = layout.problems.any(problem => match problem {
+      :crowded(pair) => pair.gap <= 0 and (pair.first == i or pair.second == i)
+      :hidden(hidden, _) => hidden == i
+      else => false
+    })
+
+    expect is_listed or symbol.shows_on(drawing)
   }
 }
 

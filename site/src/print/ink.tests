@@ -1,11 +1,12 @@
 // Finding each piece's ink on a drawing that was read from a file. A symbol is recognized by its
 // shape alone, so nothing here knows where the layout meant to put it.
-import ../geometry { Point, Shape }
+import ../geometry { Direction, Point, Shape }
 import ../layout/figure { Figure }
 import ../layout/frame { Scale }
+import ../ruler
 import ../set/piece { Piece }
 import ./marks { Mark, Sheet }
-import ./reading { inked }
+import ./reading { inked, is_raised, wiped }
 import ./symbols
 
 // `start` is the position of its first mark among the sheet's.
@@ -21,7 +22,12 @@ pub fn find_symbols(sheet: Sheet, pieces: [Piece], per_cm: Int) -> List<Symbol> 
   while start < sheet.marks.size {
     if missing.find_where(i => begins_with(sheet.marks[start..], shapes[i])) is some(at) {
       i = missing.remove(at)
-      found[i] = Symbol { piece: pieces[i], start, marks: sheet.marks[start..start + shapes[i].size] }
+      found[i] = Symbol {
+        piece: pieces[i],
+        start,
+        marks: sheet.marks[start..start + shapes[i].size],
+      }
+
       start += shapes[i].size
     } else {
       start += 1
@@ -76,4 +82,32 @@ fn halfway(shapes: [Shape], x: F64, y: F64) -> F64 {
   }
 
   (low + high) / 2.0
+}
+
+// Whether there's a spot that's raised, and that would be flat but for this symbol's ink.
+pub fn Symbol.shows_on(self, sheet: Sheet) -> Bool {
+  others = sheet.marks[..@start]
+    + @marks.filter(mark => wiped(mark) is not none)
+    + sheet.marks[@start + @marks.size..]
+  @black().any(shape => {
+    (with_it, without_it) = (near(shape, sheet.marks), near(shape, others))
+    probes(shape).any(point => is_raised(with_it, point) and not is_raised(without_it, point))
+  })
+}
+
+fn near(shape: Shape, marks: [Mark]) -> List<Mark> {
+  box = ruler.box_of(shape)
+  marks.filter(mark => {
+    shapes = if wiped(mark) is some(area) { [area] } else { inked(mark) }
+    shapes.any(other => ruler.may_be_within(0, box, ruler.box_of(other)))
+  })
+}
+
+// Points that are just inside a shape, every half millimeter along its sides.
+fn probes(shape: Shape) -> List<Point> {
+  shape.sides().flat_map(((from, to)) => {
+    steps = to.minus(from).length() / 500 + 1
+    inward = Direction.of(Point(from.y - to.y, to.x - from.x))?.times(F64(100 - shape.radius))
+    List.filled_by(steps + 1, i => from.toward(to, i, steps).plus(inward else Point(0, 0)))
+  })
 }

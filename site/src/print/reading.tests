@@ -1,9 +1,11 @@
 // Reading a sheet back, as a finger would.
 import ../braille { Cell }
-import ../geometry { Rect, Shape }
+import ../geometry { Point, Rect, Shape }
+import ../ruler
 import ./marks { Mark, Sheet }
 
-// The shapes that a mark raises. A run of braille counts as one box.
+// The shapes that a mark raises, until a white fill is drawn over them. A run of braille counts as
+// one box.
 pub fn inked(mark: Mark) -> List<Shape> {
   match mark {
     :stroke(points, thickness) =>
@@ -22,6 +24,30 @@ pub fn inked(mark: Mark) -> List<Shape> {
   }
 }
 
+// The area that a mark flattens, along with all that was drawn there before it.
+pub fn wiped(mark: Mark) -> Shape? {
+  if mark is :fill(corners, :white) { Shape { corners } } else { none }
+}
+
+// The last mark that's drawn on a point decides whether it's raised.
+pub fn is_raised(marks: [Mark], point: Point) -> Bool {
+  speck = ruler.speck(point)
+  for mark in reverse marks {
+    if wiped(mark) is some(area) and ruler.distance(area, speck) == 0.0 { return false }
+    if inked(mark).any(ink => ruler.distance(ink, speck) == 0.0) { return true }
+  }
+
+  false
+}
+
+test "a white fill flattens what's under it, and not what's drawn later" {
+  line = Mark.stroke([Point(0, 0), Point(100, 0)], 10)
+  white = Mark.fill(Rect { left: 40, top: -9, right: 60, bottom: 9 }.shape().corners, :white)
+  points = [Point(20, 4), Point(20, 6), Point(50, 0)]
+  expect points.map(point => is_raised([line, white], point)) == [true, false, false]
+  expect points.map(point => is_raised([white, line], point)) == [true, false, true]
+}
+
 // Cells in Braille ASCII, where letters stand for themselves, and "#a" is the number 1.
 pub fn spelled(cells: [Cell]) -> Text {
   signs = ` a1b'k2l@cif/msp"e3h9o6r^djg>ntq,*5<-u8v.%[$+x!&;:4\0z7(_?w]#y)=`
@@ -36,7 +62,8 @@ pub fn lines_of(sheet: Sheet) -> List<Text> {
   })
 }
 
-// Whether all the braille is inside the margins, with nothing else raised within 3 mm of it.
+// Whether all the braille is whole and inside the margins, with nothing else raised within 3 mm of
+// it.
 pub fn is_readable(sheet: Sheet) -> Bool {
   page = Rect { left: 0, top: 0, right: sheet.width, bottom: sheet.height }.grown(-12_000)
   shapes = sheet.marks.map(inked)
@@ -45,6 +72,7 @@ pub fn is_readable(sheet: Sheet) -> Bool {
     box = shapes[i].first() else continue
     area = box.bounds()
     if not page.holds(area) { return false }
+    if ruler.least_distance([box], sheet.marks[i..].filter_map(wiped), 1) == 0.0 { return false }
     for j, others in shapes {
       if j != i and others.any(ink => area.is_within(3000, ink.bounds()) and box.gap(ink) < 2995) {
         return false

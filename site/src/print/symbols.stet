@@ -11,16 +11,20 @@ pub const sample_width = 18 * mm
 pub const sample_depth = 10 * mm
 
 pub fn draw(figure: Figure) -> List<Mark> {
+  if not figure.wipes_paper() { return raised(figure) }
+  [Mark.fill(Shape.box(figure.pose, figure.width, figure.depth).corners, :white)] + raised(figure)
+}
+
+fn raised(figure: Figure) -> List<Mark> {
   shape = figure.outline()
-  cleared = Mark.fill(Shape.box(figure.pose, figure.width, figure.depth).corners, :white)
   match figure.piece.kind {
     :wall => [:stroke(shape.corners, figure.depth)]
-    :curtain => [cleared, zigzag(figure)]
+    :curtain => [zigzag(figure)]
     :edge => dashes(shape.corners[0], shape.corners[1], 9 * mm, 4 * mm, figure.depth)
-    :door => [cleared] + arms(figure, 1500)
-    :window => [cleared, border(figure)]
-    :fireplace => [cleared, back(figure, 4 * mm)] + arms(figure, 3 * mm)
-    :steps => [cleared, border(figure)] + treads(figure)
+    :door => arms(figure, 1500)
+    :window => [border(figure)]
+    :fireplace => [back(figure, 4 * mm)] + arms(figure, 3 * mm)
+    :steps => [border(figure)] + treads(figure)
     :platform => broken_border(figure, 3 * mm, 2500)
     :rug => broken_border(figure, 300, 2 * mm)
     :table | :round_table => [border(figure)]
