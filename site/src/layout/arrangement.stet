@@ -23,6 +23,7 @@ pub spec fn keeps_order(figures: [Figure], pieces: [Piece]) -> Bool {
 
 pub type Arrangement {
   pub readonly pieces: List<Piece>,
+  pub readonly scale: Scale,
   unmoved: List<Figure>,
   across: Axis,
   down: Axis,
@@ -35,9 +36,18 @@ pub type Arrangement {
       and @across.slots[i].truth == piece.x
       and @down.slots[i].truth == -piece.y
   }
+  claim every i, figure in @unmoved {
+    figure.is_to_scale(@scale)
+      and is_tethered(@across.slots[i], figure.home.x, figure.piece)
+      and is_tethered(@down.slots[i], figure.home.y, figure.piece)
+  }
+
+spec fn is_tethered(slot: Slot, home: Int, piece: Piece) -> Bool {
+  home - freedom(piece) <= slot.low and slot.high <= home + freedom(piece)
+}
 
 pub fn Arrangement.new(pieces: [Piece], scale: Scale, field: Rect) -> Arrangement {
-  claim result.pieces == pieces
+  claim result.pieces == pieces and result.scale == scale
 
   unmoved = pieces.map(piece => Figure.of(piece, scale))
   across = unmoved.map(figure => {
@@ -64,19 +74,23 @@ pub fn Arrangement.new(pieces: [Piece], scale: Scale, field: Rect) -> Arrangemen
 
   Arrangement {
     pieces,
+    scale,
     unmoved,
     across: Axis(across, scale.origin.x, scale.per_cm),
     down: Axis(down, scale.origin.y, scale.per_cm),
   }
 }
 
+fn freedom(piece: Piece) -> Int {
+  if piece.is_movable() { farthest_move } else { 0 }
+}
+
 fn slot(figure: Figure, truth: Int, at: Int, room_before: Int, room_after: Int) -> Slot {
-  freedom = if figure.piece.is_movable() { farthest_move } else { 0 }
   Slot {
     truth,
     at,
-    low: at - room_before.clamp(0, freedom),
-    high: at + room_after.clamp(0, freedom),
+    low: at - room_before.clamp(0, freedom(figure.piece)),
+    high: at + room_after.clamp(0, freedom(figure.piece)),
   }
 }
 
@@ -86,13 +100,14 @@ pub fn Arrangement.figure(self, index: Size) -> Figure {
 
 pub fn Arrangement.figures(self) -> List<Figure> {
   claim keeps_order(result, @pieces)
+  claim every figure in result { figure.is_to_scale(@scale) and figure.is_near_home() }
 
   List.filled_by(@pieces.size, index => @figure(index))
 }
 
 // Moves a figure by as much of `step` as it can, and returns how much that was.
 pub fn Arrangement.shove(edit self, index: Size, step: Point) -> Point {
-  claim @pieces == old @pieces
+  claim @pieces == old @pieces and @scale == old @scale
 
   Point(@across.shove(index, step.x), @down.shove(index, step.y))
 }

@@ -10,6 +10,7 @@ pub data Slot { truth: Int, at: Int, low: Int, high: Int }
 // pieces that are level stay level.
 pub type Axis { pub readonly slots: List<Slot>, pub readonly lead: Int }
   claim @lead >= 1
+  claim every slot in @slots { slot.low <= slot.at <= slot.high }
   claim every a in @slots {
     every b in @slots {
       if a.truth <= b.truth { slack(a, @lead) <= slack(b, @lead) }
@@ -30,6 +31,7 @@ pub fn least_lead(per_cm: Int) -> Int { per_cm.ceil_div(4) }
 // The slots have to start true to scale.
 pub fn Axis.new(take slots: List<Slot>, origin: Int, per_cm: Int) -> Axis {
   require per_cm >= 1 and slots.all(slot => slot.at == origin + slot.truth * per_cm)
+  proved require every slot in slots { slot.low <= slot.at <= slot.high }
   claim result.slots == slots
 
   Axis { slots, lead: least_lead(per_cm) }
@@ -39,7 +41,7 @@ pub fn Axis.new(take slots: List<Slot>, origin: Int, per_cm: Int) -> Axis {
 // It stops short if one of them reaches its limit, and returns how far it went.
 pub fn Axis.shove(edit self, index: Size, distance: Int) -> Int {
   claim @slots.size == old @slots.size
-  claim every i in 0..@slots.size { @slots[i].truth == old @slots[i].truth }
+  claim every i in 0..@slots.size { @slots[i] == Slot { ..old @slots[i], at: @slots[i].at } }
 
   if distance == 0 { return 0 }
   (lead, truth) = (@lead, @slots[index].truth)
@@ -51,6 +53,13 @@ pub fn Axis.shove(edit self, index: Size, distance: Int) -> Int {
 
 // The nearest to `wanted` that a piece's slack can get, without taking any piece past its limit.
 fn Axis.reachable_slack(self, truth: Int, start: Int, wanted: Int) -> Int {
+  proved require any slot in @slots { slot.truth == truth and slack(slot, @lead) == start }
+  claim min(start, wanted) <= result <= max(start, wanted)
+  claim every slot in @slots {
+    (if wanted > start and slot.truth >= truth { result <= slot.high - slot.truth * @lead })
+      and (if wanted < start and slot.truth <= truth { result >= slot.low - slot.truth * @lead })
+  }
+
   var end = wanted
   for slot in @slots {
     if wanted > start and slot.truth >= truth { end = min(end, slot.high - slot.truth * @lead) }

@@ -24,6 +24,20 @@ table fixed_depth(kind: Kind) -> Int? {
 // `home` is where the center would be if nothing had been moved.
 pub data Figure { piece: Piece, home: Point, pose: Pose, width: Int, depth: Int }
 
+// Its home is its true place, and it has its true size but for a side that's under 9 mm.
+pub spec fn Figure.is_to_scale(self, scale: Scale) -> Bool {
+  @home.x == scale.origin.x + @piece.x * scale.per_cm
+    and @home.y == scale.origin.y - @piece.y * scale.per_cm
+    and @width == max(@piece.width * scale.per_cm, 9000)
+    and (if @piece.kind.role.has_depth { @depth == max(@piece.depth * scale.per_cm, 9000) })
+}
+
+// Only furniture is moved, and by at most 20 mm each way.
+pub spec fn Figure.is_near_home(self) -> Bool {
+  limit = if @piece.kind.role == :furniture { 20_000 } else { 0 }
+  -limit <= @pose.center.x - @home.x <= limit and -limit <= @pose.center.y - @home.y <= limit
+}
+
 pub fn Figure.of(piece: Piece, scale: Scale) -> Figure {
   claim result.width >= smallest_symbol and result.width >= piece.width * scale.per_cm
   claim if piece.kind.role.has_depth {

@@ -35,6 +35,11 @@ pub fn Layout.of(plan: Plan) -> Layout {
   // Spreading never reverses which is left of or in front of another.
   claim keeps_order(result.figures, plan.pieces.all)
 
+  // Whatever it takes to make room, the drawing stays close to the truth.
+  claim every figure in result.figures {
+    figure.is_to_scale(result.scale) and figure.is_near_home()
+  }
+
   // Anything that can't be given enough space is listed.
   claim every second in 0..result.figures.size {
     every first in 0..second {

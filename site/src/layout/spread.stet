@@ -19,6 +19,7 @@ const overshoot = 200
 
 pub fn spread(pieces: [Piece], scale: Scale, field: Rect, gap: Int) -> List<Figure> {
   claim keeps_order(result, pieces)
+  claim every figure in result { figure.is_to_scale(scale) and figure.is_near_home() }
 
   var arrangement = Arrangement(pieces, scale, field)
   var best = arrangement.figures(), least_trouble: (Int, Int)? = none, pushes_left = most_pushes
@@ -46,7 +47,7 @@ fn crosses_a_barrier(figures: [Figure]) -> Bool {
 
 // Returns whether anything moved.
 fn ease_all(edit arrangement: Arrangement, crowded: [Crowding], gap: Int) -> Bool {
-  claim arrangement.pieces == old arrangement.pieces
+  claim arrangement.pieces == old arrangement.pieces and arrangement.scale == old arrangement.scale
 
   // Each pair has the one that can move first. Fixed pieces have the last word.
   is_fixed = arrangement.pieces.map(piece => not piece.is_movable())
@@ -66,7 +67,7 @@ fn ease_all(edit arrangement: Arrangement, crowded: [Crowding], gap: Int) -> Boo
 
 // Takes the shortest way apart that isn't blocked, and returns whether there was one.
 fn ease(edit arrangement: Arrangement, mover: Size, other: Size, gap: Int) -> Bool {
-  claim arrangement.pieces == old arrangement.pieces
+  claim arrangement.pieces == old arrangement.pieces and arrangement.scale == old arrangement.scale
 
   obstacle = arrangement.figure(other)
   var has_moved = false
@@ -86,7 +87,7 @@ fn ease(edit arrangement: Arrangement, mover: Size, other: Size, gap: Int) -> Bo
 
 // The two share the step, unless one is blocked and the other has to go the rest of the way.
 fn separate(edit arrangement: Arrangement, mover: Size, other: Size, step: Point) -> Bool {
-  claim arrangement.pieces == old arrangement.pieces
+  claim arrangement.pieces == old arrangement.pieces and arrangement.scale == old arrangement.scale
 
   var gained = arrangement.shove(mover, Point(step.x / 2, step.y / 2))
   gained = gained.minus(arrangement.shove(other, gained.minus(step)))
