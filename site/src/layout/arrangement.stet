@@ -46,8 +46,15 @@ spec fn is_tethered(slot: Slot, home: Int, piece: Piece) -> Bool {
   home - freedom(piece) <= slot.low and slot.high <= home + freedom(piece)
 }
 
+pub spec fn Arrangement.is_unmoved(self) -> Bool {
+  every i, figure in @unmoved {
+    @across.slots[i].at == figure.home.x and @down.slots[i].at == figure.home.y
+  }
+}
+
 pub fn Arrangement.new(pieces: [Piece], scale: Scale, field: Rect) -> Arrangement {
   claim result.pieces == pieces and result.scale == scale
+  claim result.is_unmoved()
 
   unmoved = pieces.map(piece => Figure.of(piece, scale))
   across = unmoved.map(figure => {
@@ -101,6 +108,9 @@ pub fn Arrangement.figure(self, index: Size) -> Figure {
 pub fn Arrangement.figures(self) -> List<Figure> {
   claim keeps_order(result, @pieces)
   claim every figure in result { figure.is_to_scale(@scale) and figure.is_near_home() }
+  claim if @is_unmoved() {
+    every figure in result { figure.pose.center == figure.home }
+  }
 
   List.filled_by(@pieces.size, index => @figure(index))
 }

@@ -7,7 +7,7 @@ import ./crowding { Crowding, is_crowded, tight_gap }
 import ./figure { Figure }
 import ./frame { Frame, Scale }
 import ./hiding { hidden_by }
-import ./spread { spread }
+import ./spread { spread, stays_on_its_side }
 import ./tags { Tag }
 
 // The numbers are positions among the figures.
@@ -39,6 +39,8 @@ pub fn Layout.of(plan: Plan) -> Layout {
   claim every figure in result.figures {
     figure.is_to_scale(result.scale) and figure.is_near_home()
   }
+
+  claim every figure in result.figures { stays_on_its_side(figure, result.figures) }
 
   // Anything that can't be given enough space is listed.
   claim every second in 0..result.figures.size {

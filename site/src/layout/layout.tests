@@ -1,4 +1,5 @@
-import ../geometry { crosses }
+import ../geometry { Point, Shape, crosses }
+import ../ruler
 import ../set/plan { Paper }
 import ../set/samples
 import ./helpers { Sketch, at_one_to_forty, sized }
@@ -40,6 +41,13 @@ test "the largest and the smallest stage both fit every paper" (paper: Paper, is
   }
 }
 
+// The layout and its claim both go by `crosses`, so this goes by the ruler.
+fn passes_through(figure: Figure, line: Shape) -> Bool {
+  ends: List<Point> = [figure.home, figure.pose.center]
+  ends.all(end => ruler.distance(ruler.speck(end), line) > 0.1)
+    and ruler.distance(Shape { corners: ends }, line) == 0.0
+}
+
 test "only furniture moves, never far, and never through a wall" (sketch: Sketch) {
   figures = Layout.of(sketch.plan()).figures
   for figure in figures {
@@ -49,6 +57,7 @@ test "only furniture moves, never far, and never through a wall" (sketch: Sketch
       it => it.piece.kind is :wall | :curtain | :edge | :rug | :platform
     ) {
       expect not other.parts().any(line => crosses(figure.home, figure.pose.center, line))
+      expect not other.parts().any(line => passes_through(figure, Shape { ..line, radius: 0 }))
     }
   }
 }

@@ -20,6 +20,7 @@ const overshoot = 200
 pub fn spread(pieces: [Piece], scale: Scale, field: Rect, gap: Int) -> List<Figure> {
   claim keeps_order(result, pieces)
   claim every figure in result { figure.is_to_scale(scale) and figure.is_near_home() }
+  claim every figure in result { stays_on_its_side(figure, result) }
 
   var arrangement = Arrangement(pieces, scale, field)
   var best = arrangement.figures(), least_trouble: (Int, Int)? = none, pushes_left = most_pushes
@@ -38,8 +39,20 @@ pub fn spread(pieces: [Piece], scale: Scale, field: Rect, gap: Int) -> List<Figu
   best
 }
 
+// The way from its true place to where it's drawn leads through no wall, curtain or stage edge, and
+// on or off no rug or platform.
+pub spec fn stays_on_its_side(figure: Figure, figures: [Figure]) -> Bool {
+  figure.pose.center == figure.home or every other in figures {
+    if other.piece.kind is :wall | :curtain | :edge | :rug | :platform {
+      every line in other.parts() { not crosses(figure.home, figure.pose.center, line) }
+    }
+  }
+}
+
 // Whether anything has been moved through a wall or a curtain, or on or off a rug or a platform.
 fn crosses_a_barrier(figures: [Figure]) -> Bool {
+  claim result or every figure in figures { stays_on_its_side(figure, figures) }
+
   lines =
     figures.filter(figure => figure.piece.kind.role.is_barrier).flat_map(figure => figure.parts())
   figures.any(figure => lines.any(line => crosses(figure.home, figure.pose.center, line)))
