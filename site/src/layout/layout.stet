@@ -8,7 +8,7 @@ import ./figure { Figure }
 import ./frame { Frame, Scale }
 import ./hiding { hidden_by }
 import ./spread { spread, stays_on_its_side }
-import ./tags { Tag }
+import ./tags { Tag, are_all_apart, is_well_placed }
 
 // The numbers are positions among the figures.
 pub type Problem =
@@ -64,6 +64,15 @@ pub fn Layout.of(plan: Plan) -> Layout {
   claim every i, figure in result.figures {
     fits_or_is_listed(result.problems, i, figure, result.tags[i], result.frame.field)
   }
+
+  // A label that got a place has room there.
+  claim every i, placed in result.tags {
+    if placed is some(tag) {
+      is_well_placed(tag, i, result.figures, result.frame.field, plan.gap * mm)
+    }
+  }
+
+  claim are_all_apart(result.tags)
 
   (frame, gap) = (Frame.of(plan), plan.gap * mm)
   scale = Scale.fitting(plan, frame.field)

@@ -25,10 +25,58 @@ pub data Tag { box: Rect, leader: Shape? = none }
 data Anchor { point: Point, outward: Direction }
 
 type Search { figures: [Figure], bounds: List<Rect>, field: Rect, gap: Int, tags: List<Tag?> }
+  claim @bounds == @figures.map(figure => figure.bounds())
+
+// The box is the size of its label's braille, in the field, and both 5 mm and a fingertip from
+// every other piece.
+pub spec fn is_well_placed(
+  tag: Tag,
+  owner: Size,
+  figures: [Figure],
+  field: Rect,
+  gap: Int,
+) -> Bool {
+  require owner < figures.size
+
+  fits_label(tag.box, figures[owner])
+    and field.holds(tag.box)
+    and is_clear(tag.box.shape(), owner, figures, max(gap, 5000))
+}
+
+spec fn fits_label(box: Rect, figure: Figure) -> Bool {
+  box.right - box.left == 6000 * figure.piece.label.size - 2000 and box.bottom - box.top == 6500
+}
+
+spec fn is_clear(shape: Shape, owner: Size, figures: [Figure], distance: Int) -> Bool {
+  every i, figure in figures {
+    if i != owner and figure.bounds() returns bounds and figure.gap_to(shape) returns gap {
+      gap >= distance or not shape.bounds().is_within(distance, bounds)
+    }
+  }
+}
+
+// No two labels run together, since there's 6 mm between them either across or down.
+pub spec fn are_all_apart(tags: [Tag?]) -> Bool {
+  every i in 0..tags.size {
+    every j in 0..tags.size {
+      if i != j and tags[i] is some(a) and tags[j] is some(b) {
+        a.box.right + 6000 <= b.box.left
+          or b.box.right + 6000 <= a.box.left
+          or a.box.bottom + 6000 <= b.box.top
+          or b.box.bottom + 6000 <= a.box.top
+      }
+    }
+  }
+}
 
 // A tag for each figure, or none where there's no room.
 pub fn place(figures: [Figure], field: Rect, gap: Int) -> List<Tag?> {
   claim result.size == figures.size
+  claim every i, placed in result {
+    if placed is some(tag) { is_well_placed(tag, i, figures, field, gap) }
+  }
+
+  claim are_all_apart(result)
 
   var search = Search {
     figures,
@@ -50,6 +98,8 @@ pub fn place(figures: [Figure], field: Rect, gap: Int) -> List<Tag?> {
 
 // The places to try, with the best first: inside the figure, `near` it, and at the end of a leader.
 fn candidates(figure: Figure, near: Int) -> List<Tag> {
+  claim every tag in result { fits_label(tag.box, figure) }
+
   half = Point(braille.width(figure.piece.label.size) / 2, braille.height / 2)
   var found = List<Tag>()
   if box_inside(figure, half) is some(box) { found.push(Tag { box }) }
@@ -129,6 +179,8 @@ fn Search.has_room(self, owner: Size, tag: Tag) -> Bool {
 }
 
 fn Search.is_clear_of_others(self, owner: Size, shape: Shape, distance: Int) -> Bool {
+  claim if result { is_clear(shape, owner, @figures, distance) }
+
   area = shape.bounds()
   for i, figure in @figures {
     if i != owner and area.is_within(distance, @bounds[i]) and figure.gap_to(shape) < distance {

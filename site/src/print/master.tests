@@ -1,4 +1,5 @@
 import ../layout/helpers { Sketch, at_one_to_forty }
+import ../ruler
 import ../set/piece { Name, Piece }
 import ../set/plan { Plan }
 import ./reading { inked, is_readable, lines_of, spelled }
@@ -39,9 +40,9 @@ test "a label is on the drawing once, unless it's listed" (sketch: Sketch) {
   }
 }
 
-test "a label is nearest its own piece, or on a leader that touches it" (sketch: Sketch) {
+test "a label is nearest its own piece, or on a clear leader that touches it" (sketch: Sketch) {
   layout = Layout.of(sketch.plan())
-  marks = drawing(layout).marks
+  (marks, leaders) = (drawing(layout).marks, layout.tags.filter_map(tag => tag?.leader))
   for i, figure in layout.figures {
     label = marks.first_where(
       it => it is :braille(cells, _) and spelled(cells) == figure.piece.label
@@ -49,6 +50,12 @@ test "a label is nearest its own piece, or on a leader that touches it" (sketch:
     box = inked(label)[0]
     if layout.tags[i]?.leader is some(line) {
       expect marks.has(:stroke(line.corners, 400)) and figure.gap_to(line) <= 0
+      expect ruler.distance(ruler.speck(line.corners[1]), box) < 8000.0
+      expect layout.figures.all(other => other == figure or other.gap_to(line) >= 2000)
+      expect leaders.all(other => other == line or ruler.distance(other, line) >= 1999.0)
+      for other in layout.tags.filter_map(tag => tag?.box.shape()).filter(it => it != box) {
+        expect ruler.distance(line, other) >= 4999.0
+      }
     } else {
       expect layout.figures.all(other => other == figure or figure.gap_to(box) < other.gap_to(box))
     }
