@@ -21,17 +21,31 @@ pub Change is fields.Fields
 
 // Every piece that isn't drawn at its true place and size.
 pub fn changes(layout: Layout) -> List<Change> {
-  all = layout.figures.map(figure => Change {
-    id: figure.piece.id,
-    label: figure.piece.label,
-    name: figure.piece.name,
-    moved: figure.shift().length(),
-    moved_on_stage: layout.scale.on_stage(figure.shift().length()),
-    direction: direction(figure.shift()),
-    enlargement: figure.enlargement(layout.scale),
-  })
+  // No move is too small to be shown.
+  claim every figure in layout.figures {
+    if figure.pose.center != figure.home {
+      any change in result {
+        change.id == figure.piece.id and change.moved == figure.shift().length()
+      }
+    }
+  }
 
-  all.filter(change => change.moved > 0 or change.enlargement > 1.0)
+  var found = List<Change>()
+  for figure in layout.figures {
+    (shift, enlargement) = (figure.shift(), figure.enlargement(layout.scale))
+    if figure.pose.center == figure.home and enlargement <= 1.0 { continue }
+    found.push(Change {
+      id: figure.piece.id,
+      label: figure.piece.label,
+      name: figure.piece.name,
+      moved: shift.length(),
+      moved_on_stage: layout.scale.on_stage(shift.length()),
+      direction: direction(shift),
+      enlargement,
+    })
+  }
+
+  found
 }
 
 // A part of the move that's less than a third of the other isn't mentioned.

@@ -32,6 +32,7 @@ pub fn in_order(pieces: Pieces) -> List<Piece> {
 // The rows run down each column, and on to as many sheets as they need.
 pub fn rows(layout: Layout) -> List<Row> {
   claim result.map(row => row.piece) == in_order(layout.plan.pieces)
+  claim every row in result { 0 <= row.sheet <= result[result.size - 1].sheet }
 
   body = body_of(layout)
   columns = max(body.width() / narrowest_column, 1)
@@ -53,19 +54,33 @@ pub fn rows(layout: Layout) -> List<Row> {
 }
 
 pub fn sheets(layout: Layout) -> List<Sheet> {
-  (all_rows, frame) = (rows(layout), layout.frame)
-  count = (all_rows.last()?.sheet else 0) + 1
-  List.filled_by(count, sheet => {
-    name = if count == 1 { "Key" } else { "Key {sheet + 1} of {count}" }
-    heading = paragraph([name] + title_lines(layout), Point(frame.content.left, frame.content.top))
-    entries = all_rows.filter(row => row.sheet == sheet).flat_map(draw)
-    Sheet {
-      name,
-      width: frame.sheet.width(),
-      height: frame.sheet.height(),
-      marks: [corner_mark(frame.content)] + heading + entries,
+  // However long the key is, no row is left without a sheet.
+  claim if rows(layout) returns listed {
+    every row in listed {
+      0 <= row.sheet < result.size
+        and result[row.sheet].marks.has(words(row.piece.label, row.corner))
     }
-  })
+  }
+
+  all_rows = rows(layout)
+  count = (all_rows.last()?.sheet else 0) + 1
+  List.filled_by(count, number => one_sheet(layout, all_rows, number, count))
+}
+
+fn one_sheet(layout: Layout, all_rows: [Row], number: Int, count: Int) -> Sheet {
+  claim every row in all_rows {
+    if row.sheet == number { result.marks.has(words(row.piece.label, row.corner)) }
+  }
+
+  frame = layout.frame
+  name = if count == 1 { "Key" } else { "Key {number + 1} of {count}" }
+  heading = paragraph([name] + title_lines(layout), Point(frame.content.left, frame.content.top))
+  var marks = [corner_mark(frame.content)] + heading
+  for row in all_rows {
+    if row.sheet == number { marks.append(draw(row)) }
+  }
+
+  Sheet { name, width: frame.sheet.width(), height: frame.sheet.height(), marks }
 }
 
 // A reader shouldn't be left hunting for a label that isn't on the drawing.
@@ -88,6 +103,8 @@ fn body_of(layout: Layout) -> Rect {
 }
 
 fn draw(row: Row) -> List<Mark> {
+  claim result.has(words(row.piece.label, row.corner))
+
   symbol_center =
     row.corner.plus(Point(symbol_indent + symbols.sample_width / 2, braille.height / 2))
   [words(row.piece.label, row.corner)]

@@ -1,9 +1,10 @@
 // The black-and-white master: the drawing, and then its key.
 import ../braille
 import ../geometry { Point, Rect, mm }
+import ../layout/figure { Figure }
 import ../layout/frame { Scale }
 import ../layout/layout { Layout }
-import ../layout/tags { leader_thickness }
+import ../layout/tags { Tag, leader_thickness }
 import ./key
 import ./marks { Mark, Sheet, corner_mark, words }
 import ./symbols
@@ -11,23 +12,49 @@ import ./symbols
 pub fn sheets(layout: Layout) -> List<Sheet> { [drawing(layout)] + key.sheets(layout) }
 
 pub fn drawing(layout: Layout) -> Sheet {
-  (sheet, content) = (layout.frame.sheet, layout.frame.content)
-  var marks: List<Mark> = [
-    corner_mark(content),
-    words(layout.heading, Point(content.left, content.top)),
-  ]
-  for figure in layout.figures.sorted_by(it => it.piece.kind.role.layer) {
-    marks.append(symbols.draw(figure))
-  }
+  require layout.tags.size == layout.figures.size
 
+  // Each figure's symbol is drawn, though a later one may cover it, and so is each label that got a
+  // place.
+  claim every figure in layout.figures { has_symbol(result.marks, figure) }
+  claim every i, figure in layout.figures { has_label(result.marks, figure, layout.tags[i]) }
+
+  (sheet, content) = (layout.frame.sheet, layout.frame.content)
+  top: List<Mark> = [corner_mark(content), words(layout.heading, Point(content.left, content.top))]
+  marks = top + layered(layout.figures) + labels(layout) + footer(content, layout.scale)
+  Sheet { name: "Plan", width: sheet.width(), height: sheet.height(), marks }
+}
+
+fn layered(figures: [Figure]) -> List<Mark> {
+  claim every figure in figures { has_symbol(result, figure) }
+
+  figures.sorted_by(it => it.piece.kind.role.layer).flat_map(symbols.draw)
+}
+
+fn labels(layout: Layout) -> List<Mark> {
+  require layout.tags.size == layout.figures.size
+  claim every i, figure in layout.figures { has_label(result, figure, layout.tags[i]) }
+
+  var marks = List<Mark>()
   for i, figure in layout.figures {
     tag = layout.tags[i] else continue
     marks.push(words(figure.piece.label, Point(tag.box.left, tag.box.top)))
     if tag.leader is some(line) { marks.push(:stroke(line.corners, leader_thickness)) }
   }
 
-  marks.append(footer(content, layout.scale))
-  Sheet { name: "Plan", width: sheet.width(), height: sheet.height(), marks }
+  marks
+}
+
+spec fn has_symbol(marks: [Mark], figure: Figure) -> Bool {
+  if symbols.draw(figure) returns symbol {
+    every mark in symbol { marks.has(mark) }
+  }
+}
+
+spec fn has_label(marks: [Mark], figure: Figure, placed: Tag?) -> Bool {
+  if placed is some(tag) {
+    marks.has(words(figure.piece.label, Point(tag.box.left, tag.box.top)))
+  }
 }
 
 pub data ScaleBar { stands_for: Text, length: Int }
