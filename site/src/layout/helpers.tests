@@ -47,10 +47,10 @@ pub fn Sketch.plan(self) -> Plan {
   filled(plan, count, edit rng)
 }
 
-// A plan with as many pieces as it can hold.
-pub fn full_set(seed: Int, paper: Paper) -> Plan {
+// A plan with this many pieces, which is the same for the same seed.
+pub fn set_of(count: Int, seed: Int, paper: Paper) -> Plan {
   var rng = random.new(seed)
-  filled(Plan { ..Plan(), paper }, most_pieces, edit rng)
+  filled(Plan { ..Plan(), paper }, count, edit rng)
 }
 
 fn filled(take plan: Plan, count: Int, edit rng: Rng) -> Plan {
@@ -103,5 +103,5 @@ test "the generated sets have small and large stages, many pieces, and labels of
   expect plans.any(plan => plan.pieces.all.size > 60)
   for side in [100, 900, 5000] { expect plans.any(plan => plan.stage_depth == side) }
   expect plans.any(plan => plan.pieces.all.any(piece => piece.label.size == 3))
-  expect full_set(1, :a4).pieces.all.size == 80
+  expect set_of(80, 1, :a4).pieces.all.size == 80
 }

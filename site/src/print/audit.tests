@@ -2,7 +2,7 @@
 // told, come from the layout.
 import ../braille
 import ../geometry { Point }
-import ../layout/helpers { Sketch, full_set }
+import ../layout/helpers { Sketch, set_of }
 import ../layout/joints { is_meant_to_touch }
 import ../layout/layout { Layout }
 import ../layout/report
@@ -152,7 +152,7 @@ test "the ink of any set keeps the rules" (sketch: Sketch) {
 
 test "the ink of a full set keeps the rules, on every paper" {
   set_time_limit(120s)
-  for seed, paper in Paper.all { audit_pdf(Layout.of(full_set(seed, paper))) }
+  for seed, paper in Paper.all { audit_pdf(Layout.of(set_of(80, seed, paper))) }
 }
 
 test "the ink of the samples keeps the rules" {

@@ -6,9 +6,11 @@ import ../set/piece { Piece }
 import ../set/plan { Plan }
 
 // Opens the page on a stage of 14.8 m by 8 m with these pieces, which A3 shows at 1:40.
-pub fn open_with(pieces: [Piece]) -> BrowserTab {
+pub fn open_with(pieces: [Piece]) -> BrowserTab { open_plan(at_one_to_forty(pieces)) }
+
+pub fn open_plan(plan: Plan) -> BrowserTab {
   tab = open_tab("/")
-  tab.store(:local, "plan", json.encode(at_one_to_forty(pieces)))
+  tab.store(:local, "plan", json.encode(plan))
   tab.reload()
   tab
 }

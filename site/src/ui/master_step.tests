@@ -1,6 +1,11 @@
-import test_tabs { css }
+import test_tabs { BrowserTab, css }
+import ../layout/helpers { set_of, sized }
+import ../layout/layout { Layout }
+import ../print/audit { audit }
+import ../print/printout { read_pdf, read_svg }
 import ../set/piece { Piece }
-import ./driver { open_with }
+import ../set/plan { Plan }
+import ./driver { open_plan, open_with }
 
 with test_tabs
 
@@ -57,4 +62,42 @@ test "the screen has a label's dots where the file does" {
 
   expect tab.count(css("[aria-label=Plan] circle"))
     == file.lines().count(line => line.starts_with("<circle"))
+}
+
+fn download(tab: BrowserTab, button: Str) -> Text {
+  tab.click(button)
+  tab.downloads().last()?.text() else panic("expected a download")
+}
+
+// The page runs as JavaScript, and the other tests of the ink don't.
+fn audit_downloads(plan: Plan) {
+  (tab, layout) = (open_plan(plan), Layout.of(plan))
+  tab.click("Print the master")
+  printed = read_pdf(download(tab, "Download PDF"))
+  audit(printed, layout)
+
+  names = master.sheets(layout).map(sheet => sheet.name)
+  expect names.map(name => read_svg(download(tab, "Download {name} as SVG"))) == printed
+  expect tab.texts(css(".problems span")) == layout.problems.map(it => report.explain(it, layout))
+  expect tab.texts(css("#key td:first-child")) == plan.pieces.all.map(it => Text(it.label)).sorted()
+}
+
+// Each set takes a few seconds in Chromium, so there are only four.
+test "the downloads keep the rules, and the page lists every problem" {
+  set_time_limit(120s)
+  audit_downloads(
+    each(set_of(5, 1, :letter), set_of(15, 2, :a4), set_of(30, 3, :braille), set_of(80, 4, :a3))
+  )
+}
+
+test "a curtain that a door wipes out is listed, and leads to its fields" {
+  tab = open_with([sized(:curtain, 300, 400, 90), sized(:door, 300, 400, 90)])
+  tab.click("Print the master")
+  expect tab.texts(css(".problems span")) == [
+    "Curtain is hidden by Door, so too little of it can be felt.",
+    "Door has no room for its label.",
+  ]
+  expect tab.count(css("[aria-label=Plan] .flat")) == 2
+  tab.click("Edit Curtain")
+  expect tab.value("Name in the key") == "Curtain"
 }
