@@ -31,7 +31,7 @@ table punctuation(sign: Char) -> Str? {
   '?'               => "⠦"
   '\'' or '’'       => "⠄"
   '-'               => "⠤"
-  '–' or '—'        => "⠠⠤"
+  '—'               => "⠠⠤"
   '"' or '“' or '”' => "⠠⠶"
   '('               => "⠐⠣"
   ')'               => "⠐⠜"
@@ -42,10 +42,15 @@ table punctuation(sign: Char) -> Str? {
   else              => none
 }
 
+// Folding would turn a dash into a hyphen, which is another sign in braille.
+fn folded(text: Str) -> Text {
+  text.replace("–", "—").split_text("—").list().map(part => text_search.fold(part)).join("—")
+}
+
 // Capitals and accents aren't marked, and whatever `unwritable` reports is left out.
 pub fn transcribe(text: Str) -> List<Cell> {
   var cells = List<Cell>(), is_in_number = false
-  for sign in text_search.fold(text).chars {
+  for sign in folded(text).chars {
     match sign {
       '0'..='9' => {
         if not is_in_number { cells.push(number_sign) }
@@ -75,7 +80,7 @@ pub fn transcribe(text: Str) -> List<Cell> {
 // The characters of `text` that this page has no braille for, once each.
 pub fn unwritable(text: Str) -> Text {
   var found = ""
-  for sign in text_search.fold(text).chars {
+  for sign in folded(text).chars {
     is_known = sign is 'a'..='z' | '0'..='9' | ' ' or punctuation(sign) is not none
     if not is_known and not found.contains("{sign}") { found.push_char(sign) }
   }

@@ -12,6 +12,22 @@ test "each letter has the dots that a braille chart gives it" {
   expect found.join(" ") == chart
 }
 
+test "each sign of punctuation has the dots that a braille chart gives it" {
+  for (signs, chart) in [
+    (",", "2"), (".", "256"), (":", "25"), (";", "23"), ("!", "235"), ("?", "236"), ("'’", "3"),
+    ("-", "36"), ("–—", "6 36"), ("\"“”", "6 2356"), ("(", "5 126"), (")", "5 345"),
+    ("/", "456 34"), ("&", "4 12346"), ("+", "5 235"), ("#", "456 1456"),
+  ] {
+    for sign in signs.chars {
+      found = transcribe("x{sign}")[1..].map(cell => {
+        [1, 2, 3, 4, 5, 6].filter(dot => is_raised(cell, dot)).map(dot => "{dot}").join("")
+      })
+
+      expect found.join(" ") == chart and unwritable("{sign}") == ""
+    }
+  }
+}
+
 test "words are spelled out, with no contractions, capitals or accents" {
   expect written("The Café") == "⠞⠓⠑ ⠉⠁⠋⠑"
   expect written("Jo’s (old)") == "⠚⠕⠄⠎ ⠐⠣⠕⠇⠙⠐⠜"
