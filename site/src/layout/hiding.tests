@@ -51,6 +51,11 @@ test "steps wipe out a rug, and a door wipes out shallow steps" {
   expect hidden([centered(:steps, 90, 30), centered(:door, 90)]) == [0]
 }
 
+test "a fireplace wipes out a rug, and swallows a wall" {
+  expect hidden([centered(:fireplace, 200, 200), centered(:rug, 60, 60)]) == [1]
+  expect hidden([centered(:fireplace, 200, 80), sized(:wall, 300, 432, 150)]) == [1]
+}
+
 test "what's built in the usual ways isn't hidden" {
   sides: List<Piece> = [
     sized(:wall, 250, 400, 100, turn: 900),

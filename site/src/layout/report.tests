@@ -1,3 +1,4 @@
+import ../set/plan { Plan }
 import ./helpers { at_one_to_forty, sized }
 
 fn explained(pieces: [Piece]) -> List<Text> {
@@ -29,4 +30,20 @@ test "a hidden piece is named, with what hides it" {
     == "Curtain is hidden by Door and Curtain 2, so too little of it can be felt."
   expect explained([curtain, door, curtain, curtain])[0]
     == "Curtain is hidden by Door and 2 other pieces, so too little of it can be felt."
+}
+
+test "what's left out of the title or of a name is explained" {
+  plan = Plan {
+    ..at_one_to_forty([Piece { ..Piece(:chair, 300, 300), name: "Chair ★" }]),
+    title: "Rosencrantz and Guildenstern are dead",
+    paper: :a4,
+    is_landscape: false,
+  }
+
+  layout = Layout.of(plan)
+  expect (layout.problems + [Problem.outside(0)]).map(problem => explain(problem, layout)) == [
+    "Only “Rosencrantz and Guildenstern” fits above the drawing. The key has the whole title.",
+    "The braille leaves out these characters: ★",
+    "Chair ★ runs over the edge of the drawing.",
+  ]
 }

@@ -1,3 +1,4 @@
+import ../geometry { compass }
 import ../layout/helpers { Doodle, sized }
 import ./reading { inked }
 
@@ -19,6 +20,19 @@ test "a symbol's ink is inside its outline, and outside its hollow" (doodle: Doo
     }
 
     if figure.hollow() is some(hollow) { expect hollow.gap(ink) >= -5 }
+  }
+}
+
+// So a piece that's enlarged to 9 mm is that large to the finger too. A plant's spokes fall short
+// by a twelfth.
+test "a symbol's ink reaches every side of its figure" (doodle: Doodle) {
+  for kind in Kind.all {
+    figure = figure_of(Doodle { ..doodle, kind, turn: 0 })
+    ink = draw(figure).flat_map(inked)
+    for side in compass {
+      half = F64(if side.y == 0.0 { figure.width } else { figure.depth }) / 2.0
+      expect ink.any(shape => shape.reach(side) >= half * 0.92)
+    }
   }
 }
 

@@ -101,3 +101,12 @@ test "a curtain that a door wipes out is listed, and leads to its fields" {
   tab.click("Edit Curtain")
   expect tab.value("Name in the key") == "Curtain"
 }
+
+test "the screen shows a wall's thickness, and the gap that a door cuts in it" {
+  tab = open_with([Piece(:wall, 300, 400), Piece(:door, 300, 400)])
+  tab.click("Print the master")
+  wall = css("[aria-label=Plan] polyline[points='62.5,148.5 137.5,148.5']")
+  gap = css("[aria-label=Plan] polygon[points='88.75,145.5 111.25,145.5 111.25,151.5 88.75,151.5']")
+  expect tab.attribute(wall, "stroke-width") == "2"
+  expect tab.attribute(gap, "class") == "flat"
+}
