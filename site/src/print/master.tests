@@ -1,8 +1,9 @@
-import ../layout/helpers { Sketch, at_one_to_forty }
+import ../layout/helpers { Sketch, at_one_to_forty, sized }
 import ../ruler
+import ../set/kinds { Kind }
 import ../set/piece { Name, Piece }
 import ../set/plan { Plan }
-import ./reading { inked, is_readable, lines_of, spelled }
+import ./reading { inked, is_raised, is_readable, lines_of, spelled }
 
 test "the drawing has the title, the labels, the scale and the audience" {
   layout = Layout.of(at_one_to_forty([Piece(:table, 300, 300), Piece(:lamp, 600, 300)]))
@@ -87,4 +88,14 @@ test "a door cuts a gap in its wall, even if the wall was added later" {
     :white,
   )
   expect marks.filter(mark => mark == wall or mark == gap) == [wall, gap]
+}
+
+test "a rug's edge stops at a fireplace or at steps, and not at a platform" {
+  // The rug's back edge begins at 62.9, 123.9, in the open middle of the other piece.
+  shows = [Kind.fireplace, :steps, :platform].map(kind => {
+    plan = at_one_to_forty([sized(kind, 150, 500, 200, 176), sized(:rug, 300, 400, 300, 200)])
+    is_raised(drawing(Layout.of(plan)).marks, Point(62_900, 123_900))
+  })
+
+  expect shows == [false, false, true]
 }
