@@ -2,7 +2,7 @@
 // told, come from the layout.
 import ../braille
 import ../geometry { Point }
-import ../layout/helpers { Sketch, set_of }
+import ../layout/helpers { Doodle, Sketch, set_of }
 import ../layout/joints { is_meant_to_touch }
 import ../layout/layout { Layout }
 import ../layout/report
@@ -19,6 +19,9 @@ import ./symbols
 
 // In micrometers. Each corner of a turned symbol is rounded to one.
 const rounding = 2.0
+
+// A gap is rounded too, and the ink on each side of it is rounded apart from its outline.
+const rounding_of_a_gap = 5.0
 
 pub fn audit(sheets: [Sheet], layout: Layout) {
   found = find_symbols(sheets[0], layout.plan.pieces.all, layout.scale.per_cm)
@@ -66,7 +69,8 @@ fn check_gaps(found: [Symbol], layout: Layout) {
     for first, a in found[..second] {
       least = told.get((first, second)) else wanted
       if least <= 0 or is_meant_to_touch(a.piece, b.piece) != false { continue }
-      expect ruler.least_distance(black[first], black[second], least) >= F64(least) - rounding
+      expect ruler.least_distance(black[first], black[second], least)
+        >= F64(least) - rounding_of_a_gap
     }
   }
 }
@@ -157,4 +161,10 @@ test "the ink of a full set keeps the rules, on every paper" {
 
 test "the ink of the samples keeps the rules" {
   for plan in [samples.morning_room(), samples.garret()] { audit_pdf(Layout.of(plan)) }
+}
+
+test "the ink keeps the rules where rounding takes a micrometer off each side of a gap" {
+  wall = Doodle { kind: :wall, x: 0, y: 0, width: 0, depth: 0, turn: 4 }
+  doodles: List<Doodle> = [wall, Doodle { ..wall, kind: :rug, turn: 2 }]
+  audit_pdf(Layout.of(Sketch { doodles, seed: 10, paper: :a4, is_landscape: false, gap: 3 }.plan()))
 }
