@@ -56,6 +56,19 @@ fn surrounds(shape: Shape, point: Point) -> Bool {
   shape.sides().all(((from, to)) => side_of(point, from, to) > 0)
 }
 
+// An overlap of less than half a micrometer rounds to a gap of 0.
+fn grazes(shape: Shape, point: Point) -> Bool {
+  shape.sides()
+    .any(((from, to)) => ruler.distance(Shape.line(from, to, 0), ruler.speck(point)) < 0.5)
+}
+
+test "a corner that's barely inside another shape touches it" {
+  a = Sample { x: 25, y: 68, width: 10, depth: 111, degrees: 163, is_round: false }.shape()
+  b = Sample { x: 73, y: 83, width: 0, depth: 250, degrees: 81, is_round: false }.shape()
+  expect surrounds(a, b.corners[0]) or surrounds(b, a.corners[0])
+  expect (grazes(a, b.corners[0]) or grazes(b, a.corners[0])) and a.gap(b) == 0
+}
+
 test "a gap is the distance between the two nearest points" (first: Sample, second: Sample) {
   (a, b) = (first.shape(), second.shape())
   far_points = walk(b)
@@ -66,7 +79,7 @@ test "a gap is the distance between the two nearest points" (first: Sample, seco
 
   measured = closest - a.radius - b.radius
   if surrounds(a, b.corners[0]) or surrounds(b, a.corners[0]) {
-    expect a.gap(b) < 0
+    expect a.gap(b) < 0 or (a.gap(b) == 0 and (grazes(a, b.corners[0]) or grazes(b, a.corners[0])))
   } else {
     expect a.gap(b) <= measured + 2
     expect max(a.gap(b), 0) >= measured - 250
