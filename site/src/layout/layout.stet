@@ -32,6 +32,9 @@ pub data Layout {
 }
 
 pub fn Layout.of(plan: Plan) -> Layout {
+  // The key is made from this plan, and the drawing from these figures and tags.
+  claim result.plan == plan and result.tags.size == result.figures.size
+
   // Spreading never reverses which is left of or in front of another.
   claim keeps_order(result.figures, plan.pieces.all)
 
