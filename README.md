@@ -15,21 +15,31 @@ The plan is kept in the browser, and Save and Open keep it in a file.
 
 ## The rules that it keeps
 
-The proofs are about calls that return. That the layout never panics is only tested.
+The proofs are about calls that return. That the layout never panics is only tested. So is all of the measuring, which uses floating point: a figure's outline, the box round it, the gap between two shapes and whether a path crosses a line. Below, "measures" marks a proof that rests on it. No proof covers the text of a PDF or an SVG, or what the page shows.
 
-**Spreading never reverses which is left of or in front of another.** It's proved that in the finished layout, one piece's center is left of another's just if it is on the stage, and likewise for in front. So pieces that are in line stay in line. That each symbol is drawn where the layout puts it is only tested.
+**Spreading never reverses which is left of or in front of another.** It's proved that in the finished layout, one piece's center is left of another's just if it is on the stage, and likewise for in front. So pieces that are in line stay in line. It's also proved that each piece's symbol is among the drawing's marks. That a symbol's ink is centered on its place is only tested.
+
+**Nothing is moved far, or without saying so.** It's proved that only furniture moves, by at most 20 mm across and 20 mm up or down, and that no center measures as crossing a wall, a curtain, a stage edge, or the edge of a rug or a platform. Each piece has its true width, or 9 mm if that's more, and likewise its depth if it has one. Every piece that moved has a row in the table of changes. The figures in that row are only tested.
 
 **Braille keeps its size at every scale.** It's proved that a run of braille has all of its raised dots and no others, 2.5 mm apart in cells 6 mm apart. Which dots each character has is only tested. So are the 1.5 mm width of a dot, and that the PDF and the SVG keep these sizes. A printer can still shrink a page, so the PDF asks it not to, and the page gives a length to check with a ruler.
 
-**Each label is unique, and is in the key exactly once.** It's proved that no two pieces share a label, and that the key's rows have each piece's label once. A plan that's read from a file or from the browser is checked for that, and refused if it fails. Drawing the rows on their sheets is only tested.
+**Each label is unique, and is in the key exactly once.** It's proved that no two pieces share a label, that the key's rows have each piece's label once, and that each row's label is drawn on one of the key's sheets. That it isn't drawn twice, that the row fits its sheet, and that the right symbol and name are beside it are only tested. A plan that's read from a file or from the browser is checked at run time, and refused if two pieces share a label.
 
-**Anything that can't be given enough space is listed.** It's proved that the list of problems has every pair of pieces that measures less than the chosen gap, every piece that measures as outside the drawing, and every label that got no place. The measuring is only tested. So are the choice of which fixed pieces may touch, that a label's place is clear, and that the page shows the list.
+**A label has room.** It's proved that a label that got a place is drawn there, inside the drawing and 6 mm from any other label, and that it measures at least 5 mm, and at least the chosen gap, from every other piece. That most labels do get a place is only tested, on the samples and other examples.
 
-These are only tested, on examples and on generated sets:
+**Anything that can't be given enough space is listed.** It's proved that a pair is listed as crowded just if it measures less than the chosen gap and isn't one that may touch. The only pairs that may touch are those of the kinds named below that measure as within 10 cm on the stage, so furniture never may. Such a pair is let off along its whole length, even where it comes close without touching. It's also proved that the list has every piece that measures as outside the drawing, every label that got no place, and every piece that's found to be hidden. Finding the hidden pieces is only tested.
 
-- Only furniture moves, by at most 20 mm across and 20 mm up or down. Its center never crosses a wall, a curtain, or the edge of a rug or a platform.
-- Nothing else is raised within 3 mm of any braille.
-- A label is nearer to its own piece than to any other, or else has a thin line that leads there.
+### What's only tested
+
+The tests make sets of up to 80 pieces, on stages of every size and on every paper, with some labels of three letters. They write each as a PDF, read it back, find each symbol by its shape, and measure the ink with a ruler of their own. They do the same with four sets that they download from the page, and check that the SVGs have the same ink. They expect that:
+
+- The middles of the symbols are in the stage's order, and have moved as far as the table says.
+- Ink that's closer than the chosen gap is listed, unless its pieces may touch.
+- Every piece has some ink of its own, once white patches have wiped out what's under them, or else is listed as hidden or as running into another.
+- Each label is on the drawing once or is listed, and is in the key once, with its symbol and name.
+- Nothing else is raised within 3 mm of any braille, and the scale bar is true.
+
+Other generated tests expect that a label is nearer to its own piece's outline than to any other, or else has a thin line that leads there. An outline takes in a symbol's open parts, such as a doorway. The colors on the screen aren't tested.
 
 Finding room is a search, and it may list a pair that a cleverer arrangement would part. Nobody has yet read one of these drawings by touch, so try one with a reader before a performance.
 
@@ -37,7 +47,8 @@ Finding room is a search, and it may list a pair that a cleverer arrangement wou
 
 - Left and right are the audience's, and the audience is at the bottom of the sheet.
 - Order goes by centers, and covers fixed pieces too. So a chair can be held back by the center of a distant door, and the list of problems then names the door.
-- Fixed pieces may touch on the paper if they're within 10 cm on the stage and one is a wall, a curtain, a stage edge, a rug or a platform, or if they're a door and its steps.
+- Fixed pieces may touch on the paper if they're within 10 cm on the stage and one is a wall, a curtain, a stage edge, a rug or a platform, or if they're a door and its steps. A rug or a platform counts by its edge, at its true size.
+- A piece that may touch others is listed as hidden unless a stretch of it is clear of those that cover it. That's 3 mm for a wall or a fireplace, which are solid, and 6 mm for the rest. It's still drawn, and stays in the key. Of a wall and a curtain, the one that was added later is on top.
 - A thing on a table is moved off it if it can be, and is otherwise listed. Furniture may stand on a rug or a platform.
 - The braille is uncontracted Unified English Braille at the Marburg Medium spacing, with no signs for capitals or accents. Characters that it can't write are left out, and listed.
 - A label is two letters from the piece's name, or two or three that the describer types. One that has no place on the drawing stays in the key, marked "(no label)".
@@ -50,7 +61,7 @@ Finding room is a search, and it may list a pair that a cleverer arrangement wou
 | braille.stet, geometry.stet | Cells and dots, and shapes and the gaps between them |
 | set/ | The measured set, its labels, and what a drag does to a piece |
 | layout/ | Scaling, spreading, placing labels and listing problems. Start at layout.stet, and see axis.stet for how the order is kept |
-| print/ | The symbols, the master and the key, as a PDF or an SVG |
+| print/ | The symbols, the master and the key, as a PDF or an SVG. audit.tests checks the rules on a file's ink |
 | ui/, app.stet | The state and the views, of which the other files have none |
 
 It uses Stet's look, icons, tabs, menus, toasts, tooltips, shortcuts, uploads, data_table, zoomable and undo. These parts were left:
