@@ -51,3 +51,13 @@ test "a row of eight chairs opens up" {
   moves = shifts(List.filled_by(8, i => chair(300 + 40 * i, 100)))
   for i in 1..8 { expect moves[i].0 - moves[i - 1].0 >= 5000 }
 }
+
+test "a candle at the very edge of a platform stays on it" {
+  expect shifts([sized(:platform, 300, 300, 400, 400), sized(:prop, 499, 200, 2, 2)])
+    == [(0, 0), (-10_250, 0)]
+}
+
+test "a candle beside a narrow platform stays off it when that's enlarged" {
+  expect shifts([sized(:platform, 300, 300, 20, 400), sized(:prop, 313, 200, 2, 2)])
+    == [(0, 0), (10_950, 0)]
+}
