@@ -1,5 +1,6 @@
 // Plans for the tests of the layout.
 import random { Rng }
+import ../geometry { Direction, Point, Pose }
 import ../set/kinds { Kind }
 import ../set/labels { Label }
 import ../set/piece { Length, Piece, Position, Turn, longest }
@@ -91,6 +92,31 @@ fn another_piece(plan: Plan, edit rng: Rng) -> Piece {
     4 => Piece { ..piece, y: (other.y + rng.between(-1, 1)).clamp(0, longest) }
     else => piece
   }
+}
+
+// A slanted piece of one of these kinds, with furniture close against its sides. Some of that is in
+// line with a distant door, so that it can't take the shortest way clear.
+pub fn huddle(kinds: [Kind], seed: Int) -> Plan {
+  var rng = random.new(seed)
+  var plan = Plan { ..at_one_to_forty([]), paper: one_of(Paper.all, edit rng) }
+  (width, depth) = (rng.between(20, 500), one_of([rng.between(10, 60), 200], edit rng))
+  middle = sized(one_of(kinds, edit rng), 700, 400, width, depth, turn: rng.below(3600))
+  _ = plan.pieces.add(middle)
+
+  pose = Pose { center: Point(700, -400), across: Direction.at(F64(middle.turn) / 10.0) }
+  for _ in 0..rng.between(1, 4) {
+    out = depth / 2 + one_of([rng.between(-3, 3), rng.between(0, 40)], edit rng)
+    at = pose.at(rng.between(-width / 2, width / 2), one_of([out, -out], edit rng))
+    kind = one_of([Kind.prop, :lamp, :chair], edit rng)
+    _ = plan.pieces.add(sized(kind, at.x, -at.y, rng.between(2, 45), rng.between(2, 45)))
+    match rng.below(3) {
+      0 => _ = plan.pieces.add(Piece(:door, at.x, 800))
+      1 => _ = plan.pieces.add(Piece(:door, 100, -at.y))
+      else => {}
+    }
+  }
+
+  plan
 }
 
 fn one_of<T: Copy>(choices: [T], edit rng: Rng) -> T { choices[rng.below(choices.size)] }
