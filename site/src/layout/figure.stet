@@ -125,6 +125,13 @@ pub fn Figure.parts(self) -> List<Shape> {
   edge.sides().map(((from, to)) => Shape.line(from, to, outline_thickness))
 }
 
+// For each of the parts of a line or a floor, the line that nothing may be moved across. A floor's
+// are its true edges, since its ink is inside those, or outside them if it's enlarged.
+pub fn Figure.barriers(self, scale: Scale) -> List<Shape> {
+  if @piece.kind.role != :floor { return [@outline()] }
+  scale.true_outline(@piece).sides().map(((from, to)) => Shape.line(from, to, 0))
+}
+
 pub fn Figure.gap_to(self, shape: Shape) -> Int {
   @parts().map(part => part.gap(shape)).min() else panic("a figure has a part")
 }

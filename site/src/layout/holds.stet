@@ -12,8 +12,9 @@ pub type Hold = level_with(Text) | short_of(Text)
 // What stops `mover` from taking its shortest way clear of `other`, if it's the order that does.
 pub fn find(mover: Figure, other: Figure, layout: Layout) -> Hold? {
   if not mover.piece.is_movable() { return none }
-  part = try other.parts().min_by(it => mover.gap_to(it))
-  step = try pushes.clear_of(mover, other, part, layout.plan.gap * mm).first()
+  gaps = other.parts().map(part => mover.gap_to(part))
+  nearest = try gaps.find(try gaps.min())
+  step = try pushes.clear_of(mover, other, nearest, layout.plan.gap * mm, layout.scale).first()
   lead = least_lead(layout.scale.per_cm)
   for fixed in layout.figures.filter(it => not it.piece.is_movable()) {
     drawn = fixed.pose.center.minus(mover.pose.center)

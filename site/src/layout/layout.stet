@@ -43,7 +43,7 @@ pub fn Layout.of(plan: Plan) -> Layout {
     figure.is_to_scale(result.scale) and figure.is_near_home()
   }
 
-  claim every figure in result.figures { stays_on_its_side(figure, result.figures) }
+  claim every figure in result.figures { stays_on_its_side(figure, result.figures, result.scale) }
 
   // Anything that can't be given enough space is listed.
   claim every second in 0..result.figures.size {

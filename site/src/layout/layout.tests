@@ -49,15 +49,16 @@ fn passes_through(figure: Figure, line: Shape) -> Bool {
 }
 
 test "only furniture moves, never far, and never through a wall" (sketch: Sketch) {
-  figures = Layout.of(sketch.plan()).figures
-  for figure in figures {
+  layout = Layout.of(sketch.plan())
+  for figure in layout.figures {
     limit = if figure.piece.kind.role == :furniture { 20_000 } else { 0 }
     expect figure.shift().x.abs() <= limit and figure.shift().y.abs() <= limit
-    for other in figures.filter(
+    for other in layout.figures.filter(
       it => it.piece.kind is :wall | :curtain | :edge | :rug | :platform
     ) {
-      expect not other.parts().any(line => crosses(figure.home, figure.pose.center, line))
-      expect not other.parts().any(line => passes_through(figure, Shape { ..line, radius: 0 }))
+      lines = other.barriers(layout.scale)
+      expect not lines.any(line => crosses(figure.home, figure.pose.center, line))
+      expect not lines.any(line => passes_through(figure, Shape { ..line, radius: 0 }))
     }
   }
 }

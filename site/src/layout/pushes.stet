@@ -1,10 +1,18 @@
 // The ways to push a figure clear of something that it's too close to.
 import ../geometry { Direction, Point, Shape, compass, nearest }
 import ./figure { Figure }
+import ./frame { Scale }
 
 // Steps that would each take `mover` to `wanted` from one part of `other`, with the shortest first.
-pub fn clear_of(mover: Figure, other: Figure, part: Shape, wanted: Int) -> List<Point> {
-  outline = mover.outline()
+pub fn clear_of(
+  mover: Figure,
+  other: Figure,
+  part_index: Size,
+  wanted: Int,
+  scale: Scale,
+) -> List<Point> {
+  (outline, part) = (mover.outline(), other.parts()[part_index])
+  barrier = other.barriers(scale)[part_index]
   var directions = part.facings() + outline.facings() + compass
   if Direction.of(mover.pose.center.minus(other.pose.center)) is some(away) {
     directions.push(away)
@@ -13,7 +21,11 @@ pub fn clear_of(mover: Figure, other: Figure, part: Shape, wanted: Int) -> List<
   steps = directions.filter_map(direction => {
     shortfall = F64(wanted) - part.gap_along(direction, outline)
     if other.piece.kind.role.is_barrier {
-      if is_on_side(mover.home, part, direction) { some(direction.times(shortfall)) } else { none }
+      if is_on_side(mover.home, barrier, direction) {
+        some(direction.times(shortfall))
+      } else {
+        none
+      }
     } else {
       step_apart(direction, shortfall, mover.home.minus(other.home))
     }

@@ -20,7 +20,7 @@ const overshoot = 200
 pub fn spread(pieces: [Piece], scale: Scale, field: Rect, gap: Int) -> List<Figure> {
   claim keeps_order(result, pieces)
   claim every figure in result { figure.is_to_scale(scale) and figure.is_near_home() }
-  claim every figure in result { stays_on_its_side(figure, result) }
+  claim every figure in result { stays_on_its_side(figure, result, scale) }
 
   var arrangement = Arrangement(pieces, scale, field)
   var best = arrangement.figures(), least_trouble: (Int, Int)? = none, pushes_left = most_pushes
@@ -28,7 +28,8 @@ pub fn spread(pieces: [Piece], scale: Scale, field: Rect, gap: Int) -> List<Figu
     figures = arrangement.figures()
     crowded = crowding.find(figures, gap)
     trouble = (crowded.size, crowded.sum(pair => gap - pair.gap))
-    if (least_trouble.map(least => trouble < least) else true) and not crosses_a_barrier(figures) {
+    if (least_trouble.map(least => trouble < least) else true)
+        and not crosses_a_barrier(figures, scale) {
       (best, least_trouble) = (figures, trouble)
     }
 
@@ -41,20 +42,21 @@ pub fn spread(pieces: [Piece], scale: Scale, field: Rect, gap: Int) -> List<Figu
 
 // The way from its true place to where it's drawn leads through no wall, curtain or stage edge, and
 // on or off no rug or platform.
-pub spec fn stays_on_its_side(figure: Figure, figures: [Figure]) -> Bool {
+pub spec fn stays_on_its_side(figure: Figure, figures: [Figure], scale: Scale) -> Bool {
   figure.pose.center == figure.home or every other in figures {
     if other.piece.kind is :wall | :curtain | :edge | :rug | :platform {
-      every line in other.parts() { not crosses(figure.home, figure.pose.center, line) }
+      every line in other.barriers(scale) { not crosses(figure.home, figure.pose.center, line) }
     }
   }
 }
 
 // Whether anything has been moved through a wall or a curtain, or on or off a rug or a platform.
-fn crosses_a_barrier(figures: [Figure]) -> Bool {
-  claim result or every figure in figures { stays_on_its_side(figure, figures) }
+fn crosses_a_barrier(figures: [Figure], scale: Scale) -> Bool {
+  claim result or every figure in figures { stays_on_its_side(figure, figures, scale) }
 
-  lines =
-    figures.filter(figure => figure.piece.kind.role.is_barrier).flat_map(figure => figure.parts())
+  lines = figures
+    .filter(figure => figure.piece.kind.role.is_barrier)
+    .flat_map(figure => figure.barriers(scale))
   figures.any(figure => lines.any(line => crosses(figure.home, figure.pose.center, line)))
 }
 
@@ -84,10 +86,10 @@ fn ease(edit arrangement: Arrangement, mover: Size, other: Size, gap: Int) -> Bo
 
   obstacle = arrangement.figure(other)
   var has_moved = false
-  for part in obstacle.parts() {
+  for i, part in obstacle.parts() {
     figure = arrangement.figure(mover)
     if part.gap(figure.outline()) >= gap { continue }
-    for step in pushes.clear_of(figure, obstacle, part, gap + overshoot) {
+    for step in pushes.clear_of(figure, obstacle, i, gap + overshoot, arrangement.scale) {
       if separate(edit arrangement, mover, other, step) {
         has_moved = true
         break
