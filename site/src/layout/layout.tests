@@ -91,3 +91,14 @@ test "a label is in the field, clear of the others, and a fingertip from other p
     }
   }
 }
+
+test "a lamp that's behind a long, slanted table isn't drawn in front of it" {
+  (table, lamp) = (sized(:table, 700, 400, 600, 40, turn: 100), sized(:lamp, 940, 390, 20, 20))
+
+  // The lamp is in line with the door, so it can't go round the end of the table.
+  layout = Layout.of(at_one_to_forty([table, lamp, sized(:door, 940, 780, 90)]))
+  from_table = layout.figures[1].pose.center.minus(layout.figures[0].pose.center)
+
+  // The table's middle line comes forward by 0.176 for each step to the right.
+  expect from_table.y < from_table.x * 176 / 1000
+}
