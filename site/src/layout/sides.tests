@@ -1,6 +1,8 @@
 // Each piece is drawn on the side of the others that it's on. What's true is worked out from the
 // stage's own measurements, and what's drawn is measured with the ruler.
+import ../geometry { Point, Shape }
 import ../ruler
+import ../set/kinds { Kind }
 import ../set/piece { Piece }
 import ./helpers { Sketch, huddle }
 import ./layout { Layout }
@@ -35,4 +37,47 @@ test "furniture is drawn on a rug or a platform just if it stands on it" (sketch
 test "furniture that's huddled round an edge is drawn on its own side of it" {
   set_time_limit(120s)
   for seed in 0..300 { check_floors(Layout.of(huddle([:rug, :platform], seed))) }
+}
+
+// Whether a shape that's clear of another would run into it, if it were slid a long way.
+fn slides_into(shape: Shape, way: Point, other: Shape) -> Bool {
+  ruler.distance(shape, other) > 0.0
+    and (has_corner_that_hits(shape, way, other)
+      or has_corner_that_hits(other, Point(-way.x, -way.y), shape))
+}
+
+fn has_corner_that_hits(shape: Shape, way: Point, other: Shape) -> Bool {
+  shape.corners.any(corner => {
+    ruler.distance(Shape { corners: [corner, corner.plus(way)], radius: shape.radius }, other)
+      == 0.0
+  })
+}
+
+// One piece is in front of another if it would run into it by going straight back, and likewise
+// for the other three ways. A chair that's tucked under a table goes by its center.
+fn check_sides(layout: Layout) {
+  far = 500_000
+  for a in layout.figures {
+    for b in layout.figures.filter(it => it.shift() != a.shift()) {
+      (true_a, true_b) = (layout.scale.true_outline(a.piece), layout.scale.true_outline(b.piece))
+      is_tucked =
+        true_a.gap(true_b) < 0 and a.piece.width * a.piece.depth < b.piece.width * b.piece.depth
+      on_stage = if is_tucked { ruler.speck(a.home) } else { true_a }
+      for way in [Point(far, 0), Point(-far, 0), Point(0, far), Point(0, -far)] {
+        if slides_into(on_stage, way, true_b) {
+          expect not slides_into(a.outline(), Point(-way.x, -way.y), b.outline())
+        }
+      }
+    }
+  }
+}
+
+test "no piece is drawn on the other side of another" (sketch: Sketch) {
+  set_time_limit(120s)
+  check_sides(Layout.of(sketch.plan()))
+}
+
+test "furniture that's huddled round a slanted piece is drawn on its own side of it" {
+  set_time_limit(120s)
+  for seed in 0..1000 { check_sides(Layout.of(huddle(Kind.all, seed))) }
 }
