@@ -156,17 +156,24 @@ pub fn Shape.gap_along(self, direction: Direction, other: Shape) -> F64 {
   -other.reach(direction.opposite()) - @reach(direction)
 }
 
-// The shortest distance between two shapes, which is negative if they overlap. The widest empty
-// band between them lies either along a side, or square to the line between two corners.
-pub fn Shape.gap(self, other: Shape) -> Int {
+// The shortest distance between two shapes, which is negative if they overlap.
+pub fn Shape.gap(self, other: Shape) -> Int { @widest_band(other).1 }
+
+// The way across the widest empty band from this shape to the other, and how wide that is. It lies
+// either along a side, or square to the line between two corners.
+pub fn Shape.widest_band(self, other: Shape) -> (Direction, Int) {
   var directions = @facings() + other.facings().map(facing => facing.opposite()) + [compass[0]]
   for corner in @corners {
     directions.append(other.corners.filter_map(far => Direction.of(far.minus(corner))))
   }
 
-  var widest = -F64.infinity()
-  for direction in directions { widest = max(widest, @gap_along(direction, other)) }
-  nearest(widest)
+  var (way, widest) = (compass[0], -F64.infinity())
+  for direction in directions {
+    width = @gap_along(direction, other)
+    if width > widest { (way, widest) = (direction, width) }
+  }
+
+  (way, nearest(widest))
 }
 
 // The length of the longest piece of this line that touches none of the others, which count as

@@ -6,7 +6,7 @@ import ./figure { Figure }
 import ./frame { Scale }
 
 // Past this much in either direction, the drawing would say more that's false than useful.
-const farthest_move = 20 * mm
+pub const farthest_move = 20 * mm
 
 // Each figure is of the piece at the same position. One is drawn left of another just if it's left
 // of it on the stage, and lower on the sheet just if it's in front.

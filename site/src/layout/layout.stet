@@ -7,6 +7,7 @@ import ./crowding { Crowding, is_crowded, tight_gap }
 import ./figure { Figure }
 import ./frame { Frame, Scale }
 import ./hiding { hidden_by }
+import ./sides { keeps_sides }
 import ./spread { spread, stays_on_its_side }
 import ./tags { Tag, are_all_apart, is_well_placed }
 
@@ -37,6 +38,7 @@ pub fn Layout.of(plan: Plan) -> Layout {
 
   // Spreading never reverses which is left of or in front of another.
   claim keeps_order(result.figures, plan.pieces.all)
+  claim keeps_sides(result.figures, result.scale)
 
   // Whatever it takes to make room, the drawing stays close to the truth.
   claim every figure in result.figures {

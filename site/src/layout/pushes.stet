@@ -2,6 +2,7 @@
 import ../geometry { Direction, Point, Shape, compass, nearest }
 import ./figure { Figure }
 import ./frame { Scale }
+import ./sides
 
 // Steps that would each take `mover` to `wanted` from one part of `other`, with the shortest first.
 pub fn clear_of(
@@ -18,7 +19,9 @@ pub fn clear_of(
     directions.push(away)
   }
 
+  side = sides.on_stage(mover, other, scale)
   steps = directions.filter_map(direction => {
+    if side.is_against(direction) { return none }
     shortfall = F64(wanted) - part.gap_along(direction, outline)
     if other.piece.kind.role.is_barrier {
       if is_on_side(mover.home, barrier, direction) {

@@ -1,5 +1,6 @@
 // Easing crowded furniture apart. This is a search that may not find room, even where there is
-// some. Whatever it tries, the Arrangement keeps the order.
+// some. Whatever it tries, the Arrangement keeps the order of the centers, and a round is passed
+// over if it has left anything on the wrong side of something else.
 import ../geometry { Point, Rect, crosses }
 import ../set/piece { Piece }
 import ./arrangement { Arrangement, keeps_order }
@@ -7,6 +8,7 @@ import ./crowding { Crowding }
 import ./figure { Figure }
 import ./frame { Scale }
 import ./pushes
+import ./sides { have_any_swapped, keeps_sides }
 
 const most_rounds = 60
 
@@ -18,7 +20,7 @@ const most_pushes = 8000
 const overshoot = 200
 
 pub fn spread(pieces: [Piece], scale: Scale, field: Rect, gap: Int) -> List<Figure> {
-  claim keeps_order(result, pieces)
+  claim keeps_order(result, pieces) and keeps_sides(result, scale)
   claim every figure in result { figure.is_to_scale(scale) and figure.is_near_home() }
   claim every figure in result { stays_on_its_side(figure, result, scale) }
 
@@ -29,7 +31,8 @@ pub fn spread(pieces: [Piece], scale: Scale, field: Rect, gap: Int) -> List<Figu
     crowded = crowding.find(figures, gap)
     trouble = (crowded.size, crowded.sum(pair => gap - pair.gap))
     if (least_trouble.map(least => trouble < least) else true)
-        and not crosses_a_barrier(figures, scale) {
+        and not crosses_a_barrier(figures, scale)
+        and not have_any_swapped(figures, scale) {
       (best, least_trouble) = (figures, trouble)
     }
 

@@ -1,0 +1,74 @@
+// Which side of one piece another is on. The order of their centers doesn't settle that, since a
+// lamp that's behind the downstage end of a slanted table is still in front of the table's center.
+import ../geometry { Direction, Shape }
+import ./arrangement { farthest_move }
+import ./figure { Figure }
+import ./frame { Scale }
+
+// `x` is 1 for a piece that would run into the other by going straight left, -1 for one that would
+// by going right, and otherwise 0. Likewise `y` is 1 if it's in front, and -1 if it's behind.
+pub data Side { x: Int, y: Int }
+
+// Whether this way out from the other piece leads to the opposite side of it.
+pub fn Side.is_against(self, way: Direction) -> Bool {
+  F64(@x) * way.x < 0.0 or F64(@y) * way.y < 0.0
+}
+
+// Where they overlap, as a chair does that's tucked under a table, the smaller goes by its center.
+pub fn on_stage(figure: Figure, other: Figure, scale: Scale) -> Side {
+  (shape, other_shape) = (scale.true_outline(figure.piece), scale.true_outline(other.piece))
+  if side_of(shape, other_shape) is some(side) { return side }
+  tucked = if figure.piece.width * figure.piece.depth < other.piece.width * other.piece.depth {
+    side_of(Shape.line(figure.home, figure.home, 0), other_shape)
+  } else {
+    side_of(shape, Shape.line(other.home, other.home, 0))
+  }
+
+  tucked else Side { x: 0, y: 0 }
+}
+
+// This is none for shapes that overlap.
+fn side_of(shape: Shape, other: Shape) -> Side? {
+  (way, gap) = other.widest_band(shape)
+  if gap < 0 { return none }
+  (a, b) = (shape.bounds(), other.bounds())
+  Side {
+    x: if a.top <= b.bottom and b.top <= a.bottom { sign(way.x) } else { 0 },
+    y: if a.left <= b.right and b.left <= a.right { sign(way.y) } else { 0 },
+  }
+}
+
+fn sign(number: F64) -> Int {
+  if number > 0.0 { 1 } else if number < 0.0 { -1 } else { 0 }
+}
+
+// Only pieces that are near each other can have been moved past each other.
+fn have_swapped(a: Figure, b: Figure, scale: Scale) -> Bool {
+  if not a.bounds().is_within(2 * farthest_move, b.bounds()) { return false }
+  drawn = side_of(a.outline(), b.outline()) else return false
+  truly = on_stage(a, b, scale)
+  drawn.x * truly.x < 0 or drawn.y * truly.y < 0
+}
+
+// No move has taken a piece from the left of another to its right, or from in front to behind.
+pub spec fn keeps_sides(figures: [Figure], scale: Scale) -> Bool {
+  every j in 0..figures.size {
+    every i in 0..j {
+      (figures[i].pose.center == figures[i].home and figures[j].pose.center == figures[j].home)
+        or not have_swapped(figures[i], figures[j], scale)
+    }
+  }
+}
+
+pub fn have_any_swapped(figures: [Figure], scale: Scale) -> Bool {
+  claim result or keeps_sides(figures, scale)
+
+  for j, b in figures {
+    for a in figures[..j] {
+      has_moved = a.pose.center != a.home or b.pose.center != b.home
+      if has_moved and have_swapped(a, b, scale) { return true }
+    }
+  }
+
+  false
+}
