@@ -47,3 +47,18 @@ test "what's left out of the title or of a name is explained" {
     "Chair ★ runs over the edge of the drawing.",
   ]
 }
+
+test "a wall that's a millimeter from another all along is listed" {
+  expect explained([sized(:wall, 300, 400, 400), sized(:wall, 300, 412, 200)])
+    == ["Wall 2 runs close alongside Wall, so too little of it can be felt."]
+}
+
+test "a door that's beside its wall, and so cuts no gap in it, is listed" {
+  expect explained([sized(:wall, 300, 400, 400), sized(:door, 300, 384, 90)])
+    == ["Door runs close alongside Wall, so too little of it can be felt."]
+}
+
+test "a rug that's just inside a platform's edge all round is listed" {
+  expect explained([sized(:platform, 300, 400, 300, 200), sized(:rug, 300, 400, 288, 188)])
+    .has("Rug runs close alongside Platform, so too little of it can be felt.")
+}
