@@ -1,20 +1,22 @@
 // The rules of SPEC.md, checked on the ink of a file. Only the scale, and what the describer is
 // told, come from the layout.
+import random
 import ../braille
-import ../geometry { Point }
-import ../layout/helpers { Doodle, Sketch, set_of }
+import ../geometry { Direction, Point, Pose }
+import ../layout/helpers { Doodle, Sketch, at_one_to_forty, set_of, sized }
 import ../layout/joints { is_meant_to_touch }
 import ../layout/layout { Layout }
 import ../layout/report
 import ../ruler
-import ../set/plan { Paper }
+import ../set/kinds { Kind }
+import ../set/plan { Paper, Plan }
 import ../set/samples
 import ./ink { Symbol, find_symbols }
 import ./marks { Mark, Sheet }
 import ./master
 import ./pdf
 import ./printout { read_pdf }
-import ./reading { is_readable, spelled }
+import ./reading { is_raised, is_readable, spelled }
 import ./symbols
 
 // In micrometers. Each corner of a turned symbol is rounded to one.
@@ -167,4 +169,54 @@ test "the ink keeps the rules where rounding takes a micrometer off each side of
   wall = Doodle { kind: :wall, x: 0, y: 0, width: 0, depth: 0, turn: 4 }
   doodles: List<Doodle> = [wall, Doodle { ..wall, kind: :rug, turn: 2 }]
   audit_pdf(Layout.of(Sketch { doodles, seed: 10, paper: :a4, is_landscape: false, gap: 3 }.plan()))
+}
+
+// Whether anything but the symbol itself is raised within `reach` of it, square to its middle half.
+fn is_flanked(symbol: Symbol, sheet: Sheet, reach: Int) -> Bool {
+  others = sheet.marks[..symbol.start]
+    + symbol.marks.filter(mark => mark is :fill(_, :white))
+    + sheet.marks[symbol.start + symbol.marks.size..]
+  (x, y) = symbol.middle()
+  pose = Pose {
+    center: Point(geometry.nearest(x), geometry.nearest(y)),
+    across: Direction.at(F64(symbol.piece.turn) / 10.0),
+  }
+
+  // Two places that are 5 mm apart can't both be between the dashes of a stage edge.
+  for along in [-2500, 2500] {
+    for out in -reach..=reach by 100 {
+      if is_raised(others, pose.at(along, out)) { return true }
+    }
+  }
+
+  false
+}
+
+// A wall is left out beside a thinner line, since it's heavy enough to be told from that.
+test "a piece that runs along a longer line is set into it, a fingertip from it, or listed" {
+  set_time_limit(120s)
+  var rng = random.new(1)
+  for (long, short) in [Kind.wall, :curtain, :edge].flat_map(long => {
+    [Kind.wall, :curtain, :edge, :door, :window].map(short => (long, short))
+  }) {
+    if short == :wall and long != :wall { continue }
+    for offset in -30..=30 by 2 {
+      turn = if rng.chance(0.5) { 0 } else { rng.below(3600) }
+      step = Direction.at(F64(turn) / 10.0 + 90.0).times(F64(offset))
+      pair = [
+        sized(long, 700, 400, 600, turn: turn),
+        sized(short, 700 + step.x, 400 - step.y, 200, turn: turn),
+      ]
+      paper = Paper.all[rng.below(Paper.all.size)]
+      layout = Layout.of(Plan { ..at_one_to_forty(pair), paper, gap: rng.between(3, 10) })
+      drawing = master.drawing(Layout { ..layout, tags: [none, none] })
+      symbol = find_symbols(drawing, layout.plan.pieces.all, layout.scale.per_cm)[1]
+      is_listed = layout.problems.any(it => it is :crowded(_) | :hidden(1, _))
+      reach = layout.figures[1].depth / 2 + layout.plan.gap * 1000 - 5
+      expect is_listed or not is_flanked(symbol, drawing, reach)
+
+      // Nor is it listed for nothing, though a zigzag may have swung away where it's measured.
+      expect not is_listed or is_flanked(symbol, drawing, reach + 4000)
+    }
+  }
 }
