@@ -6,7 +6,7 @@ import ./helpers { sized }
 // The positions of the pieces that are hidden at 1:40, where 4 cm is drawn as 1 mm.
 fn hidden(pieces: [Piece]) -> List<Int> {
   figures = pieces.map(piece => Figure.of(piece, Scale { per_cm: 250 }))
-  List.filled_by(pieces.size, i => i).filter(i => hidden_by(figures, i) is not none)
+  List.filled_by(pieces.size, i => i).filter(i => hidden_by(figures, i, 5000) is not none)
 }
 
 fn centered(kind: Kind, width: Int, depth: Int = 10) -> Piece {
@@ -66,4 +66,20 @@ test "what's built in the usual ways isn't hidden" {
   expect hidden(sides + [back, centered(:platform, 100, 100)]).is_empty()
   expect hidden(sides + [back, sized(:fireplace, 300, 425, 90, 40)]).is_empty()
   expect hidden([centered(:wall, 400), centered(:curtain, 200), centered(:window, 120)]).is_empty()
+}
+
+test "a line needs the whole gap beside it, unless some of it is out in the open" {
+  // Walls that are 20 cm apart have 3 mm between them.
+  beside = [sized(:wall, 300, 400, 400), sized(:wall, 300, 420, 200)]
+  figures = beside.map(piece => Figure.of(piece, Scale { per_cm: 250 }))
+  expect hidden_by(figures, 1, 3000) is none and hidden_by(figures, 1, 4000) == [0]
+  expect hidden([beside[0], sized(:wall, 450, 420, 200)]).is_empty()
+  expect hidden([beside[0], sized(:wall, 300, 420, 40, turn: 900)]).is_empty()
+}
+
+test "what's measured flush with a wall's face isn't hidden" {
+  wall = sized(:wall, 300, 455, 400)
+  for kind in [Kind.platform, :rug, :steps, :fireplace] {
+    expect hidden([wall, sized(:door, 150, 455, 90), centered(kind, 400, 100)]).is_empty()
+  }
 }

@@ -63,7 +63,9 @@ pub fn Layout.of(plan: Plan) -> Layout {
 
   // A piece that's let off for touching is still listed if too little of it is left to feel.
   claim every i in 0..result.figures.size {
-    if hidden_by(result.figures, i) is some(by) { result.problems.has(:hidden(i, by)) }
+    if hidden_by(result.figures, i, plan.gap * mm) is some(by) {
+      result.problems.has(:hidden(i, by))
+    }
   }
 
   claim every i, figure in result.figures {
@@ -88,22 +90,22 @@ pub fn Layout.of(plan: Plan) -> Layout {
   // The end of the top line is kept for the mark that shows which way up the sheet goes.
   title = braille.wrap(plan.title, braille.cells_that_fit(frame.content.width() - 12 * mm))
   problems = crowded
-    + hidden(figures)
+    + hidden(figures, gap)
     + misfits(figures, placed, frame.field)
     + wording_problems(plan, title.size)
   Layout { plan, heading: title[0], frame, scale, figures, tags: placed, problems }
 }
 
-fn hidden(figures: [Figure]) -> List<Problem> {
+fn hidden(figures: [Figure], gap: Int) -> List<Problem> {
   claim every i in 0..figures.size {
-    if hidden_by(figures, i) is some(by) { result.has(:hidden(i, by)) }
+    if hidden_by(figures, i, gap) is some(by) { result.has(:hidden(i, by)) }
   }
 
   claim every problem in result { problem is not :crowded(_) }
 
   var problems = List<Problem>()
   for i in 0..figures.size {
-    if hidden_by(figures, i) is some(by) { problems.push(:hidden(i, by)) }
+    if hidden_by(figures, i, gap) is some(by) { problems.push(:hidden(i, by)) }
   }
 
   problems

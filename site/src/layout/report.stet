@@ -3,6 +3,7 @@ import fields
 import ../geometry { Point, mm }
 import ../set/piece { Piece }
 import ./crowding { Crowding }
+import ./hiding { is_cover }
 import ./holds
 import ./layout { Layout, Problem }
 
@@ -104,7 +105,9 @@ fn explain_hiding(hidden: Size, by: [Size], layout: Layout) -> Text {
     "{names[0]} and {names.size - 1} other pieces"
   }
 
-  "{layout.figures[hidden].piece.name} is hidden by {covers}, so too little of it can be felt."
+  is_covered = by.any(i => is_cover(layout.figures, i, hidden))
+  how = if is_covered { "is hidden by" } else { "runs close alongside" }
+  "{layout.figures[hidden].piece.name} {how} {covers}, so too little of it can be felt."
 }
 
 fn explain_hold(pair: Crowding, layout: Layout) -> Text {

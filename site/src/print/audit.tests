@@ -171,7 +171,7 @@ test "the ink keeps the rules where rounding takes a micrometer off each side of
   audit_pdf(Layout.of(Sketch { doodles, seed: 10, paper: :a4, is_landscape: false, gap: 3 }.plan()))
 }
 
-// Whether anything but the symbol itself is raised within `reach` of it, square to its middle half.
+// Whether anything but the symbol itself is raised within `reach` of it, square to its middle.
 fn is_flanked(symbol: Symbol, sheet: Sheet, reach: Int) -> Bool {
   others = sheet.marks[..symbol.start]
     + symbol.marks.filter(mark => mark is :fill(_, :white))
@@ -182,10 +182,11 @@ fn is_flanked(symbol: Symbol, sheet: Sheet, reach: Int) -> Bool {
     across: Direction.at(F64(symbol.piece.turn) / 10.0),
   }
 
-  // Two places that are 5 mm apart can't both be between the dashes of a stage edge.
-  for along in [-2500, 2500] {
-    for out in -reach..=reach by 100 {
-      if is_raised(others, pose.at(along, out)) { return true }
+  // This spans a fold of a curtain, and the space between two dashes. One step out lands just past
+  // a white patch, where a line may have left a hair or a zigzag its tips.
+  for along in -3000..=3000 by 500 {
+    for out in 2..=reach by 100 {
+      if [out, -out].any(it => is_raised(others, pose.at(along, it))) { return true }
     }
   }
 
