@@ -106,3 +106,11 @@ test "the fields show the measurements of the stage, and then of the piece that'
   fields = ["Center from left (m)", "Center from front (m)", "Width (m)", "Depth (m)", "Turn (°)"]
   expect fields.map(field => tab.value(field)) == ["2.50", "1.25", "1.10", "0.60", "30.5"]
 }
+
+test "a name that's left half typed is kept when a finger picks another piece" {
+  tab = open_with([Piece(:table, 300, 300), Piece(:chair, 600, 300)])
+  tab.click(css("#piece-1"))
+  tab.type("Name in the key", "Altar")
+  tab.tap(css("#piece-2"))
+  expect saved(tab).pieces.all.map(piece => piece.name) == ["Altar", "Chair"]
+}
