@@ -1,3 +1,4 @@
+import json
 import test_tabs { BrowserTab, css }
 import ../layout/helpers { sized }
 import ./driver { open_with, saved, saved_places }
@@ -113,4 +114,41 @@ test "a name that's left half typed is kept when a finger picks another piece" {
   tab.type("Name in the key", "Altar")
   tab.tap(css("#piece-2"))
   expect saved(tab).pieces.all.map(piece => piece.name) == ["Altar", "Chair"]
+}
+
+type Leaving = click | tap | drag_by_finger | tap_the_wings | tap_a_step | tap_add
+
+fn leave(tab: BrowserTab, how: Leaving) {
+  match how {
+    :click => tab.click(css("#piece-2"))
+    :tap => tab.tap(css("#piece-2"))
+    :drag_by_finger => {
+      tab.finger_down(css("#stage"), 6000.0, -3000.0)
+      tab.finger_move(css("#stage"), 8000.0, -5000.0)
+      tab.finger_up()
+      expect saved_places(tab)[1] == (800, 500)
+    }
+    :tap_the_wings => tab.tap(css(".wings"))
+    :tap_a_step => tab.tap("Check the spacing")
+    :tap_add => tab.tap("Add lamp")
+  }
+}
+
+test "what's typed in a field is kept, however the field is left" {
+  set_time_limit(120s)
+  how = each(Leaving.click, :tap, :drag_by_finger, :tap_the_wings, :tap_a_step, :tap_add)
+  tab = open_with([Piece(:table, 300, 300), Piece(:chair, 600, 300)])
+  start = json.encode(saved(tab))
+  for (subject, field, typed, kept) in [
+    ("The stage", "Title", "Endgame", `"title":"Endgame"`),
+    ("Table", "Width (m)", "1.23", `"width":123`),
+    ("Chair", "Braille label", "xyz", `"label":"xyz"`),
+  ] {
+    tab.store(:local, "plan", start)
+    tab.reload()
+    tab.type("What to measure", subject)
+    tab.type(field, typed)
+    leave(tab, how)
+    expect json.encode(saved(tab)).contains(kept)
+  }
 }
