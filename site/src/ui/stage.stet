@@ -1,4 +1,5 @@
 // The stage from above, where pieces are picked up, moved, resized and turned.
+import browser { document }
 import ../geometry { Point, nearest }
 import ../layout/frame
 import ../set/dragging { Grip, grip_point, on_floor }
@@ -44,8 +45,18 @@ pub view Stage() {
     @drag = none
   }
 
-  fn pick_up(piece_id: Int, grip: Grip, pointer: PointerEvent) {
+  action pick_up(piece_id: Int, grip: Grip, pointer: PointerEvent) {
+    restart if running
+
     if pointer.button != 0 or @held is not none { return }
+
+    // A finger doesn't move the focus as it lands. A field that still had it would be replaced by
+    // the new piece's before it had reported what was typed.
+    if document.active_element is some(focused) and focused.matches("input") {
+      focused.blur()
+      await next_draw()
+    }
+
     work.select(piece_id)
     @drag = Drag {
       piece: work.selected else return,
