@@ -47,3 +47,14 @@ test "the page says so if the browser's saved plan is damaged" {
   tab.reload()
   expect tab.has_text(css("main .alert"), "couldn't be read")
 }
+
+test "a plan that a sample replaced can still be brought back after a reload" {
+  tab = open_with([Piece(:table, 300, 300)])
+  original = saved(tab)
+  tab.click("New")
+  tab.click("Sample: a garret")
+  tab.reload()
+  tab.click("New")
+  tab.click("Bring back “Untitled set” (1 piece)")
+  expect saved(tab) == original
+}
