@@ -58,3 +58,21 @@ test "a plan that a sample replaced can still be brought back after a reload" {
   tab.click("Bring back “Untitled set” (1 piece)")
   expect saved(tab) == original
 }
+
+// The browser is searched, so that this doesn't depend on where a plan is kept.
+test "however a plan is replaced, and whatever is looked at next, the browser still has it" {
+  tab = open_with([Piece(:table, 300, 300)])
+  original = json.encode(saved(tab))
+  for start in [each("Empty stage", "Sample: a morning room", "Sample: a garret", "Open"), "Open"] {
+    if start == "Open" {
+      choose(tab, "other.json", json.encode(Plan { ..Plan(), title: "After {saved(tab).title}" }))
+    } else {
+      tab.click("New")
+      tab.click(start)
+    }
+
+    expect json.encode(saved(tab)) != original
+    tab.reload()
+    expect tab.stored_keys(:local).any(key => (tab.stored(:local, key) else "").contains(original))
+  }
+}
