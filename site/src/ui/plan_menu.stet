@@ -16,6 +16,11 @@ pub view PlanMenu() {
       "Sample: a morning room"
     </menus.MenuItem>
     <menus.MenuItem on.click={start(samples.garret())}>"Sample: a garret"</menus.MenuItem>
+    for i, plan in work.replaced_plans key i {
+      <menus.MenuItem on.click={start(plan)}>
+        "Bring back “{plan.title}” ({plan.pieces.all.size.with_noun("piece", "pieces")})"
+      </menus.MenuItem>
+    }
   </menus.Menu>
   <uploads.FileButton
     class="ghost"
@@ -38,8 +43,8 @@ fn start(plan: Plan) {
   work.select(none)
   work.go_to(:stage)
   if plan == work.plan { return }
-  work.save(plan)
-  toasts.show("Opened “{plan.title}”. Undo brings back the plan that you had.")
+  work.switch_to(plan)
+  toasts.show("Opened “{plan.title}”. Undo or the New menu brings back the plan that you had.")
 }
 
 action open(file: File) {

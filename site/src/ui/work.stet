@@ -7,6 +7,7 @@ import ../set/piece { Piece }
 import ../set/pieces { Refusal, most_pieces }
 import ../set/plan { Plan }
 import ../set/samples
+import ../set/shelf
 import ../set/vacancy
 
 pub table Step | title: Str {
@@ -22,8 +23,10 @@ var history = History<Plan>.new(max_steps: 200)
 
 // After another tab has changed the plan, Undo here would erase its work.
 live store = storage.slot("plan", samples.morning_room(), on.outside_change: @history.clear())
+live shelf_store = storage.slot("shelf", List<Plan>())
 
 pub live plan = @store.value
+pub live replaced_plans = @shelf_store.value.filter(it => it != @plan)
 pub live is_unreadable = @store.is_unreadable
 pub live layout = Layout.of(@plan)
 pub live can_undo = @history.can_undo()
@@ -39,6 +42,13 @@ pub fn save(changed: Plan) {
   if changed == @plan { return }
   @history.record(@plan)
   @store.set(changed)
+}
+
+// Starts on another plan altogether, and keeps the one that it replaces.
+pub fn switch_to(next: Plan) {
+  replaced = copy @plan
+  @shelf_store.change(plans => plans = shelf.with_plan(plans, replaced))
+  save(next)
 }
 
 pub fn undo_change() {
