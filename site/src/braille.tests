@@ -68,3 +68,10 @@ expect dots(transcribe("ax"), Point(0, 10_000)) == [
 
 expect width(2) == 10_000 and height == 6500
 expect cells_that_fit(10_000) == 2 and cells_that_fit(9999) == 1
+
+test "two numbers aren't run into one where a sign is left out" { expect written("2×4") == "⠼⠃⠼⠙" }
+
+test "a question mark after a bracket or a dash can't be read as an opening quote" {
+  expect written("(?)") == "⠐⠣⠰⠦⠐⠜"
+  expect written("a-?") == "⠁⠤⠰⠦"
+}
