@@ -75,3 +75,46 @@ test "a question mark after a bracket or a dash can't be read as an opening quot
   expect written("(?)") == "⠐⠣⠰⠦⠐⠜"
   expect written("a-?") == "⠁⠤⠰⠦"
 }
+
+// What a reader makes of the cells. A number is given with a # before it, to show where it starts.
+fn read_aloud(cells: [Cell]) -> Text {
+  (alphabet, numerals) = ("abcdefghijklmnopqrstuvwxyz", "1234567890")
+  var read = "", rest = cells.map(cell => "{cell}").join("").replace("\u{2800}", " ")
+  var (is_number, is_word_start, is_literal) = (false, true, false)
+  while not rest.is_empty() {
+    (cell, sign) = [
+      ("⠐⠣", "("), ("⠐⠜", ")"), ("⠠⠤", "—"), ("⠠⠶", "\""), ("⠤", "-"), ("⠄", "'"), ("⠲", "."),
+      ("⠂", ","), ("⠸⠌", "/"), (" ", " "), ("⠼", "#"), ("⠰", ""), ("⠦", "?"),
+    ].first_where(it => rest.starts_with(it.0)) else {
+      at = letters.find_where(it => rest.starts_with("{it}")) else panic("can't read {rest}")
+      signs = if is_number and at < 10 { numerals } else { alphabet }
+      (rest[..3], signs[at..at + 1])
+    }
+
+    read.add(if sign == "?" and is_word_start and not is_literal { "“" } else { sign })
+    is_literal = sign == ""
+    is_number = sign == "#" or (is_number and sign.size == 1 and "0123456789.,".contains(sign))
+    is_word_start = sign is " " | "-" | "—" or (is_word_start and sign is "(" | "\"" | "'" | "")
+    rest = Text(rest[cell.size..])
+  }
+
+  read
+}
+
+test "any four signs read back as they were written, but for those that are left out" {
+  signs = ["a", "k", "7", " ", "(", ")", ".", ",", "-", "—", "\"", "'", "/", "?", "×"]
+  for i in 0..signs.size.pow(4) {
+    picks = [0, 1, 2, 3].map(place => signs[i / signs.size.pow(place) % signs.size])
+    read = read_aloud(transcribe(picks.join("")))
+    expect read.replace("#", "") == picks.join("").replace("×", "")
+
+    // A number is a digit, and any digits, points and commas that come straight after it.
+    var numbers = 0, is_in_number = false
+    for pick in picks {
+      if pick == "7" and not is_in_number { numbers += 1 }
+      is_in_number = pick == "7" or (is_in_number and pick is "." | ",")
+    }
+
+    expect read.bytes.count(it => it == '#') == numbers
+  }
+}
