@@ -49,16 +49,21 @@ fn folded(text: Str) -> Text {
 
 // Capitals and accents aren't marked, and whatever `unwritable` reports is left out.
 pub fn transcribe(text: Str) -> List<Cell> {
-  var cells = List<Cell>(), is_in_number = false
+  var cells = List<Cell>(), is_word_start = true
+
+  // These differ after a sign that's left out, which ends a number in print but not for the reader.
+  var is_in_number = false, reads_as_number = false
   for sign in folded(text).chars {
+    is_new_number = sign.is_digit() and not is_in_number
+    is_in_number = sign.is_digit() or (is_in_number and sign is '.' | ',')
     match sign {
       '0'..='9' => {
-        if not is_in_number { cells.push(number_sign) }
+        if is_new_number { cells.push(number_sign) }
         cells.push(digits[Int(sign) - Int('0')])
       }
       'a'..='z' => {
         // After a number, the letters a to j would read as more digits.
-        if is_in_number and sign <= 'j' { cells.push(letter_sign) }
+        if reads_as_number and sign <= 'j' { cells.push(letter_sign) }
         cells.push(letters[Int(sign) - Int('a')])
       }
       ' ' => cells.push(blank)
@@ -66,12 +71,13 @@ pub fn transcribe(text: Str) -> List<Cell> {
         written = punctuation(sign) else continue
 
         // At the start of a word, a question mark would read as an opening quote.
-        if sign == '?' and (cells.last() else blank) == blank { cells.push(letter_sign) }
+        if sign == '?' and is_word_start { cells.push(letter_sign) }
         cells.append(written.chars.list())
       }
     }
 
-    is_in_number = sign.is_digit() or (is_in_number and sign is '.' | ',')
+    reads_as_number = sign.is_digit() or (reads_as_number and sign is '.' | ',')
+    is_word_start = sign is ' ' | '-' | '—' or (is_word_start and sign is '(' | '"' | '\'')
   }
 
   cells
