@@ -61,3 +61,12 @@ test "a candle beside a narrow platform stays off it when that's enlarged" {
   expect shifts([sized(:platform, 300, 300, 20, 400), sized(:prop, 313, 200, 2, 2)])
     == [(0, 0), (10_950, 0)]
 }
+
+test "a piece that could only be parted by changing sides doesn't hold up the rest" {
+  stuck: List<Piece> = [
+    sized(:table, 700, 400, 600, 40, turn: 100),
+    sized(:lamp, 940, 390, 20, 20),
+    sized(:door, 940, 780, 90),
+  ]
+  expect shifts([chair(100, 100), chair(140, 100)] + stuck)[..2] == [(-2600, 0), (2600, 0)]
+}
