@@ -39,9 +39,10 @@ test "furniture that's huddled round an edge is drawn on its own side of it" {
   for seed in 0..300 { check_floors(Layout.of(huddle([:rug, :platform], seed))) }
 }
 
-// Whether a shape that's clear of another would run into it, if it were slid a long way.
+// Whether a shape that's clear of another would run into it, if it were slid a long way. A
+// point that's right on an edge can measure as a hair from it, and isn't clear.
 fn slides_into(shape: Shape, way: Point, other: Shape) -> Bool {
-  ruler.distance(shape, other) > 0.0
+  ruler.distance(shape, other) > 0.001
     and (has_corner_that_hits(shape, way, other)
       or has_corner_that_hits(other, Point(-way.x, -way.y), shape))
 }
@@ -80,4 +81,8 @@ test "no piece is drawn on the other side of another" (sketch: Sketch) {
 test "furniture that's huddled round a slanted piece is drawn on its own side of it" {
   set_time_limit(120s)
   for seed in 0..1000 { check_sides(Layout.of(huddle(Kind.all, seed))) }
+}
+
+test "a lamp whose center is right on a chair's left edge is neither behind it nor in front" {
+  check_sides(Layout.of(huddle(Kind.all, 9754)))
 }
