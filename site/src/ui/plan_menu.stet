@@ -18,7 +18,9 @@ pub view PlanMenu() {
     <menus.MenuItem on.click={start(samples.garret())}>"Sample: a garret"</menus.MenuItem>
     for i, plan in work.replaced_plans key i {
       <menus.MenuItem on.click={start(plan)}>
-        "Bring back “{plan.title}” ({plan.pieces.all.size.with_noun("piece", "pieces")})"
+        <span class="replaced">
+          "Bring back “{plan.title}” ({plan.pieces.all.size.with_noun("piece", "pieces")})"
+        </span>
       </menus.MenuItem>
     }
   </menus.Menu>

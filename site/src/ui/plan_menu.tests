@@ -1,6 +1,6 @@
 import test_tabs { BrowserTab, becomes_true, css }
 import ../set/piece { Piece }
-import ./driver { open_with, saved }
+import ./driver { open_plan, open_with, saved }
 
 with test_tabs
 
@@ -75,4 +75,13 @@ test "however a plan is replaced, and whatever is looked at next, the browser st
     tab.reload()
     expect tab.stored_keys(:local).any(key => (tab.stored(:local, key) else "").contains(original))
   }
+}
+
+test "a replaced plan's long title fits the menu on a phone" {
+  title = "The Persecution and Assassination of Jean-Paul Marat, act 2"
+  tab = open_plan(Plan { ..Plan(), title })
+  tab.resize(390, 800)
+  for item in ["New", "Sample: a garret", "New"] { tab.click(item) }
+  expect tab.is_visible("Bring back “{title}” (0 pieces)")
+  expect not tab.overflows_horizontally(css("[role=menu]"))
 }

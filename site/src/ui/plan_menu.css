@@ -1,0 +1,2 @@
+/* A title can be wider than a phone. */
+.replaced { white-space: normal }
