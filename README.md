@@ -6,20 +6,27 @@ A page for audio describers. It turns a measured stage set into a raised-line dr
 2. **Check the spacing.** Choose the paper, and the gap to leave for a fingertip. The page enlarges anything under 9 mm, eases crowded furniture apart and places the labels. It shows how far each piece moved, and lists what still lacks room.
 3. **Print the master.** Download the drawing and its key as a black-and-white PDF, or each sheet as an SVG. Print at actual size, for swell paper.
 
-The plan is kept in the browser, and Save and Open keep it in a file.
+The plan is kept in the browser, and Save and Open keep it in a file. The New menu also offers the last ten plans that New or Open replaced.
 
     stet run --watch    # serves it at http://127.0.0.1:8080, with Node 22.15 or later
     stet test           # runs the tests, some of them in Chromium
     stet prove          # proves the claims
     stet release        # writes the site to site/dist
 
+## Open questions for the owner
+
+- **Should fixed pieces that touch be listed wherever they're also close?** Today such a pair is listed only if one of them has no clear stretch left. So a platform against a wall isn't listed, and nor are two walls that meet in a narrow V. Listing every such sliver would flag most platforms and rugs that stand against a wall.
+- **Is a stretch of 3 mm, or 6 mm, enough to recognize a piece by?** Those limits, below, haven't been tried by touch. Longer ones would list more.
+- **Should a label's leader keep the chosen gap from other pieces?** It keeps 2 mm, and isn't listed. With the whole gap, more labels would be left off.
+- **Is the scale bar long enough to check a printout by?** It can be as short as 20 mm, so a page that's shrunk by 5% is out by only the width of a post. The page could give a length across the whole sheet instead.
+
 ## The rules that it keeps
 
-The proofs are about calls that return. That the layout never panics is only tested. So is all of the measuring, which uses floating point: a figure's outline, the box round it, the gap between two shapes and whether a path crosses a line. Below, "measures" marks a proof that rests on it. No proof covers the text of a PDF or an SVG, or what the page shows.
+The proofs are about calls that return. That the layout never panics is only tested. So is all of the measuring, which uses floating point: a figure's outline, the box round it, the gap between two shapes, which side of one the other is on, and whether a path crosses a line. Below, "measures" marks a proof that rests on it. No proof covers the text of a PDF or an SVG, or what the page shows.
 
-**Spreading never reverses which is left of or in front of another.** It's proved that in the finished layout, one piece's center is left of another's just if it is on the stage, and likewise for in front. So pieces that are in line stay in line. It's also proved that each piece's symbol is among the drawing's marks. That a symbol's ink is centered on its place is only tested.
+**Spreading never reverses which is left of or in front of another.** It's proved that in the finished layout, one piece's center is left of another's just if it is on the stage, and likewise for in front. So pieces that are in line stay in line. Centers aren't enough beside a slanted piece, so it's also proved that no move leaves a piece measuring as in front of one that it's behind on the stage, and likewise for left and right. That leaves out a pair that overlaps on the paper, which is listed. It's also proved that each piece's symbol is among the drawing's marks. That a symbol's ink is centered on its place is only tested.
 
-**Nothing is moved far, or without saying so.** It's proved that only furniture moves, by at most 20 mm across and 20 mm up or down, and that no center measures as crossing a wall, a curtain, a stage edge, or the edge of a rug or a platform. Each piece has its true width, or 9 mm if that's more, and likewise its depth if it has one. Every piece that moved has a row in the table of changes. The figures in that row are only tested.
+**Nothing is moved far, or without saying so.** It's proved that only furniture moves, by at most 20 mm across and 20 mm up or down, and that no center measures as crossing a wall, a curtain, a stage edge, or the true edge of a rug or a platform. Each piece has its true width, or 9 mm if that's more, and likewise its depth if it has one. Every piece that moved has a row in the table of changes. The figures in that row are only tested.
 
 **Braille keeps its size at every scale.** It's proved that a run of braille has all of its raised dots and no others, 2.5 mm apart in cells 6 mm apart. Which dots each character has is only tested. So are the 1.5 mm width of a dot, and that the PDF and the SVG keep these sizes. A printer can still shrink a page, so the PDF asks it not to, and the page gives a length to check with a ruler.
 
@@ -27,7 +34,7 @@ The proofs are about calls that return. That the layout never panics is only tes
 
 **A label has room.** It's proved that a label that got a place is drawn there, inside the drawing and 6 mm from any other label, and that it measures at least 5 mm, and at least the chosen gap, from every other piece. That most labels do get a place is only tested, on the samples and other examples.
 
-**Anything that can't be given enough space is listed.** It's proved that a pair is listed as crowded just if it measures less than the chosen gap and isn't one that may touch. The only pairs that may touch are those of the kinds named below that measure as within 10 cm on the stage, so furniture never may. Such a pair is let off along its whole length, even where it comes close without touching. It's also proved that the list has every piece that measures as outside the drawing, every label that got no place, and every piece that's found to be hidden. Finding the hidden pieces is only tested.
+**Anything that can't be given enough space is listed.** It's proved that a pair is listed as crowded just if it measures less than the chosen gap and isn't one that may touch. The only pairs that may touch are those of the kinds named below that measure as within 10 cm on the stage, so furniture never may. Such a pair is let off along its whole length, even where it comes close without touching, unless one of them is hidden. It's also proved that the list has every piece that measures as outside the drawing, every label that got no place, and every piece that's found to be hidden. Finding the hidden pieces is only tested.
 
 ### What's only tested
 
@@ -39,7 +46,7 @@ The tests make sets of up to 80 pieces, on stages of every size and on every pap
 - Each label is on the drawing once or is listed, and is in the key once, with its symbol and name.
 - Nothing else is raised within 3 mm of any braille, and the scale bar is true.
 
-Other generated tests expect that a label is nearer to its own piece's outline than to any other, or else has a thin line that leads there. An outline takes in a symbol's open parts, such as a doorway. The colors on the screen aren't tested.
+Other generated tests expect that furniture is drawn on its own side of each piece and of a floor's edge, and that a piece that runs along a longer line is set into it, clear of it or listed. They expect that a label is nearer to its own piece's outline than to any other, or else has a thin line that leads there. An outline takes in a symbol's open parts, such as a doorway. The colors on the screen aren't tested.
 
 Finding room is a search, and it may list a pair that a cleverer arrangement would part. Nobody has yet read one of these drawings by touch, so try one with a reader before a performance.
 
@@ -47,10 +54,12 @@ Finding room is a search, and it may list a pair that a cleverer arrangement wou
 
 - Left and right are the audience's, and the audience is at the bottom of the sheet.
 - Order goes by centers, and covers fixed pieces too. So a chair can be held back by the center of a distant door, and the list of problems then names the door.
+- A piece is also in front of another if it would run into it by going straight back, and likewise for the other three ways. Of two that overlap on the stage, the smaller goes by its center.
 - Fixed pieces may touch on the paper if they're within 10 cm on the stage and one is a wall, a curtain, a stage edge, a rug or a platform, or if they're a door and its steps. A rug or a platform counts by its edge, at its true size.
 - A piece that may touch others is listed as hidden unless a stretch of it is clear of those that cover it. That's 3 mm for a wall or a fireplace, which are solid, and 6 mm for the rest. It's still drawn, and stays in the key. Of a wall and a curtain, the one that was added later is on top.
+- That stretch also has to be the chosen gap from any line that runs within 30° of it, unless the piece is set into that line, as a door is into its wall. Only a wall counts against a wall, and only a wall, a curtain or a stage edge against a door or a window. Fireplaces and steps don't count either way.
 - A thing on a table is moved off it if it can be, and is otherwise listed. Furniture may stand on a rug or a platform.
-- The braille is uncontracted Unified English Braille at the Marburg Medium spacing, with no signs for capitals or accents. Characters that it can't write are left out, and listed.
+- The braille is uncontracted Unified English Braille at the Marburg Medium spacing, with no signs for capitals or accents. Characters that it can't write are left out, and listed. The numbers on each side of one stay separate.
 - A label is two letters from the piece's name, or two or three that the describer types. One that has no place on the drawing stays in the key, marked "(no label)".
 - A plan has up to 80 pieces, on a stage of 1 to 50 m each way.
 
@@ -60,7 +69,7 @@ Finding room is a search, and it may list a pair that a cleverer arrangement wou
 |-|-|
 | braille.stet, geometry.stet | Cells and dots, and shapes and the gaps between them |
 | set/ | The measured set, its labels, and what a drag does to a piece |
-| layout/ | Scaling, spreading, placing labels and listing problems. Start at layout.stet, and see axis.stet for how the order is kept |
+| layout/ | Scaling, spreading, placing labels and listing problems. Start at layout.stet, and see axis.stet and sides.stet for how the order is kept |
 | print/ | The symbols, the master and the key, as a PDF or an SVG. audit.tests checks the rules on a file's ink |
 | ui/, app.stet | The state and the views, of which the other files have none |
 
@@ -69,4 +78,4 @@ It uses Stet's look, icons, tabs, menus, toasts, tooltips, shortcuts, uploads, d
 - zoomable is on the touch plan but not on the stage, where a drag and the arrow keys move a piece.
 - shortcuts has Undo and Redo, but not the arrow keys or Delete, which belong to the piece that has the focus.
 - panes isn't used, since each drawing has a fixed shape and already fills the window's height.
-- dialog isn't used, since every change can be undone and so nothing needs confirming.
+- dialog isn't used, since every change can be undone and a replaced plan is kept, so nothing needs confirming.
