@@ -13,13 +13,6 @@ The plan is kept in the browser, and Save and Open keep it in a file. The New me
     stet prove          # proves the claims
     stet release        # writes the site to site/dist
 
-## Open questions for the owner
-
-- **Should fixed pieces that touch be listed wherever they're also close?** Today such a pair is listed only if one of them has no clear stretch left. So a platform against a wall isn't listed, and nor are two walls that meet in a narrow V. Listing every such sliver would flag most platforms and rugs that stand against a wall.
-- **Is a stretch of 3 mm, or 6 mm, enough to recognize a piece by?** Those limits, below, haven't been tried by touch. Longer ones would list more.
-- **Should a label's leader keep the chosen gap from other pieces?** It keeps 2 mm, and isn't listed. With the whole gap, more labels would be left off.
-- **Is the scale bar long enough to check a printout by?** It can be as short as 20 mm, so a page that's shrunk by 5% is out by only the width of a post. The page could give a length across the whole sheet instead.
-
 ## The rules that it keeps
 
 The proofs are about calls that return. That the layout never panics is only tested. So is all of the measuring, which uses floating point: a figure's outline, the box round it, the gap between two shapes, which side of one the other is on, and whether a path crosses a line. Below, "measures" marks a proof that rests on it. No proof covers the text of a PDF or an SVG, or what the page shows.
@@ -52,8 +45,17 @@ Finding room is a search, and it may list a pair that a cleverer arrangement wou
 
 ## What was decided where the brief is silent
 
-- Left and right are the audience's, and the audience is at the bottom of the sheet.
+The owner decided these:
+
 - Order goes by centers, and covers fixed pieces too. So a chair can be held back by the center of a distant door, and the list of problems then names the door.
+- Fixed pieces that may touch aren't listed just for being close along part of their length. A narrow V of walls and a platform against a wall are fine.
+- The limits of 3 mm, 6 mm and 30° for a hidden piece, below, stay as they are, and a hidden piece stays in the key. Nobody has tried those limits by touch.
+- A leader, the thin line from a piece to its label, keeps the chosen gap from every other piece and leader where it can. A tight label is better than none, so otherwise it may come as near as 2 mm. It's then listed once, with whatever it comes nearest to. On a tie that's a piece before a leader, and then the one that was added first.
+- Every sheet has two marks in its margin, 150 mm apart, to check a printout by. They're at least 5 mm from the paper's edge and 3 mm from anything else that's raised, and aren't in the key. The scale bar is just for the reader.
+
+The rest were the programmers' choices:
+
+- Left and right are the audience's, and the audience is at the bottom of the sheet.
 - A piece is also in front of another if it would run into it by going straight back, and likewise for the other three ways. Of two that overlap on the stage, the smaller goes by its center.
 - Fixed pieces may touch on the paper if they're within 10 cm on the stage and one is a wall, a curtain, a stage edge, a rug or a platform, or if they're a door and its steps. A rug or a platform counts by its edge, at its true size.
 - A piece that may touch others is listed as hidden unless a stretch of it is clear of those that cover it. That's 3 mm for a wall or a fireplace, which are solid, and 6 mm for the rest. It's still drawn, and stays in the key. Of a wall and a curtain, the one that was added later is on top.

@@ -62,3 +62,11 @@ test "a rug that's just inside a platform's edge all round is listed" {
   expect explained([sized(:platform, 300, 400, 300, 200), sized(:rug, 300, 400, 288, 188)])
     .has("Rug runs close alongside Platform, so too little of it can be felt.")
 }
+
+test "a narrow V of walls, and a platform against a wall, aren't listed" {
+  var plan = Plan { ..Plan(), stage_width: 900, stage_depth: 550, paper: :a3 }
+  _ = plan.pieces.add(Piece { ..sized(:wall, 450, 550, 900), name: "Back wall" })
+  _ = plan.pieces.add(Piece { ..sized(:wall, 250, 530, 300, turn: 70), name: "Flat" })
+  _ = plan.pieces.add(sized(:platform, 700, 445, 300, 200))
+  expect verdict(Layout.of(plan)) == "Everything has room"
+}
