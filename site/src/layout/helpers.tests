@@ -3,7 +3,7 @@ import random { Rng }
 import ../geometry { Direction, Point, Pose }
 import ../set/kinds { Kind }
 import ../set/labels { Label }
-import ../set/piece { Length, Piece, Position, Turn, longest }
+import ../set/piece { Length, Name, Piece, Position, Turn, longest }
 import ../set/pieces { most_pieces }
 import ../set/plan { Gap, Paper, Plan }
 
@@ -23,6 +23,35 @@ pub fn sized(
 pub fn at_one_to_forty(pieces: [Piece]) -> Plan {
   var plan = Plan { ..Plan(), stage_width: 1480, stage_depth: 800 }
   for piece in pieces { _ = plan.pieces.add(piece) }
+  plan
+}
+
+// Five stools that are so close along a bar that some of their labels need leaders.
+pub fn bar_and_stools() -> Plan {
+  var plan = Plan { ..Plan(), stage_width: 1200, stage_depth: 700, paper: :a4 }
+  _ = plan.pieces.add(Piece { ..sized(:table, 900, 600, 400, 60), name: "Bar" })
+  for i, x in [750, 825, 900, 975, 1050] {
+    name = Name.of("Stool {i + 1}") else panic("that's a name")
+    _ = plan.pieces.add(Piece { ..sized(:chair, x, 545, 35, 35, turn: 1800), name })
+  }
+
+  plan
+}
+
+// The only way to the safe's label is through an opening in front, which is 7.12 mm on the paper.
+pub fn strongroom() -> Plan {
+  var plan = Plan { ..Plan(), stage_width: 1000, stage_depth: 600, paper: :a4 }
+  for piece in [
+    Piece { ..sized(:prop, 500, 300, 20, 20), name: "Safe" },
+    Piece { ..sized(:wall, 500, 360, 120), name: "Back" },
+    Piece { ..sized(:wall, 440, 300, 120, turn: 900), name: "Left" },
+    Piece { ..sized(:wall, 560, 300, 120, turn: 900), name: "Right" },
+    Piece { ..sized(:wall, 380, 240, 200), name: "Front left" },
+    Piece { ..sized(:wall, 620, 240, 200), name: "Front right" },
+  ] {
+    _ = plan.pieces.add(piece)
+  }
+
   plan
 }
 

@@ -1,5 +1,6 @@
 import ../set/plan { Plan }
-import ./helpers { at_one_to_forty, sized }
+import ../ruler
+import ./helpers { at_one_to_forty, bar_and_stools, sized, strongroom }
 
 fn explained(pieces: [Piece]) -> List<Text> {
   layout = Layout.of(at_one_to_forty(pieces))
@@ -69,4 +70,37 @@ test "a narrow V of walls, and a platform against a wall, aren't listed" {
   _ = plan.pieces.add(Piece { ..sized(:wall, 250, 530, 300, turn: 70), name: "Flat" })
   _ = plan.pieces.add(sized(:platform, 700, 445, 300, 200))
   expect verdict(Layout.of(plan)) == "Everything has room"
+}
+
+test "a leader between the stools at a bar has its 5 mm, or is listed" {
+  layout = Layout.of(bar_and_stools())
+  expect layout.tags.all(tag => tag is not none)
+  told = layout.problems.map(problem => explain(problem, layout))
+  for owner, figure in layout.figures {
+    leader = layout.tags[owner]?.leader else continue
+    others = layout.figures.filter(it => it != figure).map(it => it.outline())
+      + layout.tags.filter_map(tag => tag?.leader).filter(it => it != leader)
+    expect (ruler.least_distance([leader], others, 5000) < 5000.0)
+      == told.any(it => it.starts_with("The line to the label of {figure.piece.name} passes"))
+  }
+}
+
+test "the same bar on A3 needs no leader" {
+  layout = Layout.of(Plan { ..bar_and_stools(), paper: :a3 })
+  expect layout.tags.all(placed => placed is some(tag) and tag.leader is none)
+  expect verdict(layout) == "Everything has room"
+}
+
+test "a leader whose only way out is tight is drawn, and listed" {
+  layout = Layout.of(strongroom())
+  expect layout.tags[0]?.leader is not none
+  expect layout.problems.map(problem => explain(problem, layout))
+    == ["The line to the label of Safe passes only 3.3 mm from Front left."]
+}
+
+test "the same leader has room when the gap is 3 mm" {
+  layout = Layout.of(Plan { ..strongroom(), gap: 3 })
+  leader = layout.tags[0]?.leader else panic("there's no leader")
+  expect layout.figures[4..].map(wall => ruler.distance(leader, wall.outline())) == [3500.0, 3500.0]
+  expect verdict(layout) == "Everything has room"
 }
