@@ -148,6 +148,20 @@ pub fn huddle(kinds: [Kind], seed: Int) -> Plan {
   plan
 }
 
+// Small pieces that are so close together on A4 that many of their labels need leaders.
+pub fn throng(seed: Int) -> Plan {
+  var rng = random.new(seed)
+  var plan = Plan { ..Plan(), stage_width: 1200, stage_depth: 700, paper: :a4 }
+  plan.gap = rng.between(3, 10)
+  for _ in 0..rng.between(5, 16) {
+    kind = one_of([Kind.chair, :chair, :prop, :lamp, :lamp, :wall, :rug], edit rng)
+    (x, y) = (rng.between(400, 800), rng.between(200, 500))
+    _ = plan.pieces.add(sized(kind, x, y, 35, 35, turn: one_of([0, rng.below(3600)], edit rng)))
+  }
+
+  plan
+}
+
 fn one_of<T: Copy>(choices: [T], edit rng: Rng) -> T { choices[rng.below(choices.size)] }
 
 test "the generated sets have small and large stages, many pieces, and labels of three letters" {

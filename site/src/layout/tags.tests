@@ -1,6 +1,8 @@
+import ../ruler
 import ../set/piece { Piece }
 import ./frame { Scale }
-import ./helpers { sized }
+import ./helpers { sized, throng }
+import ./layout { Layout }
 
 // At 1:40, where the point 400, 400 of the stage is at 0, 0.
 fn tags_for(pieces: [Piece], room: Int = 100_000) -> List<Tag?> {
@@ -32,3 +34,46 @@ test "a piece that's hemmed in gets a leader, through a gap between its neighbor
 }
 
 expect tags_for([chair(400, 400)], room: 12_000)[0] is none
+
+// Whether a place is this far from everything but its own piece, by the ruler. `slack` allows for
+// rounding, one way or the other.
+fn is_free(tag: Tag, owner: Size, layout: Layout, for_leader: Int, slack: Int) -> Bool {
+  var pieces = List<Shape>(), labels = List<Shape>(), lines = List<Shape>()
+  for i, figure in layout.figures {
+    if i == owner { continue }
+    pieces.append(figure.parts())
+    other = layout.tags[i] else continue
+    labels.push(other.box.shape())
+    if other.leader is some(line) { lines.push(line) }
+  }
+
+  (box, gap, own) = (tag.box.shape(), max(layout.plan.gap * 1000, 5000), layout.figures[owner])
+  if tag.leader is some(line) {
+    if not is_far(line, pieces + lines, for_leader + slack) { return false }
+    if not is_far(line, labels, gap + slack) { return false }
+  }
+
+  layout.frame.field.holds(tag.box)
+    and is_far(box, pieces + lines, gap + slack)
+    and not labels.any(label => tag.box.is_within(max(gap, 6000), label.bounds()))
+    and (own.piece.kind.role != :floor or is_far(box, own.parts(), 3000 + slack))
+}
+
+fn is_far(shape: Shape, others: [Shape], distance: Int) -> Bool {
+  ruler.least_distance([shape], others, distance) >= F64(distance)
+}
+
+test "a leader is tight only if no place has room, and a label is left off only if none is free" {
+  set_time_limit(120s)
+  for seed in 0..300 {
+    layout = Layout.of(throng(seed))
+    gap = layout.plan.gap * 1000
+    for owner, placed in layout.tags {
+      if placed is some(tag) and is_free(tag, owner, layout, gap, -1) { continue }
+      if placed is some(tag) { expect is_free(tag, owner, layout, 2000, -1) }
+      needed = if placed is none { 2000 } else { gap }
+      choices = candidates(layout.figures[owner], max(gap, 5000) - 2000)
+      expect not choices.any(choice => is_free(choice, owner, layout, needed, 1))
+    }
+  }
+}
