@@ -29,6 +29,8 @@ The proofs are about calls that return. That the layout never panics is only tes
 
 **Anything that can't be given enough space is listed.** It's proved that a pair is listed as crowded just if it measures less than the chosen gap and isn't one that may touch. The only pairs that may touch are those of the kinds named below that measure as within 10 cm on the stage, so furniture never may. Such a pair is let off along its whole length, even where it comes close without touching, unless one of them is hidden. It's also proved that the list has every piece that measures as outside the drawing, every label that got no place, and every piece that's found to be hidden. Finding the hidden pieces is only tested.
 
+**A leader has room, or is listed.** It's proved that a leader is listed just if it measures less than the chosen gap from another piece or another leader. That it's listed only once, and with the right neighbor and distance, is only tested. So are that it keeps 2 mm, and that it's tight only if none of its label's other places has room.
+
 ### What's only tested
 
 The tests make sets of up to 80 pieces, on stages of every size and on every paper, with some labels of three letters. They write each as a PDF, read it back, find each symbol by its shape, and measure the ink with a ruler of their own. They do the same with four sets that they download from the page, and check that the SVGs have the same ink. They expect that:
@@ -60,6 +62,8 @@ The rest were the programmers' choices:
 - Fixed pieces may touch on the paper if they're within 10 cm on the stage and one is a wall, a curtain, a stage edge, a rug or a platform, or if they're a door and its steps. A rug or a platform counts by its edge, at its true size.
 - A piece that may touch others is listed as hidden unless a stretch of it is clear of those that cover it. That's 3 mm for a wall or a fireplace, which are solid, and 6 mm for the rest. It's still drawn, and stays in the key. Of a wall and a curtain, the one that was added later is on top.
 - That stretch also has to be the chosen gap from any line that runs within 30° of it, unless the piece is set into that line, as a door is into its wall. Only a wall counts against a wall, and only a wall, a curtain or a stage edge against a door or a window. Fireplaces and steps don't count either way.
+- A leader is measured from its edge to a piece's outline, or to the edge of a rug or a platform. A tie is to the micrometer, before the distance is rounded down. Two leaders that are too near each other are both listed.
+- No label loses its place so that another's leader can have room. That leader stays tight, and is listed.
 - A thing on a table is moved off it if it can be, and is otherwise listed. Furniture may stand on a rug or a platform.
 - The braille is uncontracted Unified English Braille at the Marburg Medium spacing, with no signs for capitals or accents. Characters that it can't write are left out, and listed. The numbers on each side of one stay separate.
 - A label is two letters from the piece's name, or two or three that the describer types. One that has no place on the drawing stays in the key, marked "(no label)".

@@ -7,6 +7,7 @@ import ./crowding { Crowding, is_crowded, tight_gap }
 import ./figure { Figure }
 import ./frame { Frame, Scale }
 import ./hiding { hidden_by }
+import ./leaders { TightLeader, is_tight }
 import ./sides { keeps_sides }
 import ./spread { spread, stays_on_its_side }
 import ./tags { Tag, are_all_apart, is_well_placed }
@@ -16,6 +17,7 @@ pub type Problem =
   | crowded(Crowding)
   | hidden(Size, by: List<Size>)
   | unlabeled(Size)
+  | tight_leader(TightLeader)
   | outside(Size)
   | long_title
   | unwritable(signs: Text)
@@ -81,19 +83,38 @@ pub fn Layout.of(plan: Plan) -> Layout {
 
   claim are_all_apart(result.tags)
 
+  // A leader that's nearer than the gap to another piece or leader is listed, and no other is.
+  claim every i in 0..result.tags.size {
+    lists_leader(result.problems, i) == is_tight(i, result.figures, result.tags, plan.gap * mm)
+  }
+
   (frame, gap) = (Frame.of(plan), plan.gap * mm)
   scale = Scale.fitting(plan, frame.field)
   figures = spread(plan.pieces.all, scale, frame.field, gap)
   placed = tags.place(figures, frame.field, gap)
-  crowded = crowding.find(figures, gap).map(pair => Problem.crowded(pair))
 
   // The end of the top line is kept for the mark that shows which way up the sheet goes.
   title = braille.wrap(plan.title, braille.cells_that_fit(frame.content.width() - 12 * mm))
-  problems = crowded
-    + hidden(figures, gap)
-    + misfits(figures, placed, frame.field)
-    + wording_problems(plan, title.size)
+  of_pieces = crowded(figures, gap) + hidden(figures, gap)
+  of_labels = misfits(figures, placed, frame.field) + tight_leaders(figures, placed, gap)
+  problems = of_pieces + of_labels + wording_problems(plan, title.size)
   Layout { plan, heading: title[0], frame, scale, figures, tags: placed, problems }
+}
+
+fn crowded(figures: [Figure], wanted: Int) -> List<Problem> {
+  claim every second in 0..figures.size {
+    every first in 0..second {
+      if tight_gap(figures[first], figures[second], wanted) is some(gap) {
+        result.has(:crowded(Crowding { first, second, gap }))
+      }
+    }
+  }
+
+  claim every problem in result {
+    problem is :crowded(pair) and is_crowded(pair, figures, wanted)
+  }
+
+  crowding.find(figures, wanted).map(pair => Problem.crowded(pair))
 }
 
 fn hidden(figures: [Figure], gap: Int) -> List<Problem> {
@@ -101,7 +122,7 @@ fn hidden(figures: [Figure], gap: Int) -> List<Problem> {
     if hidden_by(figures, i, gap) is some(by) { result.has(:hidden(i, by)) }
   }
 
-  claim every problem in result { problem is not :crowded(_) }
+  claim every problem in result { problem is not :crowded(_) | :tight_leader(_) }
 
   var problems = List<Problem>()
   for i in 0..figures.size {
@@ -111,8 +132,31 @@ fn hidden(figures: [Figure], gap: Int) -> List<Problem> {
   problems
 }
 
+spec fn lists_leader(problems: [Problem], owner: Size) -> Bool {
+  any problem in problems { problem is :tight_leader(tight) and tight.owner == owner }
+}
+
+fn tight_leaders(figures: [Figure], placed: [Tag?], gap: Int) -> List<Problem> {
+  require placed.size == figures.size
+  claim every i in 0..placed.size { lists_leader(result, i) == is_tight(i, figures, placed, gap) }
+  claim every problem in result { problem is :tight_leader(_) }
+
+  var problems = List<Problem>()
+  for owner, tag in placed {
+    invariant every i in 0..placed.size {
+      lists_leader(problems, i) == (i < owner and is_tight(i, figures, placed, gap))
+    }
+
+    line = tag?.leader else continue
+    tight = leaders.tightness(line, owner, figures, placed, gap) else continue
+    problems.push(:tight_leader(tight))
+  }
+
+  problems
+}
+
 fn wording_problems(plan: Plan, title_lines: Int) -> List<Problem> {
-  claim every problem in result { problem is not :crowded(_) }
+  claim every problem in result { problem is not :crowded(_) | :tight_leader(_) }
 
   var problems = List<Problem>()
   if title_lines > 1 { problems.push(:long_title) }
@@ -124,7 +168,7 @@ fn wording_problems(plan: Plan, title_lines: Int) -> List<Problem> {
 fn misfits(figures: [Figure], placed: [Tag?], field: Rect) -> List<Problem> {
   require placed.size == figures.size
   claim every i, figure in figures { fits_or_is_listed(result, i, figure, placed[i], field) }
-  claim every problem in result { problem is not :crowded(_) }
+  claim every problem in result { problem is not :crowded(_) | :tight_leader(_) }
 
   var problems = List<Problem>()
   for i, figure in figures {

@@ -6,6 +6,7 @@ import ./crowding { Crowding }
 import ./hiding { is_cover }
 import ./holds
 import ./layout { Layout, Problem }
+import ./leaders { TightLeader }
 
 // `moved` is in micrometers on the paper, and `moved_on_stage` in centimeters.
 pub data Change {
@@ -78,6 +79,7 @@ pub fn explain(problem: Problem, layout: Layout) -> Text {
     :crowded(pair) => explain_crowding(pair, layout) + explain_hold(pair, layout)
     :hidden(i, by) => explain_hiding(i, by, layout)
     :unlabeled(i) => "{layout.figures[i].piece.name} has no room for its label."
+    :tight_leader(tight) => explain_leader(tight, layout)
     :outside(i) => "{layout.figures[i].piece.name} runs over the edge of the drawing."
     :long_title => "Only “{layout.heading}” fits above the drawing. The key has the whole title."
     :unwritable(signs) => "The braille leaves out these characters: {signs}"
@@ -93,9 +95,21 @@ fn explain_crowding(pair: Crowding, layout: Layout) -> Text {
 
   if pair.gap <= 0 { return "{both} run into each other." }
 
-  // This rounds down, so that a gap that's just short never reads as enough.
-  "{both} are only {millimeters(pair.gap / 100 * 100)} apart."
+  "{both} are only {short_gap(pair.gap)} apart."
 }
+
+fn explain_leader(tight: TightLeader, layout: Layout) -> Text {
+  nearest = match tight.nearest {
+    :piece(i) => "{layout.figures[i].piece.name}"
+    :leader(i) => "the line to the label of {layout.figures[i].piece.name}"
+  }
+
+  name = layout.figures[tight.owner].piece.name
+  "The line to the label of {name} passes only {short_gap(tight.gap)} from {nearest}."
+}
+
+// This rounds down, so that a gap that's just short never reads as enough.
+fn short_gap(gap: Int) -> Text { millimeters(gap / 100 * 100) }
 
 fn explain_hiding(hidden: Size, by: [Size], layout: Layout) -> Text {
   names = by.map(i => layout.figures[i].piece.name[..])
@@ -133,6 +147,7 @@ pub fn piece_to_edit(problem: Problem, layout: Layout) -> Piece? {
 pub fn involved(problem: Problem) -> List<Size> {
   match problem {
     :crowded(pair) => [pair.first, pair.second]
+    :tight_leader(tight) => [tight.owner]
     :hidden(i, _) | :unlabeled(i) | :outside(i) => [i]
     :long_title | :unwritable(_) => []
   }

@@ -2,6 +2,7 @@
 import ../braille
 import ../geometry { Direction, Point, Pose, Rect, Shape, mm }
 import ./figure { Figure }
+import ./leaders
 
 pub const leader_thickness = 400
 
@@ -15,7 +16,9 @@ const favor = 2 * mm
 // Labels that were any closer would read as one word.
 const between_labels = 6 * mm
 
+// A leader that can't have a fingertip's room may come this near to a piece or to another leader.
 const leader_clearance = 2 * mm
+
 const leader_lengths = [9 * mm, 16 * mm, 24 * mm]
 
 // A label's place. One that can't be beside its piece has a thin line that leads there.
@@ -24,8 +27,13 @@ pub data Tag { box: Rect, leader: Shape? = none }
 // A point on the edge of a figure, and a direction that leads away from it.
 data Anchor { point: Point, outward: Direction }
 
+// `gap` is the room for a label's braille, which can be more than its leader needs.
 type Search { figures: [Figure], bounds: List<Rect>, field: Rect, gap: Int, tags: List<Tag?> }
-  claim @bounds == @figures.map(figure => figure.bounds())
+  claim @bounds == @figures.map(figure => figure.bounds()) and @tags.size == @figures.size
+  claim every i, placed in @tags {
+    if placed is some(tag) { is_well_placed(tag, i, @figures, @field, @gap) }
+  }
+  claim @gap >= 5000 and are_all_apart(@tags)
 
 // The box is the size of its label's braille, in the field, and both 5 mm and a fingertip from
 // every other piece.
@@ -36,7 +44,7 @@ pub spec fn is_well_placed(
   field: Rect,
   gap: Int,
 ) -> Bool {
-  require owner < figures.size
+  require owner < figures.size and gap <= Int.max_value()
 
   fits_label(tag.box, figures[owner])
     and field.holds(tag.box)
@@ -59,14 +67,16 @@ spec fn is_clear(shape: Shape, owner: Size, figures: [Figure], distance: Int) ->
 pub spec fn are_all_apart(tags: [Tag?]) -> Bool {
   every i in 0..tags.size {
     every j in 0..tags.size {
-      if i != j and tags[i] is some(a) and tags[j] is some(b) {
-        a.box.right + 6000 <= b.box.left
-          or b.box.right + 6000 <= a.box.left
-          or a.box.bottom + 6000 <= b.box.top
-          or b.box.bottom + 6000 <= a.box.top
-      }
+      if i != j and tags[i] is some(a) and tags[j] is some(b) { are_two_words(a.box, b.box) }
     }
   }
+}
+
+spec fn are_two_words(a: Rect, b: Rect) -> Bool {
+  a.right + 6000 <= b.left
+    or b.right + 6000 <= a.left
+    or a.bottom + 6000 <= b.top
+    or b.bottom + 6000 <= a.top
 }
 
 // A tag for each figure, or none where there's no room.
@@ -78,22 +88,90 @@ pub fn place(figures: [Figure], field: Rect, gap: Int) -> List<Tag?> {
 
   claim are_all_apart(result)
 
-  var search = Search {
+  var search = Search(figures, field, gap)
+  search.fill(leader_clearance)
+  everyone = List.filled_by(figures.size, i => i)
+  if not everyone.any(i => search.is_tight(i, gap)) { return search.tags }
+
+  // Fewer leaders are tight if each takes its room from the start. But one that goes out of its way
+  // may take another label's only place, and a tight label is better than none.
+  var roomier = Search(figures, field, gap)
+  roomier.fill(gap)
+  if everyone.all(i => search.tags[i] is none or roomier.tags[i] is not none) { search = roomier }
+
+  // This ends, since each move leaves one more label with room, and takes no other's room away.
+  while search.loosen(gap) { search.fill(gap) }
+  search.tags
+}
+
+fn Search.new(figures: [Figure], field: Rect, gap: Int) -> Search {
+  Search {
     figures,
     bounds: figures.map(figure => figure.bounds()),
     field,
     gap: max(gap, clearance + favor),
     tags: List.filled(figures.size, none),
   }
+}
+
+// Gives each label that has no place the best that's left, and a tight one only as a last resort.
+fn Search.fill(edit self, leader_gap: Int) {
+  claim identical(@figures, old @figures) and @field == old @field and @gap == old @gap
 
   // Small things have the fewest places for a label, so they choose first.
-  order = List.filled_by(figures.size, i => i).sorted_by(i => figures[i].width + figures[i].depth)
+  order =
+    List.filled_by(@figures.size, i => i).sorted_by(i => @figures[i].width + @figures[i].depth)
   for i in order {
-    choices = candidates(figures[i], search.gap - favor)
-    search.tags[i] = choices.first_where(tag => search.has_room(i, tag))
+    if @tags[i] is none { @tags[i] = @best_place(i, leader_gap) }
+  }
+}
+
+// Moves each tight leader's label to a place with room, if there is one. Returns whether any moved.
+fn Search.loosen(edit self, leader_gap: Int) -> Bool {
+  claim identical(@figures, old @figures) and @field == old @field and @gap == old @gap
+
+  var has_moved = false
+  for i in 0..@figures.size {
+    if @is_tight(i, leader_gap)
+        and @best_place(i, leader_gap) is some(tag)
+        and @is_roomy(i, tag, leader_gap) {
+      (@tags[i], has_moved) = (tag, true)
+    }
   }
 
-  search.tags
+  has_moved
+}
+
+spec fn Search.can_take(self, owner: Size, tag: Tag) -> Bool {
+  require owner < @figures.size
+
+  is_well_placed(tag, owner, @figures, @field, @gap)
+    and (every i, placed in @tags {
+      if i != owner and placed is some(other) { are_two_words(tag.box, other.box) }
+    })
+}
+
+fn Search.best_place(self, owner: Size, leader_gap: Int) -> Tag? {
+  require owner < @figures.size
+  claim if result is some(tag) { @can_take(owner, tag) }
+
+  var tight: Tag? = none
+  for tag in candidates(@figures[owner], @gap - favor) {
+    if not @is_allowed(owner, tag) { continue }
+    if @is_roomy(owner, tag, leader_gap) { return tag }
+    if tight is none { tight = tag }
+  }
+
+  tight
+}
+
+fn Search.is_tight(self, owner: Size, leader_gap: Int) -> Bool {
+  @tags[owner] is some(tag) and not @is_roomy(owner, tag, leader_gap)
+}
+
+fn Search.is_roomy(self, owner: Size, tag: Tag, leader_gap: Int) -> Bool {
+  line = tag.leader else return true
+  leaders.tightness(line, owner, @figures, @tags, leader_gap) is none
 }
 
 // The places to try, with the best first: inside the figure, `near` it, and at the end of a leader.
@@ -165,7 +243,10 @@ fn Anchor.tag_with_leader(self, length: Int, half: Point) -> Tag {
   }
 }
 
-fn Search.has_room(self, owner: Size, tag: Tag) -> Bool {
+fn Search.is_allowed(self, owner: Size, tag: Tag) -> Bool {
+  require owner < @figures.size
+  claim if result and fits_label(tag.box, @figures[owner]) { @can_take(owner, tag) }
+
   if not @field.holds(tag.box) { return false }
   box = tag.box.shape()
 
@@ -173,9 +254,12 @@ fn Search.has_room(self, owner: Size, tag: Tag) -> Bool {
   own = @figures[owner]
   if own.piece.kind.role == :floor and own.gap_to(box) < clearance { return false }
 
-  @is_clear_of_others(owner, box, @gap)
-    and (tag.leader.map(leader => @is_clear_of_others(owner, leader, leader_clearance)) else true)
-    and @tags.all(placed => placed.map(other => are_apart(tag, other, @gap)) else true)
+  if not @is_clear_of_others(owner, box, @gap) { return false }
+  for i, placed in @tags {
+    if i != owner and placed is some(other) and not are_apart(tag, other, @gap) { return false }
+  }
+
+  @is_roomy(owner, tag, leader_clearance)
 }
 
 fn Search.is_clear_of_others(self, owner: Size, shape: Shape, distance: Int) -> Bool {
@@ -194,7 +278,5 @@ fn Search.is_clear_of_others(self, owner: Size, shape: Shape, distance: Int) -> 
 fn are_apart(a: Tag, b: Tag, gap: Int) -> Bool {
   if a.box.is_within(max(gap, between_labels), b.box) { return false }
   if a.leader is some(line) and line.gap(b.box.shape()) < gap { return false }
-  if b.leader is some(line) and line.gap(a.box.shape()) < gap { return false }
-  (some(first), some(second)) = (a.leader, b.leader) else return true
-  first.gap(second) >= leader_clearance
+  not (b.leader is some(line) and line.gap(a.box.shape()) < gap)
 }

@@ -77,3 +77,18 @@ test "a leader is tight only if no place has room, and a label is left off only 
     }
   }
 }
+
+test "giving leaders their room never costs a label its place" {
+  set_time_limit(120s)
+  for seed in 0..300 {
+    layout = Layout.of(throng(seed))
+    var tight = Search(layout.figures, layout.frame.field, layout.plan.gap * 1000)
+    tight.fill(2000)
+    for i, placed in tight.tags { expect placed is none or layout.tags[i] is not none }
+  }
+}
+
+// In these, a later label would take the only place where an earlier one's leader has room.
+test "a leader takes a place with room when it's its turn to choose" {
+  expect Layout.of(throng(each(28, 56, 2461))).problems.is_empty()
+}

@@ -1,7 +1,7 @@
 import test_tabs { BrowserTab, css, open_tab, role }
-import ../layout/helpers { sized }
+import ../layout/helpers { sized, strongroom }
 import ../set/piece { Piece }
-import ./driver { open_with }
+import ./driver { open_plan, open_with }
 
 with test_tabs
 
@@ -73,4 +73,25 @@ test "a lamp in the very middle of a huge table gets both of its problems explai
     "Table and Lamp have the same center, so there's no way to part them.",
     "Lamp has no room for its label.",
   ]
+}
+
+test "a tight leader is a problem of its label's own piece, until the gap is small enough" {
+  tab = open_plan(strongroom())
+  tab.click("Print the master")
+  expect tab.texts(css("#key td:last-child")).has("Safe")
+  tab.click("Check the spacing")
+  expect tab.texts(css(".problems span"))
+    == ["The line to the label of Safe passes only 3.3 mm from Front left."]
+  expect tab.texts(css(".verdict")) == ["1 problem to check"]
+
+  // The safe is 9 mm wide, in the middle of the sheet.
+  expect tab.count(css(".in-trouble")) == 1
+  expect tab.attribute(css(".in-trouble polygon"), "points")
+    == "144,100.5 153,100.5 153,109.5 144,109.5"
+  tab.click("Edit Safe")
+  expect tab.value("Name in the key") == "Safe"
+
+  tab.click("Check the spacing")
+  tab.type("Gap for a fingertip", "3 mm")
+  expect tab.texts(css(".verdict")) == ["Everything has room"]
 }
