@@ -4,7 +4,7 @@ A page for audio describers. It turns a measured stage set into a raised-line dr
 
 1. **Set the stage.** Add walls, doors and furniture. Drag them, or type their measurements in meters.
 2. **Check the spacing.** Choose the paper, and the gap to leave for a fingertip. The page enlarges anything under 9 mm, eases crowded furniture apart and places the labels. It shows how far each piece moved, and lists what still lacks room.
-3. **Print the master.** Download the drawing and its key as a black-and-white PDF, or each sheet as an SVG. Print at actual size, for swell paper.
+3. **Print the master.** Download the drawing and its key as a black-and-white PDF, or each sheet as an SVG. Print at actual size, for swell paper, and check with a ruler that the two marks at the top of each sheet are 150 mm apart.
 
 The plan is kept in the browser, and Save and Open keep it in a file. The New menu also offers the last ten plans that New or Open replaced.
 
@@ -21,7 +21,9 @@ The proofs are about calls that return. That the layout never panics is only tes
 
 **Nothing is moved far, or without saying so.** It's proved that only furniture moves, by at most 20 mm across and 20 mm up or down, and that no center measures as crossing a wall, a curtain, a stage edge, or the true edge of a rug or a platform. Each piece has its true width, or 9 mm if that's more, and likewise its depth if it has one. Every piece that moved has a row in the table of changes. The figures in that row are only tested.
 
-**Braille keeps its size at every scale.** It's proved that a run of braille has all of its raised dots and no others, 2.5 mm apart in cells 6 mm apart. Which dots each character has is only tested. So are the 1.5 mm width of a dot, and that the PDF and the SVG keep these sizes. A printer can still shrink a page, so the PDF asks it not to, and the page gives a length to check with a ruler.
+**Braille keeps its size at every scale.** It's proved that a run of braille has all of its raised dots and no others, 2.5 mm apart in cells 6 mm apart. Which dots each character has is only tested. So are the 1.5 mm width of a dot, and that the PDF and the SVG keep these sizes. A printer can still shrink a page, so the PDF asks it not to.
+
+**A shrunken printout shows.** It's proved that every sheet, of the drawing and of the key, has two marks that are level and exactly 150 mm apart. That they're on the paper, 5 mm from its edge and 3 mm from other ink, and that the files and the previews have them there, is only tested.
 
 **Each label is unique, and is in the key exactly once.** It's proved that no two pieces share a label, that the key's rows have each piece's label once, and that each row's label is drawn on one of the key's sheets. That it isn't drawn twice, that the row fits its sheet, and that the right symbol and name are beside it are only tested. A plan that's read from a file or from the browser is checked at run time, and refused if two pieces share a label.
 
@@ -40,6 +42,7 @@ The tests make sets of up to 80 pieces, on stages of every size and on every pap
 - Every piece has some ink of its own, once white patches have wiped out what's under them, or else is listed as hidden or as running into another.
 - Each label is on the drawing once or is listed, and is in the key once, with its symbol and name.
 - Nothing else is raised within 3 mm of any braille, and the scale bar is true.
+- Each sheet's top margin has just its two marks, 150 mm apart and clear of the edge and of other ink.
 
 Other generated tests expect that furniture is drawn on its own side of each piece and of a floor's edge, and that a piece that runs along a longer line is set into it, clear of it or listed. They expect that a label is nearer to its own piece's outline than to any other, or else has a thin line that leads there. An outline takes in a symbol's open parts, such as a doorway. The colors on the screen aren't tested.
 
@@ -64,6 +67,7 @@ The rest were the programmers' choices:
 - That stretch also has to be the chosen gap from any line that runs within 30° of it, unless the piece is set into that line, as a door is into its wall. Only a wall counts against a wall, and only a wall, a curtain or a stage edge against a door or a window. Fireplaces and steps don't count either way.
 - A leader is measured from its edge to a piece's outline, or to the edge of a rug or a platform. A tie is to the micrometer, before the distance is rounded down. Two leaders that are too near each other are both listed.
 - No label loses its place so that another's leader can have room. That leader stays tight, and is listed.
+- The marks for the ruler are upright ticks, 1 mm by 3 mm, on either side of the middle of the top margin. They begin 5.5 mm from the paper's edge.
 - A thing on a table is moved off it if it can be, and is otherwise listed. Furniture may stand on a rug or a platform.
 - The braille is uncontracted Unified English Braille at the Marburg Medium spacing, with no signs for capitals or accents. Characters that it can't write are left out, and listed. The numbers on each side of one stay separate.
 - A label is two letters from the piece's name, or two or three that the describer types. One that has no place on the drawing stays in the key, marked "(no label)".

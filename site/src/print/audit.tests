@@ -2,13 +2,14 @@
 // told, come from the layout.
 import random
 import ../braille
-import ../geometry { Direction, Point, Pose }
+import ../geometry { Direction, Point, Pose, Rect }
 import ../layout/helpers { Doodle, Sketch, at_one_to_forty, set_of, sized }
 import ../layout/joints { is_meant_to_touch }
 import ../layout/layout { Layout }
 import ../layout/report
 import ../ruler
 import ../set/kinds { Kind }
+import ../set/piece { Piece }
 import ../set/plan { Paper, Plan }
 import ../set/samples
 import ./ink { Symbol, find_symbols }
@@ -16,7 +17,7 @@ import ./marks { Mark, Sheet }
 import ./master
 import ./pdf
 import ./printout { read_pdf }
-import ./reading { is_raised, is_readable, spelled }
+import ./reading { inked, is_raised, is_readable, spelled }
 import ./symbols
 
 // In micrometers. Each corner of a turned symbol is rounded to one.
@@ -35,6 +36,7 @@ pub fn audit(sheets: [Sheet], layout: Layout) {
   check_labels(sheets[0], layout)
   check_key(sheets[1..], layout)
   expect sheets.all(is_readable)
+  for sheet in sheets { check_ruler_marks(sheet) }
 }
 
 fn check_order(found: [Symbol]) {
@@ -90,6 +92,23 @@ fn check_nothing_is_lost(found: [Symbol], drawing: Sheet, layout: Layout) {
   }
 }
 
+// The top margin has just two small marks, which are 150 mm apart and clear of all else.
+pub fn check_ruler_marks(sheet: Sheet) {
+  ink = sheet.marks.flat_map(inked)
+  [first, second] = ink.filter(shape => ruler.box_of(shape).top < 12_000)
+    else panic("the top margin hasn't two marks")
+  expect ruler.box_of(second).center().minus(ruler.box_of(first).center()) == Point(150_000, 0)
+
+  page = Rect { left: 0, top: 0, right: sheet.width, bottom: sheet.height }
+  for mark in [first, second] {
+    box = ruler.box_of(mark)
+    expect page.grown(-5000).holds(box) and 1000 <= min(box.width(), box.height())
+    expect max(box.width(), box.height()) <= 4000
+    expect is_raised(sheet.marks, box.center())
+    expect ruler.least_distance([mark], ink.filter(it => it != mark), 3000) == 3000.0
+  }
+}
+
 // The drawing ends with the scale bar, its length in two words, and "audience".
 fn check_scale_bar(drawing: Sheet, layout: Layout) {
   [:stroke(bar, _), :braille(number, _), :braille(unit, _), :braille(audience, at)] =
@@ -130,10 +149,11 @@ fn check_key(key: [Sheet], layout: Layout) {
   }
 }
 
-// A label is a word that a symbol follows. A sheet's first mark is the triangle in its corner.
+// A label is a word that a symbol follows. A sheet begins with its ruler marks and the triangle in
+// its corner.
 fn entries_on(sheet: Sheet) -> List<Entry> {
   var entries = List<Entry>()
-  for i in 1..sheet.marks.size {
+  for i in 3..sheet.marks.size {
     if sheet.marks[i] is not :braille(_, _) {
       entries[entries.size - 1].symbol.push(sheet.marks[i])
     }
@@ -220,4 +240,12 @@ test "a piece that runs along a longer line is set into it, a fingertip from it,
       expect not is_listed or is_flanked(symbol, drawing, reach + 4000)
     }
   }
+}
+
+test "a key of several sheets has the ruler marks on each, and they take no room from it" {
+  chairs = List.filled_by(27, i => Piece(:chair, 100 + i % 9 * 150, 100 + i / 9 * 250))
+  layout = Layout.of(Plan { ..at_one_to_forty(chairs), paper: :a4, is_landscape: false })
+  printed = read_pdf(pdf.write(master.sheets(layout)))
+  audit(printed, layout)
+  expect printed[1..].map(sheet => entries_on(sheet).size) == [16, 11]
 }

@@ -4,7 +4,7 @@ import ../geometry { Point, Rect, mm }
 import ../layout/layout { Layout }
 import ../set/piece { Piece }
 import ../set/pieces { Pieces }
-import ./marks { Mark, Sheet, corner_mark, words }
+import ./marks { Mark, Sheet, corner_mark, has_ruler_marks, ruler_marks, words }
 import ./symbols
 
 // Each row has the label, then the symbol and then the name, at these distances from its left.
@@ -62,6 +62,8 @@ pub fn sheets(layout: Layout) -> List<Sheet> {
     }
   }
 
+  claim every sheet in result { has_ruler_marks(sheet) }
+
   all_rows = rows(layout)
   count = (all_rows.last()?.sheet else 0) + 1
   List.filled_by(count, number => one_sheet(layout, all_rows, number, count))
@@ -72,10 +74,12 @@ fn one_sheet(layout: Layout, all_rows: [Row], number: Int, count: Int) -> Sheet 
     if row.sheet == number { result.marks.has(words(row.piece.label, row.corner)) }
   }
 
+  claim has_ruler_marks(result)
+
   frame = layout.frame
   name = if count == 1 { "Key" } else { "Key {number + 1} of {count}" }
   heading = paragraph([name] + title_lines(layout), Point(frame.content.left, frame.content.top))
-  var marks = [corner_mark(frame.content)] + heading
+  var marks = ruler_marks(frame.sheet) + [corner_mark(frame.content)] + heading
   for row in all_rows {
     if row.sheet == number { marks.append(draw(row)) }
   }

@@ -34,7 +34,7 @@ test "the longest key has every label once, on any paper" (paper: Paper, is_land
 
 test "each row has its own piece's symbol, between the label and the name" {
   sheet = sheets(Layout.of(at_one_to_forty([Piece(:wall, 300, 300), Piece(:lamp, 900, 300)])))[0]
-  drawn = sheet.marks[1..].filter(mark => mark is not :braille(_, _))
+  drawn = sheet.marks[3..].filter(mark => mark is not :braille(_, _))
   wall = Mark.stroke([Point(34_000, 57_000), Point(50_000, 57_000)], 2000)
   expect drawn == symbols.draw(symbols.sample(:lamp, Point(42_000, 42_000))) + [wall]
 }

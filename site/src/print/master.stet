@@ -6,10 +6,15 @@ import ../layout/frame { Scale }
 import ../layout/layout { Layout }
 import ../layout/tags { Tag, leader_thickness }
 import ./key
-import ./marks { Mark, Sheet, corner_mark, words }
+import ./marks { Mark, Sheet, corner_mark, has_ruler_marks, ruler_marks, words }
 import ./symbols
 
-pub fn sheets(layout: Layout) -> List<Sheet> { [drawing(layout)] + key.sheets(layout) }
+pub fn sheets(layout: Layout) -> List<Sheet> {
+  // Any sheet can be checked with a ruler, whatever the paper and the scale.
+  claim every sheet in result { has_ruler_marks(sheet) }
+
+  [drawing(layout)] + key.sheets(layout)
+}
 
 pub fn drawing(layout: Layout) -> Sheet {
   require layout.tags.size == layout.figures.size
@@ -18,10 +23,15 @@ pub fn drawing(layout: Layout) -> Sheet {
   // place.
   claim every figure in layout.figures { has_symbol(result.marks, figure) }
   claim every i, figure in layout.figures { has_label(result.marks, figure, layout.tags[i]) }
+  claim has_ruler_marks(result)
 
   (sheet, content) = (layout.frame.sheet, layout.frame.content)
   top: List<Mark> = [corner_mark(content), words(layout.heading, Point(content.left, content.top))]
-  marks = top + layered(layout.figures) + labels(layout) + footer(content, layout.scale)
+  marks = ruler_marks(sheet)
+    + top
+    + layered(layout.figures)
+    + labels(layout)
+    + footer(content, layout.scale)
   Sheet { name: "Plan", width: sheet.width(), height: sheet.height(), marks }
 }
 
@@ -57,10 +67,10 @@ spec fn has_label(marks: [Mark], figure: Figure, placed: Tag?) -> Bool {
   }
 }
 
-pub data ScaleBar { stands_for: Text, length: Int }
+data ScaleBar { stands_for: Text, length: Int }
 
 // The shortest round distance that's long enough to measure with a finger.
-pub fn scale_bar(scale: Scale) -> ScaleBar {
+fn scale_bar(scale: Scale) -> ScaleBar {
   cm = [10, 20, 50, 100, 200, 500, 1000].first_where(it => it * scale.per_cm >= 20 * mm) else 2000
   ScaleBar {
     stands_for: if cm < 100 { "{cm} cm" } else { "{cm / 100} m" },

@@ -3,9 +3,9 @@ import fields
 import icons { Icon }
 import extra/data_table
 import ../braille
-import ../layout/report
+import ../geometry { mm }
 import ../print/key
-import ../print/marks { Sheet }
+import ../print/marks { Sheet, between_ruler_marks }
 import ../print/master
 import ../print/pdf
 import ../print/svg
@@ -56,8 +56,6 @@ fn download_svg(sheet: Sheet) {
 }
 
 view Instructions(sheet_count: Int) {
-  bar = report.millimeters(master.scale_bar(work.layout.scale).length)
-
   <ol class="instructions">
     <li>
       "Print the {sheet_count} sheets on "
@@ -66,7 +64,11 @@ view Instructions(sheet_count: Int) {
       <b>"actual size"</b>
       ". “Fit to page” would resize the braille."
     </li>
-    <li>"Check with a ruler that the posts of the scale bar are " <b>{bar}</b> " apart."</li>
+    <li>
+      "Each sheet has two small marks in its top margin. Check with a ruler that their middles are "
+      <b>"{between_ruler_marks / mm} mm"</b>
+      " apart on each sheet, and print again if they're out by more than 2 mm."
+    </li>
     <li>"Copy the sheets onto swell paper, and heat it to raise everything that's black."</li>
   </ol>
 }

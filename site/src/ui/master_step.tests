@@ -1,19 +1,24 @@
 import test_tabs { BrowserTab, css }
-import ../layout/helpers { set_of, sized }
+import ../layout/helpers { bar_and_stools, set_of, sized }
 import ../layout/layout { Layout }
-import ../print/audit { audit }
+import ../print/audit { audit, check_ruler_marks }
 import ../print/printout { read_pdf, read_svg }
 import ../set/piece { Piece }
 import ../set/plan { Plan }
 import ./driver { open_plan, open_with }
+import ../layout/report
 
 with test_tabs
 
-test "the master comes with its key, and with the length that its scale bar should be" {
+test "the master comes with its key, and with how to check it with a ruler" {
   tab = open_with([Piece(:table, 300, 300), Piece(:chair, 600, 300)])
   tab.click("Print the master")
   expect tab.texts(css("#key td")) == ["ch", "⠉⠓", "Chair", "tb", "⠞⠃", "Table"]
-  expect tab.texts(css(".instructions b")) == ["A3", "actual size", "25.0 mm"]
+  expect tab.texts(css(".instructions b")) == ["A3", "actual size", "150 mm"]
+  expect tab.texts(css(".instructions li"))[1]
+    == "Each sheet has two small marks in its top margin. "
+      + "Check with a ruler that their middles are 150 mm apart on each sheet, "
+      + "and print again if they're out by more than 2 mm."
   expect tab.count(css("figure")) == 2
 
   tab.click("Download PDF")
@@ -88,6 +93,25 @@ test "the downloads keep the rules, and the page lists every problem" {
   audit_downloads(
     each(set_of(5, 1, :letter), set_of(15, 2, :a4), set_of(30, 3, :braille), set_of(80, 4, :a3))
   )
+}
+
+test "every sheet has its marks 150 mm apart, in each file and on the screen, on every paper" {
+  set_time_limit(120s)
+  (size, is_landscape) = (each(plan.Paper.all), each(true, false))
+  tab = open_plan(Plan { ..bar_and_stools(), paper: size, is_landscape })
+  tab.click("Print the master")
+  expect tab.texts(css(".instructions b")).last() == "150 mm"
+
+  printed = read_pdf(download(tab, "Download PDF"))
+  names = ["Plan", "Key"]
+  expect names.map(name => read_svg(download(tab, "Download {name} as SVG"))) == printed
+  for i, sheet in printed {
+    check_ruler_marks(sheet)
+    middle = F64(sheet.width) / 2000.0
+    for x in [middle - 75.0, middle + 75.0].map(x => (x * 100.0).round() / 100.0) {
+      expect tab.count(css("[aria-label={names[i]}] polyline[points='{x},6 {x},8']")) == 1
+    }
+  }
 }
 
 test "a curtain that a door wipes out is listed, and leads to its fields" {

@@ -23,6 +23,9 @@ test "the scale follows the paper, and is still there after a reload" {
 
   // That leaves 160 mm for a stage of 9 m.
   expect tab.has_text(css("#scale"), "about 1:56.")
+
+  // The marks for checking a printout are 150 mm apart at any scale.
+  expect tab.count(css(".paper [points='30,6 30,8'], .paper [points='180,6 180,8']")) == 2
 }
 
 test "it shows how far each piece was moved, and how much it was enlarged" {
