@@ -2,7 +2,6 @@
 import ../braille
 import ../geometry { Direction, Point, Pose, Rect, Shape, mm }
 import ./figure { Figure }
-import ./leaders
 
 pub const leader_thickness = 400
 
@@ -88,14 +87,17 @@ pub fn place(figures: [Figure], field: Rect, gap: Int) -> List<Tag?> {
 
   claim are_all_apart(result)
 
-  var search = Search(figures, field, gap)
+  var search = Search(figures, field, gap), roomier = Search(figures, field, gap)
   search.fill(leader_clearance)
+
+  // That's the best there is, unless a tight leader would have had room on a sheet with no labels.
   everyone = List.filled_by(figures.size, i => i)
-  if not everyone.any(i => search.is_tight(i, gap)) { return search.tags }
+  if not everyone.any(i => search.is_tight(i, gap) and roomier.roomy_place(i, gap) is not none) {
+    return search.tags
+  }
 
   // Fewer leaders are tight if each takes its room from the start. But one that goes out of its way
   // may take another label's only place, and a tight label is better than none.
-  var roomier = Search(figures, field, gap)
   roomier.fill(gap)
   if everyone.all(i => search.tags[i] is none or roomier.tags[i] is not none) { search = roomier }
 
@@ -132,9 +134,7 @@ fn Search.loosen(edit self, leader_gap: Int) -> Bool {
 
   var has_moved = false
   for i in 0..@figures.size {
-    if @is_tight(i, leader_gap)
-        and @best_place(i, leader_gap) is some(tag)
-        and @is_roomy(i, tag, leader_gap) {
+    if @is_tight(i, leader_gap) and @roomy_place(i, leader_gap) is some(tag) {
       (@tags[i], has_moved) = (tag, true)
     }
   }
@@ -165,13 +165,25 @@ fn Search.best_place(self, owner: Size, leader_gap: Int) -> Tag? {
   tight
 }
 
+fn Search.roomy_place(self, owner: Size, leader_gap: Int) -> Tag? {
+  tag = try @best_place(owner, leader_gap)
+  if @is_roomy(owner, tag, leader_gap) { tag } else { none }
+}
+
 fn Search.is_tight(self, owner: Size, leader_gap: Int) -> Bool {
   @tags[owner] is some(tag) and not @is_roomy(owner, tag, leader_gap)
 }
 
 fn Search.is_roomy(self, owner: Size, tag: Tag, leader_gap: Int) -> Bool {
   line = tag.leader else return true
-  leaders.tightness(line, owner, @figures, @tags, leader_gap) is none
+  if not @is_clear_of_others(owner, line, leader_gap) { return false }
+  for i, placed in @tags {
+    if i != owner and placed?.leader is some(other) and line.gap(other) < leader_gap {
+      return false
+    }
+  }
+
+  true
 }
 
 // The places to try, with the best first: inside the figure, `near` it, and at the end of a leader.
@@ -255,11 +267,12 @@ fn Search.is_allowed(self, owner: Size, tag: Tag) -> Bool {
   if own.piece.kind.role == :floor and own.gap_to(box) < clearance { return false }
 
   if not @is_clear_of_others(owner, box, @gap) { return false }
+  if not @is_roomy(owner, tag, leader_clearance) { return false }
   for i, placed in @tags {
     if i != owner and placed is some(other) and not are_apart(tag, other, @gap) { return false }
   }
 
-  @is_roomy(owner, tag, leader_clearance)
+  true
 }
 
 fn Search.is_clear_of_others(self, owner: Size, shape: Shape, distance: Int) -> Bool {
