@@ -57,6 +57,11 @@ The owner decided these:
 - The limits of 3 mm, 6 mm and 30° for a hidden piece, below, stay as they are, and a hidden piece stays in the key. Nobody has tried those limits by touch.
 - A leader, the thin line from a piece to its label, keeps the chosen gap from every other piece and leader where it can. A tight label is better than none, so otherwise it may come as near as 2 mm. It's then listed once, with whatever it comes nearest to. On a tie that's a piece before a leader, and then the one that was added first.
 - Every sheet has two marks in its margin, 150 mm apart, to check a printout by. They're at least 5 mm from the paper's edge and 3 mm from anything else that's raised, and aren't in the key. The scale bar is just for the reader.
+- A lamp, a plant or a prop (a *thing*) may stand on a table, a round table, a cabinet, a chair, a sofa, a bed or a fireplace (a *base*). Its center is always within the base's true outline, edge included. Choosing a base that it isn't within puts it at the base's center. Moving its center into a base from outside puts it on that base, or on the last added of several, and taking it out puts it on the floor.
+- Moving or turning a base takes its things along, to the nearest centimeter, and resizing doesn't. One that would be left outside, or at a place that can't be typed, goes to the base's center. Removing a base leaves its things on the floor, and Duplicate copies one piece alone, onto the floor.
+- The other pieces are scaled and spread as if the things on bases weren't there, and lose no label to them. A thing on a table or a round table is drawn inside it, with its label, if both can keep the chosen gap and that causes no new problem. Things added earlier get room first. Each label on that table is nearer to its own piece's ink than to any other's.
+- Any other thing on a base is left off the drawing, label and all. Its base's row in the key names it, and it's listed under "Only in the key", which isn't a problem. A row that's too long for a whole column runs on into the next.
+- Older plans open with everything on the floor. A file that has a thing outside its base, or on something that's no base, is refused.
 
 The rest were the programmers' choices:
 
@@ -68,7 +73,7 @@ The rest were the programmers' choices:
 - A leader is measured from its edge to a piece's outline, or to the edge of a rug or a platform. A tie is to the micrometer, before the distance is rounded down. Two leaders that are too near each other are both listed.
 - No label loses its place so that another's leader can have room. That leader stays tight, and is listed.
 - The marks for the ruler are upright ticks, 1 mm by 3 mm, on either side of the middle of the top margin. They begin 5.5 mm from the paper's edge.
-- A thing on a table is moved off it if it can be, and is otherwise listed. Furniture may stand on a rug or a platform.
+- Furniture that's on the floor and overlaps a table is moved off it if it can be, and is otherwise listed. Furniture may stand on a rug or a platform.
 - The braille is uncontracted Unified English Braille at the Marburg Medium spacing, with no signs for capitals or accents. Characters that it can't write are left out, and listed. The numbers on each side of one stay separate.
 - A label is two letters from the piece's name, or two or three that the describer types. One that has no place on the drawing stays in the key, marked "(no label)".
 - A plan has up to 80 pieces, on a stage of 1 to 50 m each way.
