@@ -58,6 +58,16 @@ pub fn Pose.at(self, x: Int, y: Int) -> Point {
   )
 }
 
+// How far a point is inside a box that stands here, which is negative if it's outside. A round one
+// has the shape that `Shape.round` gives.
+pub fn Pose.depth_of(self, point: Point, width: Int, depth: Int, is_round: Bool) -> F64 {
+  (offset, frontward) = (point.minus(@center), Direction { x: -@across.y, y: @across.x })
+  radius = if is_round { F64(min(width, depth)) / 2.0 } else { 0.0 }
+  x = @across.reach(offset).abs() - F64(width) / 2.0 + radius
+  y = frontward.reach(offset).abs() - F64(depth) / 2.0 + radius
+  radius - if x > 0.0 and y > 0.0 { (x * x + y * y).sqrt() } else { max(x, y) }
+}
+
 pub data Rect { left: Int, top: Int, right: Int, bottom: Int }
 
 pub fn Rect.width(self) -> Int { @right - @left }

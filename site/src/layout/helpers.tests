@@ -26,6 +26,33 @@ pub fn at_one_to_forty(pieces: [Piece]) -> Plan {
   plan
 }
 
+// A stage of 10 m by 6 m. Each of the things stands on the last of the other pieces.
+pub fn laid(pieces: [Piece], things: [Piece]) -> Plan {
+  var plan = Plan { ..Plan(), stage_width: 1000, stage_depth: 600 }
+  for piece in pieces { _ = plan.pieces.add(piece) }
+  for thing in things {
+    id = plan.pieces.add(thing)
+    plan.pieces.stand(id, pieces.size)
+  }
+
+  plan
+}
+
+pub fn prop(name: Name, x: Position, y: Position, side: Length = 20) -> Piece {
+  Piece { ..sized(:prop, x, y, side, side), name }
+}
+
+pub fn sideboard() -> Plan {
+  laid(
+    [Piece { ..sized(:cabinet, 300, 500, 180, 45), name: "Sideboard" }],
+    [
+      prop("Telephone", 350, 500),
+      Piece(:lamp, 240, 500),
+      prop("Clock", 300, 500),
+    ],
+  )
+}
+
 // Five stools that are so close along a bar that some of their labels need leaders.
 pub fn bar_and_stools() -> Plan {
   var plan = Plan { ..Plan(), stage_width: 1200, stage_depth: 700, paper: :a4 }

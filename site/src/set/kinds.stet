@@ -32,3 +32,10 @@ pub table Kind | title: Str    | role: Role | is_round: Bool | width: Int | dept
   plant        | "Plant"       | :furniture | true           | 40         | 40
   prop         | "Prop"        | :furniture | false          | 20         | 20
 }
+
+// A thing is what may stand on a base.
+pub fn Kind.is_thing(self) -> Bool { self is :lamp | :plant | :prop }
+
+pub fn Kind.is_base(self) -> Bool {
+  self is :table | :round_table | :cabinet | :chair | :sofa | :bed | :fireplace
+}

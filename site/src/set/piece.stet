@@ -28,6 +28,8 @@ pub data Piece {
   width: Length,
   depth: Length,
   turn: Turn = 0,
+  // The id of the piece that it stands on, or none if it's on the floor.
+  base: Int? = none,
 }
 
 // A piece of the usual size, which gets its own id and label when it's added to a set.

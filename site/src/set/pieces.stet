@@ -1,5 +1,7 @@
-// All the pieces of a set. Only this file can change them, so only it has to keep labels unique.
+// All the pieces of a set. Only this file can change them, so only it has to keep labels unique
+// and things on their bases.
 import json { Json }
+import ./bases { is_supported }
 import ./labels { Label }
 import ./piece { Name, Piece }
 
@@ -14,6 +16,8 @@ pub type Pieces { pub readonly all: List<Piece> }
   claim every j in 0..@all.size {
     every i in 0..j { @all[i].label != @all[j].label and @all[i].id != @all[j].id }
   }
+  // allow(slow-guard): So it does for this one.
+  claim every piece in @all { is_supported(piece, @all) }
 
 pub Pieces is Json
 
@@ -21,22 +25,26 @@ pub fn Pieces.new() -> Pieces { Pieces { all: [] } }
 
 pub fn Pieces.find(self, id: Int) -> Piece? { @all.first_where(piece => piece.id == id) }
 
-// Adds a piece that's like `model`, with its own id, name and label, and returns the id.
+// Adds a piece on the floor that's like `model`, with its own id, name and label, and returns the
+// id.
 pub fn Pieces.add(edit self, model: Piece) -> Int {
   claim fails == (old @all.size == most_pieces)
   claim if succeeds {
     @all.size == old @all.size + 1 and @all[..@all.size - 1] == old @all
   }
 
+  claim if succeeds { @all[@all.size - 1].base is none }
+
   if @all.size == most_pieces { fail Refusal.full }
   id = @unused_id()
   name = @unused_name(model.name)
   label = labels.suggest(name, @all.map(piece => piece.label))
-  @all.push(Piece { ..model, id, name, label, is_label_chosen: false })
+  @all.push(Piece { ..model, id, name, label, is_label_chosen: false, base: none })
   id
 }
 
-// Replaces the piece that has the same id, if it's still there.
+// Replaces the piece that has the same id, if it's still there. It keeps its kind, what it stands
+// on follows from where it has gone, and the things on it go along.
 pub fn Pieces.update(edit self, changed: Piece) {
   claim if fails { identical(self, old self) }
 
@@ -46,11 +54,51 @@ pub fn Pieces.update(edit self, changed: Piece) {
     fail Refusal.label_taken(other.name)
   }
 
-  @all[at] = changed
+  before = copy @all[at]
+  after = Piece { ..changed, kind: before.kind }
+  base = bases.after_move(before, after, @all)
+  spec earlier = @all
+  @all = @all.map(piece => if piece.id == after.id {
+    Piece { ..after, base }
+  } else if piece.base == after.id {
+    bases.carried(piece, before, after)
+  } else {
+    piece
+  })
+
+  // Each thing that was within a base is within what that base has become.
+  prove every i in 0..@all.size { @all[i].id == earlier[i].id }
+  prove every i in 0..@all.size {
+    every j in 0..@all.size {
+      if i != at
+          and earlier[i].base == earlier[j].id
+          and bases.can_stand_on(earlier[i], earlier[j]) {
+        bases.can_stand_on(@all[i], @all[j]) and @all[i].base == @all[j].id
+      }
+    }
+  }
+
+  prove is_supported(@all[at], @all)
+  prove every i in 0..@all.size {
+    is_supported(earlier[i], earlier) and is_supported(@all[i], @all)
+  }
 }
 
+// Puts a thing on a base, or with none on the floor. It does nothing unless they're a thing and a
+// base that are still there.
+pub fn Pieces.stand(edit self, id: Int, base_id: Int?) {
+  at = @all.find_where(piece => piece.id == id and piece.kind.is_thing()) else return
+  if base_id is none {
+    @all[at].base = none
+  } else if @all.first_where(piece => base_id == piece.id and piece.kind.is_base()) is some(base) {
+    @all[at] = bases.put_on(@all[at], base)
+  }
+}
+
+// The things on it are left on the floor.
 pub fn Pieces.remove(edit self, id: Int) {
   at = @all.find_where(piece => piece.id == id) else return
+  @all = @all.map(piece => if piece.base == id { Piece { ..piece, base: none } } else { piece })
   _ = @all.remove(at)
 }
 

@@ -1,0 +1,61 @@
+// Things that stand on furniture, and what becomes of them when they or their bases are changed.
+// Points here are in centimeters on the stage, seen as on the paper.
+import ../geometry { Direction, Point, Pose }
+import ./piece { Piece, Position }
+
+// In centimeters. Sines aren't exact, so a point that's right on an edge can measure a hair
+// outside.
+const hair = 0.000_001
+
+// Whether the thing's center is within the base's true outline, edge included.
+pub fn can_stand_on(thing: Piece, base: Piece) -> Bool {
+  thing.kind.is_thing() and base.kind.is_base() and is_within(thing.x, thing.y, base)
+}
+
+fn is_within(x: Position, y: Position, base: Piece) -> Bool {
+  if x == base.x and y == base.y { return true }
+  pose(base, base.turn).depth_of(Point(x, -y), base.width, base.depth, base.kind.is_round) >= -hair
+}
+
+fn pose(piece: Piece, turn: Int) -> Pose {
+  Pose { center: Point(piece.x, -piece.y), across: Direction.at(F64(turn) / 10.0) }
+}
+
+// It's on the floor, or else it's a thing and is within a base that's one of these pieces.
+pub fn is_supported(piece: Piece, pieces: [Piece]) -> Bool {
+  piece.base is none or pieces.any(base => piece.base == base.id and can_stand_on(piece, base))
+}
+
+// The thing on this base, where it is if that's within the base, and otherwise at its center.
+pub fn put_on(thing: Piece, base: Piece) -> Piece {
+  (x, y) = if can_stand_on(thing, base) { (thing.x, thing.y) } else { (base.x, base.y) }
+  Piece { ..thing, x, y, base: base.id }
+}
+
+// What a piece stands on once it has been changed. That's the last of the bases that it has come
+// into, or else the one that it had, unless it has left that.
+pub fn after_move(before: Piece, after: Piece, pieces: [Piece]) -> Int? {
+  claim is_supported(Piece { ..after, base: result }, pieces)
+
+  entered = pieces.last_where(base => can_stand_on(after, base) and not can_stand_on(before, base))
+  if entered is some(base) { return base.id }
+  pieces.first_where(base => before.base == base.id and can_stand_on(after, base))?.id
+}
+
+// A thing once its base has been changed. Dragging a corner shifts a base's center as well as
+// changing its size, and the thing doesn't follow that.
+pub fn carried(thing: Piece, before: Piece, after: Piece) -> Piece {
+  claim result.id == thing.id and result.label == thing.label and result.base == after.id
+  claim if thing.kind.is_thing() and after.kind.is_base() { can_stand_on(result, after) }
+
+  if (before.width, before.depth) != (after.width, after.depth) { return put_on(thing, after) }
+
+  turned = Piece { ..thing, turn: (thing.turn + after.turn - before.turn).floor_mod(3600) }
+  at = pose(after, after.turn - before.turn).at(thing.x - before.x, before.y - thing.y)
+  (x, y) = match (Position.of(at.x), Position.of(-at.y)) {
+    (some(x), some(y)) => (x, y)
+    else => (after.x, after.y)
+  }
+
+  put_on(Piece { ..turned, x, y }, after)
+}

@@ -1,0 +1,124 @@
+import json
+import random
+import ../layout/frame { Scale }
+import ../layout/helpers { laid, prop, sideboard, sized }
+import ../ruler
+import ./dragging
+import ./kinds { Kind }
+import ./pieces { Pieces }
+
+fn move(edit pieces: Pieces, index: Size, x: Position, y: Position) -> Int? {
+  pieces.update(Piece { ..pieces.all[index], x, y })
+  pieces.all[index].base
+}
+
+fn places(pieces: Pieces) -> List<(Int, Int)> { pieces.all.map(piece => (piece.x, piece.y)) }
+
+test "only a lamp, a plant or a prop stands on anything, and only on a base" {
+  (upper, lower) = (each(Kind.all), each(Kind.all))
+  expect (laid([Piece(lower, 300, 300)], [Piece(upper, 600, 300)]).pieces.all[1].base == 1)
+    == ([Kind.lamp, :plant, :prop].has(upper)
+      and [Kind.table, :round_table, :cabinet, :chair, :sofa, :bed, :fireplace].has(lower))
+}
+
+test "a base's edge is within it, however it's turned" {
+  turn = each(0, 900, 1800, 2700)
+  (table, round) = (
+    sized(:table, 300, 300, 100, 100, turn: turn),
+    sized(:round_table, 300, 300, 100, 100, turn: turn + 7),
+  )
+  for (x, y) in [(350, 350), (250, 350), (250, 250), (350, 300)] { expect is_within(x, y, table) }
+
+  expect not is_within(351, 300, table) and not is_within(300, 249, table)
+  expect is_within(330, 340, round) and not is_within(331, 340, round)
+}
+
+test "a thing goes on the last added of the bases that it comes into" {
+  var pieces = laid(
+    [
+      sized(:table, 300, 300, 200, 100),
+      sized(:bed, 400, 300, 200, 100),
+      sized(:rug, 300, 300, 500, 500),
+      prop("Book", 100, 100),
+    ],
+    [],
+  ).pieces
+  expect move(edit pieces, 3, 350, 300) == 2
+
+  // It leaves the bed, and doesn't come into the table from outside.
+  expect move(edit pieces, 3, 250, 300) is none
+  expect move(edit pieces, 3, 450, 300) == 2
+  expect move(edit pieces, 3, 350, 300) == 1
+  expect move(edit pieces, 3, 360, 300) == 1
+}
+
+test "a base that's moved under a thing doesn't pick it up" {
+  var pieces = laid([Piece(:table, 300, 300), prop("Book", 600, 300)], []).pieces
+  _ = move(edit pieces, 0, 600, 300)
+  expect pieces.all[1].base is none
+}
+
+test "things turn with their base, to the nearest centimeter" {
+  var pieces =
+    laid([sized(:table, 300, 300, 200, 100, turn: 3500)], [prop("Book", 350, 310)]).pieces
+  pieces.update(Piece { ..pieces.all[0], turn: 200 })
+
+  // 30° clockwise takes 50, 10 to 48.3, -16.3.
+  expect (places(pieces)[1], pieces.all[1].turn) == ((348, 284), 300)
+}
+
+test "a thing that would be outside its base, or off the stage's measure, goes to the center" {
+  var pieces = sideboard().pieces
+  _ = move(edit pieces, 0, 55, 500)
+  expect places(pieces) == [(55, 500), (105, 500), (55, 500), (55, 500)]
+  _ = move(edit pieces, 0, 4951, 500)
+  expect places(pieces)[1] == (4951, 500)
+
+  // This corner is turned to 0, -70.7, which rounds to just outside.
+  pieces = laid([sized(:table, 300, 300, 100, 100)], [prop("Book", 350, 250)]).pieces
+  pieces.update(Piece { ..pieces.all[0], turn: 450 })
+  expect (places(pieces)[1], pieces.all[1].turn, pieces.all[1].base) == ((300, 300), 450, 1)
+}
+
+test "dragging a base's corner shifts its center, and not its things" {
+  var plan = sideboard()
+  plan.pieces.update(dragging.dragged(plan.pieces.all[0], :corner(1, 1), Point(1000, 0), plan))
+  expect places(plan.pieces) == [(350, 500), (350, 500), (240, 500), (300, 500)]
+}
+
+test "a copy of a thing is on the floor, and a copy of a base has nothing on it" {
+  var pieces = sideboard().pieces
+  for i in 0..2 { _ = pieces.add(copy pieces.all[i]) }
+  expect pieces.all.map(piece => piece.base else 0) == [0, 1, 1, 1, 0, 0]
+}
+
+// The outline is measured with the ruler, in micrometers on the stage.
+fn is_over(thing: Piece, base: Piece) -> Bool {
+  scale = Scale { per_cm: 10_000 }
+  ruler.distance(scale.true_outline(base), ruler.speck(scale.pose(thing).center)) < 2.0
+}
+
+test "after any edits, a thing's base exists and has its center, and that can be saved" (
+  seed: u32,
+) {
+  var rng = random.new(seed), pieces = sideboard().pieces
+  for _ in 0..60 {
+    piece = rng.choice(pieces.all) else Piece(:table, 100, 100)
+    (x, y) = (rng.below(150), rng.below(150))
+    match rng.below(8) {
+      0 | 1 => _ = pieces.add(Piece(rng.choice(Kind.all[5..]) else :prop, x, y))
+      2 | 3 => pieces.update(Piece { ..piece, x, y })
+      4 => pieces.update(Piece { ..piece, turn: rng.below(3600) })
+      5 => pieces.update(Piece { ..piece, width: x + 1, depth: y + 1 })
+      6 => pieces.stand(piece.id, rng.choice(pieces.all)?.id)
+      else => if rng.chance(0.5) { pieces.remove(piece.id) }
+    }
+
+    for thing in pieces.all {
+      base = pieces.find(thing.base else continue) else panic("its base is gone")
+      expect is_over(thing, base)
+    }
+  }
+
+  expect json.try_decode<Pieces>(json.encode(pieces)) == pieces
+}
