@@ -17,6 +17,11 @@ pub fn open_plan(plan: Plan) -> BrowserTab {
 
 pub fn saved(tab: BrowserTab) -> Plan { json.decode<Plan>(tab.stored(:local, "plan") else "") }
 
+// The id of each piece's base, or 0 for the floor.
+pub fn saved_bases(tab: BrowserTab) -> List<Int> {
+  saved(tab).pieces.all.map(piece => piece.base else 0)
+}
+
 pub fn saved_places(tab: BrowserTab) -> List<(Int, Int)> {
   saved(tab).pieces.all.map(piece => (piece.x, piece.y))
 }

@@ -1,2 +1,3 @@
-.subject { width: 100%; min-width: 0; font-weight: 600; text-overflow: ellipsis }
+.subject, .base { width: 100%; min-width: 0; text-overflow: ellipsis }
+.subject { font-weight: 600 }
 label { font-size: 0.85rem }

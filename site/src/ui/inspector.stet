@@ -105,6 +105,17 @@ view PieceFields(piece: Piece) {
       />
     }
   </div>
+  if piece.kind.is_thing() {
+    <label>
+      "Stands on"
+      <select class="base" value={piece.base} on.change={work.stand(piece.id, value)}>
+        <option value="">"The floor"</option>
+        for base in work.plan.pieces.all.filter(it => it.kind.is_base()) {
+          <option value="{base.id}">{base.name}</option>
+        }
+      </select>
+    </label>
+  }
   <div class="pair">
     <button on.click={work.add(piece)}><Icon name={icons.copy_plus}/>"Duplicate"</button>
     <button on.click={work.remove(piece.id)}><Icon name={icons.trash}/>"Remove"</button>

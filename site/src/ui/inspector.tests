@@ -1,7 +1,7 @@
 import json
 import test_tabs { BrowserTab, css }
-import ../layout/helpers { sized }
-import ./driver { open_with, saved, saved_places }
+import ../layout/helpers { sideboard, sized }
+import ./driver { open_plan, open_with, saved, saved_bases, saved_places }
 
 with test_tabs
 
@@ -151,4 +151,58 @@ test "what's typed in a field is kept, however the field is left" {
     leave(tab, how)
     expect json.encode(saved(tab)).contains(kept)
   }
+}
+
+test "only a thing has a field for what it stands on, which offers the floor and each base" {
+  tab = open_with([
+    Piece(:rug, 300, 300), Piece(:bed, 600, 300), Piece(:plant, 900, 300),
+    Piece(:fireplace, 900, 600),
+  ])
+  tab.type("What to measure", "Bed")
+  expect not tab.is_visible("Stands on")
+  tab.type("What to measure", "Plant")
+  expect tab.texts(css(".base option")) == ["The floor", "Bed", "Fireplace"]
+  tab.type("Stands on", "Fireplace")
+  expect saved_bases(tab) == [0, 0, 4, 0] and saved_places(tab)[2] == (900, 600)
+  tab.click("Undo")
+  expect saved_bases(tab) == [0, 0, 0, 0] and saved_places(tab)[2] == (900, 300)
+  expect tab.value("Stands on") == ""
+}
+
+test "a telephone is typed off a sideboard and on again, and stays on the floor once it's put there" {
+  tab = open_plan(sideboard())
+  tab.type("What to measure", "Telephone")
+  for (typed, base) in [("3.9", "1"), ("3.91", ""), ("3.5", "1")] {
+    enter(tab, "Center from left (m)", typed)
+    expect tab.value("Stands on") == base
+  }
+
+  tab.type("Stands on", "The floor")
+  tab.press_in(css("#piece-2"), "left")
+  expect saved_bases(tab) == [0, 0, 1, 1] and saved_places(tab)[1] == (345, 500)
+  enter(tab, "Center from left (m)", "8")
+  tab.type("Stands on", "Sideboard")
+  expect saved_bases(tab) == [0, 1, 1, 1] and saved_places(tab)[1] == (300, 500)
+}
+
+test "a sideboard is moved, turned, narrowed and removed, and Undo takes back each in one step" {
+  tab = open_plan(sideboard())
+  tab.type("What to measure", "Sideboard")
+  enter(tab, "Center from left (m)", "6")
+  enter(tab, "Center from front (m)", "4")
+  expect saved_places(tab) == [(600, 400), (650, 400), (540, 400), (600, 400)]
+  enter(tab, "Turn (°)", "90")
+  turned = saved(tab)
+  expect saved_places(tab) == [(600, 400), (600, 350), (600, 460), (600, 400)]
+  expect turned.pieces.all.all(piece => piece.turn == 900)
+
+  enter(tab, "Width (m)", "1.1")
+  expect saved_places(tab) == [(600, 400), (600, 350), (600, 400), (600, 400)]
+  tab.click("Undo")
+  expect saved(tab) == turned
+
+  tab.click("Remove")
+  expect saved_places(tab) == [(600, 350), (600, 460), (600, 400)] and saved_bases(tab) == [0, 0, 0]
+  tab.click("Undo")
+  expect saved(tab) == turned and saved_bases(tab) == [0, 1, 1, 1]
 }

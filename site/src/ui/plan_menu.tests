@@ -1,6 +1,9 @@
+import codec
+import sha256
 import test_tabs { BrowserTab, becomes_true, css }
+import ../layout/helpers { sideboard }
 import ../set/piece { Piece }
-import ./driver { open_plan, open_with, saved }
+import ./driver { open_plan, open_with, saved, saved_bases }
 
 with test_tabs
 
@@ -84,4 +87,49 @@ test "a replaced plan's long title fits the menu on a phone" {
   for item in ["New", "Sample: a garret", "New"] { tab.click(item) }
   expect tab.is_visible("Bring back “{title}” (0 pieces)")
   expect not tab.overflows_horizontally(css("[role=menu]"))
+}
+
+test "things are still on their base when a saved file is opened again" {
+  tab = open_plan(sideboard())
+  for button in ["Save", "New", "Empty stage"] { tab.click(button) }
+  choose(tab, "plan.json", tab.downloads()[0].text())
+  expect saved(tab) == sideboard() and saved_bases(tab) == [0, 1, 1, 1]
+}
+
+// The file, and the hash of its PDF, are from the page as it was before there were bases.
+test "an older file opens with everything on the floor, and gives the PDF that it gave" {
+  file = """
+    \{"title":"Untitled set","stage_width":1000,"stage_depth":600,"paper":"a3","is_landscape":true,
+    "gap":5,"pieces":\{"all":[
+    \{"id":1,"kind":"cabinet","name":"Sideboard","label":"sd","is_label_chosen":false,
+    "x":300,"y":500,"width":180,"depth":45,"turn":0},
+    \{"id":2,"kind":"prop","name":"Telephone","label":"tl","is_label_chosen":false,
+    "x":350,"y":500,"width":20,"depth":20,"turn":0},
+    \{"id":3,"kind":"lamp","name":"Lamp","label":"lm","is_label_chosen":false,
+    "x":240,"y":500,"width":25,"depth":25,"turn":0},
+    \{"id":4,"kind":"prop","name":"Clock","label":"cl","is_label_chosen":false,
+    "x":300,"y":500,"width":20,"depth":20,"turn":0}]}}
+    """
+  tab = open_with([])
+  choose(tab, "older.json", file)
+  expect saved_bases(tab) == [0, 0, 0, 0]
+  for button in ["Print the master", "Download PDF"] { tab.click(button) }
+  expect codec.hex(sha256.sha256(tab.downloads()[0].text()))
+    == "64c3024ea4c46583c8782c33190010f00b3bc772668139cd911b992cabc3a3c0"
+}
+
+test "a file is refused if a base is gone or is no base, or if what's on it is outside it or no thing" {
+  file = json.encode(sideboard())
+  first_piece = file[(file.find_bytes(`{"id":1`) else 0)..(file.find_bytes(`{"id":2`) else 0)]
+  (from, to) = each(
+    (first_piece, ""),
+    (`"cabinet"`, `"rug"`),
+    (`"x":350`, `"x":800`),
+    (`"kind":"lamp"`, `"kind":"chair"`),
+  )
+  tab = open_with([Piece(:table, 300, 300)])
+  original = saved(tab)
+  choose(tab, "edited.json", file.replace(from, to))
+  expect becomes_true(5s, () => tab.is_visible("That file isn't a plan that this page saved."))
+  expect saved(tab) == original
 }

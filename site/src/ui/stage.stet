@@ -2,6 +2,7 @@
 import browser { document }
 import ../geometry { Point, nearest }
 import ../layout/frame
+import ../set/bases
 import ../set/dragging { Grip, grip_point, on_floor }
 import ../set/piece { Piece }
 import ./scenery { NameTag, Scenery }
@@ -36,7 +37,7 @@ pub view Stage() {
   // Small things are drawn last, so that they can always be picked up.
   live pieces = work.plan.pieces.all
     .sorted_by(piece => (piece.kind.role.layer, -piece.width * piece.depth))
-    .map(piece => if @held is some(held) and held.id == piece.id { held } else { piece })
+    .map(piece => if @held is some(held) { in_mid_drag(piece, held) } else { piece })
 
   // Undo or another tab can take a piece away in mid-drag, and then its release is never heard.
   task abandon_stale_drag {
@@ -141,6 +142,16 @@ pub view Stage() {
       }
     }
   </svg>
+}
+
+// The things on a base are seen to go along with it.
+fn in_mid_drag(piece: Piece, held: Piece) -> Piece {
+  if piece.id == held.id { return held }
+  if piece.base == held.id and work.plan.pieces.find(held.id) is some(before) {
+    return bases.carried(piece, before, held)
+  }
+
+  piece
 }
 
 // Handles on the corners of a small piece would leave nothing to pick it up by.

@@ -1,6 +1,6 @@
 import test_tabs { BrowserTab, css }
-import ../layout/helpers { sized }
-import ./driver { open_with, saved, saved_places }
+import ../layout/helpers { sideboard, sized }
+import ./driver { open_plan, open_with, saved, saved_bases, saved_places }
 
 with test_tabs
 
@@ -75,4 +75,19 @@ test "a second finger doesn't take over a drag, and a canceled touch changes not
   tab.cancel_touch()
   expect drawn_at(tab) == "translate(3000 -3000) rotate(0)"
   expect saved_places(tab) == [(300, 300), (900, 300)]
+}
+
+test "things follow a base while it's dragged, and can be dragged off it and on again" {
+  tab = open_plan(sideboard())
+  start_drag(tab, (380, 490), (680, 390))
+  expect tab.attribute(css("#piece-2 > g"), "transform") == "translate(6500 -4000) rotate(0)"
+  tab.pointer_up()
+  expect saved_places(tab) == [(600, 400), (650, 400), (540, 400), (600, 400)]
+
+  start_drag(tab, (650, 400), (650, 200))
+  tab.pointer_up()
+  expect saved_bases(tab) == [0, 0, 1, 1]
+  start_drag(tab, (650, 200), (670, 400))
+  tab.pointer_up()
+  expect saved_bases(tab) == [0, 1, 1, 1]
 }

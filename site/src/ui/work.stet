@@ -80,6 +80,12 @@ pub fn update(piece: Piece) {
   save(changed)
 }
 
+pub fn stand(id: Int, base_id: Int?) {
+  var changed = copy @plan
+  changed.pieces.stand(id, base_id)
+  save(changed)
+}
+
 pub fn remove(id: Int) {
   var changed = copy @plan
   changed.pieces.remove(id)
