@@ -42,6 +42,10 @@ pub fn prop(name: Name, x: Position, y: Position, side: Length = 20) -> Piece {
   Piece { ..sized(:prop, x, y, side, side), name }
 }
 
+pub fn dining_table(things: [Piece]) -> Plan {
+  laid([Piece { ..sized(:table, 500, 300, 220, 100), name: "Dining table" }], things)
+}
+
 pub fn sideboard() -> Plan {
   laid(
     [Piece { ..sized(:cabinet, 300, 500, 180, 45), name: "Sideboard" }],

@@ -1,6 +1,7 @@
 // From a measured set to the place of everything on the sheet, with a list of what didn't fit.
 import ../braille
 import ../geometry { Rect, mm }
+import ../set/piece { Piece }
 import ../set/plan { Plan }
 import ./arrangement { keeps_order }
 import ./crowding { Crowding, is_crowded, tight_gap }
@@ -22,8 +23,8 @@ pub type Problem =
   | long_title
   | unwritable(signs: Text)
 
-// There's a figure and a tag for each of the plan's pieces, in the same order. The heading is as
-// much of the title as fits above them.
+// There's a figure and a tag for each piece on the floor, in the order that they were added. The
+// things on bases are `left_off`. The heading is as much of the title as fits above the drawing.
 pub data Layout {
   plan: Plan,
   heading: Text,
@@ -31,6 +32,7 @@ pub data Layout {
   scale: Scale,
   figures: List<Figure>,
   tags: List<Tag?>,
+  left_off: List<Piece>,
   problems: List<Problem>,
 }
 
@@ -39,7 +41,7 @@ pub fn Layout.of(plan: Plan) -> Layout {
   claim result.plan == plan and result.tags.size == result.figures.size
 
   // Spreading never reverses which is left of or in front of another.
-  claim keeps_order(result.figures, plan.pieces.all)
+  claim keeps_order(result.figures, plan.pieces.on_the_floor().all)
   claim keeps_sides(result.figures, result.scale)
 
   // Whatever it takes to make room, the drawing stays close to the truth.
@@ -89,8 +91,10 @@ pub fn Layout.of(plan: Plan) -> Layout {
   }
 
   (frame, gap) = (Frame.of(plan), plan.gap * mm)
-  scale = Scale.fitting(plan, frame.field)
-  figures = spread(plan.pieces.all, scale, frame.field, gap)
+  bare = Plan { ..plan, pieces: plan.pieces.on_the_floor() }
+  scale = Scale.fitting(bare, frame.field)
+  figures = spread(bare.pieces.all, scale, frame.field, gap)
+  left_off = plan.pieces.all.filter(piece => piece.base is not none)
   placed = tags.place(figures, frame.field, gap)
 
   // The end of the top line is kept for the mark that shows which way up the sheet goes.
@@ -98,7 +102,7 @@ pub fn Layout.of(plan: Plan) -> Layout {
   of_pieces = crowded(figures, gap) + hidden(figures, gap)
   of_labels = misfits(figures, placed, frame.field) + tight_leaders(figures, placed, gap)
   problems = of_pieces + of_labels + wording_problems(plan, title.size)
-  Layout { plan, heading: title[0], frame, scale, figures, tags: placed, problems }
+  Layout { plan, heading: title[0], frame, scale, figures, tags: placed, left_off, problems }
 }
 
 fn crowded(figures: [Figure], wanted: Int) -> List<Problem> {

@@ -2,7 +2,7 @@ import ../geometry { Point, Shape, crosses }
 import ../ruler
 import ../set/plan { Paper }
 import ../set/samples
-import ./helpers { Sketch, at_one_to_forty, sized }
+import ./helpers { Sketch, at_one_to_forty, laid, sideboard, sized }
 import ./joints { is_meant_to_touch }
 
 test "the samples have room for everything" {
@@ -101,4 +101,18 @@ test "a lamp that's behind a long, slanted table isn't drawn in front of it" {
 
   // The table's middle line comes forward by 0.176 for each step to the right.
   expect from_table.y < from_table.x * 176 / 1000
+}
+
+test "a sideboard is drawn alone, and isn't moved for the things on it" {
+  layout = Layout.of(sideboard())
+  expect layout.figures.map(figure => (figure.piece.name, figure.shift()))
+    == [("Sideboard", Point(0, 0))]
+  expect layout.left_off.map(thing => thing.name) == ["Telephone", "Lamp", "Clock"]
+  expect layout.problems.is_empty()
+}
+
+test "a thing that hangs over the stage's edge from a base doesn't change the scale" {
+  chair = sized(:chair, 30, 300, 45, 45)
+  expect Layout.of(laid([chair], [sized(:plant, 30, 300, 300, 300)])).scale
+    == Layout.of(laid([chair], [])).scale
 }

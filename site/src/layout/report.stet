@@ -71,7 +71,13 @@ pub fn verdict(layout: Layout) -> Text {
     return "{layout.problems.size.with_noun("problem", "problems")} to check"
   }
 
+  if not layout.left_off.is_empty() { return "Everything that's drawn has room" }
   if layout.figures.is_empty() { "The stage is empty" } else { "Everything has room" }
+}
+
+pub fn explain_left_off(thing: Piece, layout: Layout) -> Text {
+  base = layout.plan.pieces.base_of(thing) else panic("only a thing on a base is left off")
+  "{thing.name} is on {base.name}."
 }
 
 pub fn explain(problem: Problem, layout: Layout) -> Text {

@@ -21,24 +21,26 @@ const overhang = (symbols.sample_depth - braille.height) / 2
 // `sheet` counts from 0, and `lines` is the name, broken to fit the column.
 pub data Row { piece: Piece, lines: List<Text>, sheet: Int, corner: Point }
 
-// The pieces in the order of their labels, which is how a reader looks one up.
-pub fn in_order(pieces: Pieces) -> List<Piece> {
-  claim is_permutation(result, pieces.all)
-  claim every piece in pieces.all { result.count(entry => entry.label == piece.label) == 1 }
+// The pieces that are drawn, in the order of their labels, which is how a reader looks one up.
+pub fn in_order(pieces: Pieces, left_off: [Piece]) -> List<Piece> {
+  claim is_permutation(result, pieces.all.filter(piece => not left_off.has(piece)))
+  claim every piece in pieces.all {
+    result.count(entry => entry.label == piece.label) == if left_off.has(piece) { 0 } else { 1 }
+  }
 
-  pieces.all.sorted_by(piece => piece.label[..])
+  pieces.all.filter(piece => not left_off.has(piece)).sorted_by(piece => piece.label[..])
 }
 
 // The rows run down each column, and on to as many sheets as they need.
 pub fn rows(layout: Layout) -> List<Row> {
-  claim result.map(row => row.piece) == in_order(layout.plan.pieces)
+  claim result.map(row => row.piece) == in_order(layout.plan.pieces, layout.left_off)
   claim every row in result { 0 <= row.sheet <= result[result.size - 1].sheet }
 
   body = body_of(layout)
   columns = max(body.width() / narrowest_column, 1)
   pitch = (body.width() + between_columns) / columns
   var found = List<Row>(), column = 0, y = body.top
-  for piece in in_order(layout.plan.pieces) {
+  for piece in in_order(layout.plan.pieces, layout.left_off) {
     lines = braille.wrap(
       wording(layout, piece),
       braille.cells_that_fit(pitch - between_columns - name_indent),
@@ -87,10 +89,20 @@ fn one_sheet(layout: Layout, all_rows: [Row], number: Int, count: Int) -> Sheet 
   Sheet { name, width: frame.sheet.width(), height: frame.sheet.height(), marks }
 }
 
-// A reader shouldn't be left hunting for a label that isn't on the drawing.
+// A reader shouldn't be left hunting for a label that isn't on the drawing, or be left unaware of a
+// thing that isn't.
 pub fn wording(layout: Layout, piece: Piece) -> Text {
   at = layout.figures.find_where(figure => figure.piece.id == piece.id) else panic("no such piece")
-  if layout.tags[at] is none { "{piece.name} (no label)" } else { piece.name }
+  var text = Text(piece.name)
+  if layout.tags[at] is none { text.add(" (no label)") }
+  things = layout.left_off.filter(thing => thing.base == piece.id).map(thing => thing.name[..])
+  if not things.is_empty() { text.add(", with {in_a_series(things)} on it") }
+  text
+}
+
+fn in_a_series(names: [Str]) -> Text {
+  last = names.size - 1
+  if last == 0 { names[0] } else { "{names[..last].join(", ")} and {names[last]}" }
 }
 
 fn title_lines(layout: Layout) -> List<Text> {

@@ -1,4 +1,4 @@
-import ../layout/helpers { at_one_to_forty, sized }
+import ../layout/helpers { at_one_to_forty, laid, prop, sideboard, sized }
 import ../set/plan { Paper, Plan }
 import ./reading { is_readable, lines_of }
 
@@ -37,4 +37,31 @@ test "each row has its own piece's symbol, between the label and the name" {
   drawn = sheet.marks[3..].filter(mark => mark is not :braille(_, _))
   wall = Mark.stroke([Point(34_000, 57_000), Point(50_000, 57_000)], 2000)
   expect drawn == symbols.draw(symbols.sample(:lamp, Point(42_000, 42_000))) + [wall]
+}
+
+fn wordings(plan: Plan) -> List<Text> {
+  layout = Layout.of(plan)
+  rows(layout).map(row => wording(layout, row.piece))
+}
+
+test "a base's row names the things that are left off, in the order that they were added" {
+  var plan = sideboard()
+  expect sheets(Layout.of(plan)).map(lines_of)
+    == [["key", "untitled set", "sd", "sideboard1 with", "telephone1 lamp and", "clock on it"]]
+  expect wordings(plan) == ["Sideboard, with Telephone, Lamp and Clock on it"]
+  plan.pieces.stand(3, none)
+  expect wordings(plan) == ["Lamp", "Sideboard, with Telephone and Clock on it"]
+
+  // The vase takes the id that the telephone had.
+  plan.pieces.remove(2)
+  id = plan.pieces.add(prop("Vase", 0, 0))
+  plan.pieces.stand(id, 1)
+  expect wordings(plan)[1] == "Sideboard, with Clock and Vase on it"
+}
+
+test "a base that has no label says so before it names its things" {
+  closet = [
+    sized(:wall, 400, 400, 600), sized(:wall, 400, 440, 600), sized(:chair, 400, 420, 20, 20),
+  ]
+  expect wordings(laid(closet, [prop("Hat", 400, 420)]))[0] == "Chair (no label), with Hat on it"
 }

@@ -25,6 +25,15 @@ pub fn Pieces.new() -> Pieces { Pieces { all: [] } }
 
 pub fn Pieces.find(self, id: Int) -> Piece? { @all.first_where(piece => piece.id == id) }
 
+pub fn Pieces.base_of(self, thing: Piece) -> Piece? { @find(try thing.base) }
+
+// The set without the things that are on bases.
+pub fn Pieces.on_the_floor(self) -> Pieces {
+  claim result.all == @all.filter(piece => piece.base is none)
+
+  Pieces { all: @all.filter(piece => piece.base is none) }
+}
+
 // Adds a piece on the floor that's like `model`, with its own id, name and label, and returns the
 // id.
 pub fn Pieces.add(edit self, model: Piece) -> Int {

@@ -1,7 +1,8 @@
 h2 { margin: 0; font-size: 1.2rem }
+h3 { margin: 0; font-size: 1rem }
 .verdict { display: flex; align-items: center; gap: 0.45rem; font-weight: 600 }
 
-.problems {
+.problems, .left-off {
   display: grid;
   gap: 0.4rem;
   max-height: 19rem;
@@ -11,7 +12,7 @@ h2 { margin: 0; font-size: 1.2rem }
   list-style: none;
 }
 
-.problems li {
+li {
   display: flex;
   align-items: baseline;
   justify-content: space-between;
@@ -23,4 +24,5 @@ h2 { margin: 0; font-size: 1.2rem }
   overflow-wrap: anywhere;
 }
 
-.problems button { flex: none }
+.left-off li { background: var(--muted) }
+li button { flex: none }

@@ -2,6 +2,7 @@
 import icons { Icon }
 import extra/data_table
 import ../layout/report { millimeters }
+import ../set/piece { Piece }
 import ./work
 
 pub view Verdict() {
@@ -22,11 +23,7 @@ pub view Problems() {
         for i, problem in work.layout.problems key i {
           <li>
             <span>{report.explain(problem, work.layout)}</span>
-            if report.piece_to_edit(problem, work.layout) is some(piece) {
-              <button class="link" aria-label="Edit {piece.name}" on.click={work.inspect(piece.id)}>
-                "Edit"
-              </button>
-            }
+            if report.piece_to_edit(problem, work.layout) is some(piece) { <Edit piece={piece}/> }
           </li>
         }
       </ul>
@@ -34,7 +31,21 @@ pub view Problems() {
         "For more room, try larger paper or a smaller gap, nudge a piece, or leave out what the play doesn't need."
       </p>
     }
+    if not work.layout.left_off.is_empty() {
+      <h3>"Only in the key"</h3>
+      <ul class="left-off" tabindex="0" aria-label="Only in the key">
+        for thing in work.layout.left_off {
+          <li><span>{report.explain_left_off(thing, work.layout)}</span><Edit piece={thing}/></li>
+        }
+      </ul>
+    }
   </section>
+}
+
+view Edit(piece: Piece) {
+  <button class="link" aria-label="Edit {piece.name}" on.click={work.inspect(piece.id)}>
+    "Edit"
+  </button>
 }
 
 pub view Changes() {

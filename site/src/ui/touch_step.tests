@@ -1,6 +1,7 @@
 import test_tabs { BrowserTab, css, open_tab, role }
-import ../layout/helpers { sized, strongroom }
+import ../layout/helpers { dining_table, prop, sideboard, sized, strongroom }
 import ../set/piece { Piece }
+import ../set/plan { Plan }
 import ./driver { open_plan, open_with }
 
 with test_tabs
@@ -97,4 +98,29 @@ test "a tight leader is a problem of its label's own piece, until the gap is sma
   tab.click("Check the spacing")
   tab.type("Gap for a fingertip", "3 mm")
   expect tab.texts(css(".verdict")) == ["Everything has room"]
+}
+
+test "a decanter that has no room on its table is only in the key, which is no problem" {
+  plan = dining_table([prop("Decanter", 500, 300, side: 15)])
+  tab = open_plan(Plan { ..plan, paper: :a4, is_landscape: false })
+  tab.click("Print the master")
+  expect tab.texts(css("#key td:last-child")) == ["Dining table, with Decanter on it"]
+  expect tab.texts(css(".left-off span")) == ["Decanter is on Dining table."]
+  tab.click("Check the spacing")
+  expect tab.texts(css(".paper text")) == ["dt"] and tab.count(css(".true-place, .problems")) == 0
+  expect tab.is_visible("Only in the key")
+  expect tab.texts(css(".verdict")) == ["Everything that's drawn has room"]
+  tab.click("Edit Decanter")
+  expect tab.value("Name in the key") == "Decanter"
+}
+
+test "things that are only in the key are listed beside the problems, and aren't counted" {
+  var plan = sideboard()
+  for x in [700, 780] { _ = plan.pieces.add(Piece(:door, x, 100)) }
+  tab = open_plan(plan)
+  tab.click("Check the spacing")
+  expect tab.texts(css(".verdict")) == ["1 problem to check"]
+  expect tab.texts(css(".problems span")) == ["Door and Door 2 run into each other."]
+  expect tab.texts(css(".left-off span"))
+    == ["Telephone is on Sideboard.", "Lamp is on Sideboard.", "Clock is on Sideboard."]
 }
