@@ -1,6 +1,8 @@
 import ../layout/helpers { at_one_to_forty, laid, prop, sideboard, sized }
 import ../set/plan { Paper, Plan }
-import ./reading { is_readable, lines_of }
+import ../set/piece { Name }
+import ./audit { check_ruler_marks }
+import ./reading { is_readable, lines_of, spelled }
 
 test "the key has the title, and then each label and name in the labels' order" {
   plan =
@@ -17,7 +19,7 @@ test "the key says so if a label had to be left off the drawing" {
   plan = at_one_to_forty([
     sized(:wall, 400, 400, 600), sized(:wall, 400, 464, 600), Piece(:lamp, 400, 432),
   ])
-  expect rows(Layout.of(plan)).map(row => row.lines.join("/"))
+  expect rows(Layout.of(plan)).map(row => row.lines.map(line => line.text).join("/"))
     == ["Lamp (no label)", "Wall 2", "Wall"]
 }
 
@@ -64,4 +66,41 @@ test "a base that has no label says so before it names its things" {
     sized(:wall, 400, 400, 600), sized(:wall, 400, 440, 600), sized(:chair, 400, 420, 20, 20),
   ]
   expect wordings(laid(closet, [prop("Hat", 400, 420)]))[0] == "Chair (no label), with Hat on it"
+}
+
+test "a row that's too long for a column runs on, and loses no word" {
+  (paper, is_landscape) = (each(Paper.all), each(false, true))
+  names = List.filled_by(30, i => {
+    Name.of("Keepsake {10 + i} from the long voyage round the Cape of Good Hope")
+      else panic("too long")
+  })
+
+  // The bed's row comes before the sideboard's, and the wall's comes after it.
+  cabinet = sideboard().pieces.all[0]
+  plan =
+    laid([Piece(:bed, 800, 200), Piece(:wall, 200, 100), cabinet], names.map(it => prop(it, 0, 0)))
+  all_sheets = sheets(Layout.of(Plan { ..plan, paper, is_landscape }))
+  expect names.all(name => name.size == 60) and all_sheets.size > 1
+  for sheet in all_sheets {
+    expect is_readable(sheet)
+    check_ruler_marks(sheet)
+  }
+
+  // Each sheet begins with its number and the title.
+  row = "Sideboard, with {names[..29].join(", ")} and {names[29]} on it"
+  expect all_sheets.flat_map(sheet => lines_of(sheet)[2..]).join(" ")
+    == spelled(braille.transcribe("bd Bed sd {row} wl Wall"))
+  expect lines_of(all_sheets[0]).has("sd")
+}
+
+test "a row that just fills a column is kept in one, and a line more makes it run on" {
+  // A portrait A4 sheet has room for 24 lines, and each of these names takes one.
+  starts = [23, 24].map(count => {
+    things = List.filled_by(count, i => prop(Name.of("Candlesticks {10 + i}") else "?", 0, 0))
+    plan = laid([Piece(:bed, 800, 200), sideboard().pieces.all[0]], things)
+    row = rows(Layout.of(Plan { ..plan, paper: :a4, is_landscape: false }))[1]
+    (row.lines.size, row.sheet, last_sheet(row))
+  })
+
+  expect starts == [(24, 1, 1), (25, 0, 1)]
 }
