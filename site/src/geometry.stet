@@ -83,6 +83,19 @@ pub fn Rect.grown(self, margin: Int) -> Rect {
   }
 }
 
+pub fn Rect.shifted(self, step: Point) -> Rect {
+  Rect {
+    left: @left + step.x,
+    top: @top + step.y,
+    right: @right + step.x,
+    bottom: @bottom + step.y,
+  }
+}
+
+pub fn Rect.nearest_to(self, point: Point) -> Point {
+  Point(point.x.clamp(@left, @right), point.y.clamp(@top, @bottom))
+}
+
 pub fn Rect.joined(self, other: Rect) -> Rect {
   Rect {
     left: min(@left, other.left),
@@ -141,7 +154,7 @@ pub fn Shape.bounds(self) -> Rect {
   found.grown(@radius)
 }
 
-fn spot(point: Point) -> Rect {
+pub fn spot(point: Point) -> Rect {
   Rect { left: point.x, top: point.y, right: point.x, bottom: point.y }
 }
 

@@ -1,5 +1,5 @@
 // A piece as it's drawn on the paper.
-import ../geometry { Point, Pose, Rect, Shape, mm, nearest }
+import ../geometry { Direction, Point, Pose, Rect, Shape, mm, nearest }
 import ../set/kinds { Kind }
 import ../set/piece { Piece }
 import ./frame { Scale }
@@ -97,17 +97,49 @@ pub fn Figure.bounds(self) -> Rect {
 pub fn Figure.hollow(self) -> Shape? {
   (line, bar) = (outline_thickness, bar_thickness)
   match @piece.kind {
-    :round_table => {
-      // A circle is drawn as short straight lines, which cut a little way inside it.
-      rims = 2 * line + min(@width, @depth) / 400
-      Shape.round(@pose, @width - rims, @depth - rims)
-    }
+    :round_table => Shape.round(@pose, @width - @rims(), @depth - @rims())
     :table => @inset(line, line)
     :chair => @inset(bar, line)
     :sofa => @inset(bar, bar)
     :bed => @inset(@pillow_depth() + line, line)
     else => none
   }
+}
+
+// How much of a table's width its two edges take. A circle is drawn as short straight lines, which
+// cut a little way inside it.
+fn Figure.rims(self) -> Int {
+  2 * outline_thickness + if @piece.kind.is_round { min(@width, @depth) / 400 } else { 0 }
+}
+
+// The gap from a shape that's inside a table out to its edge, which is negative for any other
+// shape.
+pub fn Figure.gap_inside(self, shape: Shape) -> Int {
+  (width, depth) = (@width - @rims(), @depth - @rims())
+  var least = F64.infinity()
+  for corner in shape.corners {
+    least = min(least, @pose.depth_of(corner, width, depth, @piece.kind.is_round))
+  }
+
+  nearest(least) - shape.radius
+}
+
+// Points round a circle, or a stretched one, that has the figure's center.
+pub fn Figure.oval(self, width: Int, depth: Int, steps: Size) -> List<Point> {
+  radius = min(width, depth) / 2
+  List.filled_by(steps, step => {
+    out = Direction.at(360.0 * (F64(step) + 0.5) / F64(steps)).times(F64(radius))
+    @pose.at(
+      out.x + out.x.clamp(-1, 1) * (width / 2 - radius),
+      out.y + out.y.clamp(-1, 1) * (depth / 2 - radius),
+    )
+  })
+}
+
+// A plant's ink, which touches its outline only at the tips.
+pub fn Figure.spokes(self) -> List<Shape> {
+  @oval(@width - outline_thickness, @depth - outline_thickness, 8)
+    .map(tip => Shape.line(@pose.center, tip, outline_thickness))
 }
 
 // How far down a bed the line is that marks off its pillows.
@@ -136,6 +168,12 @@ pub fn Figure.gap_to(self, shape: Shape) -> Int {
   @parts().map(part => part.gap(shape)).min() else panic("a figure has a part")
 }
 
+// The gap to a piece's outline or label. A thing's belong inside its base, and all others outside.
+pub fn Figure.gap_for(self, owner: Piece, shape: Shape) -> Int {
+  if owner.base == @piece.id { @gap_inside(shape) } else { @gap_to(shape) }
+}
+
 pub fn Figure.gap(self, other: Figure) -> Int {
-  other.parts().map(part => @gap_to(part)).min() else panic("a figure has a part")
+  if @piece.base == other.piece.id { return other.gap_inside(@outline()) }
+  other.parts().map(part => @gap_for(other.piece, part)).min() else panic("a figure has a part")
 }

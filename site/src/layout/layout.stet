@@ -12,6 +12,7 @@ import ./leaders { TightLeader, is_tight }
 import ./sides { keeps_sides }
 import ./spread { spread, stays_on_its_side }
 import ./tags { Tag, are_all_apart, is_well_placed }
+import ./things { Drawing }
 
 // The numbers are positions among the figures.
 pub type Problem =
@@ -23,8 +24,9 @@ pub type Problem =
   | long_title
   | unwritable(signs: Text)
 
-// There's a figure and a tag for each piece on the floor, in the order that they were added. The
-// things on bases are `left_off`. The heading is as much of the title as fits above the drawing.
+// There's a figure and a tag for each piece on the floor, in the order that they were added, and
+// then for each thing that's drawn on a table. The other things on bases are `left_off`. The
+// heading is as much of the title as fits above the drawing.
 pub data Layout {
   plan: Plan,
   heading: Text,
@@ -93,9 +95,14 @@ pub fn Layout.of(plan: Plan) -> Layout {
   (frame, gap) = (Frame.of(plan), plan.gap * mm)
   bare = Plan { ..plan, pieces: plan.pieces.on_the_floor() }
   scale = Scale.fitting(bare, frame.field)
-  figures = spread(bare.pieces.all, scale, frame.field, gap)
-  left_off = plan.pieces.all.filter(piece => piece.base is not none)
-  placed = tags.place(figures, frame.field, gap)
+  floor = spread(bare.pieces.all, scale, frame.field, gap)
+  var drawing = Drawing(floor, tags.place(floor, frame.field, gap), scale, frame.field, gap)
+  var left_off = List<Piece>()
+  for piece in plan.pieces.all {
+    if piece.base is not none and not drawing.add(piece) { left_off.push(piece) }
+  }
+
+  (figures, placed) = (drawing.figures, drawing.labeling.tags)
 
   // The end of the top line is kept for the mark that shows which way up the sheet goes.
   title = braille.wrap(plan.title, braille.cells_that_fit(frame.content.width() - 12 * mm))

@@ -65,10 +65,13 @@ pub fn have_any_swapped(figures: [Figure], scale: Scale) -> Bool {
 
   for j, b in figures {
     for a in figures[..j] {
-      has_moved = a.pose.center != a.home or b.pose.center != b.home
-      if has_moved and have_swapped(a, b, scale) { return true }
+      if is_swapped_by_moving(a, b, scale) { return true }
     }
   }
 
   false
+}
+
+pub fn is_swapped_by_moving(a: Figure, b: Figure, scale: Scale) -> Bool {
+  (a.pose.center != a.home or b.pose.center != b.home) and have_swapped(a, b, scale)
 }

@@ -1,7 +1,7 @@
 // Easing crowded furniture apart. This is a search that may not find room, even where there is
 // some. Whatever it tries, the Arrangement keeps the order of the centers, and a round is passed
 // over if it has left anything on the wrong side of something else.
-import ../geometry { Point, Rect, crosses }
+import ../geometry { Point, Rect, Shape, crosses }
 import ../set/piece { Piece }
 import ./arrangement { Arrangement, keeps_order }
 import ./crowding { Crowding }
@@ -57,10 +57,14 @@ pub spec fn stays_on_its_side(figure: Figure, figures: [Figure], scale: Scale) -
 fn crosses_a_barrier(figures: [Figure], scale: Scale) -> Bool {
   claim result or every figure in figures { stays_on_its_side(figure, figures, scale) }
 
-  lines = figures
+  lines = barriers(figures, scale)
+  figures.any(figure => lines.any(line => crosses(figure.home, figure.pose.center, line)))
+}
+
+pub fn barriers(figures: [Figure], scale: Scale) -> List<Shape> {
+  figures
     .filter(figure => figure.piece.kind.role.is_barrier)
     .flat_map(figure => figure.barriers(scale))
-  figures.any(figure => lines.any(line => crosses(figure.home, figure.pose.center, line)))
 }
 
 // Returns whether anything moved.

@@ -6,11 +6,11 @@ import ./figure { Figure }
 pub const leader_thickness = 400
 
 // Braille can't be read if anything is raised closer to it than this.
-const clearance = 3 * mm
+pub const clearance = 3 * mm
 
 // A label is at least this much nearer to its own piece than to any other, so it's clear whose it
 // is.
-const favor = 2 * mm
+pub const favor = 2 * mm
 
 // Labels that were any closer would read as one word.
 const between_labels = 6 * mm
@@ -55,8 +55,12 @@ spec fn fits_label(box: Rect, figure: Figure) -> Bool {
 }
 
 spec fn is_clear(shape: Shape, owner: Size, figures: [Figure], distance: Int) -> Bool {
+  require owner < figures.size
+
   every i, figure in figures {
-    if i != owner and figure.bounds() returns bounds and figure.gap_to(shape) returns gap {
+    if i != owner
+        and figure.bounds() returns bounds
+        and figure.gap_for(figures[owner].piece, shape) returns gap {
       gap >= distance or not shape.bounds().is_within(distance, bounds)
     }
   }
@@ -106,12 +110,65 @@ pub fn place(figures: [Figure], field: Rect, gap: Int) -> List<Tag?> {
   search.tags
 }
 
+// Whether labels that were placed some other way have the room that `place` would give them.
+pub fn have_room(tags: [Tag?], figures: [Figure], field: Rect, gap: Int) -> Bool {
+  require tags.size == figures.size
+  claim if result {
+    every i, placed in tags {
+      if placed is some(tag) { is_well_placed(tag, i, figures, field, gap) }
+    }
+  }
+
+  claim if result { are_all_apart(tags) }
+
+  search = Search(figures, field, gap)
+  for i, placed in tags {
+    tag = placed else continue
+    (box, cells) = (tag.box, figures[i].piece.label.size)
+    if box.width() != braille.width(cells) or box.height() != braille.height { return false }
+    if not field.holds(box) or not search.is_clear_of_others(i, box.shape(), search.gap) {
+      return false
+    }
+
+    if tags[..i].any(it => it is some(other) and box.is_within(between_labels, other.box)) {
+      return false
+    }
+  }
+
+  true
+}
+
+// How far a label keeps from the other pieces.
+pub fn label_room(gap: Int) -> Int { max(gap, clearance + favor) }
+
+// The places that a label could have on a sheet with no other labels, and without a tight leader.
+pub fn free_places(owner: Size, figures: [Figure], field: Rect, gap: Int) -> List<Tag> {
+  search = Search(figures, field, gap)
+  candidates(figures[owner], search.gap - favor)
+    .filter(tag => search.is_allowed(owner, tag) and search.is_roomy(owner, tag, gap))
+}
+
+// The places for a label that need no leader, whatever else is there.
+pub fn near_places(figure: Figure, gap: Int) -> List<Tag> {
+  candidates(figure, label_room(gap) - favor).filter(tag => tag.leader is none)
+}
+
+// Whether two labels can both have their places, with neither one's leader tight against the
+// other's.
+pub fn can_share(a: Tag, b: Tag, gap: Int) -> Bool {
+  if not a.bounds().is_within(max(gap, between_labels), b.bounds()) { return true }
+  are_apart(a, b, label_room(gap))
+    and not (a.leader is some(line) and b.leader is some(other) and line.gap(other) < gap)
+}
+
+fn Tag.bounds(self) -> Rect { @box.joined(@leader?.bounds() else @box) }
+
 fn Search.new(figures: [Figure], field: Rect, gap: Int) -> Search {
   Search {
     figures,
     bounds: figures.map(figure => figure.bounds()),
     field,
-    gap: max(gap, clearance + favor),
+    gap: label_room(gap),
     tags: List.filled(figures.size, none),
   }
 }
@@ -276,11 +333,14 @@ fn Search.is_allowed(self, owner: Size, tag: Tag) -> Bool {
 }
 
 fn Search.is_clear_of_others(self, owner: Size, shape: Shape, distance: Int) -> Bool {
+  require owner < @figures.size
   claim if result { is_clear(shape, owner, @figures, distance) }
 
   area = shape.bounds()
   for i, figure in @figures {
-    if i != owner and area.is_within(distance, @bounds[i]) and figure.gap_to(shape) < distance {
+    if i != owner
+        and area.is_within(distance, @bounds[i])
+        and figure.gap_for(@figures[owner].piece, shape) < distance {
       return false
     }
   }

@@ -121,6 +121,7 @@ spec fn has_its_part(marks: [Mark], row: Row, sheet: Int) -> Bool {
 pub fn wording(layout: Layout, piece: Piece) -> Text {
   at = layout.figures.find_where(figure => figure.piece.id == piece.id) else panic("no such piece")
   var text = Text(piece.name)
+  if layout.plan.pieces.base_of(piece) is some(base) { text.add(" (on {base.name})") }
   if layout.tags[at] is none { text.add(" (no label)") }
   things = layout.left_off.filter(thing => thing.base == piece.id).map(thing => thing.name[..])
   if not things.is_empty() { text.add(", with {in_a_series(things)} on it") }

@@ -1,4 +1,4 @@
-import ../layout/helpers { at_one_to_forty, laid, prop, sideboard, sized }
+import ../layout/helpers { at_one_to_forty, dining_table, laid, prop, sideboard, sized }
 import ../set/plan { Paper, Plan }
 import ../set/piece { Name }
 import ./audit { check_ruler_marks }
@@ -103,4 +103,9 @@ test "a row that just fills a column is kept in one, and a line more makes it ru
   })
 
   expect starts == [(24, 1, 1), (25, 0, 1)]
+}
+
+test "a thing that's drawn has its own row, and its table names only the others" {
+  plan = dining_table([prop("Decanter", 500, 300, side: 15), prop("Glass", 500, 300, side: 10)])
+  expect wordings(plan) == ["Decanter (on Dining table)", "Dining table, with Glass on it"]
 }

@@ -1,6 +1,6 @@
 // The raised symbol for each kind of piece. They differ in texture, which a finger notices before
 // it notices shape. Points here are measured from a figure's center, and its back is at the top.
-import ../geometry { Direction, Point, Rect, Shape, mm }
+import ../geometry { Point, Rect, Shape, mm }
 import ../layout/figure { Figure, bar_thickness, outline_thickness, smallest_symbol }
 import ../layout/frame { Scale }
 import ../set/kinds { Kind }
@@ -32,8 +32,8 @@ fn raised(figure: Figure) -> List<Mark> {
     :sofa => [border(figure), back(figure, bar_thickness)] + arms(figure, bar_thickness)
     :bed => [border(figure), back(figure, bar_thickness), crossbar(figure, figure.pillow_depth())]
     :cabinet => [border(figure)] + diagonals(figure)
-    :lamp => [border(figure), :fill(oval(figure, 3 * mm, 3 * mm, 24), :black)]
-    :plant => spokes(figure)
+    :lamp => [border(figure), :fill(figure.oval(3 * mm, 3 * mm, 24), :black)]
+    :plant => figure.spokes().map(spoke => Mark.stroke(spoke.corners, outline_thickness))
     :prop => thick_border(figure)
   }
 }
@@ -50,21 +50,10 @@ pub fn sample(kind: Kind, center: Point) -> Figure {
 }
 
 // The path of a line that runs just inside the figure's outline.
-fn inner_edge(figure: Figure, round_steps: Size = 48) -> List<Point> {
+fn inner_edge(figure: Figure) -> List<Point> {
   (width, depth) = (figure.width - outline_thickness, figure.depth - outline_thickness)
-  if figure.piece.kind.is_round { return oval(figure, width, depth, round_steps) }
+  if figure.piece.kind.is_round { return figure.oval(width, depth, 48) }
   Shape.box(figure.pose, width, depth).corners
-}
-
-fn oval(figure: Figure, width: Int, depth: Int, steps: Size) -> List<Point> {
-  radius = min(width, depth) / 2
-  List.filled_by(steps, step => {
-    out = Direction.at(360.0 * (F64(step) + 0.5) / F64(steps)).times(F64(radius))
-    figure.pose.at(
-      out.x + out.x.clamp(-1, 1) * (width / 2 - radius),
-      out.y + out.y.clamp(-1, 1) * (depth / 2 - radius),
-    )
-  })
 }
 
 fn border(figure: Figure) -> Mark { ring(inner_edge(figure), outline_thickness) }
@@ -116,11 +105,6 @@ fn treads(figure: Figure) -> List<Mark> {
 fn diagonals(figure: Figure) -> List<Mark> {
   corners = inner_edge(figure)
   List.filled_by(2, i => Mark.stroke([corners[i], corners[i + 2]], outline_thickness))
-}
-
-fn spokes(figure: Figure) -> List<Mark> {
-  inner_edge(figure, round_steps: 8)
-    .map(tip => Mark.stroke([figure.pose.center, tip], outline_thickness))
 }
 
 fn zigzag(figure: Figure) -> Mark {

@@ -124,3 +124,14 @@ test "things that are only in the key are listed beside the problems, and aren't
   expect tab.texts(css(".left-off span"))
     == ["Telephone is on Sideboard.", "Lamp is on Sideboard.", "Clock is on Sideboard."]
 }
+
+test "a decanter that has room on its table is drawn there, enlarged and not moved" {
+  tab = open_plan(dining_table([prop("Decanter", 500, 300, side: 15)]))
+  tab.click("Check the spacing")
+  expect tab.texts(css(".paper text")) == ["dt", "dc"]
+  expect tab.texts(css("#changes td")) == ["Decanter", "dc", "0.0 mm", "0 cm", "", "× 1.62"]
+  expect tab.texts(css(".verdict")) == ["Everything has room"]
+    and not tab.is_visible("Only in the key")
+  tab.click("Print the master")
+  expect tab.texts(css("#key td:last-child")) == ["Decanter (on Dining table)", "Dining table"]
+}

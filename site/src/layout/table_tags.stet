@@ -1,0 +1,118 @@
+// The labels on a table that has things drawn on it. To make room for another thing, each of them
+// may move to another of its places, but none is given up. Any other label stays where it is.
+import ../geometry { Point, Rect, Shape }
+import ../set/piece { Piece }
+import ./figure { Figure }
+import ./tags { Tag, can_share, clearance, favor, label_room }
+
+// `room` is how far other pieces have to stay from the label, so that it's nearest to its own ink.
+pub data Place { tag: Tag, room: Int }
+
+// For each figure, its tag and the places that are left for it, with the best first.
+pub data Labeling { tags: List<Tag?>, places: List<List<Place>> }
+
+// How far a piece's outline or label would have to move, at the least, to be `room` from the other
+// pieces. It's 0 if it has that room already.
+pub fn shortfall(shape: Shape, owner: Piece, room: Int, figures: [Figure]) -> Int {
+  area = shape.bounds()
+  for figure in figures {
+    if figure.piece.id == owner.id { continue }
+    if owner.base != figure.piece.id and not area.is_within(room, figure.bounds()) { continue }
+    gap = figure.gap_for(owner, shape)
+    if gap < room { return room - gap }
+  }
+
+  0
+}
+
+pub fn Place.shortfall(self, owner: Piece, figures: [Figure]) -> Int {
+  shortfall(@tag.box.shape(), owner, @room, figures)
+}
+
+pub fn Place.shifted(self, step: Point) -> Place {
+  Place { ..self, tag: Tag { box: @tag.box.shifted(step) } }
+}
+
+fn place(tag: Tag, from_own_ink: Int, gap: Int) -> Place {
+  Place { tag, room: max(label_room(gap), from_own_ink + favor) }
+}
+
+pub fn places_beside(thing: Figure, gap: Int) -> List<Place> {
+  ink = if thing.piece.kind == :plant { thing.spokes() } else { thing.parts() }
+  tags.near_places(thing, gap).map(tag => {
+    place(tag, ink.map(part => part.gap(tag.box.shape())).min() else panic("a thing has ink"), gap)
+  })
+}
+
+// A table's label that's in its middle may go beside it, just inside its edge, or on a leader.
+pub fn places_for_table(
+  owner: Size,
+  current: Tag,
+  figures: [Figure],
+  field: Rect,
+  gap: Int,
+) -> List<Place> {
+  table = figures[owner]
+  if table.gap_inside(current.box.shape()) < 0 { return [place(current, 0, gap)] }
+  inside = tags.near_places(table, gap).filter_map(tag => pulled_inside(tag.box, table))
+  (tags.free_places(owner, figures, field, gap) + inside)
+    .sorted_by(tag => tag.leader is not none)
+    .map(tag => place(tag, table.gap_inside(tag.box.shape()), gap))
+    .filter(it => it.shortfall(table.piece, figures) == 0)
+}
+
+// The box, moved toward a table's center until it's clear of the edge.
+fn pulled_inside(box: Rect, table: Figure) -> Tag? {
+  for percent in 0..100 {
+    moved = box.shifted(Point(0, 0).toward(table.pose.center.minus(box.center()), percent, 100))
+    if table.gap_inside(moved.shape()) >= clearance { return Tag { box: moved } }
+  }
+
+  none
+}
+
+// The labels once a thing has been added to the figures, if its own can have one of the places
+// `beside` it and no other is lost.
+pub fn Labeling.with_thing(
+  self,
+  thing: Figure,
+  beside: [Place],
+  figures: [Figure],
+  gap: Int,
+) -> Labeling? {
+  var places = copy @places, kept = copy @tags
+  for i, figure in figures {
+    tag = @tags[i] else continue
+    if (figure.piece.base else figure.piece.id) != thing.piece.base { continue }
+    places[i].retain(it => it.shortfall(figure.piece, [thing]) == 0)
+    if places[i].is_empty() { return none }
+    if not places[i].any(it => it.tag == tag) { kept[i] = none }
+  }
+
+  own = beside.filter(it => it.shortfall(thing.piece, figures) == 0)
+  for choice in own {
+    var placed = kept.map(tag => if is_in_the_way(tag, choice, gap) { none } else { tag })
+    placed.push(choice.tag)
+    if @give_back(edit placed, places, gap) {
+      return Labeling { tags: placed, places: places + [own] }
+    }
+  }
+
+  none
+}
+
+// Finds another place for each label that has been taken off, and returns whether they all got one.
+fn Labeling.give_back(self, edit placed: List<Tag?>, places: [List<Place>], gap: Int) -> Bool {
+  for i, earlier in @tags {
+    if earlier is none or placed[i] is not none { continue }
+    free = places[i].first_where(it => not placed.any(tag => is_in_the_way(tag, it, gap)))
+      else return false
+    placed[i] = free.tag
+  }
+
+  true
+}
+
+fn is_in_the_way(placed: Tag?, wanted: Place, gap: Int) -> Bool {
+  placed is some(tag) and not can_share(tag, wanted.tag, gap)
+}

@@ -1,0 +1,82 @@
+import ../set/kinds
+import ./helpers { dining_table, laid, prop, sized }
+import ./layout { Layout }
+import ./report
+
+fn drawn(layout: Layout) -> List<Text> { layout.figures.map(figure => Text(figure.piece.name)) }
+
+fn is_inside(layout: Layout, label: Size, table: Size) -> Bool {
+  layout.tags[label] is some(tag) and layout.figures[table].bounds().holds(tag.box)
+}
+
+test "a decanter is drawn in the middle of its table, whose label goes beside it" {
+  layout = Layout.of(dining_table([prop("Decanter", 500, 300, side: 15)]))
+  [table, decanter] = layout.figures else panic("they aren't both drawn")
+  expect (decanter.width, decanter.pose.center) == (9000, table.pose.center)
+  expect is_inside(layout, 1, 0) and layout.tags[0]?.box.bottom == table.bounds().top - 3010
+  expect layout.problems.is_empty() and layout.left_off.is_empty()
+}
+
+test "a glass in the decanter's place is left off, and changes nothing" {
+  (decanter, glass) = (prop("Decanter", 500, 300, side: 15), prop("Glass", 500, 300, side: 10))
+  (with_glass, without) =
+    (Layout.of(dining_table([decanter, glass])), Layout.of(dining_table([decanter])))
+  expect with_glass.figures == without.figures and with_glass.tags == without.tags
+  expect with_glass.left_off.map(thing => thing.name) == ["Glass"]
+}
+
+test "a letter goes with its desk, but not past the center of a window" {
+  room = [
+    Piece { ..sized(:wall, 500, 600, 1000), name: "Back wall" },
+    sized(:window, 0, 550, 60, turn: 900),
+    Piece { ..sized(:table, 300, 545, 220, 100), name: "Desk" },
+  ]
+  layout = Layout.of(laid(room, [prop("Letter", 340, 555)]))
+  [_, window, desk, letter] = layout.figures else panic("they aren't all drawn")
+  expect layout.figures[..3] == Layout.of(laid(room, [])).figures
+  expect (report.millimeters(desk.shift().y), desk.shift().x) == ("4.4 mm", 0)
+  expect letter.shift().y > 0 and letter.pose.center.y < window.pose.center.y
+  expect letter.pose.center.x > desk.pose.center.x and is_inside(layout, 3, 2)
+  expect report.verdict(layout) == "Everything has room"
+  expect report.changes(layout).map(change => (change.name, change.direction))
+    == [("Desk", "forward"), ("Letter", "forward")]
+
+  // With no window, it goes all the way.
+  free = Layout.of(laid([room[0], room[2]], [prop("Letter", 340, 555)]))
+  expect free.figures[2].shift() == free.figures[1].shift()
+}
+
+test "only a table or a round table has a thing drawn on it, however large the base" {
+  kind = each(kinds.Kind.all.filter(it => it.is_base()))
+  layout = Layout.of(laid([sized(kind, 500, 300, 300, 300)], [Piece(:lamp, 500, 300)]))
+  expect layout.left_off.is_empty() == (kind is :table | :round_table)
+}
+
+test "an earlier thing's label moves over for a later thing" {
+  decanter = prop("Decanter", 500, 300)
+  alone = Layout.of(dining_table([decanter]))
+  layout = Layout.of(dining_table([decanter, prop("Glass", 540, 300)]))
+  expect drawn(layout) == ["Dining table", "Decanter", "Glass"]
+  middle = layout.figures[0].pose.center.x
+  expect (alone.tags[1]?.box.left else 0) > middle
+    and (layout.tags[1]?.box.right else middle) < middle
+}
+
+// The table is 6 mm from a wall on every side, which leaves no room for a label between them.
+fn boxed_in(width: Int, things: [Piece]) -> Layout {
+  walls = [-1, 1].flat_map(side => [
+    sized(:wall, 500, 300 + side * 50, width + 40),
+    sized(:wall, 500 + side * (width / 2 + 20), 300, 100, turn: 900),
+  ])
+  Layout.of(laid(walls + [sized(:table, 500, 300, width, 60)], things))
+}
+
+test "a table's label that can't go outside goes by its edge, or else keeps a thing off" {
+  layout = boxed_in(220, [prop("Vase", 500, 300)])
+  expect is_inside(layout, 4, 4) and is_inside(layout, 5, 4) and layout.problems.is_empty()
+
+  // This table has room for either label, but not for both.
+  expect boxed_in(100, [prop("Vase", 480, 300)]).tags == boxed_in(100, []).tags
+  expect Layout.of(laid([sized(:table, 500, 300, 100, 60)], [prop("Vase", 480, 300)])).left_off
+    .is_empty()
+}
