@@ -1,6 +1,6 @@
 // Drawing things on their tables, once everything on the floor has its place and its label. No
 // figure that's already drawn is moved, so a thing that has no room is left off.
-import ../geometry { Point, Rect, crosses }
+import ../geometry { Point, Rect, crosses, mm }
 import ../set/piece { Piece }
 import ./arrangement { farthest_move }
 import ./axis { least_lead }
@@ -8,9 +8,13 @@ import ./crowding { tight_gap }
 import ./figure { Figure }
 import ./frame { Scale }
 import ./sides { is_swapped_by_moving }
+import ./spots
 import ./spread { barriers }
-import ./table_tags { Labeling, Place, places_beside, places_for_table }
+import ./table_tags { Labeling, Place, places_beside, places_for_table, shortfall }
 import ./tags { Tag, have_room }
+
+// How far to go before trying again, when there's no telling how far would help.
+const blind_step = 2 * mm
 
 pub type Drawing {
   pub readonly figures: List<Figure>,
@@ -46,12 +50,25 @@ pub fn Drawing.add(edit self, piece: Piece) -> Bool {
   true
 }
 
-// A thing goes with its table, as far as the order lets it.
+// A thing goes with its table, and then shifts within it by as little as gives it room.
 fn Drawing.find_room(self, unmoved: Figure, table: Figure) -> (Figure, Labeling)? {
-  wanted = unmoved.home.plus(table.shift())
-  thing = unmoved.moved_to(@leeway(unmoved).nearest_to(wanted))
-  beside = places_beside(unmoved, @gap).map(place => place.shifted(thing.shift()))
-  (thing, try @labeling_with(thing, table, beside))
+  beside = places_beside(unmoved, @gap)
+  neighbors = @figures.filter(it => it.bounds().is_within(@gap, table.bounds()))
+  var found: (Figure, Labeling)? = none
+  _ = spots.nearest(@leeway(unmoved), unmoved.home.plus(table.shift()), spot => {
+    thing = unmoved.moved_to(spot)
+    lack = shortfall(thing.outline(), thing.piece, @gap, neighbors)
+    if lack > 0 { return lack }
+
+    places = beside.map(place => place.shifted(thing.shift()))
+    label_lack = places.map(place => place.shortfall(thing.piece, neighbors)).min() else 0
+    if label_lack > 0 { return label_lack }
+
+    found = (thing, @labeling_with(thing, table, places) else return blind_step)
+    0
+  })
+
+  found
 }
 
 // Where a thing's center can be without going too far, or coming too near to passing another's.

@@ -80,3 +80,37 @@ test "a table's label that can't go outside goes by its edge, or else keeps a th
   expect Layout.of(laid([sized(:table, 500, 300, 100, 60)], [prop("Vase", 480, 300)])).left_off
     .is_empty()
 }
+
+fn shifts(things: [Piece]) -> List<Text> {
+  Layout.of(dining_table(things)).figures[1..].map(figure => {
+    "{figure.piece.name} {(figure.shift().x + 500).floor_div(1000)} {(figure.shift().y + 500).floor_div(1000)}"
+  })
+}
+
+// The table's edges are 39.9 mm and 17.7 mm from its center, on the inside.
+test "a thing at a table's corner shifts in, by as little as leaves the gap" {
+  expect shifts([prop("Bell", 610, 350)]) == ["Bell -10 10"]
+}
+
+test "of two things that are too close, the one that was added later gives way" {
+  (cup, jug) = (prop("Cup", 480, 300), prop("Jug", 500, 301))
+  expect shifts([prop("Cup", 490, 300), prop("Jug", 510, 300)]) == ["Cup 0 0", "Jug 7 0"]
+  expect shifts([prop("Jug", 510, 300), prop("Cup", 490, 300)]) == ["Jug 0 0", "Cup -7 0"]
+
+  // The jug is in line with the table's center, so it can't give way to the side.
+  expect shifts([cup, jug]) == ["Cup 0 0"] and shifts([jug, cup]) == ["Jug 0 0", "Cup -7 0"]
+}
+
+test "a thing that would have to go more than 20 mm is left off" {
+  table = sized(:table, 500, 300, 600, 400)
+
+  // A tray of 1 m is 37 mm wide, and so its center has to be 24.3 mm inside the table's edge.
+  layouts = [788, 789].map(x => Layout.of(laid([table], [prop("Tray", x, 300, side: 100)])))
+  expect layouts.map(layout => layout.left_off.size) == [0, 1]
+}
+
+test "a thing isn't moved across a rug's edge with its table" {
+  floor = [sized(:rug, 300, 300, 400, 400), sized(:table, 420, 300, 180, 100)]
+  layouts = [460, 505].map(x => Layout.of(laid(floor, [prop("Cup", x, 300)])))
+  expect layouts.map(layout => layout.left_off.size) == [0, 1]
+}
