@@ -4,7 +4,7 @@ import ../geometry { Point, Shape }
 import ../ruler
 import ../set/kinds { Kind }
 import ../set/piece { Piece }
-import ./helpers { Sketch, huddle }
+import ./helpers { Sketch, huddle, supper }
 import ./layout { Layout }
 
 // How many centimeters a piece's center is inside a floor's edge, which is negative if it's off it.
@@ -85,4 +85,13 @@ test "furniture that's huddled round a slanted piece is drawn on its own side of
 
 test "a lamp whose center is right on a chair's left edge is neither behind it nor in front" {
   check_sides(Layout.of(huddle(Kind.all, 9754)))
+}
+
+test "a thing on a table is drawn on its own side of each other piece, and of a floor's edge" {
+  set_time_limit(120s)
+  for seed in 0..200 {
+    layout = Layout.of(supper(seed))
+    check_sides(layout)
+    check_floors(layout)
+  }
 }

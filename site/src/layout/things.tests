@@ -1,5 +1,7 @@
+import random
 import ../set/kinds
-import ./helpers { dining_table, laid, prop, sized }
+import ../set/plan { Plan }
+import ./helpers { Sketch, dining_table, laid, prop, sized, supper, with_things }
 import ./layout { Layout }
 import ./report
 
@@ -113,4 +115,59 @@ test "a thing isn't moved across a rug's edge with its table" {
   floor = [sized(:rug, 300, 300, 400, 400), sized(:table, 420, 300, 180, 100)]
   layouts = [460, 505].map(x => Layout.of(laid(floor, [prop("Cup", x, 300)])))
   expect layouts.map(layout => layout.left_off.size) == [0, 1]
+}
+
+fn without(take plan: Plan, things: [Piece]) -> Plan {
+  for thing in things { plan.pieces.remove(thing.id) }
+  plan
+}
+
+fn check_the_rest_is_unharmed(plan: Plan) {
+  things = plan.pieces.all.filter(piece => piece.base is not none)
+  (layout, bare) = (Layout.of(plan), Layout.of(without(plan, things)))
+  expect layout.scale == bare.scale and layout.figures[..bare.figures.size] == bare.figures
+  expect layout.problems == bare.problems
+
+  // Only the label of a table that has something drawn on it may have moved.
+  for i, tag in bare.tags {
+    is_laid = layout.figures.any(it => it.piece.base == bare.figures[i].piece.id)
+    expect layout.tags[i] == tag or (is_laid and tag is not none and layout.tags[i] is not none)
+  }
+
+  // A later thing takes nothing from an earlier one, and one that's left off leaves no trace.
+  earlier = Layout.of(without(plan, things[things.size / 2..]))
+  expect layout.figures.starts_with(earlier.figures)
+  only_drawn = Layout.of(without(plan, layout.left_off))
+  expect only_drawn.figures == layout.figures and only_drawn.tags == layout.tags
+}
+
+test "things on bases move no other piece, cost none its label and add no problem" (
+  sketch: Sketch,
+) {
+  set_time_limit(120s)
+  check_the_rest_is_unharmed(with_things(sketch.plan(), 8, sketch.seed))
+}
+
+test "nor do they on tables that have chairs round them, where many are drawn and many aren't" {
+  set_time_limit(120s)
+  var (drawn_count, left_count) = (0, 0)
+  for seed in 0..150 {
+    check_the_rest_is_unharmed(supper(seed))
+    layout = Layout.of(supper(seed))
+    drawn_count += layout.figures.count(figure => figure.piece.base is not none)
+    left_count += layout.left_off.size
+  }
+
+  expect drawn_count > 150 and left_count > 150
+}
+
+// A thing and its label take 22 mm by 9 mm, and the gap and the table's edge add 11.6 mm each way.
+test "a lone thing is drawn if a plain sum says that there's room for it" (seed: u32) {
+  var rng = random.new(seed)
+  (width, depth) = (rng.between(100, 300), rng.between(57, 150))
+
+  // It's on the right, where it can shift toward the center, and its label can go on its left.
+  thing =
+    prop("Cup", 500 + rng.between(20, width / 2), 300 + rng.between(0, depth / 2) * Int(depth > 70))
+  expect Layout.of(laid([sized(:table, 500, 300, width, depth)], [thing])).left_off.is_empty()
 }

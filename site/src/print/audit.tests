@@ -2,8 +2,8 @@
 // told, come from the layout.
 import random
 import ../braille
-import ../geometry { Direction, Point, Pose, Rect }
-import ../layout/helpers { Doodle, Sketch, at_one_to_forty, set_of, sized }
+import ../geometry { Direction, Point, Pose, Rect, Shape }
+import ../layout/helpers { Doodle, Sketch, at_one_to_forty, set_of, sized, supper, with_things }
 import ../layout/joints { is_meant_to_touch }
 import ../layout/layout { Layout }
 import ../layout/report
@@ -27,16 +27,24 @@ const rounding = 2.0
 const rounding_of_a_gap = 5.0
 
 pub fn audit(sheets: [Sheet], layout: Layout) {
-  found = find_symbols(sheets[0], layout.plan.pieces.all, layout.scale.per_cm)
+  found = find_symbols(sheets[0], drawn_pieces(layout), layout.scale.per_cm)
   check_order(found)
   check_moves(found, layout)
   check_gaps(found, layout)
   check_nothing_is_lost(found, sheets[0], layout)
   check_scale_bar(sheets[0], layout)
   check_labels(sheets[0], layout)
+  check_things(found, sheets[0], layout)
   check_key(sheets[1..], layout)
   expect sheets.all(is_readable)
   for sheet in sheets { check_ruler_marks(sheet) }
+}
+
+// Every piece that isn't listed as only in the key, in the order that the problems count them.
+fn drawn_pieces(layout: Layout) -> List<Piece> {
+  layout.plan.pieces.all
+    .filter(it => not layout.left_off.has(it))
+    .sorted_by(it => it.base is not none)
 }
 
 fn check_order(found: [Symbol]) {
@@ -127,26 +135,94 @@ fn check_labels(drawing: Sheet, layout: Layout) {
   })
 
   var expected = List<Text>()
-  for i, piece in layout.plan.pieces.all {
+  for i, piece in drawn_pieces(layout) {
     if not layout.problems.has(:unlabeled(i)) { expected.push(piece.label) }
   }
 
   expect printed.sorted() == expected.sorted() and Set.of(printed).size == printed.size
 }
 
+// A thing that's left off has no ink. One that's drawn is inside its table, and so is its label.
+fn check_things(found: [Symbol], drawing: Sheet, layout: Layout) {
+  // The others are two ruler marks, the triangle and the scale bar.
+  lines = drawing.marks.filter(mark => mark is not :braille(_, _) | :stroke(_, 400))
+  expect lines.size == 4 + found.sum(symbol => symbol.marks.size)
+
+  for table in found {
+    things = found.filter(it => it.piece.base == table.piece.id)
+    if things.is_empty() { continue }
+    [:stroke(edge, _)] = table.marks else panic("a thing is drawn on what's no table")
+    top = Shape { corners: edge[1..] }
+    for symbol in things {
+      label = label_of(symbol, drawing) else panic("a thing has no label")
+      expect (symbol.black() + [label]).all(ink => is_within(ink, top))
+      check_label_on_table(label, symbol, found, layout.plan.gap)
+    }
+
+    if label_of(table, drawing) is some(label) and is_within(label, top) {
+      check_label_on_table(label, table, found, layout.plan.gap)
+    }
+  }
+}
+
+fn is_within(shape: Shape, area: Shape) -> Bool {
+  shape.corners.all(corner => ruler.distance(area, ruler.speck(corner)) == 0.0)
+}
+
+fn label_of(symbol: Symbol, drawing: Sheet) -> Shape? {
+  label = try drawing.marks.first_where(
+    it => it is :braille(cells, _) and spelled(cells) == symbol.piece.label
+  )
+  inked(label)[0]
+}
+
+// It has a label's usual room, and is nearer to its own piece's ink than to any other's.
+fn check_label_on_table(label: Shape, owner: Symbol, found: [Symbol], gap: Int) {
+  others = found.filter(it => it.piece != owner.piece).flat_map(it => it.black())
+  room = ruler.least_distance([label], others, 500_000)
+  expect room >= F64(max(gap, 5) * 1000) - rounding_of_a_gap
+  expect ruler.least_distance([label], owner.black(), 500_000) < room
+}
+
 data Entry { label: Text, corner: Point, symbol: List<Mark> = [], name: List<Text> = [] }
 
-// The key has one entry for each piece, with its symbol beside its label, and then its name.
+// The key has one entry for each piece that's drawn, with its symbol beside its label, and then its
+// name.
 fn check_key(key: [Sheet], layout: Layout) {
-  (entries, pieces) = (key.flat_map(entries_on), layout.plan.pieces.all)
+  (entries, pieces) = (entries_in(key), drawn_pieces(layout))
   expect entries.map(entry => entry.label) == pieces.map(piece => Text(piece.label)).sorted()
   for i, piece in pieces {
     [entry] = entries.filter(it => it.label == piece.label) else panic("it isn't in the key once")
     beside = entry.corner.plus(Point(30_000, 3250))
     expect entry.symbol == symbols.draw(symbols.sample(piece.kind, beside))
     note = if layout.problems.has(:unlabeled(i)) { " (no label)" } else { "" }
-    expect entry.name.join(" ") == spelled(braille.transcribe(piece.name + note))
+    expect entry.name.join(" ")
+      == spelled(braille.transcribe(piece.name + note + company(piece, layout)))
   }
+}
+
+// What a piece stands on, or what's on it and isn't drawn.
+fn company(piece: Piece, layout: Layout) -> Text {
+  pieces = layout.plan.pieces.all
+  if pieces.first_where(it => piece.base == it.id) is some(base) { return " (on {base.name})" }
+  things = pieces.filter(it => it.base == piece.id and layout.left_off.has(it))
+  var text = ""
+  for i, thing in things {
+    text.add(if i == 0 { ", with " } else if i == things.size - 1 { " and " } else { ", " })
+    text.add(thing.name)
+  }
+
+  if things.is_empty() { "" } else { "{text} on it" }
+}
+
+// A row may run on to the next sheet, so they're read as one, without their headings.
+fn entries_in(key: [Sheet]) -> List<Entry> {
+  first = entries_on(key[0]).first() else return []
+  rest = key[1..].flat_map(sheet => {
+    sheet.marks[3..].filter(mark => not (mark is :braille(_, at) and at.y < first.corner.y))
+  })
+
+  entries_on(Sheet { ..key[0], marks: key[0].marks + rest })
 }
 
 // A label is a word that a symbol follows. A sheet begins with its ruler marks and the triangle in
@@ -179,6 +255,16 @@ test "the ink of any set keeps the rules" (sketch: Sketch) {
 test "the ink of a full set keeps the rules, on every paper" {
   set_time_limit(120s)
   for seed, paper in Paper.all { audit_pdf(Layout.of(set_of(80, seed, paper))) }
+}
+
+test "the ink keeps the rules with things on the bases of any set" (sketch: Sketch) {
+  set_time_limit(120s)
+  audit_pdf(Layout.of(with_things(sketch.plan(), 8, sketch.seed)))
+}
+
+test "the ink keeps the rules with things on tables that have chairs round them" {
+  set_time_limit(120s)
+  for seed in 0..100 { audit_pdf(Layout.of(supper(seed))) }
 }
 
 test "the ink of the samples keeps the rules" {

@@ -1,5 +1,5 @@
 import test_tabs { BrowserTab, css }
-import ../layout/helpers { bar_and_stools, set_of, sized }
+import ../layout/helpers { bar_and_stools, set_of, sized, supper }
 import ../layout/layout { Layout }
 import ../print/audit { audit, check_ruler_marks }
 import ../print/printout { read_pdf, read_svg }
@@ -84,7 +84,9 @@ fn audit_downloads(plan: Plan) {
   names = master.sheets(layout).map(sheet => sheet.name)
   expect names.map(name => read_svg(download(tab, "Download {name} as SVG"))) == printed
   expect tab.texts(css(".problems span")) == layout.problems.map(it => report.explain(it, layout))
-  expect tab.texts(css("#key td:first-child")) == plan.pieces.all.map(it => Text(it.label)).sorted()
+  drawn = plan.pieces.all.filter(it => not layout.left_off.has(it))
+  expect tab.texts(css("#key td:first-child")) == drawn.map(it => Text(it.label)).sorted()
+  expect tab.texts(css(".left-off span")) == layout.left_off.map(it => report.explain_left_off(it, layout))
 }
 
 // Each set takes a few seconds in Chromium, so there are only four.
@@ -93,6 +95,11 @@ test "the downloads keep the rules, and the page lists every problem" {
   audit_downloads(
     each(set_of(5, 1, :letter), set_of(15, 2, :a4), set_of(30, 3, :braille), set_of(80, 4, :a3))
   )
+}
+
+test "the downloads keep the rules with things on bases, and the page lists those left off" {
+  set_time_limit(120s)
+  audit_downloads(supper(each(1, 2)))
 }
 
 test "every sheet has its marks 150 mm apart, in each file and on the screen, on every paper" {
