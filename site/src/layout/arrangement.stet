@@ -8,17 +8,22 @@ import ./frame { Scale }
 // Past this much in either direction, the drawing would say more that's false than useful.
 pub const farthest_move = 20 * mm
 
-// Each figure is of the piece at the same position. One is drawn left of another just if it's left
-// of it on the stage, and lower on the sheet just if it's in front.
+// Each figure is of the piece at the same position, and they're in order.
 pub spec fn keeps_order(figures: [Figure], pieces: [Piece]) -> Bool {
   figures.size == pieces.size
     and (every i in 0..pieces.size { figures[i].piece == pieces[i] })
-    and (every i in 0..pieces.size {
-      every j in 0..pieces.size {
-        (pieces[i].x < pieces[j].x) == (figures[i].pose.center.x < figures[j].pose.center.x)
-          and (pieces[i].y < pieces[j].y) == (figures[i].pose.center.y > figures[j].pose.center.y)
-      }
-    })
+    and are_in_order(figures)
+}
+
+// One is drawn left of another just if it's left of it on the stage, and lower on the sheet just if
+// it's in front.
+pub spec fn are_in_order(figures: [Figure]) -> Bool {
+  every a in figures {
+    every b in figures {
+      (a.piece.x < b.piece.x) == (a.pose.center.x < b.pose.center.x)
+        and (a.piece.y < b.piece.y) == (a.pose.center.y > b.pose.center.y)
+    }
+  }
 }
 
 pub type Arrangement {

@@ -196,7 +196,12 @@ pub fn throng(seed: Int) -> Plan {
 // Tables with chairs round them and a few other pieces, and then things on some of those.
 pub fn supper(seed: Int) -> Plan {
   var rng = random.new(seed)
-  var plan = Plan { ..laid([], []), paper: one_of(Paper.all, edit rng), gap: one_of([3, 5, 5, rng.between(3, 10)], edit rng) }
+  var plan = Plan {
+    ..laid([], []),
+    paper: one_of(Paper.all, edit rng),
+    gap: one_of([3, 5, 5, rng.between(3, 10)], edit rng),
+  }
+
   for _ in 0..rng.between(1, 3) {
     (width, depth) = (rng.between(80, 400), rng.between(60, 250))
     table = sized(
@@ -210,7 +215,10 @@ pub fn supper(seed: Int) -> Plan {
     _ = plan.pieces.add(table)
     for _ in 0..rng.below(9) {
       (x, y) = (rng.between(-width, width) / 2, rng.between(-depth, depth) / 2)
-      (across, out) = one_of([(x, depth / 2 + 20), (x, -depth / 2 - 20), (width / 2 + 20, y), (-width / 2 - 20, y)], edit rng)
+      (across, out) = one_of(
+        [(x, depth / 2 + 20), (x, -depth / 2 - 20), (width / 2 + 20, y), (-width / 2 - 20, y)],
+        edit rng,
+      )
       (left, front) = point_on(table, across, out)
       _ = plan.pieces.add(Piece(:chair, left, front))
     }
@@ -226,14 +234,17 @@ pub fn with_things(take plan: Plan, count: Int, seed: Int) -> Plan {
   bases = plan.pieces.all.filter(it => it.kind.is_base())
   tables = bases.filter(it => it.kind is :table | :round_table)
   for _ in 0..min(count, most_pieces - plan.pieces.all.size) {
-    base = rng.choice(if rng.chance(0.8) and not tables.is_empty() { tables } else { bases }) else break
+    base =
+      rng.choice(if rng.chance(0.8) and not tables.is_empty() { tables } else { bases }) else break
     across = one_of([0, 1, 1], edit rng) * rng.between(-base.width, base.width) / 2
     out = one_of([0, 1, 1], edit rng) * rng.between(-base.depth, base.depth) / 2
     (x, y) = point_on(base, across, out)
     width = one_of([15, rng.between(1, 40), rng.between(1, 120)], edit rng)
     depth = one_of([width, width, rng.between(1, 40)], edit rng)
     turn = one_of([0, rng.below(3600)], edit rng)
-    id = plan.pieces.add(sized(one_of([Kind.prop, :lamp, :plant], edit rng), x, y, width, depth, turn: turn))
+    id = plan.pieces.add(
+      sized(one_of([Kind.prop, :lamp, :plant], edit rng), x, y, width, depth, turn: turn)
+    )
     plan.pieces.stand(id, base.id)
   }
 
@@ -241,7 +252,9 @@ pub fn with_things(take plan: Plan, count: Int, seed: Int) -> Plan {
 }
 
 fn point_on(piece: Piece, across: Int, out: Int) -> (Position, Position) {
-  at = Pose { center: Point(piece.x, -piece.y), across: Direction.at(F64(piece.turn) / 10.0) }.at(across, out)
+  at = Pose { center: Point(piece.x, -piece.y), across: Direction.at(F64(piece.turn) / 10.0) }.at(
+    across, out,
+  )
   (at.x.clamp(0, longest), (-at.y).clamp(0, longest))
 }
 

@@ -3,16 +3,16 @@ import ../braille
 import ../geometry { Rect, mm }
 import ../set/piece { Piece }
 import ../set/plan { Plan }
-import ./arrangement { keeps_order }
+import ./arrangement { are_in_order }
 import ./crowding { Crowding, is_crowded, tight_gap }
 import ./figure { Figure }
 import ./frame { Frame, Scale }
 import ./hiding { hidden_by }
 import ./leaders { TightLeader, is_tight }
 import ./sides { keeps_sides }
-import ./spread { spread, stays_on_its_side }
+import ./spread { stays_on_its_side }
 import ./tags { Tag, are_all_apart, is_well_placed }
-import ./things { Drawing }
+import ./things { Drawing, stands_clear }
 
 // The numbers are positions among the figures.
 pub type Problem =
@@ -42,8 +42,30 @@ pub fn Layout.of(plan: Plan) -> Layout {
   // The key is made from this plan, and the drawing from these figures and tags.
   claim result.plan == plan and result.tags.size == result.figures.size
 
+  // Each piece is either drawn or left off, and only a thing on a base is ever left off.
+  claim is_permutation(result.figures.map(it => it.piece) + result.left_off, plan.pieces.all)
+  claim every piece in result.left_off { piece.base is not none }
+
+  // A thing that's drawn is inside its table, has its label, and crowds nothing.
+  claim every i, figure in result.figures {
+    if figure.piece.base is not none {
+      stands_clear(figure, result.figures[..i], result.frame.field, plan.gap * mm)
+        and result.tags[i] is not none
+    }
+  }
+
+  // The other pieces are drawn as they would be with no things on bases, and lose no label to them.
+  claim if Drawing.of_floor(plan.without_things()) returns floor {
+    result.scale == floor.scale
+      and floor.figures.size <= result.figures.size
+      and (every i, figure in floor.figures {
+        identical(result.figures[i], figure)
+          and (floor.labeling.tags[i] is none or result.tags[i] is not none)
+      })
+  }
+
   // Spreading never reverses which is left of or in front of another.
-  claim keeps_order(result.figures, plan.pieces.on_the_floor().all)
+  claim are_in_order(result.figures)
   claim keeps_sides(result.figures, result.scale)
 
   // Whatever it takes to make room, the drawing stays close to the truth.
@@ -93,16 +115,8 @@ pub fn Layout.of(plan: Plan) -> Layout {
   }
 
   (frame, gap) = (Frame.of(plan), plan.gap * mm)
-  bare = Plan { ..plan, pieces: plan.pieces.on_the_floor() }
-  scale = Scale.fitting(bare, frame.field)
-  floor = spread(bare.pieces.all, scale, frame.field, gap)
-  var drawing = Drawing(floor, tags.place(floor, frame.field, gap), scale, frame.field, gap)
-  var left_off = List<Piece>()
-  for piece in plan.pieces.all {
-    if piece.base is not none and not drawing.add(piece) { left_off.push(piece) }
-  }
-
-  (figures, placed) = (drawing.figures, drawing.labeling.tags)
+  (drawing, left_off) = draw(plan)
+  (scale, figures, placed) = (drawing.scale, drawing.figures, drawing.labeling.tags)
 
   // The end of the top line is kept for the mark that shows which way up the sheet goes.
   title = braille.wrap(plan.title, braille.cells_that_fit(frame.content.width() - 12 * mm))
@@ -110,6 +124,35 @@ pub fn Layout.of(plan: Plan) -> Layout {
   of_labels = misfits(figures, placed, frame.field) + tight_leaders(figures, placed, gap)
   problems = of_pieces + of_labels + wording_problems(plan, title.size)
   Layout { plan, heading: title[0], frame, scale, figures, tags: placed, left_off, problems }
+}
+
+// The drawing, and the things that are left off it. Those that were added earlier get room first.
+fn draw(plan: Plan) -> (Drawing, List<Piece>) {
+  claim result.0.field == Frame.of(plan).field and result.0.gap == plan.gap * mm
+  claim if Drawing.of_floor(plan.without_things()) returns floor { result.0.adds_to(floor) }
+  claim is_permutation(result.0.figures.map(it => it.piece) + result.1, plan.pieces.all)
+  claim every piece in result.1 { piece.base is not none }
+
+  var drawing = Drawing.of_floor(plan.without_things()), left_off = List<Piece>()
+  spec floor = drawing
+  things = plan.pieces.all.filter(piece => piece.base is not none)
+  for i, thing in things {
+    invariant drawing.adds_to(floor)
+    invariant is_permutation(
+      drawing.figures.map(it => it.piece) + left_off,
+      floor.figures.map(it => it.piece) + things[..i],
+    )
+
+    if not drawing.add(thing) { left_off.push(thing) }
+  }
+
+  prove floor.figures.map(it => it.piece) == plan.pieces.all.filter(piece => piece.base is none)
+  proof permutation_partition(
+    plan.pieces.all,
+    piece => piece.base is none,
+    piece => piece.base is not none,
+  )
+  (drawing, left_off)
 }
 
 fn crowded(figures: [Figure], wanted: Int) -> List<Problem> {

@@ -80,6 +80,12 @@ pub fn Labeling.with_thing(
   figures: [Figure],
   gap: Int,
 ) -> Labeling? {
+  claim if result is some(next) {
+    next.tags.size == @tags.size + 1
+      and next.tags[@tags.size] is not none
+      and (every i, tag in @tags { tag is none or next.tags[i] is not none })
+  }
+
   var places = copy @places, kept = copy @tags
   for i, figure in figures {
     tag = @tags[i] else continue
@@ -103,6 +109,13 @@ pub fn Labeling.with_thing(
 
 // Finds another place for each label that has been taken off, and returns whether they all got one.
 fn Labeling.give_back(self, edit placed: List<Tag?>, places: [List<Place>], gap: Int) -> Bool {
+  require placed.size > @tags.size
+  claim placed.size == old placed.size
+  claim every i in 0..placed.size { (old placed)[i] is none or placed[i] is not none }
+  claim if result {
+    every i, tag in @tags { tag is none or placed[i] is not none }
+  }
+
   for i, earlier in @tags {
     if earlier is none or placed[i] is not none { continue }
     free = places[i].first_where(it => not placed.any(tag => is_in_the_way(tag, it, gap)))

@@ -35,7 +35,7 @@ type Search { figures: [Figure], bounds: List<Rect>, field: Rect, gap: Int, tags
   claim @gap >= 5000 and are_all_apart(@tags)
 
 // The box is the size of its label's braille, in the field, and both 5 mm and a fingertip from
-// every other piece.
+// every other piece. A thing's label is that far inside its table.
 pub spec fn is_well_placed(
   tag: Tag,
   owner: Size,
@@ -61,7 +61,9 @@ spec fn is_clear(shape: Shape, owner: Size, figures: [Figure], distance: Int) ->
     if i != owner
         and figure.bounds() returns bounds
         and figure.gap_for(figures[owner].piece, shape) returns gap {
-      gap >= distance or not shape.bounds().is_within(distance, bounds)
+      gap >= distance
+        or not (figures[owner].piece.base == figure.piece.id
+          or shape.bounds().is_within(distance, bounds))
     }
   }
 }
@@ -337,12 +339,10 @@ fn Search.is_clear_of_others(self, owner: Size, shape: Shape, distance: Int) -> 
   claim if result { is_clear(shape, owner, @figures, distance) }
 
   area = shape.bounds()
+  piece = @figures[owner].piece
   for i, figure in @figures {
-    if i != owner
-        and area.is_within(distance, @bounds[i])
-        and figure.gap_for(@figures[owner].piece, shape) < distance {
-      return false
-    }
+    is_near = area.is_within(distance, @bounds[i]) or piece.base == figure.piece.id
+    if i != owner and is_near and figure.gap_for(piece, shape) < distance { return false }
   }
 
   true

@@ -2,16 +2,17 @@
 // figure that's already drawn is moved, so a thing that has no room is left off.
 import ../geometry { Point, Rect, crosses, mm }
 import ../set/piece { Piece }
-import ./arrangement { farthest_move }
+import ../set/plan { Plan }
+import ./arrangement { are_in_order, farthest_move, keeps_order }
 import ./axis { least_lead }
 import ./crowding { tight_gap }
 import ./figure { Figure }
-import ./frame { Scale }
-import ./sides { is_swapped_by_moving }
+import ./frame { Frame, Scale }
+import ./sides { is_swapped_by_moving, keeps_sides }
 import ./spots
-import ./spread { barriers }
+import ./spread { barriers, spread, stays_on_its_side }
 import ./table_tags { Labeling, Place, places_beside, places_for_table, shortfall }
-import ./tags { Tag, have_room }
+import ./tags { are_all_apart, have_room, is_well_placed }
 
 // How far to go before trying again, when there's no telling how far would help.
 const blind_step = 2 * mm
@@ -23,56 +24,108 @@ pub type Drawing {
   pub readonly field: Rect,
   pub readonly gap: Int,
 }
+  claim @labeling.tags.size == @figures.size
+  claim are_in_order(@figures) and keeps_sides(@figures, @scale)
+  claim every figure in @figures { figure.is_to_scale(@scale) and figure.is_near_home() }
+  claim every figure in @figures { stays_on_its_side(figure, @figures, @scale) }
+  claim every i, placed in @labeling.tags {
+    if placed is some(tag) { is_well_placed(tag, i, @figures, @field, @gap) }
+  }
+  claim are_all_apart(@labeling.tags)
+  claim every i, figure in @figures {
+    if figure.piece.base is not none {
+      stands_clear(figure, @figures[..i], @field, @gap) and @labeling.tags[i] is not none
+    }
+  }
 
-pub fn Drawing.new(
-  figures: [Figure],
-  placed: [Tag?],
-  scale: Scale,
-  field: Rect,
-  gap: Int,
-) -> Drawing {
-  labeling = Labeling { tags: placed, places: List.filled(placed.size, []) }
+// The thing is inside its table by the gap, is in the field, and crowds none of these figures.
+pub spec fn stands_clear(thing: Figure, figures: [Figure], field: Rect, gap: Int) -> Bool {
+  require gap <= Int.max_value()
+
+  (every other in figures { tight_gap(other, thing, gap) is none })
+    and if thing.outline() returns outline {
+      field.holds(outline.bounds()) and any table in figures {
+        is_its_table(table, thing.piece) and table.gap_inside(outline) >= gap
+      }
+    }
+}
+
+fn is_its_table(figure: Figure, thing: Piece) -> Bool {
+  thing.base == figure.piece.id and figure.piece.kind is :table | :round_table
+}
+
+// The drawing of just the pieces that are on the floor.
+pub fn Drawing.of_floor(plan: Plan) -> Drawing {
+  proved require every piece in plan.pieces.all { piece.base is none }
+  claim keeps_order(result.figures, plan.pieces.all)
+  claim result.field == Frame.of(plan).field and result.gap == plan.gap * mm
+
+  (field, gap) = (Frame.of(plan).field, plan.gap * mm)
+  scale = Scale.fitting(plan, field)
+  figures = spread(plan.pieces.all, scale, field, gap)
+  labeling = Labeling {
+    tags: tags.place(figures, field, gap),
+    places: List.filled(figures.size, []),
+  }
+
   Drawing { figures, labeling, scale, field, gap }
+}
+
+// Whatever the earlier drawing has is still where it was, and still has a label if it had one.
+pub spec fn Drawing.adds_to(self, earlier: Drawing) -> Bool {
+  @scale == earlier.scale
+    and @field == earlier.field
+    and @gap == earlier.gap
+    and earlier.figures.size <= @figures.size
+    and (every i, figure in earlier.figures {
+      identical(@figures[i], figure)
+        and (earlier.labeling.tags[i] is none or @labeling.tags[i] is not none)
+    })
 }
 
 // Draws a thing on its base if that's a table with room for it, and returns whether it was.
 pub fn Drawing.add(edit self, piece: Piece) -> Bool {
-  at = @figures.find_where(
-    it => piece.base == it.piece.id and it.piece.kind is :table | :round_table
-  ) else return false
+  proved require piece.kind.is_thing()
+  claim @adds_to(old self)
+  claim @figures.map(it => it.piece)
+    == old @figures.map(it => it.piece) + if result { [piece] } else { [] }
+
+  at = @figures.find_where(it => is_its_table(it, piece)) else return false
   if @labeling.places[at].is_empty() and @labeling.tags[at] is some(tag) {
     @labeling.places[at] = places_for_table(at, tag, @figures, @field, @gap)
   }
 
-  (thing, labeling) = @find_room(Figure.of(piece, @scale), @figures[at]) else return false
-  @figures.push(thing)
-  @labeling = labeling
+  unmoved = Figure.of(piece, @scale)
+  beside = places_beside(unmoved, @gap)
+  spot = @find_room(unmoved, @figures[at], beside) else return false
+  self = @with_thing(unmoved.moved_to(spot), beside) else return false
   true
 }
 
-// A thing goes with its table, and then shifts within it by as little as gives it room.
-fn Drawing.find_room(self, unmoved: Figure, table: Figure) -> (Figure, Labeling)? {
-  beside = places_beside(unmoved, @gap)
+// A thing goes with its table, and then shifts within it by as little as gives it room. The quick
+// tests come first, and most of them say how far it has to go.
+fn Drawing.find_room(self, unmoved: Figure, table: Figure, beside: [Place]) -> Point? {
+  proved require unmoved.is_to_scale(@scale) and unmoved.piece.kind.is_thing()
+
+  lines = barriers(@figures, @scale)
   neighbors = @figures.filter(it => it.bounds().is_within(@gap, table.bounds()))
-  var found: (Figure, Labeling)? = none
-  _ = spots.nearest(@leeway(unmoved), unmoved.home.plus(table.shift()), spot => {
+  spots.nearest(@leeway(unmoved), unmoved.home.plus(table.shift()), spot => {
+    if lines.any(line => crosses(unmoved.home, spot, line)) { return blind_step }
     thing = unmoved.moved_to(spot)
     lack = shortfall(thing.outline(), thing.piece, @gap, neighbors)
     if lack > 0 { return lack }
 
-    places = beside.map(place => place.shifted(thing.shift()))
-    label_lack = places.map(place => place.shortfall(thing.piece, neighbors)).min() else 0
-    if label_lack > 0 { return label_lack }
-
-    found = (thing, @labeling_with(thing, table, places) else return blind_step)
-    0
+    lacks = beside.map(place => place.shifted(thing.shift()).shortfall(thing.piece, neighbors))
+    if lacks.min() is some(least) and least > 0 { return least }
+    if @with_thing(thing, beside) is none { blind_step } else { 0 }
   })
-
-  found
 }
 
 // Where a thing's center can be without going too far, or coming too near to passing another's.
 fn Drawing.leeway(self, thing: Figure) -> Rect {
+  claim geometry.spot(thing.home).grown(farthest_move).holds(result)
+  claim every other in @figures { keeps_its_order(result, thing.piece, other) }
+
   lead = least_lead(@scale.per_cm)
   var area = geometry.spot(thing.home).grown(farthest_move)
   for other in @figures {
@@ -87,19 +140,50 @@ fn Drawing.leeway(self, thing: Figure) -> Rect {
   area
 }
 
-// The labels with the thing drawn where it is, if that breaks no rule.
-fn Drawing.labeling_with(self, thing: Figure, table: Figure, beside: [Place]) -> Labeling? {
-  if not @can_take(thing, table) { return none }
-  labeling = try @labeling.with_thing(thing, beside, @figures, @gap)
-  if have_room(labeling.tags, @figures + [thing], @field, @gap) { labeling } else { none }
+// Anywhere in the area, the thing would be in order with the other figure.
+spec fn keeps_its_order(area: Rect, thing: Piece, other: Figure) -> Bool {
+  (center, piece) = (other.pose.center, other.piece)
+  (if thing.x > piece.x { area.left > center.x })
+    and (if thing.x < piece.x { area.right < center.x })
+    and (if thing.x == piece.x { center.x <= area.left and area.right <= center.x })
+    and (if thing.y < piece.y { area.top > center.y })
+    and (if thing.y > piece.y { area.bottom < center.y })
+    and (if thing.y == piece.y { center.y <= area.top and area.bottom <= center.y })
 }
 
-fn Drawing.can_take(self, thing: Figure, table: Figure) -> Bool {
-  outline = thing.outline()
-  table.gap_inside(outline) >= @gap
-    and @field.holds(outline.bounds())
+// The drawing with the thing added where it is, if that breaks no rule.
+fn Drawing.with_thing(self, thing: Figure, beside: [Place]) -> Drawing? {
+  proved require thing.is_to_scale(@scale) and thing.piece.kind.is_thing()
+  claim if result is some(next) {
+    next.adds_to(self) and identical(next.figures, @figures + [thing])
+  }
+
+  if not @keeps_its_place(thing) or not @has_room_for(thing) { return none }
+  places = beside.map(place => place.shifted(thing.shift()))
+  labeling = try @labeling.with_thing(thing, places, @figures, @gap)
+  figures = copy @figures + [thing]
+  if not have_room(labeling.tags, figures, @field, @gap) { return none }
+  prove every figure in @figures { stays_on_its_side(figure, figures, @scale) }
+  prove stays_on_its_side(thing, figures, @scale)
+  Drawing { ..self, figures, labeling }
+}
+
+fn Drawing.keeps_its_place(self, thing: Figure) -> Bool {
+  proved require thing.piece.kind.is_thing()
+  claim if result { thing.is_near_home() and are_in_order(@figures + [thing]) }
+  claim if result { keeps_sides(@figures + [thing], @scale) }
+  claim if result { stays_on_its_side(thing, @figures, @scale) }
+
+  @leeway(thing).holds(geometry.spot(thing.pose.center))
     and not barriers(@figures, @scale).any(line => crosses(thing.home, thing.pose.center, line))
-    and @figures.all(other => {
-      tight_gap(other, thing, @gap) is none and not is_swapped_by_moving(other, thing, @scale)
-    })
+    and not @figures.any(other => is_swapped_by_moving(other, thing, @scale))
+}
+
+fn Drawing.has_room_for(self, thing: Figure) -> Bool {
+  claim if result { stands_clear(thing, @figures, @field, @gap) }
+
+  outline = thing.outline()
+  @field.holds(outline.bounds())
+    and @figures.any(it => is_its_table(it, thing.piece) and it.gap_inside(outline) >= @gap)
+    and @figures.all(other => tight_gap(other, thing, @gap) is none)
 }

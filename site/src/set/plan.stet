@@ -30,3 +30,6 @@ pub data Plan {
 Plan is Json
 
 pub fn Plan.new() -> Plan { Plan { pieces: Pieces() } }
+
+// The plan as it would be if the things on bases weren't there.
+pub fn Plan.without_things(self) -> Plan { Plan { ..self, pieces: @pieces.on_the_floor() } }

@@ -86,7 +86,8 @@ fn audit_downloads(plan: Plan) {
   expect tab.texts(css(".problems span")) == layout.problems.map(it => report.explain(it, layout))
   drawn = plan.pieces.all.filter(it => not layout.left_off.has(it))
   expect tab.texts(css("#key td:first-child")) == drawn.map(it => Text(it.label)).sorted()
-  expect tab.texts(css(".left-off span")) == layout.left_off.map(it => report.explain_left_off(it, layout))
+  expect tab.texts(css(".left-off span"))
+    == layout.left_off.map(it => report.explain_left_off(it, layout))
 }
 
 // Each set takes a few seconds in Chromium, so there are only four.
