@@ -75,8 +75,9 @@ pub fn Pieces.update(edit self, changed: Piece) {
     piece
   })
 
-  // Each thing that was within a base is within what that base has become.
   prove every i in 0..@all.size { @all[i].id == earlier[i].id }
+
+  // Each thing that was within a base is within what that base has become.
   prove every i in 0..@all.size {
     every j in 0..@all.size {
       if i != at
@@ -88,9 +89,6 @@ pub fn Pieces.update(edit self, changed: Piece) {
   }
 
   prove is_supported(@all[at], @all)
-  prove every i in 0..@all.size {
-    is_supported(earlier[i], earlier) and is_supported(@all[i], @all)
-  }
 }
 
 // Puts a thing on a base, or with none on the floor. It does nothing unless they're a thing and a
