@@ -88,7 +88,7 @@ view PrintKey() {
   live columns = [
     data_table.column("label", "Label"),
     data_table.column("braille", "In braille", sortable: false, cell_class: "braille"),
-    data_table.column("name", "Stands for"),
+    data_table.column("name", "Stands for", cell_class: "wording"),
   ]
   live table = data_table.table(key_lines(), line => line.label, @columns, is_paged: false)
 

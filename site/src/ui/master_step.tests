@@ -1,5 +1,5 @@
 import test_tabs { BrowserTab, css }
-import ../layout/helpers { bar_and_stools, set_of, sized, supper }
+import ../layout/helpers { bar_and_stools, set_of, sideboard, sized, supper }
 import ../layout/layout { Layout }
 import ../print/audit { audit, check_ruler_marks }
 import ../print/printout { read_pdf, read_svg }
@@ -141,4 +141,12 @@ test "the screen shows a wall's thickness, and the gap that a door cuts in it" {
   gap = css("[aria-label=Plan] polygon[points='88.75,145.5 111.25,145.5 111.25,151.5 88.75,151.5']")
   expect tab.attribute(wall, "stroke-width") == "2"
   expect tab.attribute(gap, "class") == "flat"
+}
+
+test "the key in print shows all of a long row" {
+  tab = open_plan(sideboard())
+  tab.resize(390, 800)
+  tab.click("Print the master")
+  expect tab.texts(css("#key td:last-child")) == ["Sideboard, with Telephone, Lamp and Clock on it"]
+  expect not tab.overflows_horizontally(css("#key td:last-child"))
 }
