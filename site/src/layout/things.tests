@@ -171,3 +171,22 @@ test "a lone thing is drawn if a plain sum says that there's room for it" (seed:
     prop("Cup", 500 + rng.between(20, width / 2), 300 + rng.between(0, depth / 2) * Int(depth > 70))
   expect Layout.of(laid([sized(:table, 500, 300, width, depth)], [thing])).left_off.is_empty()
 }
+
+test "a thing is left off its table only if no spot on a grid of 2 mm has room for it" {
+  set_time_limit(120s)
+  for seed in 0..60 {
+    plan = supper(seed)
+    var drawing = Drawing.of_floor(plan.without_things())
+    for piece in plan.pieces.all.filter(it => it.base is not none) {
+      if drawing.add(piece) { continue }
+      unmoved = Figure.of(piece, drawing.scale)
+      (area, beside) = (drawing.leeway(unmoved), places_beside(unmoved, drawing.gap))
+      for x in area.left..=area.right by 2000 {
+        for y in area.top..=area.bottom by 2000 {
+          thing = unmoved.moved_to(Point(x, y))
+          expect not drawing.has_room_for(thing) or drawing.with_thing(thing, beside) is none
+        }
+      }
+    }
+  }
+}
