@@ -93,7 +93,7 @@ pub fn Rect.shifted(self, step: Point) -> Rect {
 }
 
 pub fn Rect.nearest_to(self, point: Point) -> Point {
-  Point(point.x.clamp(@left, @right), point.y.clamp(@top, @bottom))
+  Point(min(max(point.x, @left), @right), min(max(point.y, @top), @bottom))
 }
 
 pub fn Rect.joined(self, other: Rect) -> Rect {

@@ -17,6 +17,10 @@ import ./tags { are_all_apart, have_room, is_well_placed }
 // How far to go before trying again, when there's no telling how far would help.
 const blind_step = 2 * mm
 
+// A thing starts with the lead that spreading keeps (see axis.stet). If it can't have room with
+// that, it needs only this much to stay in order.
+const barest_lead = 5
+
 pub type Drawing {
   pub readonly figures: List<Figure>,
   pub readonly labeling: Labeling,
@@ -109,7 +113,9 @@ fn Drawing.find_room(self, unmoved: Figure, table: Figure, beside: [Place]) -> P
 
   lines = barriers(@figures, @scale)
   neighbors = @figures.filter(it => it.bounds().is_within(@gap, table.bounds()))
-  spots.nearest(@leeway(unmoved), unmoved.home.plus(table.shift()), spot => {
+  with_lead = @leeway_with(least_lead(@scale.per_cm), unmoved)
+  wanted = with_lead.nearest_to(unmoved.home.plus(table.shift()))
+  spots.nearest(@leeway(unmoved), wanted, spot => {
     if lines.any(line => crosses(unmoved.home, spot, line)) { return blind_step }
     thing = unmoved.moved_to(spot)
     lack = shortfall(thing.outline(), thing.piece, @gap, neighbors)
@@ -121,12 +127,17 @@ fn Drawing.find_room(self, unmoved: Figure, table: Figure, beside: [Place]) -> P
   })
 }
 
-// Where a thing's center can be without going too far, or coming too near to passing another's.
+// Where a thing's center can be without going too far, or passing another's.
 fn Drawing.leeway(self, thing: Figure) -> Rect {
+  @leeway_with(min(barest_lead, least_lead(@scale.per_cm)), thing)
+}
+
+// This is inside out if the things that are already drawn have left no room for the lead.
+fn Drawing.leeway_with(self, lead: Int, thing: Figure) -> Rect {
+  require lead >= 1
   claim geometry.spot(thing.home).grown(farthest_move).holds(result)
   claim every other in @figures { keeps_its_order(result, thing.piece, other) }
 
-  lead = least_lead(@scale.per_cm)
   var area = geometry.spot(thing.home).grown(farthest_move)
   for other in @figures {
     (right, forward) = (thing.piece.x - other.piece.x, other.piece.y - thing.piece.y)

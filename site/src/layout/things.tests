@@ -168,8 +168,16 @@ test "a lone thing is drawn if a plain sum says that there's room for it" (seed:
 
   // It's on the right, where it can shift toward the center, and its label can go on its left.
   thing =
-    prop("Cup", 500 + rng.between(20, width / 2), 300 + rng.between(0, depth / 2) * Int(depth > 70))
+    prop("Cup", 500 + rng.between(20, width / 2), 300 + rng.between(0, depth / 2) * Int(depth > 57))
   expect Layout.of(laid([sized(:table, 500, 300, width, depth)], [thing])).left_off.is_empty()
+}
+
+test "a thing at the back of a narrow table comes in as far as it has to, and stays behind its center" {
+  (depth, y) = each((72, 332), (60, 330))
+  layout = Layout.of(laid([sized(:table, 500, 300, 283, depth)], [prop("Cup", 563, y)]))
+  [table, cup] = layout.figures else panic("they aren't both drawn")
+  expect cup.pose.center.y < table.pose.center.y
+  expect 5800 <= cup.bounds().top - table.bounds().top <= 6100
 }
 
 test "a thing is left off its table only if no spot on a grid of 2 mm has room for it" {
