@@ -2,8 +2,8 @@
 
 A page for audio describers. It turns a measured stage set into a raised-line drawing, with braille labels and a key, for blind patrons to explore before a play. It runs in the browser with no server. It's written in Stet, whose pages are experimental, and has been tried only in Chromium.
 
-1. **Set the stage.** Add walls, doors and furniture. Drag them, or type their measurements in meters.
-2. **Check the spacing.** Choose the paper, and the gap to leave for a fingertip. The page enlarges anything under 9 mm, eases crowded furniture apart and places the labels. It shows how far each piece moved, and lists what still lacks room.
+1. **Set the stage.** Add walls, doors and furniture. Drag them, or type their measurements in meters. A lamp, a plant or a prop can stand on furniture.
+2. **Check the spacing.** Choose the paper, and the gap to leave for a fingertip. The page enlarges anything under 9 mm, eases crowded furniture apart and places the labels. It shows how far each piece moved, and lists what still lacks room and what's only in the key.
 3. **Print the master.** Download the drawing and its key as a black-and-white PDF, or each sheet as an SVG. Print at actual size, for swell paper, and check with a ruler that the two marks at the top of each sheet are 150 mm apart.
 
 The plan is kept in the browser, and Save and Open keep it in a file. The New menu also offers the last ten plans that New or Open replaced.
@@ -13,40 +13,51 @@ The plan is kept in the browser, and Save and Open keep it in a file. The New me
     stet prove          # proves the claims
     stet release        # writes the site to site/dist
 
+## Questions for the owner
+
+- When a table is moved onto or off a rug or a platform, should its things cross that edge with it? Today nothing crosses one, so such a thing is only in the key.
+
 ## The rules that it keeps
 
-The proofs are about calls that return. That the layout never panics is only tested. So is all of the measuring, which uses floating point: a figure's outline, the box round it, the gap between two shapes, which side of one the other is on, and whether a path crosses a line. Below, "measures" marks a proof that rests on it. No proof covers the text of a PDF or an SVG, or what the page shows.
+The proofs are about calls that return. That the layout never panics is only tested. So is all of the measuring, which uses floating point: a figure's outline, the box round it, the gap between two shapes, which side of one the other is on, how far inside one a point is, and whether a path crosses a line. Below, "measures" marks a proof that rests on it. No proof covers the text of a PDF or an SVG, or what the page shows.
 
-**Spreading never reverses which is left of or in front of another.** It's proved that in the finished layout, one piece's center is left of another's just if it is on the stage, and likewise for in front. So pieces that are in line stay in line. Centers aren't enough beside a slanted piece, so it's also proved that no move leaves a piece measuring as in front of one that it's behind on the stage, and likewise for left and right. That leaves out a pair that overlaps on the paper, which is listed. It's also proved that each piece's symbol is among the drawing's marks. That a symbol's ink is centered on its place is only tested.
+**Spreading never reverses which is left of or in front of another.** It's proved that of the pieces that are drawn, things on tables included, one piece's center is left of another's just if it is on the stage, and likewise for in front. So pieces that are in line stay in line. Centers aren't enough beside a slanted piece, so it's also proved that no move leaves a piece measuring as in front of one that it's behind on the stage, and likewise for left and right. That leaves out a pair that overlaps on the paper, which is listed. It's also proved that each such piece's symbol is among the drawing's marks. That a symbol's ink is centered on its place is only tested.
 
-**Nothing is moved far, or without saying so.** It's proved that only furniture moves, by at most 20 mm across and 20 mm up or down, and that no center measures as crossing a wall, a curtain, a stage edge, or the true edge of a rug or a platform. Each piece has its true width, or 9 mm if that's more, and likewise its depth if it has one. Every piece that moved has a row in the table of changes. The figures in that row are only tested.
+**Nothing is moved far, or without saying so.** It's proved that only furniture moves, by at most 20 mm across and 20 mm up or down, and that no center measures as crossing a wall, a curtain, a stage edge, or the true edge of a rug or a platform. Each piece that's drawn has its true width, or 9 mm if that's more, and likewise its depth if it has one. Every piece that moved has a row in the table of changes. The figures in that row are only tested.
 
 **Braille keeps its size at every scale.** It's proved that a run of braille has all of its raised dots and no others, 2.5 mm apart in cells 6 mm apart. Which dots each character has is only tested. So are the 1.5 mm width of a dot, and that the PDF and the SVG keep these sizes. A printer can still shrink a page, so the PDF asks it not to.
 
 **A shrunken printout shows.** It's proved that every sheet, of the drawing and of the key, has two marks that are level and exactly 150 mm apart. That they're on the paper, 5 mm from its edge and 3 mm from other ink, and that the files and the previews have them there, is only tested.
 
-**Each label is unique, and is in the key exactly once.** It's proved that no two pieces share a label, that the key's rows have each piece's label once, and that each row's label is drawn on one of the key's sheets. That it isn't drawn twice, that the row fits its sheet, and that the right symbol and name are beside it are only tested. A plan that's read from a file or from the browser is checked at run time, and refused if two pieces share a label.
+**Each label is unique, and is in the key exactly once.** It's proved that no two pieces share a label, that the key's rows have the label of each piece that's drawn once, and no other, and that each row's label and each of its lines is drawn on one of the key's sheets. That it isn't drawn twice, that the row keeps within the margins, and that the right symbol and all the right words are beside it are only tested. A plan that's read from a file or from the browser is checked at run time, and refused if two pieces share a label.
 
-**A label has room.** It's proved that a label that got a place is drawn there, inside the drawing and 6 mm from any other label, and that it measures at least 5 mm, and at least the chosen gap, from every other piece. That most labels do get a place is only tested, on the samples and other examples.
+**A label has room.** It's proved that a label that got a place is drawn there, inside the drawing and 6 mm from any other label, and that it measures at least 5 mm, and at least the chosen gap, from every other piece. A thing's label measures that far inside its table. That most labels do get a place is only tested, on the samples and other examples.
 
-**Anything that can't be given enough space is listed.** It's proved that a pair is listed as crowded just if it measures less than the chosen gap and isn't one that may touch. The only pairs that may touch are those of the kinds named below that measure as within 10 cm on the stage, so furniture never may. Such a pair is let off along its whole length, even where it comes close without touching, unless one of them is hidden. It's also proved that the list has every piece that measures as outside the drawing, every label that got no place, and every piece that's found to be hidden. Finding the hidden pieces is only tested.
+**Anything that can't be given enough space is listed.** It's proved that a pair is listed as crowded just if it measures less than the chosen gap and isn't one that may touch. A thing is measured from the inside of its own table's edge. The only pairs that may touch are those of the kinds named below that measure as within 10 cm on the stage, so furniture never may. Such a pair is let off along its whole length, even where it comes close without touching, unless one of them is hidden. It's also proved that the list has every piece that measures as outside the drawing, every label that got no place, and every piece that's found to be hidden. Finding the hidden pieces is only tested.
 
 **A leader has room, or is listed.** It's proved that a leader is listed just if it measures less than the chosen gap from another piece or another leader. That it's listed only once, and with the right neighbor and distance, is only tested. So are that it keeps 2 mm, and that it's tight only if none of its label's other places has room.
 
+**A thing stays on its base.** It's proved that every change to the pieces leaves each thing on the floor, or on a base that exists and that its center measures as within. Undo only brings back such plans, and one that's read from a file or from the browser is checked at run time. Which base a thing goes on, and where it goes when its base is changed, are only tested.
+
+**A thing on a base is drawn inside it or left off, and never both or neither.** It's proved that each piece is either drawn or left off, and that only a thing on a base is left off. One that's drawn is on a table or a round table, has a label and a row in the key, and measures at least the chosen gap inside its table and from every other piece. That rests on a check that's run on every call, which leaves a thing off if it fails. So it's only tested that a thing is drawn when there's room. It's also only tested that a label on a table is nearest to its own ink, and that a thing that's left off is listed and is named once in its base's row.
+
+**Things on bases do the rest no harm.** It's proved that the scale and every other piece's figure are just what they'd be without them, and that no other piece loses its label. That the list of problems stays the same, but for characters in their names that the braille leaves out, is only tested. So is that a later thing takes no room from an earlier one.
+
 ### What's only tested
 
-The tests make sets of up to 80 pieces, on stages of every size and on every paper, with some labels of three letters. They write each as a PDF, read it back, find each symbol by its shape, and measure the ink with a ruler of their own. They do the same with four sets that they download from the page, and check that the SVGs have the same ink. They expect that:
+The tests make sets of up to 80 pieces, on stages of every size and on every paper, with some labels of three letters. They write each as a PDF, read it back, find each symbol by its shape, and measure the ink with a ruler of their own. Some sets have things on their bases. They do the same with six sets that they download from the page, and check that the SVGs have the same ink. They expect that:
 
 - The middles of the symbols are in the stage's order, and have moved as far as the table says.
 - Ink that's closer than the chosen gap is listed, unless its pieces may touch.
-- Every piece has some ink of its own, once white patches have wiped out what's under them, or else is listed as hidden or as running into another.
-- Each label is on the drawing once or is listed, and is in the key once, with its symbol and name.
+- Every piece that's drawn has some ink of its own, once white patches have wiped out what's under them, or else is listed as hidden or as running into another.
+- Each drawn piece's label is on the drawing once or is listed, and is in the key once, with its symbol and name.
+- A thing on a base has its ink and its label inside its table, or has no ink and is named in its base's row.
 - Nothing else is raised within 3 mm of any braille, and the scale bar is true.
 - Each sheet's top margin has just its two marks, 150 mm apart and clear of the edge and of other ink.
 
 Other generated tests expect that furniture is drawn on its own side of each piece and of a floor's edge, and that a piece that runs along a longer line is set into it, clear of it or listed. They expect that a label is nearer to its own piece's outline than to any other, or else has a thin line that leads there. An outline takes in a symbol's open parts, such as a doorway. The colors on the screen aren't tested.
 
-Finding room is a search, and it may list a pair that a cleverer arrangement would part. Nobody has yet read one of these drawings by touch, so try one with a reader before a performance.
+Finding room is a search, and it may list a pair that a cleverer arrangement would part, or leave off a thing that had only a sliver of room. Nobody has yet read one of these drawings by touch, so try one with a reader before a performance.
 
 ## What was decided where the brief is silent
 
@@ -61,7 +72,7 @@ The owner decided these:
 - Moving or turning a base takes its things along, to the nearest centimeter, and resizing doesn't. One that would be left outside, or at a place that can't be typed, goes to the base's center. Removing a base leaves its things on the floor, and Duplicate copies one piece alone, onto the floor.
 - The other pieces are scaled and spread as if the things on bases weren't there, and lose no label to them. A thing on a table or a round table is drawn inside it, with its label, if both can keep the chosen gap and that causes no new problem. Things added earlier get room first. Each label on that table is nearer to its own piece's ink than to any other's.
 - Any other thing on a base is left off the drawing, label and all. Its base's row in the key names it, and it's listed under "Only in the key", which isn't a problem. A row that's too long for a whole column runs on into the next.
-- Older plans open with everything on the floor. A file that has a thing outside its base, or on something that's no base, is refused.
+- Older plans open with everything on the floor, and give the master that they gave. A file that has a thing outside its base, or on something that's no base, is refused.
 
 The rest were the programmers' choices:
 
@@ -74,6 +85,11 @@ The rest were the programmers' choices:
 - No label loses its place so that another's leader can have room. That leader stays tight, and is listed.
 - The marks for the ruler are upright ticks, 1 mm by 3 mm, on either side of the middle of the top margin. They begin 5.5 mm from the paper's edge.
 - Furniture that's on the floor and overlaps a table is moved off it if it can be, and is otherwise listed. Furniture may stand on a rug or a platform.
+- A thing that leaves its base goes on the floor, even if it's still within another that it was already in. A base that's moved under a thing doesn't pick it up. Dragging a base's corner is resizing, though it shifts the center.
+- A thing shifts within its table by about as little as gives it room. An earlier thing doesn't shift for a later one, but its label may move. The table's label may move too: beside the table, just inside its edge, or onto a leader that has room. No other label moves.
+- A thing's label is as far from it as any label is from its piece, and never has a leader. The gap from a table's edge is measured from the inside of its line.
+- A thing is never moved across a wall, a curtain, a stage edge or the edge of a rug or a platform, even if its table is. It's left off instead.
+- A row that's too long for a whole column begins where the last one ended, and its label isn't repeated where it runs on.
 - The braille is uncontracted Unified English Braille at the Marburg Medium spacing, with no signs for capitals or accents. Characters that it can't write are left out, and listed. The numbers on each side of one stay separate.
 - A label is two letters from the piece's name, or two or three that the describer types. One that has no place on the drawing stays in the key, marked "(no label)".
 - A plan has up to 80 pieces, on a stage of 1 to 50 m each way.
@@ -83,8 +99,8 @@ The rest were the programmers' choices:
 | In site/src | |
 |-|-|
 | braille.stet, geometry.stet | Cells and dots, and shapes and the gaps between them |
-| set/ | The measured set, its labels, and what a drag does to a piece |
-| layout/ | Scaling, spreading, placing labels and listing problems. Start at layout.stet, and see axis.stet and sides.stet for how the order is kept |
+| set/ | The measured set, its labels, what stands on what, and what a drag does to a piece |
+| layout/ | Scaling, spreading, placing labels and listing problems. Start at layout.stet, and see axis.stet and sides.stet for how the order is kept, and things.stet for things on tables |
 | print/ | The symbols, the master and the key, as a PDF or an SVG. audit.tests checks the rules on a file's ink |
 | ui/, app.stet | The state and the views, of which the other files have none |
 

@@ -180,7 +180,8 @@ test "a thing at the back of a narrow table comes in as far as it has to, and st
   expect 5800 <= cup.bounds().top - table.bounds().top <= 6100
 }
 
-test "a thing is left off its table only if no spot on a grid of 2 mm has room for it" {
+// The search can miss a sliver of room, which it does for about one thing in a thousand.
+test "in these sets, a thing is left off only if no spot on a grid of 2 mm has room for it" {
   set_time_limit(120s)
   for seed in 0..60 {
     plan = supper(seed)
