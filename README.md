@@ -15,7 +15,7 @@ The plan is kept in the browser, and Save and Open keep it in a file. The New me
 
 ## Questions for the owner
 
-- When a table is moved onto or off a rug or a platform, should its things cross that edge with it? Today nothing crosses one, so such a thing is only in the key.
+- When a change of kind leaves a thing with nothing to stand on, is the floor the right place for it? That's when its base becomes something that's no base, or is rounded so that it no longer has the thing's center. The other pieces were to stay as they are, but a thing has to be within a base, and nothing may move. So today it's left on the floor where it is, and only Undo or "Stands on" puts it back.
 
 ## The rules that it keeps
 
@@ -73,6 +73,9 @@ The owner decided these:
 - The other pieces are scaled and spread as if the things on bases weren't there, and lose no label to them. A thing on a table or a round table is drawn inside it, with its label, if both can keep the chosen gap and that causes no new problem. Things added earlier get room first. Each label on that table is nearer to its own piece's ink than to any other's.
 - Any other thing on a base is left off the drawing, label and all. Its base's row in the key names it, and it's listed under "Only in the key", which isn't a problem. A row that's too long for a whole column runs on into the next.
 - Older plans open with everything on the floor, and give the master that they gave. A file that has a thing outside its base, or on something that's no base, is refused.
+- A thing doesn't cross the edge of a rug or a platform with its table, since the key still names it. It's left off instead.
+- A piece's kind can be changed to any other, as one step for Undo, and that moves no piece. It keeps its place, size, turn, name, label and position in the order added, with two exceptions. If either kind has no Depth field, it takes the new kind's usual depth. If its name is just the old kind's, alone or with a space and digits, it's named as a new piece would be, and its label follows unless it was typed.
+- On the stage, where names among one base and its things would overlap, just one is shown: the selected piece's, or else the base's, or else the earliest added. Screen readers still get every name.
 
 The rest were the programmers' choices:
 
@@ -86,9 +89,10 @@ The rest were the programmers' choices:
 - The marks for the ruler are upright ticks, 1 mm by 3 mm, on either side of the middle of the top margin. They begin 5.5 mm from the paper's edge.
 - Furniture that's on the floor and overlaps a table is moved off it if it can be, and is otherwise listed. Furniture may stand on a rug or a platform.
 - A thing that leaves its base goes on the floor, even if it's still within another that it was already in. A base that's moved under a thing doesn't pick it up. Dragging a base's corner is resizing, though it shifts the center.
+- After a change of kind, a thing stays on its base if it still can, and is otherwise on the floor, where it was. So is a thing that becomes something else. A change of kind never puts anything on a base.
 - A thing shifts within its table by about as little as gives it room. An earlier thing doesn't shift for a later one, but its label may move. The table's label may move too: beside the table, just inside its edge, or onto a leader that has room. No other label moves.
 - A thing's label is as far from it as any label is from its piece, and never has a leader. The gap from a table's edge is measured from the inside of its line.
-- A thing is never moved across a wall, a curtain, a stage edge or the edge of a rug or a platform, even if its table is. It's left off instead.
+- A thing is never moved across a wall, a curtain or a stage edge, even if its table is. It's left off instead.
 - A row that's too long for a whole column begins where the last one ended, and its label isn't repeated where it runs on.
 - The braille is uncontracted Unified English Braille at the Marburg Medium spacing, with no signs for capitals or accents. Characters that it can't write are left out, and listed. The numbers on each side of one stay separate.
 - A label is two letters from the piece's name, or two or three that the describer types. One that has no place on the drawing stays in the key, marked "(no label)".
