@@ -26,6 +26,11 @@ pub fn is_supported(piece: Piece, pieces: [Piece]) -> Bool {
   piece.base is none or pieces.any(base => piece.base == base.id and can_stand_on(piece, base))
 }
 
+// The piece where it is, but on the floor if its base can't hold it.
+pub fn settled(piece: Piece, pieces: [Piece]) -> Piece {
+  if is_supported(piece, pieces) { piece } else { Piece { ..piece, base: none } }
+}
+
 // The thing on this base, where it is if that's within the base, and otherwise at its center.
 pub fn put_on(thing: Piece, base: Piece) -> Piece {
   (x, y) = if can_stand_on(thing, base) { (thing.x, thing.y) } else { (base.x, base.y) }

@@ -89,7 +89,42 @@ test "dragging a base's corner shifts its center, and not its things" {
 test "a copy of a thing is on the floor, and a copy of a base has nothing on it" {
   var pieces = sideboard().pieces
   for i in 0..2 { _ = pieces.add(copy pieces.all[i]) }
-  expect pieces.all.map(piece => piece.base else 0) == [0, 1, 1, 1, 0, 0]
+  expect base_ids(pieces) == [0, 1, 1, 1, 0, 0]
+}
+
+fn base_ids(pieces: Pieces) -> List<Int> { pieces.all.map(piece => piece.base else 0) }
+
+test "things stay where they are when their base changes kind, and on it if it's still a base" {
+  kind = each(Kind.all)
+  var pieces = sideboard().pieces
+  pieces.change_kind(1, kind)
+  base = if kind.is_base() { some(1) } else { none }
+  expect pieces.all[1..] == sideboard().pieces.all[1..].map(thing => Piece { ..thing, base })
+}
+
+test "a thing stays on its base as another kind of thing, and is otherwise on the floor" {
+  kind = each(Kind.all)
+  var pieces = sideboard().pieces
+  pieces.change_kind(2, kind)
+  expect base_ids(pieces) == [0, if kind.is_thing() { 1 } else { 0 }, 1, 1]
+  expect places(pieces) == places(sideboard().pieces)
+}
+
+test "a thing in a corner that's rounded off is left there, on the floor" {
+  var pieces = laid(
+    [sized(:bed, 300, 300, 200, 200), sized(:table, 300, 300, 100, 100)],
+    [prop("Book", 331, 340), prop("Cup", 330, 340)],
+  ).pieces
+  pieces.change_kind(2, :round_table)
+  expect base_ids(pieces) == [0, 0, 0, 2] and places(pieces)[2..] == [(331, 340), (330, 340)]
+}
+
+test "a change of kind puts nothing on a base" {
+  var pieces =
+    laid([Piece(:rug, 300, 300), prop("Book", 300, 300), Piece(:chair, 320, 300)], []).pieces
+  pieces.change_kind(1, :table)
+  pieces.change_kind(3, :lamp)
+  expect base_ids(pieces) == [0, 0, 0]
 }
 
 // The outline is measured with the ruler, in micrometers on the stage.
@@ -105,12 +140,13 @@ test "after any edits, a thing's base exists and has its center, and that can be
   for _ in 0..60 {
     piece = rng.choice(pieces.all) else Piece(:table, 100, 100)
     (x, y) = (rng.below(150), rng.below(150))
-    match rng.below(8) {
+    match rng.below(9) {
       0 | 1 => _ = pieces.add(Piece(rng.choice(Kind.all[5..]) else :prop, x, y))
       2 | 3 => pieces.update(Piece { ..piece, x, y })
       4 => pieces.update(Piece { ..piece, turn: rng.below(3600) })
       5 => pieces.update(Piece { ..piece, width: x + 1, depth: y + 1 })
       6 => pieces.stand(piece.id, rng.choice(pieces.all)?.id)
+      7 => pieces.change_kind(piece.id, rng.choice(Kind.all) else :prop)
       else => if rng.chance(0.5) { pieces.remove(piece.id) }
     }
 

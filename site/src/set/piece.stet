@@ -39,3 +39,9 @@ pub fn Piece.new(kind: Kind, x: Position, y: Position) -> Piece {
 
 // Only furniture is moved to make room. The rest are the landmarks that a reader finds it by.
 pub fn Piece.is_movable(self) -> Bool { @kind.role == :furniture }
+
+// As a table is by "Table" or "Table 2", but not by "Table lamp".
+pub fn Piece.is_named_for_its_kind(self) -> Bool {
+  number = @name.strip_prefix("{@kind.title} ") else return @name == @kind.title
+  not number.is_empty() and number.bytes.all(digit => digit.is_digit())
+}

@@ -2,6 +2,7 @@
 // and things on their bases.
 import json { Json }
 import ./bases { is_supported }
+import ./kinds { Kind }
 import ./labels { Label }
 import ./piece { Name, Piece }
 
@@ -89,6 +90,24 @@ pub fn Pieces.update(edit self, changed: Piece) {
   }
 
   prove is_supported(@all[at], @all)
+}
+
+// Makes a piece another kind, if it's still there. Nothing is moved, so a thing that can no longer
+// stand on its base is left on the floor.
+pub fn Pieces.change_kind(edit self, id: Int, kind: Kind) {
+  before = @all.first_where(piece => piece.id == id and piece.kind != kind) else return
+  changed = @as_kind(before, kind)
+  pieces = @all.map(piece => if piece.id == id { changed } else { piece })
+  @all = pieces.map(piece => bases.settled(piece, pieces))
+}
+
+// A depth that one of the kinds has no field for isn't carried over, and nor is a name that only
+// says what the piece was.
+fn Pieces.as_kind(self, piece: Piece, kind: Kind) -> Piece {
+  usual = Piece(kind, piece.x, piece.y)
+  depth = if piece.kind.role.has_depth and kind.role.has_depth { piece.depth } else { usual.depth }
+  name = if piece.is_named_for_its_kind() { @unused_name(usual.name) } else { piece.name }
+  @renamed(Piece { ..piece, kind, depth }, name)
 }
 
 // Puts a thing on a base, or with none on the floor. It does nothing unless they're a thing and a
