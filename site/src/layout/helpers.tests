@@ -57,6 +57,13 @@ pub fn sideboard() -> Plan {
   )
 }
 
+pub fn desk_and_letter() -> Plan {
+  laid(
+    [Piece { ..sized(:cabinet, 500, 300, 220, 100), name: "Desk" }],
+    [prop("Letter", 500, 300, side: 15)],
+  )
+}
+
 // Five stools that are so close along a bar that some of their labels need leaders.
 pub fn bar_and_stools() -> Plan {
   var plan = Plan { ..Plan(), stage_width: 1200, stage_depth: 700, paper: :a4 }

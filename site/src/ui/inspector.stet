@@ -1,6 +1,7 @@
 // Fields for the exact measurements of the selected piece, or else of the stage.
 import icons { Icon }
 import unicode
+import ../set/kinds { Kind }
 import ../set/labels { Label }
 import ../set/piece { Name, Piece, longest }
 import ../set/plan { Plan }
@@ -61,6 +62,12 @@ view PieceFields(piece: Piece) {
     work.update(Piece { ..piece, label, is_label_chosen: true })
   }
 
+  <label>
+    "Kind"
+    <select class="kind" value={piece.kind} on.change={work.change_kind(piece.id, value)}>
+      for kind in Kind.all { <option value={kind.name}>{kind.title}</option> }
+    </select>
+  </label>
   <NameField
     label="Name in the key"
     name={piece.name}

@@ -1,6 +1,7 @@
 import json
-import test_tabs { BrowserTab, css }
-import ../layout/helpers { sideboard, sized }
+import test_tabs { BrowserTab, becomes_true, css }
+import ../layout/helpers { desk_and_letter, laid, sideboard, sized }
+import ../set/plan { Plan }
 import ./driver { open_plan, open_with, saved, saved_bases, saved_places }
 
 with test_tabs
@@ -205,4 +206,151 @@ test "a sideboard is moved, turned, narrowed and removed, and Undo takes back ea
   expect saved_places(tab) == [(600, 350), (600, 460), (600, 400)] and saved_bases(tab) == [0, 0, 0]
   tab.click("Undo")
   expect saved(tab) == turned and saved_bases(tab) == [0, 1, 1, 1]
+}
+
+test "a piece's kind can be any that the buttons add, in their order and words" {
+  tab = open_with([Piece(:round_table, 300, 300), Piece(:chair, 600, 300)])
+  expect not tab.is_visible("Kind")
+  tab.type("What to measure", "Round table")
+  expect tab.is_visible("Kind") and tab.value("Kind") == "round_table"
+  expect tab.texts(css(".kind option")) == tab.texts(css(".kinds button"))
+  expect tab.count(css(".kind option")) == 18
+  tab.type("What to measure", "Chair")
+  expect tab.value("Kind") == "chair"
+}
+
+fn values(tab: BrowserTab, fields: [Str]) -> Text {
+  fields.map(field => tab.value(field)).join("|")
+}
+
+fn name_and_label(tab: BrowserTab) -> Text { values(tab, ["Name in the key", "Braille label"]) }
+fn width_and_depth(tab: BrowserTab) -> Text { values(tab, ["Width (m)", "Depth (m)"]) }
+
+test "a table is made round, as one step for Undo, and its own kind is no step" {
+  tab = open_plan(laid([], []))
+  tab.click("Add table")
+  place = ["Center from left (m)", "Center from front (m)", "Turn (°)"]
+  for i, typed in ["3", "2", "30"] { enter(tab, place[i], typed) }
+  before = saved(tab)
+  expect (name_and_label(tab), width_and_depth(tab)) == ("Table|tb", "1.40|0.80")
+
+  tab.type("Kind", "Round table")
+  expect (name_and_label(tab), width_and_depth(tab)) == ("Round table|rt", "1.40|0.80")
+  expect saved_places(tab) == [(300, 200)] and saved(tab).pieces.all[0].turn == 300
+  expect tab.attribute(css("#piece-1"), "aria-pressed") == "true"
+  expect tab.attribute(css("#piece-1 .is-round_table .body"), "rx") == "400"
+
+  tab.click("Undo")
+  expect saved(tab) == before and name_and_label(tab) == "Table|tb" and tab.value("Kind") == "table"
+  tab.type("Kind", "Table")
+  tab.fire_event("Kind", "change")
+  expect saved(tab) == before and not tab.is_disabled("Redo")
+}
+
+test "a name and a label follow the kind, unless they were typed" {
+  tab = open_plan(laid([], []))
+  tab.click("Add chair")
+  tab.click("Add table")
+  tab.type("Kind", "Chair")
+  expect (name_and_label(tab), width_and_depth(tab)) == ("Chair 2|cr", "1.40|0.80")
+  enter(tab, "Braille label", "zz")
+  tab.type("Kind", "Sofa")
+  expect name_and_label(tab) == "Sofa|zz"
+  enter(tab, "Name in the key", "Sofa bed")
+  tab.type("Kind", "Bed")
+  expect name_and_label(tab) == "Sofa bed|zz" and tab.value("Kind") == "bed"
+}
+
+test "a name that's left half typed is kept when a kind is chosen" {
+  tab = open_with([Piece(:table, 300, 300)])
+  tab.type("What to measure", "Table")
+  tab.type("Name in the key", "Altar")
+  tab.type("Kind", "Cabinet")
+  expect saved(tab).pieces.all.map(piece => (piece.kind, piece.name[..])) == [(:cabinet, "Altar")]
+}
+
+fn against_the_back_wall(piece: Piece) -> Plan {
+  laid([Piece { ..sized(:wall, 500, 600, 1000), name: "Back wall" }, piece], [])
+}
+
+// What the page's PDF has, once it's back at the first step.
+fn master_of(tab: BrowserTab) -> Text {
+  tab.click("Print the master")
+  tab.click("Download PDF")
+  tab.click("Set the stage")
+  tab.downloads().last()?.text() else panic("expected a download")
+}
+
+test "a cabinet that's made a fireplace is drawn as one, and no longer moved" {
+  hearth = Piece { ..sized(:cabinet, 500, 575, 130, 40), name: "Hearth" }
+  tab = open_plan(against_the_back_wall(hearth))
+  tab.click("Check the spacing")
+  expect tab.texts(css("#changes td")) == ["Hearth", "hr", "4.3 mm", "12 cm", "forward", "no"]
+
+  tab.click("Set the stage")
+  tab.type("What to measure", "Hearth")
+  tab.type("Kind", "Fireplace")
+  expect width_and_depth(tab) == "1.30|0.40"
+  tab.click("Check the spacing")
+  expect tab.is_visible("Everything is drawn at its true place and size.")
+  expect tab.texts(css(".verdict")) == ["Everything has room"]
+  expect master_of(tab)
+    == master_of(open_plan(against_the_back_wall(Piece { ..hearth, kind: :fireplace })))
+}
+
+test "a window is made a door, steps, a curtain and a rug, which is saved" {
+  garden = Piece { ..sized(:window, 300, 600, 120), name: "Garden" }
+  tab = open_plan(against_the_back_wall(garden))
+  tab.type("What to measure", "Garden")
+  as_window = master_of(tab)
+  tab.type("Kind", "Door")
+  as_door = master_of(tab)
+
+  tab.type("Kind", "Steps")
+  expect width_and_depth(tab) == "1.20|0.80"
+  tab.type("Kind", "Curtain")
+  expect tab.value("Length (m)") == "1.20" and not tab.is_visible("Depth (m)")
+  tab.type("Kind", "Rug")
+  expect width_and_depth(tab) == "1.20|1.60" and tab.is_visible("Depth (m)")
+
+  as_rug = saved(tab)
+  tab.click("Save")
+  tab.click("New")
+  tab.click("Empty stage")
+  tab.add_file("plan.json", "application/json", tab.downloads().last()?.text() else "")
+  tab.type(css("input[type=file]"), "plan.json")
+  expect becomes_true(5s, () => saved(tab) == as_rug) and as_rug.pieces.all[1].kind == :rug
+
+  added = Piece { ..Piece(:door, 300, 600), width: 120, name: "Garden" }
+  expect as_door == master_of(open_plan(against_the_back_wall(added))) and as_door != as_window
+}
+
+test "a letter is drawn on its desk once that's a table" {
+  tab = open_plan(desk_and_letter())
+  tab.click("Print the master")
+  expect tab.texts(css("#key td:last-child")) == ["Desk, with Letter on it"]
+  tab.click("Set the stage")
+  tab.type("What to measure", "Desk")
+  tab.type("Kind", "Table")
+  tab.click("Check the spacing")
+  expect tab.texts(css(".paper text")) == ["ds", "lt"]
+  expect tab.texts(css(".verdict")) == ["Everything has room"]
+  tab.click("Print the master")
+  expect tab.texts(css("#key td:last-child")) == ["Desk", "Letter (on Desk)"]
+}
+
+test "one Undo puts things back on a base that was made a platform" {
+  tab = open_plan(sideboard())
+  tab.type("What to measure", "Sideboard")
+  places = saved_places(tab)
+  tab.type("Kind", "Platform")
+  expect saved_bases(tab) == [0, 0, 0, 0] and saved_places(tab) == places
+  tab.click("Undo")
+  expect saved(tab) == sideboard()
+
+  tab.type("What to measure", "Clock")
+  tab.type("Kind", "Plant")
+  expect tab.value("Stands on") == "1"
+  tab.type("Kind", "Chair")
+  expect not tab.is_visible("Stands on") and saved_bases(tab) == [0, 1, 1, 0]
 }

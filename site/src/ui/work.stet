@@ -3,6 +3,7 @@ import storage
 import extra/undo { History }
 import widgets/toasts
 import ../layout/layout { Layout }
+import ../set/kinds { Kind }
 import ../set/piece { Piece }
 import ../set/pieces { Refusal, most_pieces }
 import ../set/plan { Plan }
@@ -77,6 +78,12 @@ pub fn inspect(id: Int) {
 pub fn update(piece: Piece) {
   var changed = copy @plan
   changed.pieces.update(piece) catch refusal { return explain(refusal) }
+  save(changed)
+}
+
+pub fn change_kind(id: Int, kind: Kind) {
+  var changed = copy @plan
+  changed.pieces.change_kind(id, kind)
   save(changed)
 }
 
