@@ -2,14 +2,9 @@ import json
 import test_tabs { BrowserTab, becomes_true, css }
 import ../layout/helpers { desk_and_letter, laid, sideboard, sized }
 import ../set/plan { Plan }
-import ./driver { open_plan, open_with, saved, saved_bases, saved_places }
+import ./driver { enter, open_plan, open_with, saved, saved_bases, saved_places }
 
 with test_tabs
-
-fn enter(tab: BrowserTab, field: Str, text: Str) {
-  tab.type(field, text)
-  tab.press("enter")
-}
 
 test "a piece is added, named and measured" {
   tab = open_with([])

@@ -30,4 +30,4 @@ text {
   pointer-events: none;
 }
 
-.on-piece text { fill: #261d17; stroke: none; font-weight: 600 }
+.on-piece { fill: #261d17; stroke: none; font-weight: 600 }

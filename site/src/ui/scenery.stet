@@ -1,6 +1,6 @@
 // Pieces as they look on the stage, at their true size. The units are millimeters on the stage.
-import ../geometry { Point }
 import ../set/dragging { on_floor }
+import ../set/name_tags
 import ../set/piece { Piece }
 
 // `pixel` is about the size of a pixel on the screen, for what shouldn't shrink with the stage.
@@ -46,31 +46,13 @@ fn detail(piece: Piece, x: Int, y: Int) -> Text {
   }
 }
 
-// A name runs along the back of a wall or a door. Otherwise it's on its piece if it fits, or else
-// in front.
 pub view NameTag(piece: Piece, pixel: Int) {
-  pose = on_floor.pose(piece)
-  bounds = on_floor.true_outline(piece).bounds()
-  fits = piece.name.char_count() * 7 * pixel < piece.width * on_floor.per_cm
-    and 16 * pixel < piece.depth * on_floor.per_cm
+  at = name_tags.placing(piece, pixel)
 
-  if not piece.kind.role.has_depth {
-    <Words text={piece.name} at={pose.at(0, -16 * pixel)} turn={piece.turn}/>
-  } else if piece.kind.role == :floor {
-    <Words
-      text={piece.name}
-      at={pose.at(0, piece.depth * on_floor.per_cm / 2 - 12 * pixel)}
-      turn={piece.turn}
-    />
-  } else if fits {
-    <g class="on-piece"><Words text={piece.name} at={pose.center} turn={piece.turn}/></g>
-  } else {
-    <Words text={piece.name} at={Point(pose.center.x, bounds.bottom + 10 * pixel)} turn={0}/>
-  }
-}
-
-view Words(text: Str, at: Point, turn: Int) {
-  upright = (turn / 10 + 90) % 180 - 90
-
-  <text transform="translate({at.x} {at.y}) rotate({upright})">{text}</text>
+  <text
+    class.on-piece={at.is_on_piece}
+    transform="translate({at.center.x} {at.center.y}) rotate({at.degrees})"
+  >
+    {piece.name}
+  </text>
 }

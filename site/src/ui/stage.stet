@@ -4,6 +4,7 @@ import ../geometry { Point, nearest }
 import ../layout/frame
 import ../set/bases
 import ../set/dragging { Grip, grip_point, on_floor }
+import ../set/name_tags
 import ../set/piece { Piece }
 import ./scenery { NameTag, Scenery }
 import ./work
@@ -37,7 +38,13 @@ pub view Stage() {
   // Small things are drawn last, so that they can always be picked up.
   live pieces = work.plan.pieces.all
     .sorted_by(piece => (piece.kind.role.layer, -piece.width * piece.depth))
-    .map(piece => if @held is some(held) { in_mid_drag(piece, held) } else { piece })
+    .map(piece => in_mid_drag(piece, @held))
+
+  live named_ids = name_tags.shown(
+    work.plan.pieces.all.map(piece => in_mid_drag(piece, @held)),
+    work.selected?.id,
+    @pixel,
+  )
 
   // Undo or another tab can take a piece away in mid-drag, and then its release is never heard.
   task abandon_stale_drag {
@@ -90,7 +97,7 @@ pub view Stage() {
     aria-label="The stage from above"
     tabindex="-1"
     viewBox="{@window.left} {@window.top} {@window.width()} {@window.height()}"
-    font-size={13 * @pixel}
+    font-size={name_tags.font_size * @pixel}
     style.--shape={F64(@window.width()) / F64(@window.height())}
     on.pointermove={follow(event)}
     on.pointerup={put_down(event)}
@@ -123,8 +130,10 @@ pub view Stage() {
         <Scenery piece={piece} pixel={@pixel}/>
       </g>
     }
-    <g aria-hidden="true">
-      for piece in @pieces { <NameTag piece={piece} pixel={@pixel}/> }
+    <g class="names" aria-hidden="true">
+      for piece in @pieces {
+        if @named_ids.has(piece.id) { <NameTag piece={piece} pixel={@pixel}/> }
+      }
     </g>
     if work.selected is some(piece) {
       for i, grip in grips(piece, @pixel) key i {
@@ -145,7 +154,8 @@ pub view Stage() {
 }
 
 // The things on a base are seen to go along with it.
-fn in_mid_drag(piece: Piece, held: Piece) -> Piece {
+fn in_mid_drag(piece: Piece, dragged: Piece?) -> Piece {
+  held = dragged else return piece
   if piece.id == held.id { return held }
   if piece.base == held.id and work.plan.pieces.find(held.id) is some(before) {
     return bases.carried(piece, before, held)

@@ -1,6 +1,7 @@
-import test_tabs { BrowserTab, css }
-import ../layout/helpers { sideboard, sized }
-import ./driver { open_plan, open_with, saved, saved_bases, saved_places }
+import test_tabs { BrowserTab, css, role }
+import ../layout/helpers { desk_and_letter, dining_table, prop, sideboard, sized }
+import ../set/piece { Name }
+import ./driver { enter, open_plan, open_with, saved, saved_bases, saved_places }
 
 with test_tabs
 
@@ -90,4 +91,51 @@ test "things follow a base while it's dragged, and can be dragged off it and on 
   start_drag(tab, (650, 200), (670, 400))
   tab.pointer_up()
   expect saved_bases(tab) == [0, 1, 1, 1]
+}
+
+fn names(tab: BrowserTab) -> List<Text> { tab.texts(css(".names text")) }
+
+test "a desk and the letter at its center show one name, and a screen reader gets both" {
+  tab = open_plan(desk_and_letter())
+  tab.resize(1400, 900)
+  tab.type("What to measure", "Desk")
+  tab.type("Kind", "Table")
+  tab.type("What to measure", "Letter")
+  expect names(tab) == ["Desk", "Letter"]
+  enter(tab, "Width (m)", "0.8")
+  enter(tab, "Depth (m)", "0.6")
+  for (subject, name) in [("The stage", "Desk"), ("Desk", "Desk"), ("Letter", "Letter")] {
+    tab.type("What to measure", subject)
+    expect names(tab) == [name]
+    expect tab.is_visible(role(:button, "Desk")) and tab.is_visible(role(:button, "Letter"))
+  }
+
+  tab.type("Stands on", "The floor")
+  enter(tab, "Center from left (m)", "8")
+  expect names(tab) == ["Desk", "Letter"]
+}
+
+test "a base's name comes back as a thing is dragged clear of it" {
+  tab = open_plan(dining_table([prop("Teapot", 500, 310)]))
+  expect names(tab) == ["Dining table"]
+  start_drag(tab, (500, 310), (510, 310))
+  expect names(tab) == ["Teapot"]
+  point(tab, 590, 310)
+  expect names(tab) == ["Dining table", "Teapot"]
+}
+
+// The widths of names are estimated, so this asks the browser where they really are.
+test "a thing's name is left out before it touches its base's, and not long before" {
+  set_time_limit(120s)
+  name = each(Name("Teapot"), "WOODEN MUG", "little tin lid", "Самовар")
+  tab = open_plan(dining_table([prop(name, 555, 320)]))
+  tab.resize(1400, 900)
+  expect names(tab) == ["Dining table"]
+  for _ in 0..10 {
+    tab.press_in(css("#piece-2"), "right")
+    if names(tab).size == 2 { break }
+  }
+
+  [base, thing] = tab.bounding_boxes(css(".names text")) else panic("expected both names")
+  expect 0.0 < thing.x - (base.x + base.width) < 20.0
 }
