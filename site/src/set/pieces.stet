@@ -95,6 +95,38 @@ pub fn Pieces.update(edit self, changed: Piece) {
 // Makes a piece another kind, if it's still there. Nothing is moved, so a thing that can no longer
 // stand on its base is left on the floor.
 pub fn Pieces.change_kind(edit self, id: Int, kind: Kind) {
+  claim @all.size == old @all.size
+  claim every i, was in old @all {
+    (@all[i].id, @all[i].x, @all[i].y, @all[i].width, @all[i].turn)
+      == (was.id, was.x, was.y, was.width, was.turn)
+  }
+
+  // The piece has its new kind, and keeps a depth, a name and a label that the describer gave it.
+  claim every i, was in old @all {
+    if was.id == id and was.kind != kind {
+      keeps_depth = was.kind.role.has_depth and kind.role.has_depth
+      @all[i].kind == kind
+        and @all[i].depth == (if keeps_depth { was.depth } else { kind.depth })
+        and (if not was.is_named_for_its_kind() {
+          @all[i].name == was.name and @all[i].label == was.label
+        })
+        and (if was.is_label_chosen { @all[i].label == was.label and @all[i].is_label_chosen })
+    }
+  }
+
+  // All that can happen to another piece is that it's left on the floor.
+  claim every i, was in old @all {
+    if was.id != id { @all[i] == Piece { ..was, base: @all[i].base } }
+  }
+
+  // No piece gets a new base, or loses one that could still hold it.
+  claim every i, was in old @all {
+    @all[i].base
+      == if is_supported(Piece { ..@all[i], base: was.base }, @all) { was.base } else { none }
+  }
+
+  claim if (old @all).all(was => was.id != id or was.kind == kind) { identical(self, old self) }
+
   before = @all.first_where(piece => piece.id == id and piece.kind != kind) else return
   changed = @as_kind(before, kind)
   pieces = @all.map(piece => if piece.id == id { changed } else { piece })
