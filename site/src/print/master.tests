@@ -1,8 +1,9 @@
-import ../layout/helpers { Sketch, at_one_to_forty, sized }
+import ../layout/helpers { Sketch, at_one_to_forty, laid, sized }
 import ../ruler
 import ../set/kinds { Kind }
 import ../set/piece { Name, Piece }
 import ../set/plan { Plan }
+import ./pdf
 import ./reading { inked, is_raised, is_readable, lines_of, spelled }
 
 test "the drawing has the title, the labels, the scale and the audience" {
@@ -98,4 +99,23 @@ test "a rug's edge stops at a fireplace or at steps, and not at a platform" {
   })
 
   expect shows == [false, false, true]
+}
+
+// The PDF of a wall, a chair, and a piece near both whose kind is changed as its details are typed.
+fn pdf_with(kind: Kind, changed_to: Kind) -> Text {
+  chair = Piece { ..Piece(:chair, 600, 540), name: "Pew" }
+  var plan = laid([Piece(:wall, 500, 600), Piece(kind, 0, 0), chair], [])
+  plan.pieces.update(Piece { ..plan.pieces.all[1], x: 500, y: 560, width: 123, turn: 150 })
+  plan.pieces.change_kind(2, changed_to)
+
+  changed = copy plan.pieces.all[1]
+  depth = if changed_to.role.has_depth { 77 } else { changed.depth }
+  plan.pieces.update(Piece { ..changed, name: "Mine", label: "zz", is_label_chosen: true, depth })
+  pdf.write(sheets(Layout.of(plan)))
+}
+
+test "after a change of kind, the master is that of a piece that was added as that kind" {
+  to = each(Kind.all)
+  expected = pdf_with(to, changed_to: to)
+  for from in Kind.all { expect pdf_with(from, changed_to: to) == expected }
 }
