@@ -2,7 +2,7 @@
 
 A page for audio describers. It turns a measured stage set into a raised-line drawing, with braille labels and a key, for blind patrons to explore before a play. It runs in the browser with no server. It's written in Stet, whose pages are experimental, and has been tried only in Chromium.
 
-1. **Set the stage.** Add walls, doors and furniture. Drag them, or type their measurements in meters. A lamp, a plant or a prop can stand on furniture.
+1. **Set the stage.** Add walls, doors and furniture. Drag them, or type their measurements in meters. A piece's kind can be changed later. A lamp, a plant or a prop can stand on furniture.
 2. **Check the spacing.** Choose the paper, and the gap to leave for a fingertip. The page enlarges anything under 9 mm, eases crowded furniture apart and places the labels. It shows how far each piece moved, and lists what still lacks room and what's only in the key.
 3. **Print the master.** Download the drawing and its key as a black-and-white PDF, or each sheet as an SVG. Print at actual size, for swell paper, and check with a ruler that the two marks at the top of each sheet are 150 mm apart.
 
@@ -43,6 +43,8 @@ The proofs are about calls that return. That the layout never panics is only tes
 
 **Things on bases do the rest no harm.** It's proved that the scale and every other piece's figure are just what they'd be without them, and that no other piece loses its label. That the list of problems stays the same, but for characters in their names that the braille leaves out, is only tested. So is that a later thing takes no room from an earlier one.
 
+**Changing a kind moves no piece.** It's proved that every piece keeps its place, width, turn and position in the order added, and that the changed one has its new kind and the depth that's described below. It keeps a label that was typed, and its name and label unless the name is found to be just its old kind's. All that can happen to another piece is that it's left on the floor, and a thing loses its base just if it no longer measures as standing on it. Choosing the kind that a piece has changes nothing. Finding which names follow the kind, and the new name and label, are only tested. So are that one Undo brings the plan back, and that the master is that of a piece that was added as that kind.
+
 ### What's only tested
 
 The tests make sets of up to 80 pieces, on stages of every size and on every paper, with some labels of three letters. They write each as a PDF, read it back, find each symbol by its shape, and measure the ink with a ruler of their own. Some sets have things on their bases. They do the same with six sets that they download from the page, and check that the SVGs have the same ink. They expect that:
@@ -55,7 +57,7 @@ The tests make sets of up to 80 pieces, on stages of every size and on every pap
 - Nothing else is raised within 3 mm of any braille, and the scale bar is true.
 - Each sheet's top margin has just its two marks, 150 mm apart and clear of the edge and of other ink.
 
-Other generated tests expect that furniture is drawn on its own side of each piece and of a floor's edge, and that a piece that runs along a longer line is set into it, clear of it or listed. They expect that a label is nearer to its own piece's outline than to any other, or else has a thin line that leads there. An outline takes in a symbol's open parts, such as a doorway. The colors on the screen aren't tested.
+Other generated tests expect that furniture is drawn on its own side of each piece and of a floor's edge, and that a piece that runs along a longer line is set into it, clear of it or listed. They expect that a label is nearer to its own piece's outline than to any other, or else has a thin line that leads there. An outline takes in a symbol's open parts, such as a doorway. Which names are shown on the stage is tested on examples. The colors on the screen aren't tested.
 
 Finding room is a search, and it may list a pair that a cleverer arrangement would part, or leave off a thing that had only a sliver of room. Nobody has yet read one of these drawings by touch, so try one with a reader before a performance.
 
@@ -90,6 +92,7 @@ The rest were the programmers' choices:
 - Furniture that's on the floor and overlaps a table is moved off it if it can be, and is otherwise listed. Furniture may stand on a rug or a platform.
 - A thing that leaves its base goes on the floor, even if it's still within another that it was already in. A base that's moved under a thing doesn't pick it up. Dragging a base's corner is resizing, though it shifts the center.
 - After a change of kind, a thing stays on its base if it still can, and is otherwise on the floor, where it was. So is a thing that becomes something else. A change of kind never puts anything on a base.
+- On the stage, a name that's left out takes no room from another, and names that aren't of one base and its things may still overlap. A name's width is estimated from its letters, a little generously, since the font is the device's own.
 - A thing shifts within its table by about as little as gives it room. An earlier thing doesn't shift for a later one, but its label may move. The table's label may move too: beside the table, just inside its edge, or onto a leader that has room. No other label moves.
 - A thing's label is as far from it as any label is from its piece, and never has a leader. The gap from a table's edge is measured from the inside of its line.
 - A thing is never moved across a wall, a curtain or a stage edge, even if its table is. It's left off instead.
@@ -103,7 +106,7 @@ The rest were the programmers' choices:
 | In site/src | |
 |-|-|
 | braille.stet, geometry.stet | Cells and dots, and shapes and the gaps between them |
-| set/ | The measured set, its labels, what stands on what, and what a drag does to a piece |
+| set/ | The measured set, its labels, what stands on what, what a drag does to a piece, and where names go on the stage |
 | layout/ | Scaling, spreading, placing labels and listing problems. Start at layout.stet, and see axis.stet and sides.stet for how the order is kept, and things.stet for things on tables |
 | print/ | The symbols, the master and the key, as a PDF or an SVG. audit.tests checks the rules on a file's ink |
 | ui/, app.stet | The state and the views, of which the other files have none |
@@ -113,4 +116,5 @@ It uses Stet's look, icons, tabs, menus, toasts, tooltips, shortcuts, uploads, d
 - zoomable is on the touch plan but not on the stage, where a drag and the arrow keys move a piece.
 - shortcuts has Undo and Redo, but not the arrow keys or Delete, which belong to the piece that has the focus.
 - panes isn't used, since each drawing has a fixed shape and already fills the window's height.
+- combobox isn't used for Kind, since its 18 choices need no search, and the page's other lists are plain too.
 - dialog isn't used, since every change can be undone and a replaced plan is kept, so nothing needs confirming.
