@@ -19,31 +19,73 @@ The plan is kept in the browser, and Save and Open keep it in a file. The New me
 
 ## The rules that it keeps
 
-The proofs are about calls that return. That the layout never panics is only tested. So is all of the measuring, which uses floating point: a figure's outline, the box round it, the gap between two shapes, which side of one the other is on, how far inside one a point is, and whether a path crosses a line. Below, "measures" marks a proof that rests on it. No proof covers the text of a PDF or an SVG, or what the page shows.
+Some of each rule is proved for every plan, and the rest is only tested. These gaps are shared by all of them:
 
-**Spreading never reverses which is left of or in front of another.** It's proved that of the pieces that are drawn, things on tables included, one piece's center is left of another's just if it is on the stage, and likewise for in front. So pieces that are in line stay in line. Centers aren't enough beside a slanted piece, so it's also proved that no move leaves a piece measuring as in front of one that it's behind on the stage, and likewise for left and right. That leaves out a pair that overlaps on the paper, which is listed. It's also proved that each such piece's symbol is among the drawing's marks. That a symbol's ink is centered on its place is only tested.
+- Shapes and distances are worked out in floating point, and that's only tested. So where a proof is about a gap, a side, a crossing or being inside something, it's about what the program measures.
+- The proofs end at the marks that make up each sheet. It's only tested that a symbol has the right shape and turn and is centered on its place, that the master has all of its sheets, and that the PDF, the SVGs and the page show them truly.
+- It's only tested that the layout always finishes, without an error.
 
-**Nothing is moved far, or without saying so.** It's proved that only furniture moves, by at most 20 mm across and 20 mm up or down, and that no center measures as crossing a wall, a curtain, a stage edge, or the true edge of a rug or a platform. Each piece that's drawn has its true width, or 9 mm if that's more, and likewise its depth if it has one. Every piece that moved has a row in the table of changes. The figures in that row are only tested.
+Below, a *thing* is a lamp, a plant or a prop, and a *base* is a piece that one can stand on. Things count as furniture. A *leader* is a thin line from a piece to its label. The *gap* is the one that was chosen for a fingertip.
 
-**Braille keeps its size at every scale.** It's proved that a run of braille has all of its raised dots and no others, 2.5 mm apart in cells 6 mm apart. Which dots each character has is only tested. So are the 1.5 mm width of a dot, and that the PDF and the SVG keep these sizes. A printer can still shrink a page, so the PDF asks it not to.
+**Spreading never reverses which is left of or in front of another.**
 
-**A shrunken printout shows.** It's proved that every sheet, of the drawing and of the key, has two marks that are level and exactly 150 mm apart. That they're on the paper, 5 mm from its edge and 3 mm from other ink, and that the files and the previews have them there, is only tested.
+- Proved: one piece's center is drawn left of another's exactly when it's left of it on the stage, and likewise for in front. So pieces that are in line stay in line. That covers every piece that's drawn, things on tables included.
+- Proved too, since centers aren't enough beside a slanted piece: no move puts a piece in front of one that it's behind on the stage, and likewise for left and right. That leaves out a pair that overlaps on the paper, which is listed.
 
-**Each label is unique, and is in the key exactly once.** It's proved that no two pieces share a label, that the key's rows have the label of each piece that's drawn once, and no other, and that each row's label and each of its lines is drawn on one of the key's sheets. That it isn't drawn twice, that the row keeps within the margins, and that the right symbol and all the right words are beside it are only tested. A plan that's read from a file or from the browser is checked at run time, and refused if two pieces share a label.
+**Nothing is moved far, or without saying so.**
 
-**A label has room.** It's proved that a label that got a place is drawn there, inside the drawing and 6 mm from any other label, and that it measures at least 5 mm, and at least the chosen gap, from every other piece. A thing's label measures that far inside its table. That most labels do get a place is only tested, on the samples and other examples.
+- Proved: only furniture moves, by at most 20 mm across and 20 mm up or down. No center crosses a wall, a curtain, a stage edge, or the true edge of a rug or a platform. Each piece that's drawn has its true width, or 9 mm if that's more, and likewise its depth if it has one. Every piece that moved has a row in the table of changes.
+- Only tested: the numbers in that row.
 
-**Anything that can't be given enough space is listed.** It's proved that a pair is listed as crowded just if it measures less than the chosen gap and isn't one that may touch. A thing is measured from the inside of its own table's edge. The only pairs that may touch are those of the kinds named below that measure as within 10 cm on the stage, so furniture never may. Such a pair is let off along its whole length, even where it comes close without touching, unless one of them is hidden. It's also proved that the list has every piece that measures as outside the drawing, every label that got no place, and every piece that's found to be hidden. Finding the hidden pieces is only tested.
+**Braille keeps its size at every scale.** A printer can still shrink a page, so the PDF asks it not to.
 
-**A leader has room, or is listed.** It's proved that a leader is listed just if it measures less than the chosen gap from another piece or another leader. That it's listed only once, and with the right neighbor and distance, is only tested. So are that it keeps 2 mm, and that it's tight only if none of its label's other places has room.
+- Proved: each cell has all of its raised dots and no others. Dots are 2.5 mm apart, and cells 6 mm apart.
+- Only tested: which dots each character has, and that a dot is 1.5 mm wide.
 
-**A thing stays on its base.** It's proved that every change to the pieces leaves each thing on the floor, or on a base that exists and that its center measures as within. Undo only brings back such plans, and one that's read from a file or from the browser is checked at run time. Which base a thing goes on, and where it goes when its base is changed, are only tested.
+**A shrunken printout shows.**
 
-**A thing on a base is drawn inside it or left off, and never both or neither.** It's proved that each piece is either drawn or left off, and that only a thing on a base is left off. One that's drawn is on a table or a round table, has a label and a row in the key, and measures at least the chosen gap inside its table and from every other piece. That rests on a check that's run on every call, which leaves a thing off if it fails. So it's only tested that a thing is drawn when there's room. It's also only tested that a label on a table is nearest to its own ink, and that a thing that's left off is listed and is named once in its base's row.
+- Proved: every sheet, of the drawing and of the key, has two marks that are level and exactly 150 mm apart.
+- Only tested: that they're on the paper, 5 mm from its edge and 3 mm from other ink.
 
-**Things on bases do the rest no harm.** It's proved that the scale and every other piece's figure are just what they'd be without them, and that no other piece loses its label. That the list of problems stays the same, but for characters in their names that the braille leaves out, is only tested. So is that a later thing takes no room from an earlier one.
+**Each label is unique, and is in the key exactly once.** A saved plan is checked as it's opened, and refused if two pieces share a label.
 
-**Changing a kind moves no piece.** It's proved that every piece keeps its place, width, turn and position in the order added, and that the changed one has its new kind and the depth that's described below. It keeps a label that was typed, and its name and label unless the name is found to be just its old kind's. All that can happen to another piece is that it's left on the floor, and a thing loses its base just if it no longer measures as standing on it. Choosing the kind that a piece has changes nothing. Finding which names follow the kind, and the new name and label, are only tested. So are that one Undo brings the plan back, and that the master is that of a piece that was added as that kind.
+- Proved: no two pieces share a label. The key has one row for each piece that's drawn, and no other. Each row's label and words are on one of the key's sheets.
+- Only tested: that a row has the right symbol and all the right words, isn't printed twice, and keeps within the margins.
+
+**A label has room.**
+
+- Proved: a label that got a place is drawn there, inside the drawing. It's 6 mm from any other label, and at least 5 mm and at least the gap from every other piece. A thing's label is that far inside its table.
+- Only tested: that a label is clear of its own piece and of leaders, that it's beside its piece or has a leader drawn to it, and that most labels do get a place.
+
+**Anything that can't be given enough space is listed.** Some fixed pieces may touch, such as a door and its wall. Such a pair isn't listed as crowded anywhere along its length, though one of them is listed if the other hides it.
+
+- Proved: a pair is listed as crowded exactly when it's nearer than the gap and isn't one that may touch. Only the kinds named under "What was decided" may touch, so furniture never may. The list also has every piece that runs outside the drawing, every label that got no place, and every piece that's found to be hidden.
+- Only tested: that pieces have to be within 10 cm on the stage before they may touch, and finding the hidden ones.
+
+**A leader has room, or is listed.**
+
+- Proved: a leader is listed exactly when it's nearer than the gap to another piece or another leader.
+- Only tested: that it's listed once, with the right neighbor and distance, that it always keeps 2 mm, and that it's tight only if its label has no roomier place.
+
+**A thing stays on its base.** A saved plan is checked as it's opened, and refused if a thing is outside its base.
+
+- Proved: after any change, each thing is either on the floor, or has its center within a base that exists.
+- Only tested: that a thing stays on its base when it's moved within it, and doesn't drop to the floor. So are which base it goes on, and where it goes when its base is moved, turned or resized.
+
+**A thing on a base is drawn inside it or left off, and never both or neither.**
+
+- Proved: each piece is either drawn or left off, and only a thing on a base is left off. A thing that's drawn on its base is on a table or a round table, and has a label and a row in the key. It's at least the gap from the inside of the table's edge, and from every other piece. That holds because each thing is checked on every call, and is left off if it fails.
+- Only tested: that a thing is drawn when there's room, that a label on a table is nearest to its own ink, and that a thing that's left off is listed and is named once in its base's row.
+
+**Things on bases do the rest no harm.**
+
+- Proved: the scale, and every other piece's place and size, are just what they'd be without them. No other piece loses its label.
+- Only tested: that they add no problem to the list, unless their names have characters that the braille leaves out, and that a later thing takes no room from an earlier one.
+
+**Changing a kind moves no piece on the stage.** This is about one change. Typing or pressing arrow keys in the closed "Kind" list makes a change for each kind that's passed, which can lose a depth or a base (see REVIEWS.md).
+
+- Proved: every piece keeps its place, width, turn and position in the order added. The changed one keeps its depth if both kinds have one, and otherwise takes the new kind's. It keeps a label that was typed, and keeps both name and label unless it's found to be named for its old kind. All that can happen to another piece is that it's left on the floor, and only if its base can no longer hold it. Choosing the kind that a piece has changes nothing.
+- Only tested: which names count as the old kind's, and the new name and label. So are that one Undo brings the plan back, and that the master is that of a piece that was added as that kind.
 
 ### What's only tested
 
@@ -57,7 +99,7 @@ The tests make sets of up to 80 pieces, on stages of every size and on every pap
 - Nothing else is raised within 3 mm of any braille, and the scale bar is true.
 - Each sheet's top margin has just its two marks, 150 mm apart and clear of the edge and of other ink.
 
-Other generated tests expect that furniture is drawn on its own side of each piece and of a floor's edge, and that a piece that runs along a longer line is set into it, clear of it or listed. They expect that a label is nearer to its own piece's outline than to any other, or else has a thin line that leads there. An outline takes in a symbol's open parts, such as a doorway. Which names are shown on the stage is tested on examples. The colors on the screen aren't tested.
+Other generated tests expect that furniture is drawn on its own side of each piece and of a floor's edge, and that a piece that runs along a longer line is set into it, clear of it or listed. They expect that a label is nearer to its own piece's outline than to any other, or else has a thin line that leads there. An outline takes in a symbol's open parts, so a doorway's label can be nearer to another piece's ink than to the door's. Which names are shown on the stage is tested on examples. The colors on the screen aren't tested.
 
 Finding room is a search, and it may list a pair that a cleverer arrangement would part, or leave off a thing that had only a sliver of room. Nobody has yet read one of these drawings by touch, so try one with a reader before a performance.
 
