@@ -30,3 +30,35 @@ README.md allows each of these, but each could hurt a user.
 - **Should a door's label have to be nearest to the door's own ink?** Put a wall 8 long at 5, 3, a door 1.6 wide at 5, 3, and a chair at 5, 3.75. The door's label is 6.9 mm from the chair, and 23 mm from any ink of the door, with no leader. A finger finds a chair with two labels. The page says "Everything has room".
 - **Should a thing that leaves one base go on another that it's still within?** Put a table at 5, 3, a chair tucked under it at 5.2, 2.55, and a prop "Teapot" on the table at 5.3, 2.8. Select the teapot, and press Down and then Up. It's back in the same place and looks the same, but it's now on the floor. The table is drawn 14.3 mm back to clear it, its row loses "(on Table)", and the page says "Everything has room".
 - **Should a knot of furniture in one corner stop all spreading?** Put a table at 1.5, 5 and a chair at 2.45, 5, which move 2.1 mm each and then have room. Far from them, put a rug of 3 by 1.5 at 7.5, 1.5, a sofa at 6.95, 2.15, lamps at 8.45, 1.6 and 7.9, 1.15, and a table at 7.6, 0.95. Now nothing at all is moved, and "Table and Chair are only 0.9 mm apart" is listed with no reason. Removing any one of the far five parts them again. That pair was left crowded in 28 of 6,000 such sets.
+
+## 2027-01-09, a second look, at c324a01
+
+Places and the starting plan are as above. The program hasn't changed since that review, so its two bugs are still open.
+
+### What I tried
+
+I looked at whole drawings as a reader would meet them: rooms, stairs, and over 14,000 generated sets with chairs at a slanted table. In Chromium, I opened the PDF in its viewer, printed a key of 80 rows to a file, and tried dark mode, forced colors, a narrow phone, decimal commas, fractions in names, and switching among several plans. In 24 runs of 45 random edits, Undo and Redo gave back every plan exactly, and the page matched a fresh load. No names overlapped on 300 tables with things on them. Of 3,400 crowded banquet tables, none panicked, and the slowest opened in about 1 s. I put nothing on paper, and tried no other browser.
+
+### Bugs
+
+**1. A chair that's pushed in at a slanted table can be drawn on the table's far side, or at its end, with "Everything has room".**
+
+- Input: Add a table of 2 by 0.6 at 5, 3, turned 30°. Add a chair at 4.6, 3.05, turned 210°. It's pushed in at the side nearer the audience, and faces the table, with its back sticking out 8 cm.
+- Right: the chair is drawn on that near side, as it is from 4.6, 2.95, or else the pair is listed. SPEC.md says that spreading never reverses which is in front of another, and README.md that this holds beside a slanted piece too.
+- Seen: the chair goes 17.6 mm back and the table 17.6 mm forward, right through each other. The chair is drawn **behind the table, with its back to it**. Only their centers keep their order.
+- A table of the usual size goes wrong too. Put one at 5, 3, turned 45°, with two chairs along each long side: at 4.54, 3.04 and 5.04, 2.54, turned 225°, and at 4.96, 3.46 and 5.46, 2.96, turned 45°. It's drawn with **two chairs off each end, facing each other, and none along its sides**.
+- At 31 of 156 slanted tables with four or six chairs pushed in evenly, a chair ended up across the table's long middle line. I saw this only where a chair's center was under the table.
+
+**2. The notes in color don't show where a piece really is, if that's on steps.** This is small, since the table of changes is right.
+
+- Input: Add steps at 5, 3 and a prop at 5.05, 2.8. Go to "Check the spacing".
+- Right: a blue patch on the steps for its "True place and size", and a line of 17.1 mm for "How far it moved", as the legend says.
+- Seen: there's no patch, and the line starts at the edge of the steps. So the prop seems to have been at their foot all along.
+
+### For the owner to decide
+
+README.md allows each of these, but each could hurt a user.
+
+- **Should something that stands on steps be drawn off them?** In bug 2, the prop is wholly on the steps. It's drawn on the floor in front of them, the key doesn't say otherwise, and the page says "Everything has room". On steps of 1.5 by 2 at 5, 3, a plant at 4.9, 3.1 is moved 20 mm and still runs into them, so it's misplaced for no gain, though that's listed.
+- **Should old copies of one plan push the only copy of another out of the New menu?** Make "Act 1", "Act 2" and "Act 3", each from "Empty stage". Then use "Bring back" to go between Act 2 and Act 3, nudging a piece each time. At the ninth switch, Act 1 is gone from the menu and from the browser's storage, with no warning. The menu then has five entries for each of the other two, which all read the same.
+- **Should the page keep up with a held arrow key on a full plan?** Put 80 chairs in 8 rows of 10, 0.55 apart across and 0.65 deep, on A4. Two seconds of Shift and Right on one of them, sent as 60 repeats, took 7 s to work through. On the slowest banquet table, it took 29 s.
