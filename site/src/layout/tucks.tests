@@ -1,0 +1,92 @@
+// Furniture that's tucked under a larger piece is drawn at its own side of it, or else is listed.
+// The side is worked out here from the stage's own measurements.
+import ../set/piece { Piece, Position, Turn }
+import ./figure { Figure }
+import ./helpers { laid, sized }
+import ./layout { Layout }
+import ./report { verdict }
+
+// How far a point of the paper is from a figure's center, toward an angle in degrees. That runs
+// clockwise from the figure's own right, so its front is at 90°.
+fn toward(degrees: F64, figure: Figure, x: Int, y: Int) -> F64 {
+  angle = (degrees + F64(figure.piece.turn) / 10.0).to_radians()
+  F64(x - figure.pose.center.x) * angle.cos() + F64(y - figure.pose.center.y) * angle.sin()
+}
+
+// The least and the most that any of `figure` lies toward an angle of `host`.
+fn span(degrees: F64, host: Figure, figure: Figure) -> (F64, F64) {
+  outline = figure.outline()
+  reaches = outline.corners.map(it => toward(degrees, host, it.x, it.y)).sorted()
+  (reaches[0] - F64(outline.radius), reaches[reaches.size - 1] + F64(outline.radius))
+}
+
+fn is_beyond(degrees: F64, host: Figure, guest: Figure) -> Bool {
+  span(degrees, host, guest).0 >= span(degrees, host, host).1
+}
+
+fn is_listed(layout: Layout, a: Size, b: Size) -> Bool {
+  layout.problems.any(
+    it => it is :crowded(pair) and (pair.first, pair.second) == (min(a, b), max(a, b))
+  )
+}
+
+// A center that's right on the middle line can measure a hair over it.
+fn keeps_to(degrees: F64, layout: Layout, host_at: Size, guest_at: Size) -> Bool {
+  (host, guest) = (layout.figures[host_at], layout.figures[guest_at])
+  toward(degrees, host, guest.pose.center.x, guest.pose.center.y) > -0.01
+    and (is_beyond(degrees, host, guest) or is_listed(layout, host_at, guest_at))
+}
+
+const front = 90.0
+const back = 270.0
+
+fn chair(x: Position, y: Position, turn: Turn) -> Piece { Piece { ..Piece(:chair, x, y), turn } }
+
+test "a chair that's pushed in at a slanted table stays on the audience's side of it" {
+  table = sized(:table, 500, 300, 200, 60, turn: 300)
+  expect keeps_to(front, Layout.of(laid([table, chair(460, 305, 2100)], [])), 0, 1)
+
+  layout = Layout.of(laid([table, chair(460, 295, 2100)], []))
+  expect is_beyond(front, layout.figures[0], layout.figures[1])
+  expect verdict(layout) == "Everything has room"
+}
+
+test "four chairs at a table that's turned 15° are drawn two on each side" {
+  layout = Layout.of(
+    laid(
+      [
+        sized(:table, 500, 300, 140, 80, turn: 150),
+        chair(458, 280, 1950),
+        chair(526, 262, 1950),
+        chair(474, 338, 150),
+        chair(542, 320, 150),
+      ],
+      [],
+    )
+  )
+  for i, side in [front, front, back, back] {
+    expect is_beyond(side, layout.figures[0], layout.figures[i + 1])
+  }
+
+  expect verdict(layout) == "Everything has room"
+}
+
+test "four chairs that have no room at their sides are listed, and don't hold up the rest" {
+  dining: List<Piece> = [
+    sized(:table, 500, 300, 140, 80, turn: 450),
+    chair(454, 304, 2250),
+    chair(504, 254, 2250),
+    chair(496, 346, 450),
+    chair(546, 296, 450),
+  ]
+  far: List<Piece> = [Piece(:table, 150, 500), Piece(:chair, 245, 500)]
+  has_far_pair = each(false, true)
+  layout = Layout.of(laid(if has_far_pair { dining + far } else { dining }, []))
+  for i, side in [front, front, back, back] { expect keeps_to(side, layout, 0, i + 1) }
+  expect [1, 2, 3, 4].any(i => is_listed(layout, 0, i))
+  if has_far_pair {
+    expect layout.figures[5..].map(it => it.shift())
+      == Layout.of(laid(far, [])).figures.map(it => it.shift())
+    expect not is_listed(layout, 5, 6)
+  }
+}
