@@ -3,6 +3,9 @@
 
 pub const mm = 1000
 
+// Sines aren't exact, so a point that's right on a line can measure this much to either side of it.
+pub const hair = 0.000_001
+
 pub data Point { x: Int, y: Int }
 
 pub fn Point.new(x: Int, y: Int) -> Point { Point { x, y } }
@@ -66,6 +69,28 @@ pub fn Pose.depth_of(self, point: Point, width: Int, depth: Int, is_round: Bool)
   x = @across.reach(offset).abs() - F64(width) / 2.0 + radius
   y = frontward.reach(offset).abs() - F64(depth) / 2.0 + radius
   radius - if x > 0.0 and y > 0.0 { (x * x + y * y).sqrt() } else { max(x, y) }
+}
+
+// The ways straight out from a point that's inside such a box, through the edge that's nearest to
+// it. There are several on a tie, and none for a point that's on the edge or outside.
+pub fn Pose.ways_out(self, point: Point, width: Int, depth: Int, is_round: Bool) -> List<Direction> {
+  inside = @depth_of(point, width, depth, is_round)
+  if inside <= hair { return [] }
+  (offset, frontward) = (point.minus(@center), Direction { x: -@across.y, y: @across.x })
+  (along, out) = (@across.reach(offset), frontward.reach(offset))
+  straight = [
+    (@across, F64(width) / 2.0 - along),
+    (@across.opposite(), F64(width) / 2.0 + along),
+    (frontward, F64(depth) / 2.0 - out),
+    (frontward.opposite(), F64(depth) / 2.0 + out),
+  ].filter(it => it.1 <= inside + hair)
+  if not straight.is_empty() { return straight.map(it => it.0) }
+
+  // The nearest edge is a curve, so the way out leads straight from the center of that.
+  (long, deep) = (F64(max(width - depth, 0)) / 2.0, F64(max(depth - width, 0)) / 2.0)
+  (x, y) = (along - along.clamp(-long, long), out - out.clamp(-deep, deep))
+  (cos, sin) = (x / x.hypot(y), y / x.hypot(y))
+  [Direction { x: cos * @across.x + sin * frontward.x, y: cos * @across.y + sin * frontward.y }]
 }
 
 pub data Rect { left: Int, top: Int, right: Int, bottom: Int }

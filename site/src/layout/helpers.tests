@@ -186,6 +186,35 @@ pub fn huddle(kinds: [Kind], seed: Int) -> Plan {
   plan
 }
 
+// A table at any angle with chairs pushed in all round it, many of them so far that their centers
+// are under it. Some are held in line by a distant door.
+pub fn pushed_in(seed: Int) -> Plan {
+  var rng = random.new(seed)
+  var plan = Plan { ..laid([], []), paper: one_of(Paper.all, edit rng), gap: rng.between(3, 7) }
+  (width, depth) = (rng.between(60, 300), rng.between(50, 140))
+  turn = one_of([900 * rng.below(4), 150 * rng.below(24), rng.below(3600)], edit rng)
+  table = sized(one_of([Kind.table, :round_table], edit rng), 500, 300, width, depth, turn: turn)
+  var pieces: List<Piece> = [table]
+  for _ in 0..rng.between(1, 6) {
+    (inset, side) = (rng.between(-5, 30), one_of([1, -1], edit rng))
+    (across, out) = if rng.chance(0.8) {
+      (rng.between(-width, width) / 2, side * (depth / 2 - inset))
+    } else {
+      (side * (width / 2 - inset), rng.between(-depth, depth) / 2)
+    }
+
+    (x, y) = point_on(table, across, out)
+    pieces.push(Piece { ..Piece(one_of([Kind.chair, :chair, :lamp], edit rng), x, y), turn })
+    if rng.chance(0.1) {
+      pieces.push(one_of([Piece(:door, x, 600), Piece(:door, 50, y)], edit rng))
+    }
+  }
+
+  rng.shuffle(edit pieces)
+  for piece in pieces { _ = plan.pieces.add(piece) }
+  plan
+}
+
 // Small pieces that are so close together on A4 that many of their labels need leaders.
 pub fn throng(seed: Int) -> Plan {
   var rng = random.new(seed)

@@ -13,6 +13,7 @@ import ./sides { keeps_sides }
 import ./spread { stays_on_its_side }
 import ./tags { Tag, are_all_apart, is_well_placed }
 import ./things { Drawing, stands_clear }
+import ./tucks { keeps_tucks }
 
 // The numbers are positions among the figures.
 pub type Problem =
@@ -67,6 +68,9 @@ pub fn Layout.of(plan: Plan) -> Layout {
   // Spreading never reverses which is left of or in front of another.
   claim are_in_order(result.figures)
   claim keeps_sides(result.figures, result.scale)
+
+  // Furniture that's tucked under a larger piece is drawn at its own side of it, or stays crowded.
+  claim keeps_tucks(result.figures, plan.gap * mm)
 
   // Whatever it takes to make room, the drawing stays close to the truth.
   claim every figure in result.figures {

@@ -1,8 +1,7 @@
 // Furniture that's tucked under a larger piece is drawn at its own side of it, or else is listed.
 // The side is worked out here from the stage's own measurements.
 import ../set/piece { Piece, Position, Turn }
-import ./figure { Figure }
-import ./helpers { laid, sized }
+import ./helpers { Sketch, laid, pushed_in, sized }
 import ./layout { Layout }
 import ./report { verdict }
 
@@ -31,7 +30,7 @@ fn is_listed(layout: Layout, a: Size, b: Size) -> Bool {
 }
 
 // A center that's right on the middle line can measure a hair over it.
-fn keeps_to(degrees: F64, layout: Layout, host_at: Size, guest_at: Size) -> Bool {
+fn is_at_side(degrees: F64, layout: Layout, host_at: Size, guest_at: Size) -> Bool {
   (host, guest) = (layout.figures[host_at], layout.figures[guest_at])
   toward(degrees, host, guest.pose.center.x, guest.pose.center.y) > -0.01
     and (is_beyond(degrees, host, guest) or is_listed(layout, host_at, guest_at))
@@ -44,7 +43,7 @@ fn chair(x: Position, y: Position, turn: Turn) -> Piece { Piece { ..Piece(:chair
 
 test "a chair that's pushed in at a slanted table stays on the audience's side of it" {
   table = sized(:table, 500, 300, 200, 60, turn: 300)
-  expect keeps_to(front, Layout.of(laid([table, chair(460, 305, 2100)], [])), 0, 1)
+  expect is_at_side(front, Layout.of(laid([table, chair(460, 305, 2100)], [])), 0, 1)
 
   layout = Layout.of(laid([table, chair(460, 295, 2100)], []))
   expect is_beyond(front, layout.figures[0], layout.figures[1])
@@ -82,11 +81,69 @@ test "four chairs that have no room at their sides are listed, and don't hold up
   far: List<Piece> = [Piece(:table, 150, 500), Piece(:chair, 245, 500)]
   has_far_pair = each(false, true)
   layout = Layout.of(laid(if has_far_pair { dining + far } else { dining }, []))
-  for i, side in [front, front, back, back] { expect keeps_to(side, layout, 0, i + 1) }
+  for i, side in [front, front, back, back] { expect is_at_side(side, layout, 0, i + 1) }
   expect [1, 2, 3, 4].any(i => is_listed(layout, 0, i))
   if has_far_pair {
     expect layout.figures[5..].map(it => it.shift())
       == Layout.of(laid(far, [])).figures.map(it => it.shift())
     expect not is_listed(layout, 5, 6)
   }
+}
+
+// The angles in which the host's nearest edges face, if the guest's center is inside it.
+fn nearest_edges(host: Piece, guest: Piece) -> List<F64> {
+  angle = (F64(host.turn) / 10.0).to_radians()
+  (right, forward) = (F64(guest.x - host.x), F64(host.y - guest.y))
+  (x, y) =
+    (right * angle.cos() + forward * angle.sin(), forward * angle.cos() - right * angle.sin())
+  (half_width, half_depth) = (F64(host.width) / 2.0, F64(host.depth) / 2.0)
+  var edges: List<(F64, F64)> = [
+    (0.0, half_width - x),
+    (front, half_depth - y),
+    (180.0, half_width + x),
+    (back, half_depth + y),
+  ]
+
+  // The tangents of its two curved ends.
+  radius = min(half_width, half_depth)
+  for end in if host.kind.is_round { [-1.0, 1.0] } else { [] } {
+    (center_x, center_y) = (end * (half_width - radius), end * (half_depth - radius))
+    (from_x, from_y) = (x - center_x, y - center_y)
+    if from_x * center_x + from_y * center_y >= 0.0 {
+      edges.push((from_y.atan2(from_x).to_degrees(), radius - from_x.hypot(from_y)))
+    }
+  }
+
+  least = edges.map(it => it.1).min() else panic("it has edges")
+  edges.filter(it => least > 0.000_01 and it.1 < least + 0.000_01).map(it => it.0)
+}
+
+// Returns how many pieces are tucked under others.
+fn check_tucks(layout: Layout) -> Int {
+  floor = layout.figures.filter(it => it.piece.base is none).map(it => it.piece)
+  var count = 0
+  for i, host in floor {
+    for j, guest in floor {
+      if host.kind.role != :furniture or guest.kind.role != :furniture { continue }
+      edges = nearest_edges(host, guest)
+      if guest.width * guest.depth < host.width * host.depth and not edges.is_empty() {
+        expect edges.any(edge => is_at_side(edge, layout, i, j))
+        count += 1
+      }
+    }
+  }
+
+  count
+}
+
+test "in any set, a tucked piece is drawn at its own side, or is listed" (sketch: Sketch) {
+  set_time_limit(120s)
+  _ = check_tucks(Layout.of(sketch.plan()))
+}
+
+test "chairs that are pushed in all round a table are each drawn at their own side, or listed" {
+  set_time_limit(120s)
+  var count = 0
+  for seed in 0..400 { count += check_tucks(Layout.of(pushed_in(seed))) }
+  expect count > 800
 }

@@ -1,11 +1,7 @@
 // Things that stand on furniture, and what becomes of them when they or their bases are changed.
 // Points here are in centimeters on the stage, seen as on the paper.
-import ../geometry { Direction, Point, Pose }
+import ../geometry { Direction, Point, Pose, hair }
 import ./piece { Piece, Position }
-
-// In centimeters. Sines aren't exact, so a point that's right on an edge can measure a hair
-// outside.
-const hair = 0.000_001
 
 // Whether the thing's center is within the base's true outline, edge included.
 pub fn can_stand_on(thing: Piece, base: Piece) -> Bool {

@@ -1,0 +1,52 @@
+// Furniture on the floor whose center is inside a larger piece, as a chair's is that's pushed in at
+// a table. It's on no side of that piece, as sides.stet has them, and belongs at the nearest edge.
+import ../geometry { Direction, Point, Pose, hair }
+import ../set/piece { Piece }
+import ./crowding { tight_gap }
+import ./figure { Figure }
+
+// The ways that lead `a` straight out from under `b`, or off it if `b` is the one that's tucked.
+// There are none unless one is tucked under the other.
+pub fn ways_apart(a: Figure, b: Figure) -> List<Direction> {
+  if not is_floor_furniture(a.piece) or not is_floor_furniture(b.piece) { return [] }
+  if area(a.piece) < area(b.piece) { return ways_out(a.piece, b) }
+  if area(b.piece) < area(a.piece) { return ways_out(b.piece, a).map(way => way.opposite()) }
+  []
+}
+
+fn is_floor_furniture(piece: Piece) -> Bool { piece.is_movable() and piece.base is none }
+
+fn area(piece: Piece) -> Int { piece.width * piece.depth }
+
+// This is measured on the stage, so that the paper has no say in it.
+fn ways_out(tucked: Piece, larger: Figure) -> List<Direction> {
+  piece = larger.piece
+  Pose { ..larger.pose, center: Point(piece.x, -piece.y) }.ways_out(
+    Point(tucked.x, -tucked.y),
+    piece.width,
+    piece.depth,
+    piece.kind.is_round,
+  )
+}
+
+// The tucked one's center hasn't crossed the other's middle line, and either all of it is beyond
+// the line of the edge or they're crowded.
+fn keeps_to(way: Direction, a: Figure, b: Figure, gap: Int) -> Bool {
+  way.reach(a.pose.center.minus(b.pose.center)) >= -hair
+    and (b.outline().gap_along(way, a.outline()) >= 0.0 or tight_gap(a, b, gap) is not none)
+}
+
+fn has_strayed(a: Figure, b: Figure, gap: Int) -> Bool {
+  if a.pose.center == a.home and b.pose.center == b.home { return false }
+  ways = ways_apart(a, b)
+  not ways.is_empty() and not ways.any(way => keeps_to(way, a, b, gap))
+}
+
+// No move has taken a tucked piece from its own side.
+pub spec fn keeps_tucks(figures: [Figure], gap: Int) -> Bool {
+  require gap <= Int.max_value()
+
+  every j in 0..figures.size {
+    every i in 0..j { not has_strayed(figures[i], figures[j], gap) }
+  }
+}
