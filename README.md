@@ -30,7 +30,15 @@ Below, a *thing* is a lamp, a plant or a prop, and a *base* is a piece that one 
 **Spreading never reverses which is left of or in front of another.**
 
 - Proved: one piece's center is drawn left of another's exactly when it's left of it on the stage, and likewise for in front. So pieces that are in line stay in line. That covers every piece that's drawn, things on tables included.
-- Proved too, since centers aren't enough beside a slanted piece: no move puts a piece in front of one that it's behind on the stage, and likewise for left and right. That leaves out a pair that overlaps on the paper, which is listed.
+- Proved too, since centers aren't enough beside a slanted piece: no move puts a piece in front of one that it's behind on the stage, and likewise for left and right. That leaves out these pairs:
+  - Two whose outlines overlap on the paper. They're listed, unless they may touch, or one is on its base or is inside the edge of a rug or a platform.
+  - Two that are drawn 40 mm or more apart, which is too far for moves to have swapped them.
+  - Two of which the smaller has its center inside the other on the stage. If they're the same size, that's the one that's drawn later. The next rule covers furniture on the floor that's inside larger furniture on the floor. No rule on sides covers the rest: two of the same size, a pair with a thing on a base in it, and a pair with a fixed piece in it, such as a prop on steps or a small rug under a table.
+
+**Tucked furniture is drawn at its own side, or is listed.** Furniture on the floor is *tucked* under a larger piece there if its center is inside that piece. It belongs at the nearest edge.
+
+- Proved: no move takes its center across that piece's middle line parallel to that edge. If either has moved, it's wholly beyond the line of that edge, or else the pair is listed as crowded.
+- Only tested: finding the tucked pieces and their nearest edges, that a pair that hasn't moved is listed, that a tucked piece usually gets room if there is some, and that one that has none doesn't keep distant pieces from being parted.
 
 **Nothing is moved far, or without saying so.**
 
@@ -108,6 +116,7 @@ Finding room is a search, and it may list a pair that a cleverer arrangement wou
 The owner decided these:
 
 - Order goes by centers, and covers fixed pieces too. So a chair can be held back by the center of a distant door, and the list of problems then names the door.
+- Tucked furniture belongs at the nearest edge of the piece that it's under. On a tie that's any of them, and on a curve it's the tangent. The order of centers and the 20 mm limit come first. So a floor lamp that's right on the long middle line of an unturned sideboard can't get to a long edge, and is listed.
 - Fixed pieces that may touch aren't listed just for being close along part of their length. A narrow V of walls and a platform against a wall are fine.
 - The limits of 3 mm, 6 mm and 30° for a hidden piece, below, stay as they are, and a hidden piece stays in the key. Nobody has tried those limits by touch.
 - A leader, the thin line from a piece to its label, keeps the chosen gap from every other piece and leader where it can. A tight label is better than none, so otherwise it may come as near as 2 mm. It's then listed once, with whatever it comes nearest to. On a tie that's a piece before a leader, and then the one that was added first.
@@ -116,7 +125,7 @@ The owner decided these:
 - Moving or turning a base takes its things along, to the nearest centimeter, and resizing doesn't. One that would be left outside, or at a place that can't be typed, goes to the base's center. Removing a base leaves its things on the floor, and Duplicate copies one piece alone, onto the floor.
 - The other pieces are scaled and spread as if the things on bases weren't there, and lose no label to them. A thing on a table or a round table is drawn inside it, with its label, if both can keep the chosen gap and that causes no new problem. Things added earlier get room first. Each label on that table is nearer to its own piece's ink than to any other's.
 - Any other thing on a base is left off the drawing, label and all. Its base's row in the key names it, and it's listed under "Only in the key", which isn't a problem. A row that's too long for a whole column runs on into the next.
-- Older plans open with everything on the floor, and give the master that they gave. A file that has a thing outside its base, or on something that's no base, is refused.
+- Older plans open with everything on the floor, and give the master that they gave unless something in them is tucked. A file that has a thing outside its base, or on something that's no base, is refused.
 - A thing doesn't cross the edge of a rug or a platform with its table, since the key still names it. It's left off instead.
 - A piece's kind can be changed to any other, as one step for Undo, and that moves no piece. It keeps its place, size, turn, name, label and position in the order added, with two exceptions. If either kind has no Depth field, it takes the new kind's usual depth. If its name is just the old kind's, alone or with a space and digits, it's named as a new piece would be, and its label follows unless it was typed.
 - On the stage, where names among one base and its things would overlap, just one is shown: the selected piece's, or else the base's, or else the earliest added. Screen readers still get every name.
@@ -125,6 +134,7 @@ The rest were the programmers' choices:
 
 - Left and right are the audience's, and the audience is at the bottom of the sheet.
 - A piece is also in front of another if it would run into it by going straight back, and likewise for the other three ways. Of two that overlap on the stage, the smaller goes by its center.
+- The smaller of two pieces is the one with the less width times depth, even if it's round. A center that's right on an edge isn't tucked, and nothing is tucked under a thing that's on a base.
 - Fixed pieces may touch on the paper if they're within 10 cm on the stage and one is a wall, a curtain, a stage edge, a rug or a platform, or if they're a door and its steps. A rug or a platform counts by its edge, at its true size.
 - A piece that may touch others is listed as hidden unless a stretch of it is clear of those that cover it. That's 3 mm for a wall or a fireplace, which are solid, and 6 mm for the rest. It's still drawn, and stays in the key. Of a wall and a curtain, the one that was added later is on top.
 - That stretch also has to be the chosen gap from any line that runs within 30° of it, unless the piece is set into that line, as a door is into its wall. Only a wall counts against a wall, and only a wall, a curtain or a stage edge against a door or a window. Fireplaces and steps don't count either way.
@@ -149,7 +159,7 @@ The rest were the programmers' choices:
 |-|-|
 | braille.stet, geometry.stet | Cells and dots, and shapes and the gaps between them |
 | set/ | The measured set, its labels, what stands on what, what a drag does to a piece, and where names go on the stage |
-| layout/ | Scaling, spreading, placing labels and listing problems. Start at layout.stet, and see axis.stet and sides.stet for how the order is kept, and things.stet for things on tables |
+| layout/ | Scaling, spreading, placing labels and listing problems. Start at layout.stet, and see axis.stet, sides.stet and tucks.stet for how the order is kept, and things.stet for things on tables |
 | print/ | The symbols, the master and the key, as a PDF or an SVG. audit.tests checks the rules on a file's ink |
 | ui/, app.stet | The state and the views, of which the other files have none |
 

@@ -73,7 +73,13 @@ pub fn Pose.depth_of(self, point: Point, width: Int, depth: Int, is_round: Bool)
 
 // The ways straight out from a point that's inside such a box, through the edge that's nearest to
 // it. There are several on a tie, and none for a point that's on the edge or outside.
-pub fn Pose.ways_out(self, point: Point, width: Int, depth: Int, is_round: Bool) -> List<Direction> {
+pub fn Pose.ways_out(
+  self,
+  point: Point,
+  width: Int,
+  depth: Int,
+  is_round: Bool,
+) -> List<Direction> {
   inside = @depth_of(point, width, depth, is_round)
   if inside <= hair { return [] }
   (offset, frontward) = (point.minus(@center), Direction { x: -@across.y, y: @across.x })

@@ -1,9 +1,11 @@
-// Figures that can be pushed about, but never out of order.
+// Figures that can be pushed about, but never out of order, or from the side that they're tucked in
+// at.
 import ../geometry { Point, Rect, mm }
 import ../set/piece { Piece }
 import ./axis { Axis, Slot }
 import ./figure { Figure }
 import ./frame { Scale }
+import ./tucks { Tuck }
 
 // Past this much in either direction, the drawing would say more that's false than useful.
 pub const farthest_move = 20 * mm
@@ -29,7 +31,9 @@ pub spec fn are_in_order(figures: [Figure]) -> Bool {
 pub type Arrangement {
   pub readonly pieces: List<Piece>,
   pub readonly scale: Scale,
+  gap: Int,
   unmoved: List<Figure>,
+  tucks: List<Tuck>,
   across: Axis,
   down: Axis,
 }
@@ -57,7 +61,7 @@ pub spec fn Arrangement.is_unmoved(self) -> Bool {
   }
 }
 
-pub fn Arrangement.new(pieces: [Piece], scale: Scale, field: Rect) -> Arrangement {
+pub fn Arrangement.new(pieces: [Piece], scale: Scale, field: Rect, gap: Int) -> Arrangement {
   claim result.pieces == pieces and result.scale == scale
   claim result.is_unmoved()
 
@@ -87,7 +91,9 @@ pub fn Arrangement.new(pieces: [Piece], scale: Scale, field: Rect) -> Arrangemen
   Arrangement {
     pieces,
     scale,
+    gap,
     unmoved,
+    tucks: tucks.find(unmoved),
     across: Axis(across, scale.origin.x, scale.per_cm),
     down: Axis(down, scale.origin.y, scale.per_cm),
   }
@@ -120,9 +126,27 @@ pub fn Arrangement.figures(self) -> List<Figure> {
   List.filled_by(@pieces.size, index => @figure(index))
 }
 
-// Moves a figure by as much of `step` as it can, and returns how much that was.
+// Moves a figure by as much of `step` as it can, and returns how much that was. It doesn't move
+// at all if that would take a tucked piece from its side, so the rest can still be parted.
 pub fn Arrangement.shove(edit self, index: Size, step: Point) -> Point {
   claim @pieces == old @pieces and @scale == old @scale
 
-  Point(@across.shove(index, step.x), @down.shove(index, step.y))
+  (across, down) = (copy @across, copy @down)
+  moved = Point(@across.shove(index, step.x), @down.shove(index, step.y))
+  if moved == Point(0, 0) { return moved }
+  is_allowed = @tucks.all(tuck => {
+    now = offset(tuck, @across, @down)
+    now == offset(tuck, across, down) or tuck.allows(now, @unmoved, @gap)
+  })
+
+  if is_allowed { return moved }
+  (@across, @down) = (across, down)
+  Point(0, 0)
+}
+
+fn offset(tuck: Tuck, across: Axis, down: Axis) -> Point {
+  Point(
+    across.slots[tuck.first].at - across.slots[tuck.second].at,
+    down.slots[tuck.first].at - down.slots[tuck.second].at,
+  )
 }

@@ -1,8 +1,10 @@
 // The ways to push a figure clear of something that it's too close to.
 import ../geometry { Direction, Point, Shape, compass, nearest }
+import ./axis { least_lead }
 import ./figure { Figure }
 import ./frame { Scale }
 import ./sides
+import ./tucks
 
 // Steps that would each take `mover` to `wanted` from one part of `other`, with the shortest first.
 pub fn clear_of(
@@ -12,6 +14,13 @@ pub fn clear_of(
   wanted: Int,
   scale: Scale,
 ) -> List<Point> {
+  ways = tucks.ways_apart(mover, other)
+  if not ways.is_empty() {
+    return ways
+      .filter_map(way => step_out(way, mover, other, wanted, scale))
+      .sorted_by(step => step.length())
+  }
+
   (outline, part) = (mover.outline(), other.parts()[part_index])
   barrier = other.barriers(scale)[part_index]
   var directions = part.facings() + outline.facings() + compass
@@ -35,6 +44,31 @@ pub fn clear_of(
   })
 
   steps.sorted_by(step => step.length())
+}
+
+// Where one is tucked under the other, they part square to its edge, as far as the order of their
+// centers lets them. The rest of the way is straight across the paper, or up or down it.
+fn step_out(way: Direction, mover: Figure, other: Figure, wanted: Int, scale: Scale) -> Point? {
+  shortfall = F64(wanted) - other.outline().gap_along(way, mover.outline())
+  (square, drawn) = (way.times(shortfall), mover.pose.center.minus(other.pose.center))
+  lead = least_lead(scale.per_cm)
+  step = Point(
+    short_of_passing(square.x, drawn.x, (mover.piece.x - other.piece.x) * lead),
+    short_of_passing(square.y, drawn.y, (other.piece.y - mover.piece.y) * lead),
+  )
+  if step == square { return step }
+  step.plus(try step_apart(way, shortfall - way.reach(step), mover.home.minus(other.home)))
+}
+
+// As much of a step as leaves the offset between two centers no nearer to zero than `least`.
+fn short_of_passing(step: Int, offset: Int, least: Int) -> Int {
+  if least > 0 {
+    max(step, least - offset)
+  } else if least < 0 {
+    min(step, least - offset)
+  } else {
+    0
+  }
 }
 
 // A figure is only ever pushed to the side of a wall that it really stands on.

@@ -15,6 +15,7 @@ pub fn Side.is_against(self, way: Direction) -> Bool {
 }
 
 // Where they overlap, as a chair does that's tucked under a table, the smaller goes by its center.
+// If even that is inside the other, it's on no side of it, and tucks.stet has the rule.
 pub fn on_stage(figure: Figure, other: Figure, scale: Scale) -> Side {
   (shape, other_shape) = (scale.true_outline(figure.piece), scale.true_outline(other.piece))
   if side_of(shape, other_shape) is some(side) { return side }

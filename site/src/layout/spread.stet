@@ -1,6 +1,6 @@
 // Easing crowded furniture apart. This is a search that may not find room, even where there is
-// some. Whatever it tries, the Arrangement keeps the order of the centers, and a round is passed
-// over if it has left anything on the wrong side of something else.
+// some. Whatever it tries, the Arrangement keeps the order of the centers and the sides of tucked
+// pieces, and a round is passed over if it has left anything on the wrong side of something else.
 import ../geometry { Point, Rect, Shape, crosses }
 import ../set/piece { Piece }
 import ./arrangement { Arrangement, keeps_order }
@@ -9,6 +9,7 @@ import ./figure { Figure }
 import ./frame { Scale }
 import ./pushes
 import ./sides { have_any_swapped, keeps_sides }
+import ./tucks { have_any_strayed, keeps_tucks }
 
 const most_rounds = 60
 
@@ -20,11 +21,11 @@ const most_pushes = 8000
 const overshoot = 200
 
 pub fn spread(pieces: [Piece], scale: Scale, field: Rect, gap: Int) -> List<Figure> {
-  claim keeps_order(result, pieces) and keeps_sides(result, scale)
+  claim keeps_order(result, pieces) and keeps_sides(result, scale) and keeps_tucks(result, gap)
   claim every figure in result { figure.is_to_scale(scale) and figure.is_near_home() }
   claim every figure in result { stays_on_its_side(figure, result, scale) }
 
-  var arrangement = Arrangement(pieces, scale, field)
+  var arrangement = Arrangement(pieces, scale, field, gap)
   var best = arrangement.figures(), least_trouble: (Int, Int)? = none, pushes_left = most_pushes
   for _ in 0..most_rounds {
     figures = arrangement.figures()
@@ -32,7 +33,8 @@ pub fn spread(pieces: [Piece], scale: Scale, field: Rect, gap: Int) -> List<Figu
     trouble = (crowded.size, crowded.sum(pair => gap - pair.gap))
     if (least_trouble.map(least => trouble < least) else true)
         and not crosses_a_barrier(figures, scale)
-        and not have_any_swapped(figures, scale) {
+        and not have_any_swapped(figures, scale)
+        and not have_any_strayed(figures, gap) {
       (best, least_trouble) = (figures, trouble)
     }
 

@@ -13,6 +13,7 @@ import ./spots
 import ./spread { barriers, spread, stays_on_its_side }
 import ./table_tags { Labeling, Place, places_beside, places_for_table, shortfall }
 import ./tags { are_all_apart, have_room, is_well_placed }
+import ./tucks { keeps_tucks }
 
 // How far to go before trying again, when there's no telling how far would help.
 const blind_step = 2 * mm
@@ -29,7 +30,7 @@ pub type Drawing {
   pub readonly gap: Int,
 }
   claim @labeling.tags.size == @figures.size
-  claim are_in_order(@figures) and keeps_sides(@figures, @scale)
+  claim are_in_order(@figures) and keeps_sides(@figures, @scale) and keeps_tucks(@figures, @gap)
   claim every figure in @figures { figure.is_to_scale(@scale) and figure.is_near_home() }
   claim every figure in @figures { stays_on_its_side(figure, @figures, @scale) }
   claim every i, placed in @labeling.tags {

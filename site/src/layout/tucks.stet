@@ -21,12 +21,8 @@ fn area(piece: Piece) -> Int { piece.width * piece.depth }
 // This is measured on the stage, so that the paper has no say in it.
 fn ways_out(tucked: Piece, larger: Figure) -> List<Direction> {
   piece = larger.piece
-  Pose { ..larger.pose, center: Point(piece.x, -piece.y) }.ways_out(
-    Point(tucked.x, -tucked.y),
-    piece.width,
-    piece.depth,
-    piece.kind.is_round,
-  )
+  pose = Pose { ..larger.pose, center: Point(piece.x, -piece.y) }
+  pose.ways_out(Point(tucked.x, -tucked.y), piece.width, piece.depth, piece.kind.is_round)
 }
 
 // The tucked one's center hasn't crossed the other's middle line, and either all of it is beyond
@@ -49,4 +45,51 @@ pub spec fn keeps_tucks(figures: [Figure], gap: Int) -> Bool {
   every j in 0..figures.size {
     every i in 0..j { not has_strayed(figures[i], figures[j], gap) }
   }
+}
+
+pub fn have_any_strayed(figures: [Figure], gap: Int) -> Bool {
+  claim result or keeps_tucks(figures, gap)
+
+  for j, b in figures {
+    for a in figures[..j] {
+      if has_strayed(a, b, gap) { return true }
+    }
+  }
+
+  false
+}
+
+// The positions of a pair of which one is tucked under the other, with their ways apart. Each way
+// has the distance between their centers at which the tucked one is wholly beyond that edge.
+pub data Tuck { first: Size, second: Size, ways: List<(Direction, F64)> }
+
+pub fn find(figures: [Figure]) -> List<Tuck> {
+  var found = List<Tuck>()
+  for second, b in figures {
+    for first, a in figures[..second] {
+      offset = a.pose.center.minus(b.pose.center)
+      ways = ways_apart(a, b)
+        .map(way => (way, way.reach(offset) - b.outline().gap_along(way, a.outline())))
+      if not ways.is_empty() { found.push(Tuck { first, second, ways }) }
+    }
+  }
+
+  found
+}
+
+// Whether the pair would keep to its side with the first's center this far from the second's. It's
+// asked at every shove, so the gap is measured only if there's no quicker way to tell.
+pub fn Tuck.allows(self, offset: Point, figures: [Figure], gap: Int) -> Bool {
+  if @ways.all(((way, _)) => way.reach(offset) < -hair) { return false }
+  if @ways.any(((way, clear)) => way.reach(offset) >= clear) { return true }
+  (a, b) = (figures[@first], figures[@second])
+  is_plainly_crowded(a, b, offset, gap)
+    or is_plainly_crowded(b, a, offset, gap)
+    or tight_gap(a.moved_to(b.pose.center.plus(offset)), b, gap) is not none
+}
+
+// This goes by the largest circle that `a` holds. It allows a little for rounding.
+fn is_plainly_crowded(a: Figure, b: Figure, offset: Point, gap: Int) -> Bool {
+  inside = b.pose.depth_of(b.pose.center.plus(offset), b.width, b.depth, b.piece.kind.is_round)
+  -inside < F64(min(a.width, a.depth) / 2 + gap - 5)
 }

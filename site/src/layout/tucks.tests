@@ -1,5 +1,6 @@
 // Furniture that's tucked under a larger piece is drawn at its own side of it, or else is listed.
 // The side is worked out here from the stage's own measurements.
+import ../geometry { Direction, Point, Pose }
 import ../set/piece { Piece, Position, Turn }
 import ./helpers { Sketch, laid, pushed_in, sized }
 import ./layout { Layout }
@@ -146,4 +147,33 @@ test "chairs that are pushed in all round a table are each drawn at their own si
   var count = 0
   for seed in 0..400 { count += check_tucks(Layout.of(pushed_in(seed))) }
   expect count > 800
+}
+
+test "a table and a chair in a far corner are parted, however the pushed-in chairs fare" {
+  set_time_limit(120s)
+  for seed in 0..200 {
+    var plan = pushed_in(seed)
+    first = plan.pieces.all.size
+    for piece in [Piece(:table, 90, 560), Piece(:chair, 185, 560)] { _ = plan.pieces.add(piece) }
+    expect not is_listed(Layout.of(plan), first, first + 1)
+  }
+}
+
+// Giving up would keep the rule too. Here each chair has room 17 mm straight out from its edge.
+test "a chair at each long side of a table gets room, whichever way the table is turned" {
+  turn = each(0..72) * 50
+  pose = Pose { center: Point(500, -300), across: Direction.at(F64(turn) / 10.0) }
+  chairs = [pose.at(0, 30), pose.at(0, -30)].map(at => chair(at.x, -at.y, turn))
+  layout = Layout.of(laid([sized(:table, 500, 300, 140, 80, turn: turn)] + chairs, []))
+  expect check_tucks(layout) == 2 and verdict(layout) == "Everything has room"
+}
+
+test "a chair at a round table is drawn beyond the tangent, and one in a corner beyond either edge" {
+  round = Layout.of(laid([sized(:round_table, 500, 300, 200, 100), chair(574, 282, 0)], []))
+  expect is_beyond(18.0.atan2(24.0).to_degrees(), round.figures[0], round.figures[1])
+
+  // The doors hold the table and the chair from going forward or back.
+  doors: List<Piece> = [Piece(:door, 50, 300), Piece(:door, 50, 270)]
+  corner = Layout.of(laid([Piece(:table, 500, 300), chair(560, 270, 0)] + doors, []))
+  expect is_beyond(0.0, corner.figures[0], corner.figures[1]) and not is_listed(corner, 0, 1)
 }

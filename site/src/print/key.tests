@@ -51,8 +51,10 @@ test "a base's row names the things that are left off, in the order that they we
   expect sheets(Layout.of(plan)).map(lines_of)
     == [["key", "untitled set", "sd", "sideboard1 with", "telephone1 lamp and", "clock on it"]]
   expect wordings(plan) == ["Sideboard, with Telephone, Lamp and Clock on it"]
+
+  // On the floor, the lamp is level with the sideboard's center, so it can't reach a long edge.
   plan.pieces.stand(3, none)
-  expect wordings(plan) == ["Lamp", "Sideboard, with Telephone and Clock on it"]
+  expect wordings(plan) == ["Lamp (no label)", "Sideboard, with Telephone and Clock on it"]
 
   // The vase takes the id that the telephone had.
   plan.pieces.remove(2)

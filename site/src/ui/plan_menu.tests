@@ -3,7 +3,7 @@ import sha256
 import test_tabs { BrowserTab, becomes_true, css }
 import ../layout/helpers { sideboard }
 import ../set/piece { Piece }
-import ./driver { open_plan, open_with, saved, saved_bases }
+import ./driver { open_plan, open_with, saved, saved_bases, saved_places }
 
 with test_tabs
 
@@ -113,9 +113,13 @@ test "an older file opens with everything on the floor, and gives the PDF that i
   tab = open_with([])
   choose(tab, "older.json", file)
   expect saved_bases(tab) == [0, 0, 0, 0]
+
+  // With their centers in front of the sideboard, they overlap it but aren't tucked under it.
+  choose(tab, "untucked.json", file.replace(`"y":500,"width":2`, `"y":470,"width":2`))
+  expect saved_places(tab) == [(300, 500), (350, 470), (240, 470), (300, 470)]
   for button in ["Print the master", "Download PDF"] { tab.click(button) }
   expect codec.hex(sha256.sha256(tab.downloads()[0].text()))
-    == "64c3024ea4c46583c8782c33190010f00b3bc772668139cd911b992cabc3a3c0"
+    == "f403619186fe82d088978dfc1c5d358d3ce5df3ba06076b174b3e57f516d286a"
 }
 
 test "a file is refused if a base is gone or is no base, or if what's on it is outside it or no thing" {
