@@ -90,10 +90,12 @@ Below, a *thing* is a lamp, a plant or a prop, and a *base* is a piece that one 
 - Proved: the scale, and every other piece's place and size, are just what they'd be without them. No other piece loses its label.
 - Only tested: that they add no problem to the list, unless their names have characters that the braille leaves out, and that a later thing takes no room from an earlier one.
 
-**Changing a kind moves no piece on the stage.** This is about one change. Typing or pressing arrow keys in the closed "Kind" list makes a change for each kind that's passed, which can lose a depth or a base (see REVIEWS.md).
+**Changing a kind moves no piece on the stage.**
 
 - Proved: every piece keeps its place, width, turn and position in the order added. The changed one keeps its depth if both kinds have one, and otherwise takes the new kind's. It keeps a label that was typed, and keeps both name and label unless it's found to be named for its old kind. All that can happen to another piece is that it's left on the floor, and only if its base can no longer hold it. Choosing the kind that a piece has changes nothing.
 - Only tested: which names count as the old kind's, and the new name and label. So are that one Undo brings the plan back, and that the master is that of a piece that was added as that kind.
+
+**A choice gives the same plan however it's reached, and one Undo takes it back.** This is only tested, with random keys in each list that changes the plan.
 
 ### What's only tested
 
@@ -128,6 +130,7 @@ The owner decided these:
 - Older plans open with everything on the floor, and give the master that they gave unless something in them is tucked. A file that has a thing outside its base, or on something that's no base, is refused.
 - A thing doesn't cross the edge of a rug or a platform with its table, since the key still names it. It's left off instead.
 - A piece's kind can be changed to any other, as one step for Undo, and that moves no piece. It keeps its place, size, turn, name, label and position in the order added, with two exceptions. If either kind has no Depth field, it takes the new kind's usual depth. If its name is just the old kind's, alone or with a space and digits, it's named as a new piece would be, and its label follows unless it was typed.
+- Keys that are pressed in the closed "Kind" or "Stands on" list make one choice, until the describer leaves the list or does anything else. It gives the plan that picking the last entry would, as one step for Undo, or as none if it ends where it began. Each pick from the opened list is a choice of its own.
 - On the stage, where names among one base and its things would overlap, just one is shown: the selected piece's, or else the base's, or else the earliest added. Screen readers still get every name.
 
 The rest were the programmers' choices:
@@ -144,6 +147,7 @@ The rest were the programmers' choices:
 - Furniture that's on the floor and overlaps a table is moved off it if it can be, and is otherwise listed. Furniture may stand on a rug or a platform.
 - A thing that leaves its base goes on the floor, even if it's still within another that it was already in. A base that's moved under a thing doesn't pick it up. Dragging a base's corner is resizing, though it shifts the center.
 - After a change of kind, a thing stays on its base if it still can, and is otherwise on the floor, where it was. So is a thing that becomes something else. A change of kind never puts anything on a base.
+- The lists for the paper's size, its way round and the gap take keys in the same way. A choice is shown and saved as the keys go, and opening the list ends it.
 - On the stage, a name that's left out takes no room from another, and names that aren't of one base and its things may still overlap. A name's width is estimated from its letters, a little generously, since the font is the device's own.
 - A thing shifts within its table by about as little as gives it room. An earlier thing doesn't shift for a later one, but its label may move. The table's label may move too: beside the table, just inside its edge, or onto a leader that has room. No other label moves.
 - A thing's label is as far from it as any label is from its piece, and never has a leader. The gap from a table's edge is measured from the inside of its line.

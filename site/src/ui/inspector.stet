@@ -5,6 +5,7 @@ import ../set/kinds { Kind }
 import ../set/labels { Label }
 import ../set/piece { Name, Piece, longest }
 import ../set/plan { Plan }
+import ./list_field { ListField }
 import ./work
 
 type Meters = Decimal(2)
@@ -62,12 +63,16 @@ view PieceFields(piece: Piece) {
     work.update(Piece { ..piece, label, is_label_chosen: true })
   }
 
-  <label>
+  <ListField class="list">
     "Kind"
-    <select class="kind" value={piece.kind} on.change={work.change_kind(piece.id, value)}>
+    <select
+      class="kind"
+      value={piece.kind}
+      on.change={work.choose(plan => plan.pieces.change_kind(piece.id, value))}
+    >
       for kind in Kind.all { <option value={kind.name}>{kind.title}</option> }
     </select>
-  </label>
+  </ListField>
   <NameField
     label="Name in the key"
     name={piece.name}
@@ -113,15 +118,19 @@ view PieceFields(piece: Piece) {
     }
   </div>
   if piece.kind.is_thing() {
-    <label>
+    <ListField class="list">
       "Stands on"
-      <select class="base" value={piece.base} on.change={work.stand(piece.id, value)}>
+      <select
+        class="base"
+        value={piece.base}
+        on.change={work.choose(plan => plan.pieces.stand(piece.id, value))}
+      >
         <option value="">"The floor"</option>
         for base in work.plan.pieces.all.filter(it => it.kind.is_base()) {
           <option value="{base.id}">{base.name}</option>
         }
       </select>
-    </label>
+    </ListField>
   }
   <div class="pair">
     <button on.click={work.add(piece)}><Icon name={icons.copy_plus}/>"Duplicate"</button>

@@ -1,9 +1,10 @@
 import random
-import test_tabs { BrowserTab, css }
+import test_tabs { BrowserTab, css, open_tab }
 import ../layout/helpers { laid, prop, sized }
+import ../set/kinds { Kind }
 import ../set/piece { Piece }
 import ../set/plan { Plan }
-import ./driver { open_plan, saved }
+import ./driver { open_plan, saved, saved_bases, saved_places }
 
 with test_tabs
 
@@ -35,9 +36,14 @@ test "in every list, any keys give the plan of picking the last entry, and one U
     ("Check the spacing", "Way round"),
     ("Check the spacing", "Gap for a fingertip"),
   )
-  var rng = random.new(each(0..5))
   tab = open_plan(study())
   start_at(tab, way)
+  for seed in 0..5 { check_keys(tab, list, seed) }
+}
+
+// It leaves the plan as it found it.
+fn check_keys(tab: BrowserTab, list: Str, seed: Int) {
+  var rng = random.new(seed)
   tab.focus(list)
   for _ in 0..rng.between(2, 8) {
     tab.press(rng.choice(["up", "up", "down", "down", "home", "end", "s", "t", "c", "l"]) else "up")
@@ -45,10 +51,78 @@ test "in every list, any keys give the plan of picking the last entry, and one U
 
   by_keys = saved(tab)
   entry = tab.texts(css("label:focus-within option[value='{tab.value(list)}']"))[0]
-  if rng.chance(0.5) { tab.press("tab") }
   expect tab.is_disabled("Undo") == (by_keys == study())
-  tab.press("ctrl+z")
+  if by_keys != study() and rng.chance(0.5) { tab.click("Undo") } else { tab.press("ctrl+z") }
   expect saved(tab) == study() and tab.is_disabled("Undo")
   tab.type(list, entry)
   expect saved(tab) == by_keys
+  tab.press("ctrl+z")
+}
+
+fn cabinet(tab: BrowserTab) -> (Kind, Int) {
+  piece = saved(tab).pieces.all[3]
+  (piece.kind, piece.depth)
+}
+
+fn focus_on_kind() -> BrowserTab {
+  tab = open_plan(study())
+  start_at(tab, "Cabinet")
+  tab.focus("Kind")
+  tab
+}
+
+test "leaving the list or opening it ends a choice, so the next is a step of its own" {
+  between = each("tab shift+tab", "enter escape", "alt+down escape", "ctrl+c space escape")
+  tab = focus_on_kind()
+  tab.press("home")
+  for key in between.words() { tab.press(key) }
+  tab.press("end")
+  expect cabinet(tab) == (:prop, 20)
+  tab.click("Undo")
+  expect cabinet(tab) == (:wall, 10)
+  tab.click("Undo")
+  expect saved(tab) == study()
+}
+
+test "each pick is a choice of its own, even after keys" {
+  tab = focus_on_kind()
+  tab.press("home")
+  tab.type("Kind", "Sofa")
+  tab.type("Kind", "Bed")
+  for earlier in [(Kind.bed, 85), (:sofa, 85), (:wall, 10)] {
+    expect cabinet(tab) == earlier
+    tab.click("Undo")
+  }
+
+  expect saved(tab) == study()
+}
+
+test "a space that's typed as part of an entry doesn't end the choice" {
+  tab = open_plan(study())
+  start_at(tab, "Letter")
+  for key in ["t", "a", "b", "l", "e", "space", "2"] { tab.press_in("Stands on", key) }
+  expect saved_bases(tab)[4] == 3 and saved_places(tab)[4] == (550, 320)
+  tab.click("Undo")
+  expect saved(tab) == study()
+}
+
+test "Undo ends a choice, and keys that end where they began leave it to be redone" {
+  tab = focus_on_kind()
+  for key in ["home", "down", "ctrl+z", "up"] { tab.press(key) }
+  expect cabinet(tab) == (:bed, 100) and tab.is_disabled("Redo")
+  tab.press("down")
+  tab.click("Redo")
+  expect cabinet(tab) == (:curtain, 10)
+}
+
+test "a choice that's under way is saved, and doesn't erase another tab's change" {
+  first = focus_on_kind()
+  first.press("up")
+  second = open_tab("/")
+  second.click("Add lamp")
+  first.press("up")
+  expect cabinet(first) == (:sofa, 100) and saved(first).pieces.all.size == 6
+  first.click("Undo")
+  expect cabinet(first) == (:bed, 100) and saved(first).pieces.all.size == 6
+  expect first.is_disabled("Undo")
 }

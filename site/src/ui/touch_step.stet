@@ -2,8 +2,9 @@
 // touch.
 import extra/zoomable { Zoomable }
 import ../print/master
-import ../set/plan { Paper, Plan }
+import ../set/plan { Paper }
 import ./findings
+import ./list_field { ListField }
 import ./paper
 import ./pencil
 import ./work
@@ -48,29 +49,29 @@ view PaperSettings() {
   <section>
     <h2>"Paper"</h2>
     <div class="pair">
-      <label>
+      <ListField>
         "Size"
-        <select value={work.plan.paper} on.change={work.save(Plan { ..work.plan, paper: value })}>
+        <select value={work.plan.paper} on.change={work.choose(plan => plan.paper = value)}>
           for choice in Paper.all { <option value={choice.name}>{choice.title}</option> }
         </select>
-      </label>
-      <label>
+      </ListField>
+      <ListField>
         "Way round"
         <select
           value={if work.plan.is_landscape { "landscape" } else { "portrait" }}
-          on.change={work.save(Plan { ..work.plan, is_landscape: value == "landscape" })}
+          on.change={work.choose(plan => plan.is_landscape = value == "landscape")}
         >
           <option value="landscape">"Landscape"</option>
           <option value="portrait">"Portrait"</option>
         </select>
-      </label>
+      </ListField>
     </div>
-    <label>
+    <ListField>
       "Gap for a fingertip"
-      <select value={work.plan.gap} on.change={work.save(Plan { ..work.plan, gap: value })}>
+      <select value={work.plan.gap} on.change={work.choose(plan => plan.gap = value)}>
         for gap in 3..=10 { <option value="{gap}">"{gap} mm"</option> }
       </select>
-    </label>
+    </ListField>
     <p class="hint" id="scale">
       "The scale is about 1:{work.layout.scale.ratio()}. Braille is the same size on every paper."
     </p>

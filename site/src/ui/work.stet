@@ -3,7 +3,6 @@ import storage
 import extra/undo { History }
 import widgets/toasts
 import ../layout/layout { Layout }
-import ../set/kinds { Kind }
 import ../set/piece { Piece }
 import ../set/pieces { Refusal, most_pieces }
 import ../set/plan { Plan }
@@ -22,16 +21,22 @@ pub var step = Step.stage
 var selected_id: Int? = none
 var history = History<Plan>.new(max_steps: 200)
 
+// The plan as it was when keys in a closed list began a choice. That's saved as it goes, but isn't
+// in the history until it ends.
+var before_choice: Plan? = none
+var is_key_down_in_list = false
+
 // After another tab has changed the plan, Undo here would erase its work.
-live store = storage.slot("plan", samples.morning_room(), on.outside_change: @history.clear())
+live store = storage.slot("plan", samples.morning_room(), on.outside_change: forget_history())
 live shelf_store = storage.slot("shelf", List<Plan>())
+live has_chosen = @before_choice is some(before) and before != @plan
 
 pub live plan = @store.value
 pub live replaced_plans = @shelf_store.value.filter(it => it != @plan)
 pub live is_unreadable = @store.is_unreadable
 pub live layout = Layout.of(@plan)
-pub live can_undo = @history.can_undo()
-pub live can_redo = @history.can_redo()
+pub live can_undo = @has_chosen or @history.can_undo()
+pub live can_redo = not @has_chosen and @history.can_redo()
 pub live selected: Piece? = if @selected_id is some(id) { @plan.pieces.find(id) } else { none }
 
 pub fn go_to(next: Step) { @step = next }
@@ -40,9 +45,32 @@ pub fn select(id: Int?) { @selected_id = id }
 
 // Each save that changes something is one step for Undo.
 pub fn save(changed: Plan) {
+  end_choice()
   if changed == @plan { return }
   @history.record(@plan)
   @store.set(changed)
+}
+
+pub fn set_key_down(is_down: Bool) { @is_key_down_in_list = is_down }
+
+// Chooses an entry of a list. One that a key has reached takes the place of any that the keys have
+// passed, so it's applied to the plan as it was before those.
+pub fn choose(apply: fn(edit Plan)) {
+  if not @is_key_down_in_list { end_choice() }
+  var changed = copy (@before_choice else @plan)
+  if @before_choice is none { @before_choice = @plan }
+  apply(edit changed)
+  if changed != @plan { @store.set(changed) }
+  if not @is_key_down_in_list { end_choice() }
+}
+
+pub fn end_choice() {
+  if @before_choice.take() is some(before) and before != @plan { @history.record(before) }
+}
+
+fn forget_history() {
+  @history.clear()
+  @before_choice = none
 }
 
 // Starts on another plan altogether, and keeps the one that it replaces.
@@ -53,11 +81,13 @@ pub fn switch_to(next: Plan) {
 }
 
 pub fn undo_change() {
+  end_choice()
   var earlier = copy @plan
   if @history.undo(edit earlier) { @store.set(earlier) }
 }
 
 pub fn redo_change() {
+  end_choice()
   var later = copy @plan
   if @history.redo(edit later) { @store.set(later) }
 }
@@ -78,18 +108,6 @@ pub fn inspect(id: Int) {
 pub fn update(piece: Piece) {
   var changed = copy @plan
   changed.pieces.update(piece) catch refusal { return explain(refusal) }
-  save(changed)
-}
-
-pub fn change_kind(id: Int, kind: Kind) {
-  var changed = copy @plan
-  changed.pieces.change_kind(id, kind)
-  save(changed)
-}
-
-pub fn stand(id: Int, base_id: Int?) {
-  var changed = copy @plan
-  changed.pieces.stand(id, base_id)
   save(changed)
 }
 
