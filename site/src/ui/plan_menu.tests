@@ -1,9 +1,9 @@
 import codec
 import sha256
-import test_tabs { BrowserTab, becomes_true, css }
+import test_tabs { BrowserTab, becomes_true, css, open_tab }
 import ../layout/helpers { sideboard }
 import ../set/piece { Piece }
-import ./driver { open_plan, open_with, saved, saved_bases, saved_places }
+import ./driver { enter, open_plan, open_with, saved, saved_bases, saved_places }
 
 with test_tabs
 
@@ -136,4 +136,37 @@ test "a file is refused if a base is gone or is no base, or if what's on it is o
   choose(tab, "edited.json", file.replace(from, to))
   expect becomes_true(5s, () => tab.is_visible("That file isn't a plan that this page saved."))
   expect saved(tab) == original
+}
+
+fn pick_new(tab: BrowserTab, item: Str) {
+  tab.click("New")
+  tab.click(item)
+}
+
+test "going back and forth between two plans leaves a third in the menu, and the latest of each" {
+  set_time_limit(120s)
+  tab = open_tab("/")
+  var latest = Map<Text, Plan>()
+  for title in ["Act 1", "Act 2", "Act 3"] {
+    pick_new(tab, "Empty stage")
+    enter(tab, "Title", title)
+    tab.click("Add table")
+    latest[title] = saved(tab)
+  }
+
+  for _ in 0..20 {
+    pick_new(tab, css("[role=menuitem]:nth-child(4)"))
+    tab.press_in(css("#piece-1"), "right")
+    latest[saved(tab).title] = saved(tab)
+  }
+
+  pick_new(tab, "Empty stage")
+  tab.reload()
+  tab.click("New")
+  expect tab.texts(css(".replaced"))
+    == [3, 2, 3, 2, 3, 2, 3, 2, 3, 1].map(act => "Bring back “Act {act}” (1 piece)")
+  tab.press("escape")
+  (position, title) = each((4, "Act 3"), (5, "Act 2"), (13, "Act 1"))
+  pick_new(tab, css("[role=menuitem]:nth-child({position})"))
+  expect saved(tab) == latest.get(title)
 }
