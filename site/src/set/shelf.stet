@@ -7,18 +7,28 @@ const most_plans = 10
 
 // The shelf with a plan put first. One that New can make again isn't worth another's place.
 pub fn with_plan(shelf: [Plan], plan: Plan) -> List<Plan> {
-  if [Plan(), samples.morning_room(), samples.garret()].has(plan) { return shelf }
+  claim is_untouched(plan) or result.first() == plan
+  claim result.size <= max(shelf.size, most_plans)
+
+  // The latest copy of another plan is lost only if it's the oldest, and ten other titles are kept.
+  claim every i, kept in shelf {
+    if kept.title != plan.title and is_latest(shelf, i) and not result.has(kept) {
+      i == shelf.size - 1
+        and result.size >= most_plans
+        and every j in 0..result.size { is_latest(result, j) }
+    }
+  }
+
+  if is_untouched(plan) { return shelf }
   var plans = [plan] + shelf.filter(other => other != plan)
   plans.truncate(most_plans)
   plans
 }
 
-test "the shelf has the last ten plans, once each, and no untouched sample" {
-  plans = List.filled_by(11, i => Plan { ..Plan(), title: "Act {i}" })
-  var shelf = List<Plan>()
-  for plan in plans + [Plan(), samples.morning_room(), samples.garret(), plans[5]] {
-    shelf = with_plan(shelf, plan)
-  }
+fn is_untouched(plan: Plan) -> Bool { [Plan(), samples.morning_room(), samples.garret()].has(plan) }
 
-  expect shelf == [5, 10, 9, 8, 7, 6, 4, 3, 2, 1].map(i => plans[i])
+spec fn is_latest(plans: [Plan], at: Size) -> Bool {
+  require at < plans.size
+
+  every i in 0..at { plans[i].title != plans[at].title }
 }
