@@ -6,7 +6,7 @@ A page for audio describers. It turns a measured stage set into a raised-line dr
 2. **Check the spacing.** Choose the paper, and the gap to leave for a fingertip. The page enlarges anything under 9 mm, eases crowded furniture apart and places the labels. It shows how far each piece moved, and lists what still lacks room and what's only in the key.
 3. **Print the master.** Download the drawing and its key as a black-and-white PDF, or each sheet as an SVG. Print at actual size, for swell paper, and check with a ruler that the two marks at the top of each sheet are 150 mm apart.
 
-The plan is kept in the browser, and Save and Open keep it in a file. The New menu also offers the last ten plans that New or Open replaced.
+The plan is kept in the browser, and Save and Open keep it in a file. The New menu also offers ten of the plans that New or Open replaced, and drops old copies of a plan first. Plans are told apart by title alone, so give each its own.
 
     stet run --watch    # serves it at http://127.0.0.1:8080, with Node 22.15 or later
     stet test           # runs the tests, some of them in Chromium
@@ -97,6 +97,11 @@ Below, a *thing* is a lamp, a plant or a prop, and a *base* is a piece that one 
 
 **A choice gives the same plan however it's reached, and one Undo takes it back.** This is only tested, with random keys in each list that changes the plan.
 
+**Old copies never push a plan out of the New menu.**
+
+- Proved: a plan that's replaced goes first in the menu's list, unless it's an untouched sample or empty stage. The list never grows past ten. It loses the latest copy of another title only if that's the oldest entry, and the ten that are left all have different titles.
+- Only tested: which old copy goes.
+
 ### What's only tested
 
 The tests make sets of up to 80 pieces, on stages of every size and on every paper, with some labels of three letters. They write each as a PDF, read it back, find each symbol by its shape, and measure the ink with a ruler of their own. Some sets have things on their bases. They do the same with six sets that they download from the page, and check that the SVGs have the same ink. They expect that:
@@ -131,6 +136,7 @@ The owner decided these:
 - A thing doesn't cross the edge of a rug or a platform with its table, since the key still names it. It's left off instead.
 - A piece's kind can be changed to any other, as one step for Undo, and that moves no piece. It keeps its place, size, turn, name, label and position in the order added, with two exceptions. If either kind has no Depth field, it takes the new kind's usual depth. If its name is just the old kind's, alone or with a space and digits, it's named as a new piece would be, and its label follows unless it was typed.
 - Keys that are pressed in the closed "Kind" or "Stands on" list make one choice, until the describer leaves the list or does anything else. It gives the plan that picking the last entry would, as one step for Undo, or as none if it ends where it began. Each pick from the opened list is a choice of its own.
+- The New menu keeps ten plans. When one has to go, it's the oldest whose title a newer entry also has, and only if there's none is it the oldest of all. Plans are told apart by title alone, so two that are both "Untitled set" count as copies of one.
 - On the stage, where names among one base and its things would overlap, just one is shown: the selected piece's, or else the base's, or else the earliest added. Screen readers still get every name.
 
 The rest were the programmers' choices:

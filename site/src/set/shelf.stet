@@ -20,9 +20,30 @@ pub fn with_plan(shelf: [Plan], plan: Plan) -> List<Plan> {
   }
 
   if is_untouched(plan) { return shelf }
-  var plans = [plan] + shelf.filter(other => other != plan)
-  plans.truncate(most_plans)
+  var plans = [plan] + shelf
+  if shelf.find(plan) is some(at) {
+    _ = plans.remove(at + 1)
+  } else if plans.size > most_plans {
+    _ = plans.remove(least_missed(plans))
+  }
+
   plans
+}
+
+// The oldest whose title a newer one also has, or else the oldest of all.
+fn least_missed(plans: [Plan]) -> Size {
+  require not plans.is_empty()
+  claim result < plans.size
+  claim every i in result + 1..plans.size { is_latest(plans, i) }
+  claim if is_latest(plans, result) {
+    result == plans.size - 1 and every i in 0..plans.size { is_latest(plans, i) }
+  }
+
+  for i in reverse 0..plans.size {
+    if plans[..i].any(newer => newer.title == plans[i].title) { return i }
+  }
+
+  plans.size - 1
 }
 
 fn is_untouched(plan: Plan) -> Bool { [Plan(), samples.morning_room(), samples.garret()].has(plan) }

@@ -23,3 +23,13 @@ test "after any switches, the shelf has the latest copy of each of the last ten 
     expect shelf.size == min(count, 10) and latest.all(it => shelf.has(it))
   }
 }
+
+test "the one that goes is the oldest whose title a newer one has, even if that's the new one" {
+  plans = List.filled_by(10, i => Plan { ..Plan(), title: "Act {i % 8}", stage_width: 100 + i })
+  other = Plan { ..Plan(), title: "Other" }
+  expect with_plan(plans, other) == [other] + plans[..9]
+
+  distinct = plans[..8] + [other, Plan { ..other, title: "Oldest" }]
+  again = Plan { ..plans[3], gap: 7 }
+  expect with_plan(distinct, again) == [again] + distinct[..3] + distinct[4..]
+}
