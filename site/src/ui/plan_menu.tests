@@ -1,7 +1,7 @@
 import codec
 import sha256
 import test_tabs { BrowserTab, becomes_true, css, open_tab }
-import ../layout/helpers { sideboard }
+import ../layout/helpers { laid, sideboard }
 import ../set/piece { Piece }
 import ./driver { enter, open_plan, open_with, saved, saved_bases, saved_places }
 
@@ -164,9 +164,40 @@ test "going back and forth between two plans leaves a third in the menu, and the
   tab.reload()
   tab.click("New")
   expect tab.texts(css(".replaced"))
-    == [3, 2, 3, 2, 3, 2, 3, 2, 3, 1].map(act => "Bring back “Act {act}” (1 piece)")
+    == [3, 2, 3, 2, 3, 2, 3, 2, 3, 1].map(it => "Bring back “Act {it}” (1 piece)")
   tab.press("escape")
   (position, title) = each((4, "Act 3"), (5, "Act 2"), (13, "Act 1"))
   pick_new(tab, css("[role=menuitem]:nth-child({position})"))
   expect saved(tab) == latest.get(title)
+}
+
+fn act(number: Int) -> Plan {
+  Plan { ..laid([Piece(:table, 500, 300)], []), title: "Act {number}" }
+}
+
+test "a plan that a full browser can't keep is downloaded, and the page says so" {
+  tab = open_plan(act(1))
+  tab.set_storage_full(true)
+  pick_new(tab, "Empty stage")
+  expect tab.texts(css(".verdict")) == ["The stage is empty"]
+  expect tab.downloads().map(file => file.name) == ["Act 1.json"]
+  expect tab.is_visible(
+    "Opened “Untitled set”. This browser couldn't keep “Act 1”, so it was downloaded as a file."
+  )
+  expect not tab.has_text(css("body"), "the New menu brings back")
+
+  tab.set_storage_full(false)
+  tab.store(:local, "plan", json.encode(Plan()))
+  tab.reload()
+  choose(tab, "Act 1.json", tab.downloads()[0].text())
+  expect saved(tab) == act(1)
+}
+
+test "with room in the browser, nothing is downloaded" {
+  tab = open_plan(act(1))
+  pick_new(tab, "Empty stage")
+  expect tab.downloads().is_empty()
+  expect tab.is_visible(
+    "Opened “Untitled set”. Undo or the New menu brings back the plan that you had."
+  )
 }
