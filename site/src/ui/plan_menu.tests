@@ -1,4 +1,5 @@
 import codec
+import random
 import sha256
 import test_tabs { BrowserTab, becomes_true, css, open_tab }
 import ../layout/helpers { laid, sideboard }
@@ -200,4 +201,41 @@ test "with room in the browser, nothing is downloaded" {
   expect tab.is_visible(
     "Opened “Untitled set”. Undo or the New menu brings back the plan that you had."
   )
+}
+
+// The page's own menu isn't asked, since it may offer a plan that a reload would lose.
+fn is_on_stored_shelf(tab: BrowserTab, plan: Plan) -> Bool {
+  json.decode<List<Plan>>(tab.stored(:local, "shelf") else "[]").has(plan)
+}
+
+// What's on the page, which a full browser may not have stored.
+fn shown(tab: BrowserTab) -> Plan {
+  tab.click("Save")
+  json.decode<Plan>(tab.downloads().last()?.text() else "")
+}
+
+test "however plans are replaced as the browser fills and empties, each is stored or downloaded" {
+  set_time_limit(120s)
+  var rng = random.new(each(0..6))
+  tab = open_plan(act(1))
+  pick_new(tab, "Empty stage")
+  for turn in 2..12 {
+    tab.set_storage_full(rng.chance(0.6))
+    if rng.chance(0.5) { enter(tab, "Title", "Act {turn}") }
+    before = shown(tab)
+    files_before = tab.downloads().size
+    match rng.below(5) {
+      0 => choose(tab, "other {turn}.json", json.encode(act(100 + turn)))
+      1 => pick_new(tab, "Empty stage")
+      2 => pick_new(tab, "Sample: a garret")
+      else => if before != act(1) { pick_new(tab, css("[role=menuitem]:nth-child(4)")) }
+    }
+
+    files = copy tab.downloads()[files_before..]
+    needs_file = shown(tab) != before
+      and not [Plan(), samples.garret()].has(before)
+      and not is_on_stored_shelf(tab, before)
+    expect files.map(file => file.text()) == if needs_file { [json.encode(before)] } else { [] }
+    expect tab.has_text(css(".toasts"), "keep “{before.title}”") or not needs_file
+  }
 }
