@@ -6,7 +6,7 @@ A page for audio describers. It turns a measured stage set into a raised-line dr
 2. **Check the spacing.** Choose the paper, and the gap to leave for a fingertip. The page enlarges anything under 9 mm, eases crowded furniture apart and places the labels. It shows how far each piece moved, and lists what still lacks room and what's only in the key.
 3. **Print the master.** Download the drawing and its key as a black-and-white PDF, or each sheet as an SVG. Print at actual size, for swell paper, and check with a ruler that the two marks at the top of each sheet are 150 mm apart.
 
-The plan is kept in the browser, and Save and Open keep it in a file. The New menu also offers ten of the plans that New or Open replaced, and drops old copies of a plan first. Plans are told apart by title alone, so give each its own.
+The plan is kept in the browser, and Save and Open keep it in a file. The New menu also offers ten of the plans that New or Open replaced, and drops old copies of a plan first. Plans are told apart by title alone, so give each its own. If the browser has no room to keep a plan that's being replaced, it's downloaded instead.
 
     stet run --watch    # serves it at http://127.0.0.1:8080, with Node 22.15 or later
     stet test           # runs the tests, some of them in Chromium
@@ -97,6 +97,8 @@ Below, a *thing* is a lamp, a plant or a prop, and a *base* is a piece that one 
 
 **A choice gives the same plan however it's reached, and one Undo takes it back.** This is only tested, with random keys in each list that changes the plan.
 
+**A plan that's replaced is left in the New menu or in a file.** This is only tested, by replacing plans in each way as the storage fills and empties. The page can't tell if the browser then refuses the download, but Undo still has the plan until the page is closed.
+
 **Old copies never push a plan out of the New menu.**
 
 - Proved: a plan that's replaced goes first in the menu's list, unless it's an untouched sample or empty stage. The list never grows past ten. It loses the latest copy of another title only if that's the oldest entry, and the ten that are left all have different titles.
@@ -137,6 +139,7 @@ The owner decided these:
 - A piece's kind can be changed to any other, as one step for Undo, and that moves no piece. It keeps its place, size, turn, name, label and position in the order added, with two exceptions. If either kind has no Depth field, it takes the new kind's usual depth. If its name is just the old kind's, alone or with a space and digits, it's named as a new piece would be, and its label follows unless it was typed.
 - Keys that are pressed in the closed "Kind" or "Stands on" list make one choice, until the describer leaves the list or does anything else. It gives the plan that picking the last entry would, as one step for Undo, or as none if it ends where it began. Each pick from the opened list is a choice of its own.
 - The New menu keeps ten plans. When one has to go, it's the oldest whose title a newer entry also has, and only if there's none is it the oldest of all. Plans are told apart by title alone, so two that are both "Untitled set" count as copies of one.
+- If a plan that's being replaced can't be kept in the browser, it's downloaded as Save would, the page says so, and the other plan opens. An untouched sample or empty stage needs no file.
 - On the stage, where names among one base and its things would overlap, just one is shown: the selected piece's, or else the base's, or else the earliest added. Screen readers still get every name.
 
 The rest were the programmers' choices:
@@ -154,6 +157,7 @@ The rest were the programmers' choices:
 - A thing that leaves its base goes on the floor, even if it's still within another that it was already in. A base that's moved under a thing doesn't pick it up. Dragging a base's corner is resizing, though it shifts the center.
 - After a change of kind, a thing stays on its base if it still can, and is otherwise on the floor, where it was. So is a thing that becomes something else. A change of kind never puts anything on a base.
 - The lists for the paper's size, its way round and the gap take keys in the same way. A choice is shown and saved as the keys go, and opening the list ends it.
+- The message that a plan was downloaded stays until it's dismissed. The New menu may offer that plan too, but not after a reload.
 - On the stage, a name that's left out takes no room from another, and names that aren't of one base and its things may still overlap. A name's width is estimated from its letters, a little generously, since the font is the device's own.
 - A thing shifts within its table by about as little as gives it room. An earlier thing doesn't shift for a later one, but its label may move. The table's label may move too: beside the table, just inside its edge, or onto a leader that has room. No other label moves.
 - A thing's label is as far from it as any label is from its piece, and never has a leader. The gap from a table's edge is measured from the inside of its line.

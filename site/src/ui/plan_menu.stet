@@ -3,7 +3,6 @@ import icons { Icon }
 import json
 import uploads
 import widgets/menus
-import widgets/toasts
 import ../set/plan { Plan }
 import ../set/samples
 import ./work
@@ -32,11 +31,7 @@ pub view PlanMenu() {
   >
     <Icon name={icons.folder_open}/>"Open"
   </uploads.FileButton>
-  <button
-    class="ghost"
-    data-tip="Save this plan as a file"
-    on.click={work.download(json.encode(work.plan), ".json", "application/json")}
-  >
+  <button class="ghost" data-tip="Save this plan as a file" on.click={work.download_plan()}>
     <Icon name={icons.save}/>"Save"
   </button>
 }
@@ -44,9 +39,7 @@ pub view PlanMenu() {
 fn start(plan: Plan) {
   work.select(none)
   work.go_to(:stage)
-  if plan == work.plan { return }
-  work.switch_to(plan)
-  toasts.show("Opened “{plan.title}”. Undo or the New menu brings back the plan that you had.")
+  if plan != work.plan { work.switch_to(plan) }
 }
 
 action open(file: File) {

@@ -1,4 +1,5 @@
 // The plan that's being worked on, which is saved in the browser at every change.
+import json
 import storage
 import extra/undo { History }
 import widgets/toasts
@@ -28,7 +29,10 @@ var is_key_down_in_list = false
 
 // After another tab has changed the plan, Undo here would erase its work.
 live store = storage.slot("plan", samples.morning_room(), on.outside_change: forget_history())
-live shelf_store = storage.slot("shelf", List<Plan>())
+
+// `switch_to` deals with a save that fails.
+live shelf_store = storage.slot("shelf", List<Plan>(), shows_notice: false)
+
 live has_chosen = @before_choice is some(before) and before != @plan
 
 pub live plan = @store.value
@@ -73,11 +77,31 @@ fn forget_history() {
   @before_choice = none
 }
 
-// Starts on another plan altogether, and keeps the one that it replaces.
+// Starts on another plan altogether, and keeps the one that it replaces in the browser or else in a
+// file.
 pub fn switch_to(next: Plan) {
   replaced = copy @plan
   @shelf_store.change(plans => plans = shelf.with_plan(plans, replaced))
+  opened = "Opened “{next.title}”."
+  if can_be_brought_back(replaced) {
+    toasts.show("{opened} Undo or the New menu brings back the plan that you had.")
+  } else {
+    download_plan()
+    toasts.show(
+      "{opened} This browser couldn't keep “{replaced.title}”, so it was downloaded as a file.",
+      kind: :warning,
+      duration: 0s,
+    )
+  }
+
   save(next)
+}
+
+// This asks the browser, since the slot goes on holding a value that it couldn't save.
+fn can_be_brought_back(replaced: Plan) -> Bool {
+  if shelf.is_untouched(replaced) { return true }
+  text = Storage.get(:local, "shelf") else return false
+  json.try_decode<List<Plan>>(text) is some(plans) and plans.has(replaced)
 }
 
 pub fn undo_change() {
@@ -125,6 +149,8 @@ fn explain(refusal: Refusal) {
     :label_taken(by) => refuse("That label already stands for {by}.")
   }
 }
+
+pub fn download_plan() { download(json.encode(@plan), ".json", "application/json") }
 
 // Every file is named after the plan.
 pub fn download(contents: Str, ending: Str, content_type: Str) {
