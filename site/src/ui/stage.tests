@@ -1,5 +1,5 @@
 import test_tabs { BrowserTab, css, role }
-import ../layout/helpers { desk_and_letter, dining_table, prop, sideboard, sized }
+import ../layout/helpers { desk_and_letter, dining_table, laid, prop, sideboard, sized }
 import ../set/piece { Name }
 import ./driver { enter, open_plan, open_with, saved, saved_bases, saved_places }
 
@@ -138,4 +138,21 @@ test "a thing's name is left out before it touches its base's, and not long befo
 
   [base, thing] = tab.bounding_boxes(css(".names text")) else panic("expected both names")
   expect 0.0 < thing.x - (base.x + base.width) < 20.0
+}
+
+test "a teapot that's nudged over a tucked-in chair and back is on its table again" {
+  var plan = laid([Piece(:table, 500, 300), Piece(:chair, 520, 255), prop("Teapot", 530, 280)], [])
+  plan.pieces.stand(3, 1)
+  tab = open_plan(plan)
+  tab.press_in(css("#piece-3"), "down")
+  expect saved_bases(tab)[2] == 2 and saved_places(tab)[2] == (530, 275)
+  tab.press("up")
+  expect saved_bases(tab)[2] == 1 and saved_places(tab)[2] == (530, 280)
+  tab.click("Print the master")
+  expect tab.texts(css("#key td:last-child")).has("Teapot (on Table)")
+
+  tab.click("Set the stage")
+  tab.type("Stands on", "The floor")
+  tab.press_in(css("#piece-3"), "up")
+  expect saved_bases(tab)[2] == 0 and saved_places(tab)[2] == (530, 285)
 }
