@@ -38,6 +38,11 @@ pub fn put_on(thing: Piece, base: Piece) -> Piece {
 pub fn after_move(before: Piece, after: Piece, pieces: [Piece]) -> Int? {
   claim is_supported(Piece { ..after, base: result }, pieces)
 
+  // It's on the floor just if it was there and has entered no base, or has no base under it.
+  claim (result is none) == every base in pieces {
+    not can_stand_on(after, base) or (before.base is none and can_stand_on(before, base))
+  }
+
   entered = pieces.last_where(base => can_stand_on(after, base) and not can_stand_on(before, base))
   if entered is some(base) { return base.id }
   pieces.first_where(base => before.base == base.id and can_stand_on(after, base))?.id

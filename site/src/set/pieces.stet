@@ -58,6 +58,13 @@ pub fn Pieces.add(edit self, model: Piece) -> Int {
 pub fn Pieces.update(edit self, changed: Piece) {
   claim if fails { identical(self, old self) }
 
+  // A thing that was on a base doesn't drop to the floor while there's a base under it.
+  claim every i, was in old @all {
+    if was.base is not none and @all[i].base is none {
+      every base in old @all { not bases.can_stand_on(@all[i], base) }
+    }
+  }
+
   at = @all.find_where(piece => piece.id == changed.id) else return
   if @all.first_where(piece => piece.id != changed.id and piece.label == changed.label)
       is some(other) {

@@ -46,7 +46,9 @@ fn least_missed(plans: [Plan]) -> Size {
   plans.size - 1
 }
 
-pub fn is_untouched(plan: Plan) -> Bool { [Plan(), samples.morning_room(), samples.garret()].has(plan) }
+pub fn is_untouched(plan: Plan) -> Bool {
+  [Plan(), samples.morning_room(), samples.garret()].has(plan)
+}
 
 spec fn is_latest(plans: [Plan], at: Size) -> Bool {
   require at < plans.size
