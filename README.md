@@ -78,7 +78,8 @@ Below, a *thing* is a lamp, a plant or a prop, and a *base* is a piece that one 
 **A thing stays on its base.** A saved plan is checked as it's opened, and refused if a thing is outside its base.
 
 - Proved: after any change, each thing is either on the floor, or has its center within a base that exists.
-- Only tested: that a thing stays on its base when it's moved within it, and doesn't drop to the floor. So are which base it goes on, and where it goes when its base is moved, turned or resized.
+- Proved: when a piece is moved, turned or resized, no thing drops from a base to the floor while its center is within any base.
+- Only tested: that a thing stays on its own base when it's moved within it. So are which base it goes on, and where it goes when its base is moved, turned or resized.
 
 **A thing on a base is drawn inside it or left off, and never both or neither.**
 
@@ -130,7 +131,7 @@ The owner decided these:
 - The limits of 3 mm, 6 mm and 30° for a hidden piece, below, stay as they are, and a hidden piece stays in the key. Nobody has tried those limits by touch.
 - A leader, the thin line from a piece to its label, keeps the chosen gap from every other piece and leader where it can. A tight label is better than none, so otherwise it may come as near as 2 mm. It's then listed once, with whatever it comes nearest to. On a tie that's a piece before a leader, and then the one that was added first.
 - Every sheet has two marks in its margin, 150 mm apart, to check a printout by. They're at least 5 mm from the paper's edge and 3 mm from anything else that's raised, and aren't in the key. The scale bar is just for the reader.
-- A lamp, a plant or a prop (a *thing*) may stand on a table, a round table, a cabinet, a chair, a sofa, a bed or a fireplace (a *base*). Its center is always within the base's true outline, edge included. Choosing a base that it isn't within puts it at the base's center. Moving its center into a base from outside puts it on that base, or on the last added of several, and taking it out puts it on the floor.
+- A lamp, a plant or a prop (a *thing*) may stand on a table, a round table, a cabinet, a chair, a sofa, a bed or a fireplace (a *base*). Its center is always within the base's true outline, edge included. Choosing a base that it isn't within puts it at the base's center. Moving its center into a base from outside puts it on that base, or on the last added of several. Otherwise, taking it out of its base puts it on the last added base that it's still within, and on the floor only if there's none. One that was put on the floor stays there until it enters a base.
 - Moving or turning a base takes its things along, to the nearest centimeter, and resizing doesn't. One that would be left outside, or at a place that can't be typed, goes to the base's center. Removing a base leaves its things on the floor, and Duplicate copies one piece alone, onto the floor.
 - The other pieces are scaled and spread as if the things on bases weren't there, and lose no label to them. A thing on a table or a round table is drawn inside it, with its label, if both can keep the chosen gap and that causes no new problem. Things added earlier get room first. Each label on that table is nearer to its own piece's ink than to any other's.
 - Any other thing on a base is left off the drawing, label and all. Its base's row in the key names it, and it's listed under "Only in the key", which isn't a problem. A row that's too long for a whole column runs on into the next.
@@ -154,7 +155,7 @@ The rest were the programmers' choices:
 - No label loses its place so that another's leader can have room. That leader stays tight, and is listed.
 - The marks for the ruler are upright ticks, 1 mm by 3 mm, on either side of the middle of the top margin. They begin 5.5 mm from the paper's edge.
 - Furniture that's on the floor and overlaps a table is moved off it if it can be, and is otherwise listed. Furniture may stand on a rug or a platform.
-- A thing that leaves its base goes on the floor, even if it's still within another that it was already in. A base that's moved under a thing doesn't pick it up. Dragging a base's corner is resizing, though it shifts the center.
+- A base that's moved under a thing doesn't pick it up. Dragging a base's corner is resizing, though it shifts the center.
 - After a change of kind, a thing stays on its base if it still can, and is otherwise on the floor, where it was. So is a thing that becomes something else. A change of kind never puts anything on a base.
 - The lists for the paper's size, its way round and the gap take keys in the same way. A choice is shown and saved as the keys go, and opening the list ends it.
 - The message that a plan was downloaded stays until it's dismissed. The New menu may offer that plan too, but not after a reload.

@@ -34,7 +34,7 @@ pub fn put_on(thing: Piece, base: Piece) -> Piece {
 }
 
 // What a piece stands on once it has been changed. That's the last of the bases that it has come
-// into, or else the one that it had, unless it has left that.
+// into, or else the one that it had. If it has left that, it's the last that it's still within.
 pub fn after_move(before: Piece, after: Piece, pieces: [Piece]) -> Int? {
   claim is_supported(Piece { ..after, base: result }, pieces)
 
@@ -43,9 +43,14 @@ pub fn after_move(before: Piece, after: Piece, pieces: [Piece]) -> Int? {
     not can_stand_on(after, base) or (before.base is none and can_stand_on(before, base))
   }
 
-  entered = pieces.last_where(base => can_stand_on(after, base) and not can_stand_on(before, base))
-  if entered is some(base) { return base.id }
-  pieces.first_where(base => before.base == base.id and can_stand_on(after, base))?.id
+  var kept: Int? = none
+  for base in reverse pieces {
+    if not can_stand_on(after, base) { continue }
+    if not can_stand_on(before, base) { return base.id }
+    if before.base is some(own) and (kept is none or base.id == own) { kept = base.id }
+  }
+
+  kept
 }
 
 // A thing once its base has been changed. Dragging a corner shifts a base's center as well as

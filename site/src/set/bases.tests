@@ -45,11 +45,25 @@ test "a thing goes on the last added of the bases that it comes into" {
   ).pieces
   expect move(edit pieces, 3, 350, 300) == 2
 
-  // It leaves the bed, and doesn't come into the table from outside.
-  expect move(edit pieces, 3, 250, 300) is none
+  // It leaves the bed, and is still within the table.
+  expect move(edit pieces, 3, 250, 300) == 1
   expect move(edit pieces, 3, 450, 300) == 2
   expect move(edit pieces, 3, 350, 300) == 1
   expect move(edit pieces, 3, 360, 300) == 1
+}
+
+test "a thing that leaves its base goes on the last added that it's still within, or one it enters" {
+  var pieces = laid(
+    [
+      sized(:cabinet, 450, 300, 100, 100),
+      sized(:table, 300, 300, 400, 100),
+      sized(:bed, 300, 300, 400, 100),
+      sized(:chair, 300, 300, 40, 40),
+    ],
+    [prop("Book", 300, 300)],
+  ).pieces
+  (x, base) = each((310, some(4)), (350, some(3)), (450, some(1)), (600, none))
+  expect move(edit pieces, 4, x, 300) == base
 }
 
 test "a base that's moved under a thing doesn't pick it up" {
