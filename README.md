@@ -13,9 +13,14 @@ The plan is kept in the browser, and Save and Open keep it in a file. The New me
     stet prove          # proves the claims
     stet release        # writes the site to site/dist
 
-## Questions for the owner
+## Known limits
 
-- When a change of kind leaves a thing with nothing to stand on, is the floor the right place for it? That's when its base becomes something that's no base, or is rounded so that it no longer has the thing's center. The other pieces were to stay as they are, but a thing has to be within a base, and nothing may move. So today it's left on the floor where it is, and only Undo or "Stands on" puts it back.
+The owner has chosen to leave these. REVIEWS.md has a plan that shows each.
+
+- **A doorway's label can seem to be another piece's.** A label is nearest to its own piece's outline, and a door's outline takes in its opening. So the label can be nearer to a chair's ink than to the door's, with no leader and nothing listed.
+- **A knot of furniture can stop all spreading.** If every attempt takes something across a wall or a rug's edge, or past another piece, nothing is moved. Pairs far from the knot are then listed as crowded, with no reason given.
+- **A piece that stands on steps is drawn off them,** if it can be, and neither the key nor the list says so. If it can't, it may be moved 20 mm and still be listed. The notes in color don't show a true place that's on steps, though the table of changes is right.
+- **The page falls behind a held arrow key on a full plan.** Two seconds of it on 80 pieces took from 7 to 29 s to work through.
 
 ## The rules that it keeps
 
@@ -78,7 +83,7 @@ Below, a *thing* is a lamp, a plant or a prop, and a *base* is a piece that one 
 **A thing stays on its base.** A saved plan is checked as it's opened, and refused if a thing is outside its base.
 
 - Proved: after any change, each thing is either on the floor, or has its center within a base that exists.
-- Proved: when a piece is moved, turned or resized, no thing drops from a base to the floor while its center is within any base.
+- Proved: a thing that's moved doesn't drop from its base to the floor while its center is within any base.
 - Only tested: that a thing stays on its own base when it's moved within it. So are which base it goes on, and where it goes when its base is moved, turned or resized.
 
 **A thing on a base is drawn inside it or left off, and never both or neither.**
@@ -103,7 +108,7 @@ Below, a *thing* is a lamp, a plant or a prop, and a *base* is a piece that one 
 **Old copies never push a plan out of the New menu.**
 
 - Proved: a plan that's replaced goes first in the menu's list, unless it's an untouched sample or empty stage. The list never grows past ten. It loses the latest copy of another title only if that's the oldest entry, and the ten that are left all have different titles.
-- Only tested: which old copy goes.
+- Only tested: which old copy goes, and that the list is stored and shown.
 
 ### What's only tested
 
@@ -117,7 +122,7 @@ The tests make sets of up to 80 pieces, on stages of every size and on every pap
 - Nothing else is raised within 3 mm of any braille, and the scale bar is true.
 - Each sheet's top margin has just its two marks, 150 mm apart and clear of the edge and of other ink.
 
-Other generated tests expect that furniture is drawn on its own side of each piece and of a floor's edge, and that a piece that runs along a longer line is set into it, clear of it or listed. They expect that a label is nearer to its own piece's outline than to any other, or else has a thin line that leads there. An outline takes in a symbol's open parts, so a doorway's label can be nearer to another piece's ink than to the door's. Which names are shown on the stage is tested on examples. The colors on the screen aren't tested.
+Other generated tests expect that furniture is drawn on its own side of each piece and of a floor's edge, and that a piece that runs along a longer line is set into it, clear of it or listed. They expect that a label is nearer to its own piece's outline than to any other, or else has a thin line that leads there. Which names are shown on the stage is tested on examples. The colors on the screen aren't tested.
 
 Finding room is a search, and it may list a pair that a cleverer arrangement would part, or leave off a thing that had only a sliver of room. Nobody has yet read one of these drawings by touch, so try one with a reader before a performance.
 
@@ -138,6 +143,7 @@ The owner decided these:
 - Older plans open with everything on the floor, and give the master that they gave unless something in them is tucked. A file that has a thing outside its base, or on something that's no base, is refused.
 - A thing doesn't cross the edge of a rug or a platform with its table, since the key still names it. It's left off instead.
 - A piece's kind can be changed to any other, as one step for Undo, and that moves no piece. It keeps its place, size, turn, name, label and position in the order added, with two exceptions. If either kind has no Depth field, it takes the new kind's usual depth. If its name is just the old kind's, alone or with a space and digits, it's named as a new piece would be, and its label follows unless it was typed.
+- After a change of kind, a thing stays on its base if it still can. If that leaves it with no base, the floor is the right place for it, and it stays where it was.
 - Keys that are pressed in the closed "Kind" or "Stands on" list make one choice, until the describer leaves the list or does anything else. It gives the plan that picking the last entry would, as one step for Undo, or as none if it ends where it began. Each pick from the opened list is a choice of its own.
 - The New menu keeps ten plans. When one has to go, it's the oldest whose title a newer entry also has, and only if there's none is it the oldest of all. Plans are told apart by title alone, so two that are both "Untitled set" count as copies of one.
 - If a plan that's being replaced can't be kept in the browser, it's downloaded as Save would, the page says so, and the other plan opens. An untouched sample or empty stage needs no file.
@@ -154,9 +160,9 @@ The rest were the programmers' choices:
 - A leader is measured from its edge to a piece's outline, or to the edge of a rug or a platform. A tie is to the micrometer, before the distance is rounded down. Two leaders that are too near each other are both listed.
 - No label loses its place so that another's leader can have room. That leader stays tight, and is listed.
 - The marks for the ruler are upright ticks, 1 mm by 3 mm, on either side of the middle of the top margin. They begin 5.5 mm from the paper's edge.
-- Furniture that's on the floor and overlaps a table is moved off it if it can be, and is otherwise listed. Furniture may stand on a rug or a platform.
+- Furniture that's on the floor and overlaps a table is moved off it if it can be, at its own side, and is otherwise listed. Furniture may stand on a rug or a platform.
 - A base that's moved under a thing doesn't pick it up. Dragging a base's corner is resizing, though it shifts the center.
-- After a change of kind, a thing stays on its base if it still can, and is otherwise on the floor, where it was. So is a thing that becomes something else. A change of kind never puts anything on a base.
+- A thing that's changed to a kind that's no thing is left on the floor, where it was. A change of kind never puts anything on a base.
 - The lists for the paper's size, its way round and the gap take keys in the same way. A choice is shown and saved as the keys go, and opening the list ends it.
 - The message that a plan was downloaded stays until it's dismissed. The New menu may offer that plan too, but not after a reload.
 - On the stage, a name that's left out takes no room from another, and names that aren't of one base and its things may still overlap. A name's width is estimated from its letters, a little generously, since the font is the device's own.
@@ -176,7 +182,7 @@ The rest were the programmers' choices:
 | set/ | The measured set, its labels, what stands on what, what a drag does to a piece, and where names go on the stage |
 | layout/ | Scaling, spreading, placing labels and listing problems. Start at layout.stet, and see axis.stet, sides.stet and tucks.stet for how the order is kept, and things.stet for things on tables |
 | print/ | The symbols, the master and the key, as a PDF or an SVG. audit.tests checks the rules on a file's ink |
-| ui/, app.stet | The state and the views, of which the other files have none |
+| ui/, app.stet | The state and the views, of which the other files have none. A list that changes the plan goes in a ListField |
 
 It uses Stet's look, icons, tabs, menus, toasts, tooltips, shortcuts, uploads, data_table, zoomable and undo. These parts were left:
 
