@@ -1,6 +1,7 @@
 import test_tabs { css, open_tab, role }
+import ./print/printout { read_pdf }
 import ./set/piece { Piece }
-import ./ui/driver { open_with, saved_places }
+import ./ui/driver { enter, moves, open_with, saved_places }
 
 with test_tabs
 
@@ -67,4 +68,31 @@ test "every step fits a phone" {
     tab.click(step.title)
     expect not tab.overflows_horizontally(css("html"))
   }
+}
+
+// This is the example in README.md.
+test "a table, a chair and a lamp go from an empty stage to a master" {
+  tab = open_tab("/")
+  tab.click("New")
+  tab.click("Empty stage")
+  expect (tab.value("Stage width (m)"), tab.value("Stage depth (m)")) == ("9.00", "5.50")
+  for (kind, x, y) in [("table", "4.5", "3"), ("chair", "4.8", "2.5"), ("lamp", "4.1", "3.1")] {
+    tab.click("Add {kind}")
+    enter(tab, "Center from left (m)", x)
+    enter(tab, "Center from front (m)", y)
+  }
+
+  expect tab.texts(css(".base option[value='{tab.value("Stands on")}']")) == ["Table"]
+
+  tab.click("Check the spacing")
+  expect tab.has_text(css("#scale"), "The scale is about 1:25.")
+  expect tab.texts(css(".verdict")) == ["Everything has room"]
+  expect moves(tab).sorted() == ["Chair 5.1 mm forward", "Lamp 5.1 mm back", "Table 5.1 mm back"]
+
+  tab.click("Print the master")
+  expect tab.texts(css("#key td")).chunks(3).map(row => "{row[0]} {row[2]}")
+    == ["ch Chair", "lm Lamp (on Table)", "tb Table"]
+  tab.click("Download PDF")
+  [file] = tab.downloads() else panic("expected one download")
+  expect file.name == "Untitled set.pdf" and read_pdf(file.text()).size == 2
 }

@@ -1,6 +1,6 @@
 // Helpers for the page tests.
 import json
-import test_tabs { BrowserTab, open_tab }
+import test_tabs { BrowserTab, css, open_tab }
 import ../layout/helpers { at_one_to_forty }
 import ../set/piece { Piece }
 import ../set/plan { Plan }
@@ -29,4 +29,10 @@ pub fn saved_bases(tab: BrowserTab) -> List<Int> {
 
 pub fn saved_places(tab: BrowserTab) -> List<(Int, Int)> {
   saved(tab).pieces.all.map(piece => (piece.x, piece.y))
+}
+
+// From the table of changes, each piece that moved, with how far and which way.
+pub fn moves(tab: BrowserTab) -> List<Text> {
+  rows = tab.texts(css("#changes td")).chunks(6).map(row => (row[0], row[2], row[4]))
+  rows.filter(row => row.1 != "0.0 mm").map(((name, far, way)) => "{name} {far} {way}")
 }

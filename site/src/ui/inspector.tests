@@ -57,6 +57,29 @@ test "an entry that can't be used is explained, and the field goes back" {
   expect saved(tab) == before
 }
 
+test "a stage is from 1 m to 50 m each way" {
+  tab = open_plan(laid([], []))
+  enter(tab, "Stage width (m)", "0.99")
+  expect tab.is_visible("Stage width has to be from 1.00 to 50 m.")
+  expect tab.value("Stage width (m)") == "10.00"
+  enter(tab, "Stage depth (m)", "50.01")
+  expect tab.is_visible("Stage depth has to be from 1.00 to 50 m.")
+  expect saved(tab) == laid([], []) and tab.is_disabled("Undo")
+
+  enter(tab, "Stage width (m)", "1")
+  enter(tab, "Stage depth (m)", "50")
+  expect (saved(tab).stage_width, saved(tab).stage_depth) == (100, 5000)
+}
+
+test "a plan of 80 pieces takes no more, and says so" {
+  full = laid(List.filled_by(80, i => Piece(:chair, 50 + i % 10 * 100, 40 + i / 10 * 75)), [])
+  tab = open_plan(full)
+  tab.type("What to measure", "Chair")
+  tab.click(each("Add lamp", "Duplicate"))
+  expect tab.is_visible("A plan can have up to 80 pieces.")
+  expect saved(tab) == full and tab.is_disabled("Undo")
+}
+
 test "a chosen label outlasts a new name, until it's cleared" {
   tab = open_with([Piece(:chair, 600, 300)])
   tab.click(css("#piece-1"))

@@ -1,7 +1,7 @@
 import codec
 import random
 import sha256
-import test_tabs { BrowserTab, becomes_true, css, open_tab }
+import test_tabs { BrowserTab, becomes_true, css, open_tab, wait }
 import ../layout/helpers { laid, sideboard }
 import ../set/piece { Piece }
 import ./driver { enter, open_plan, open_with, saved, saved_bases, saved_places }
@@ -192,6 +192,16 @@ test "a plan that a full browser can't keep is downloaded, and the page says so"
   tab.reload()
   choose(tab, "Act 1.json", tab.downloads()[0].text())
   expect saved(tab) == act(1)
+}
+
+test "the message that a plan was downloaded stays, and Undo still brings the plan back" {
+  tab = open_plan(act(1))
+  tab.set_storage_full(true)
+  pick_new(tab, "Empty stage")
+  wait(40s)
+  expect tab.has_text(css(".toasts"), "couldn't keep “Act 1”, so it was downloaded as a file.")
+  tab.click("Undo")
+  expect shown(tab) == act(1)
 }
 
 test "with room in the browser, nothing is downloaded" {

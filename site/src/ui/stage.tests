@@ -65,6 +65,23 @@ test "the keys move a piece, and remove it" {
   expect saved_places(tab) == [(600, 300)]
 }
 
+test "the keys select a piece and let it go, remove it, and undo and redo that" {
+  tab = open_plan(laid([Piece(:table, 500, 300)], []))
+  tab.focus(css("#piece-1"))
+  for (key, is_selected) in [("enter", true), ("escape", false), ("space", true)] {
+    tab.press(key)
+    expect tab.is_visible("Name in the key") == is_selected
+    expect tab.is_visible("Stage width (m)") != is_selected and tab.is_disabled("Undo")
+  }
+
+  for removal in ["backspace", "ctrl+y", "ctrl+shift+z"] {
+    tab.press(removal)
+    expect saved_places(tab).is_empty()
+    tab.press("ctrl+z")
+    expect saved_places(tab) == [(500, 300)]
+  }
+}
+
 test "a second finger doesn't take over a drag, and a canceled touch changes nothing" {
   tab = open_with([Piece(:table, 300, 300), Piece(:table, 900, 300)])
   tab.finger_down(css("#stage"), 3000.0, -3000.0)

@@ -1,8 +1,8 @@
 import test_tabs { BrowserTab, css, open_tab, role }
-import ../layout/helpers { dining_table, prop, sideboard, sized, strongroom }
+import ../layout/helpers { dining_table, laid, prop, sideboard, sized, strongroom }
 import ../set/piece { Piece }
 import ../set/plan { Plan }
-import ./driver { open_plan, open_with }
+import ./driver { moves, open_plan, open_with }
 
 with test_tabs
 
@@ -134,4 +134,36 @@ test "a decanter that has room on its table is drawn there, enlarged and not mov
     and not tab.is_visible("Only in the key")
   tab.click("Print the master")
   expect tab.texts(css("#key td:last-child")) == ["Decanter (on Dining table)", "Dining table"]
+}
+
+// The verdict, the problems and the moves, for these pieces on a stage of 10 m by 6 m.
+fn findings_for(pieces: [Piece]) -> List<Text> {
+  tab = open_plan(laid(pieces, []))
+  tab.click("Check the spacing")
+  tab.texts(css(".verdict")) + tab.texts(css(".problems span")) + moves(tab).sorted()
+}
+
+test "a floor lamp on a cabinet's long middle line is listed, and one just in front of it is parted" {
+  cabinet = sized(:cabinet, 500, 300, 180, 45)
+  expect findings_for([cabinet, Piece(:lamp, 440, 300)]) == [
+    "2 problems to check",
+    "Cabinet and Lamp run into each other.",
+    "Lamp has no room for its label.",
+  ]
+  expect findings_for([cabinet, Piece(:lamp, 440, 295)])
+    == ["Everything has room", "Cabinet 8.2 mm back", "Lamp 8.2 mm forward"]
+}
+
+test "a chair whose center is on a table's edge isn't tucked, and nor is a table of the same size" {
+  table = Piece(:table, 500, 300)
+  expect findings_for([table, Piece(:chair, 530, 260)])
+    == ["Everything has room", "Chair 6.8 mm forward", "Table 6.8 mm back"]
+  expect findings_for([table, Piece(:table, 560, 320)])
+    == ["Everything has room", "Table 13.7 mm forward", "Table 2 13.7 mm back"]
+}
+
+// README.md gives this as a known limit.
+test "a prop that stands on steps is drawn off them, and isn't listed" {
+  expect findings_for([Piece(:steps, 500, 300), Piece(:prop, 505, 280)])
+    == ["Everything has room", "Prop 17.1 mm forward"]
 }
