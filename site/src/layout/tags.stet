@@ -1,7 +1,8 @@
 // Finding a place on the drawing for each piece's label.
 import ../braille
-import ../geometry { Direction, Point, Pose, Rect, Shape, mm }
+import ../geometry { Rect, Shape, mm }
 import ./figure { Figure }
+import ./tag_candidates { candidates }
 
 pub const leader_thickness = 400
 
@@ -18,13 +19,8 @@ const between_labels = 6 * mm
 // A leader that can't have a fingertip's room may come this near to a piece or to another leader.
 const leader_clearance = 2 * mm
 
-const leader_lengths = [9 * mm, 16 * mm, 24 * mm]
-
 // A label's place. One that can't be beside its piece has a thin line that leads there.
 pub data Tag { box: Rect, leader: Shape? = none }
-
-// A point on the edge of a figure, and a direction that leads away from it.
-data Anchor { point: Point, outward: Direction }
 
 // `gap` is the room for a label's braille, which can be more than its leader needs.
 type Search { figures: [Figure], bounds: List<Rect>, field: Rect, gap: Int, tags: List<Tag?> }
@@ -50,7 +46,7 @@ pub spec fn is_well_placed(
     and is_clear(tag.box.shape(), owner, figures, max(gap, 5000))
 }
 
-spec fn fits_label(box: Rect, figure: Figure) -> Bool {
+pub spec fn fits_label(box: Rect, figure: Figure) -> Bool {
   box.right - box.left == 6000 * figure.piece.label.size - 2000 and box.bottom - box.top == 6500
 }
 
@@ -146,13 +142,13 @@ pub fn label_room(gap: Int) -> Int { max(gap, clearance + favor) }
 // The places that a label could have on a sheet with no other labels, and without a tight leader.
 pub fn free_places(owner: Size, figures: [Figure], field: Rect, gap: Int) -> List<Tag> {
   search = Search(figures, field, gap)
-  candidates(figures[owner], search.gap - favor)
+  candidates(figures[owner], gap)
     .filter(tag => search.is_allowed(owner, tag) and search.is_roomy(owner, tag, gap))
 }
 
 // The places for a label that need no leader, whatever else is there.
 pub fn near_places(figure: Figure, gap: Int) -> List<Tag> {
-  candidates(figure, label_room(gap) - favor).filter(tag => tag.leader is none)
+  candidates(figure, gap).filter(tag => tag.leader is none)
 }
 
 // Whether two labels can both have their places, with neither one's leader tight against the
@@ -215,7 +211,7 @@ fn Search.best_place(self, owner: Size, leader_gap: Int) -> Tag? {
   claim if result is some(tag) { @can_take(owner, tag) }
 
   var tight: Tag? = none
-  for tag in candidates(@figures[owner], @gap - favor) {
+  for tag in candidates(@figures[owner], @gap) {
     if not @is_allowed(owner, tag) { continue }
     if @is_roomy(owner, tag, leader_gap) { return tag }
     if tight is none { tight = tag }
@@ -243,75 +239,6 @@ fn Search.is_roomy(self, owner: Size, tag: Tag, leader_gap: Int) -> Bool {
   }
 
   true
-}
-
-// The places to try, with the best first: inside the figure, `near` it, and at the end of a leader.
-fn candidates(figure: Figure, near: Int) -> List<Tag> {
-  claim every tag in result { fits_label(tag.box, figure) }
-
-  half = Point(braille.width(figure.piece.label.size) / 2, braille.height / 2)
-  var found = List<Tag>()
-  if box_inside(figure, half) is some(box) { found.push(Tag { box }) }
-
-  edge = figure.parts().flat_map(anchors)
-  found.append(edge.map(anchor => Tag { box: anchor.box_at(near, half) }))
-  for length in leader_lengths {
-    found.append(edge.map(anchor => anchor.tag_with_leader(length, half)))
-  }
-
-  found
-}
-
-fn box_around(center: Point, half: Point) -> Rect {
-  Rect {
-    left: center.x - half.x,
-    top: center.y - half.y,
-    right: center.x + half.x,
-    bottom: center.y + half.y,
-  }
-}
-
-fn box_inside(figure: Figure, half: Point) -> Rect? {
-  hollow = try figure.hollow()
-  box = box_around(hollow.bounds().center(), half)
-  fits = box.shape().corners.all(corner => hollow.gap(Shape.line(corner, corner, 0)) <= -clearance)
-  if fits { box } else { none }
-}
-
-// The middles of the sides come first, then the rest of each side, and last the corners.
-fn anchors(shape: Shape) -> List<Anchor> {
-  var found = List<Anchor>()
-  for tenths in [5, 4, 6, 3, 7, 2, 8, 1, 9] {
-    for (from, to) in shape.sides() {
-      side = to.minus(from)
-      outward = Direction.of(Point(side.y, -side.x)) else continue
-      along = from.toward(to, tenths, 10)
-      found.push(Anchor { point: along.plus(outward.times(F64(shape.radius))), outward })
-    }
-  }
-
-  for degrees in [270, 0, 90, 180, 315, 45, 135, 225] {
-    outward = Direction.at(F64(degrees))
-    corner = shape.corners.max_by(point => geometry.nearest(outward.reach(point))) else continue
-    found.push(Anchor { point: corner.plus(outward.times(F64(shape.radius))), outward })
-  }
-
-  found
-}
-
-// A box straight out from the anchor, which starts just over `distance` away, to allow for
-// rounding.
-fn Anchor.box_at(self, distance: Int, half: Point) -> Rect {
-  to_center = @outward.x.abs() * F64(half.x) + @outward.y.abs() * F64(half.y)
-  box_around(@point.plus(@outward.times(F64(distance + 10) + to_center)), half)
-}
-
-fn Anchor.tag_with_leader(self, length: Int, half: Point) -> Tag {
-  end = @point.plus(@outward.times(F64(length)))
-  Tag {
-    box: @box_at(length + leader_thickness / 2 + clearance, half),
-    leader: Shape.line(@point, end, leader_thickness),
-  }
 }
 
 fn Search.is_allowed(self, owner: Size, tag: Tag) -> Bool {

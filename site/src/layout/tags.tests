@@ -1,3 +1,4 @@
+import ../geometry { Point }
 import ../ruler
 import ../set/piece { Piece }
 import ./frame { Scale }
@@ -7,7 +8,7 @@ import ./layout { Layout }
 // At 1:40, where the point 400, 400 of the stage is at 0, 0.
 fn tags_for(pieces: [Piece], room: Int = 100_000) -> List<Tag?> {
   scale = Scale { per_cm: 250, origin: Point(-100_000, 100_000) }
-  field = box_around(Point(0, 0), Point(room, room))
+  field = Rect { left: -room, top: -room, right: room, bottom: room }
   place(pieces.map(piece => Figure.of(piece, scale)), field, 5000)
 }
 
@@ -72,7 +73,7 @@ test "a leader is tight only if no place has room, and a label is left off only 
       if placed is some(tag) and is_free(tag, owner, layout, gap, -1) { continue }
       if placed is some(tag) { expect is_free(tag, owner, layout, 2000, -1) }
       needed = if placed is none { 2000 } else { gap }
-      choices = candidates(layout.figures[owner], max(gap, 5000) - 2000)
+      choices = candidates(layout.figures[owner], gap)
       expect not choices.any(choice => is_free(choice, owner, layout, needed, 1))
     }
   }
