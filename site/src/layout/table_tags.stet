@@ -1,9 +1,14 @@
 // The labels on a table that has things drawn on it. To make room for another thing, each of them
 // may move to another of its places, but none is given up. Any other label stays where it is.
+import ../braille
 import ../geometry { Point, Rect, Shape }
 import ../set/piece { Piece }
 import ./figure { Figure }
-import ./tags { Tag, can_share, clearance, favor, label_room }
+import ./tag_candidates { candidates }
+import ./tags {
+  Obstacles, Tag, are_all_apart, are_apart, are_leaders_apart, between_labels, clearance, favor,
+  is_well_placed, label_room,
+}
 
 // `room` is how far other pieces have to stay from the label, so that it's nearest to its own ink.
 pub data Place { tag: Tag, room: Int }
@@ -39,7 +44,7 @@ fn place(tag: Tag, from_own_ink: Int, gap: Int) -> Place {
 
 pub fn places_beside(thing: Figure, gap: Int) -> List<Place> {
   ink = if thing.piece.kind == :plant { thing.spokes() } else { thing.parts() }
-  tags.near_places(thing, gap).map(tag => {
+  without_leaders(candidates(thing, gap)).map(tag => {
     place(tag, ink.map(part => part.gap(tag.box.shape())).min() else panic("a thing has ink"), gap)
   })
 }
@@ -54,12 +59,19 @@ pub fn places_for_table(
 ) -> List<Place> {
   table = figures[owner]
   if table.gap_inside(current.box.shape()) < 0 { return [place(current, 0, gap)] }
-  inside = tags.near_places(table, gap).filter_map(tag => pulled_inside(tag.box, table))
-  (tags.free_places(owner, figures, field, gap) + inside)
+  (round_it, obstacles) = (candidates(table, gap), Obstacles(figures, field, gap))
+  free = round_it.filter(tag => {
+    obstacles.allow(owner, tag) and obstacles.allow_leader(owner, tag, gap)
+  })
+
+  inside = without_leaders(round_it).filter_map(tag => pulled_inside(tag.box, table))
+  (free + inside)
     .sorted_by(tag => tag.leader is not none)
     .map(tag => place(tag, table.gap_inside(tag.box.shape()), gap))
     .filter(it => it.shortfall(table.piece, figures) == 0)
 }
+
+fn without_leaders(tags: [Tag]) -> List<Tag> { tags.filter(tag => tag.leader is none) }
 
 // The box, moved toward a table's center until it's clear of the edge.
 fn pulled_inside(box: Rect, table: Figure) -> Tag? {
@@ -126,6 +138,40 @@ fn Labeling.give_back(self, edit placed: List<Tag?>, places: [List<Place>], gap:
   true
 }
 
+// No leader is made tight for a thing's sake, so two that are nearer than the gap count too.
 fn is_in_the_way(placed: Tag?, wanted: Place, gap: Int) -> Bool {
-  placed is some(tag) and not can_share(tag, wanted.tag, gap)
+  tag = placed else return false
+  bounds(tag).is_within(max(gap, between_labels), bounds(wanted.tag))
+    and not (are_apart(tag, wanted.tag, gap) and are_leaders_apart(tag, wanted.tag, gap))
+}
+
+fn bounds(tag: Tag) -> Rect { tag.box.joined(tag.leader?.bounds() else tag.box) }
+
+// Whether all the labels keep the rules in tags.stet. Nothing above is proved to, so the drawing's
+// claims rest on this check.
+pub fn have_room(tags: [Tag?], figures: [Figure], field: Rect, gap: Int) -> Bool {
+  require tags.size == figures.size
+  claim if result {
+    every i, placed in tags {
+      if placed is some(tag) { is_well_placed(tag, i, figures, field, gap) }
+    }
+  }
+
+  claim if result { are_all_apart(tags) }
+
+  obstacles = Obstacles(figures, field, gap)
+  for i, placed in tags {
+    tag = placed else continue
+    (box, cells) = (tag.box, figures[i].piece.label.size)
+    if box.width() != braille.width(cells) or box.height() != braille.height { return false }
+    if not field.holds(box) or not obstacles.are_clear_of(i, box.shape(), label_room(gap)) {
+      return false
+    }
+
+    if tags[..i].any(it => it is some(other) and box.is_within(between_labels, other.box)) {
+      return false
+    }
+  }
+
+  true
 }

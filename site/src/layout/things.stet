@@ -11,8 +11,9 @@ import ./frame { Frame, Scale }
 import ./sides { is_swapped_by_moving, keeps_sides }
 import ./spots
 import ./spread { barriers, spread, stays_on_its_side }
-import ./table_tags { Labeling, Place, places_beside, places_for_table, shortfall }
-import ./tags { are_all_apart, have_room, is_well_placed }
+import ./table_tags { Labeling, Place, have_room, places_beside, places_for_table, shortfall }
+import ./tag_search
+import ./tags { are_all_apart, is_well_placed }
 import ./tucks { keeps_tucks }
 
 // How far to go before trying again, when there's no telling how far would help.
@@ -69,7 +70,7 @@ pub fn Drawing.of_floor(plan: Plan) -> Drawing {
   scale = Scale.fitting(plan, field)
   figures = spread(plan.pieces.all, scale, field, gap)
   labeling = Labeling {
-    tags: tags.place(figures, field, gap),
+    tags: tag_search.place(figures, field, gap),
     places: List.filled(figures.size, []),
   }
 

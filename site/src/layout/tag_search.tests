@@ -1,4 +1,4 @@
-import ../geometry { Point }
+import ../geometry { Point, Shape }
 import ../ruler
 import ../set/piece { Piece }
 import ./frame { Scale }
