@@ -1,5 +1,5 @@
 // The labels on a table that has things drawn on it. To make room for another thing, each of them
-// may move to another of its places, but none is given up. Any other label stays where it is.
+// may move to another of its options, but none is given up. Any other label stays where it is.
 import ../braille
 import ../geometry { Point, Rect, Shape }
 import ../set/piece { Piece }
@@ -10,11 +10,12 @@ import ./tags {
   is_well_placed, label_room,
 }
 
-// `room` is how far other pieces have to stay from the label, so that it's nearest to its own ink.
-pub data Place { tag: Tag, room: Int }
+// A tag that a label on a table could have. `room` is how far other pieces then have to stay from
+// the label, so that it's nearest to its own ink.
+pub data TagOption { tag: Tag, room: Int }
 
-// For each figure, its tag and the places that are left for it, with the best first.
-pub data Labeling { tags: List<Tag?>, places: List<List<Place>> }
+// For each figure, its tag and the options that are left for it, with the best first.
+pub data Labeling { tags: List<Tag?>, options: List<List<TagOption>> }
 
 // How far a piece's outline or label would have to move, at the least, to be `room` from the other
 // pieces. It's 0 if it has that room already.
@@ -30,35 +31,36 @@ pub fn shortfall(shape: Shape, owner: Piece, room: Int, figures: [Figure]) -> In
   0
 }
 
-pub fn Place.shortfall(self, owner: Piece, figures: [Figure]) -> Int {
+fn TagOption.new(tag: Tag, from_own_ink: Int, gap: Int) -> TagOption {
+  TagOption { tag, room: max(label_room(gap), from_own_ink + favor) }
+}
+
+pub fn TagOption.shortfall(self, owner: Piece, figures: [Figure]) -> Int {
   shortfall(@tag.box.shape(), owner, @room, figures)
 }
 
-pub fn Place.shifted(self, step: Point) -> Place {
-  Place { ..self, tag: Tag { box: @tag.box.shifted(step) } }
+pub fn TagOption.shifted(self, step: Point) -> TagOption {
+  TagOption { ..self, tag: Tag { box: @tag.box.shifted(step) } }
 }
 
-fn place(tag: Tag, from_own_ink: Int, gap: Int) -> Place {
-  Place { tag, room: max(label_room(gap), from_own_ink + favor) }
-}
-
-pub fn places_beside(thing: Figure, gap: Int) -> List<Place> {
+pub fn options_beside(thing: Figure, gap: Int) -> List<TagOption> {
   ink = if thing.piece.kind == :plant { thing.spokes() } else { thing.parts() }
   without_leaders(candidates(thing, gap)).map(tag => {
-    place(tag, ink.map(part => part.gap(tag.box.shape())).min() else panic("a thing has ink"), gap)
+    from_ink = ink.map(part => part.gap(tag.box.shape())).min() else panic("a thing has ink")
+    TagOption(tag, from_ink, gap)
   })
 }
 
 // A table's label that's in its middle may go beside it, just inside its edge, or on a leader.
-pub fn places_for_table(
+pub fn options_for_table(
   owner: Size,
   current: Tag,
   figures: [Figure],
   field: Rect,
   gap: Int,
-) -> List<Place> {
+) -> List<TagOption> {
   table = figures[owner]
-  if table.gap_inside(current.box.shape()) < 0 { return [place(current, 0, gap)] }
+  if table.gap_inside(current.box.shape()) < 0 { return [TagOption(current, 0, gap)] }
   (round_it, obstacles) = (candidates(table, gap), Obstacles(figures, field, gap))
   free = round_it.filter(tag => {
     obstacles.allow(owner, tag) and obstacles.allow_leader(owner, tag, gap)
@@ -67,7 +69,7 @@ pub fn places_for_table(
   inside = without_leaders(round_it).filter_map(tag => pulled_inside(tag.box, table))
   (free + inside)
     .sorted_by(tag => tag.leader is not none)
-    .map(tag => place(tag, table.gap_inside(tag.box.shape()), gap))
+    .map(tag => TagOption(tag, table.gap_inside(tag.box.shape()), gap))
     .filter(it => it.shortfall(table.piece, figures) == 0)
 }
 
@@ -83,12 +85,12 @@ fn pulled_inside(box: Rect, table: Figure) -> Tag? {
   none
 }
 
-// The labels once a thing has been added to the figures, if its own can have one of the places
+// The labels once a thing has been added to the figures, if its own can have one of the options
 // `beside` it and no other is lost.
 pub fn Labeling.with_thing(
   self,
   thing: Figure,
-  beside: [Place],
+  beside: [TagOption],
   figures: [Figure],
   gap: Int,
 ) -> Labeling? {
@@ -98,21 +100,21 @@ pub fn Labeling.with_thing(
       and (every i, tag in @tags { tag is none or next.tags[i] is not none })
   }
 
-  var places = copy @places, kept = copy @tags
+  var options = copy @options, kept = copy @tags
   for i, figure in figures {
     tag = @tags[i] else continue
     if (figure.piece.base else figure.piece.id) != thing.piece.base { continue }
-    places[i].retain(it => it.shortfall(figure.piece, [thing]) == 0)
-    if places[i].is_empty() { return none }
-    if not places[i].any(it => it.tag == tag) { kept[i] = none }
+    options[i].retain(it => it.shortfall(figure.piece, [thing]) == 0)
+    if options[i].is_empty() { return none }
+    if not options[i].any(it => it.tag == tag) { kept[i] = none }
   }
 
   own = beside.filter(it => it.shortfall(thing.piece, figures) == 0)
-  for choice in own {
-    var placed = kept.map(tag => if is_in_the_way(tag, choice, gap) { none } else { tag })
-    placed.push(choice.tag)
-    if @give_back(edit placed, places, gap) {
-      return Labeling { tags: placed, places: places + [own] }
+  for option in own {
+    var placed = kept.map(tag => if is_in_the_way(tag, option, gap) { none } else { tag })
+    placed.push(option.tag)
+    if @give_back(edit placed, options, gap) {
+      return Labeling { tags: placed, options: options + [own] }
     }
   }
 
@@ -120,7 +122,7 @@ pub fn Labeling.with_thing(
 }
 
 // Finds another place for each label that has been taken off, and returns whether they all got one.
-fn Labeling.give_back(self, edit placed: List<Tag?>, places: [List<Place>], gap: Int) -> Bool {
+fn Labeling.give_back(self, edit placed: List<Tag?>, options: [List<TagOption>], gap: Int) -> Bool {
   require placed.size > @tags.size
   claim placed.size == old placed.size
   claim every i in 0..placed.size { (old placed)[i] is none or placed[i] is not none }
@@ -130,7 +132,7 @@ fn Labeling.give_back(self, edit placed: List<Tag?>, places: [List<Place>], gap:
 
   for i, earlier in @tags {
     if earlier is none or placed[i] is not none { continue }
-    free = places[i].first_where(it => not placed.any(tag => is_in_the_way(tag, it, gap)))
+    free = options[i].first_where(it => not placed.any(tag => is_in_the_way(tag, it, gap)))
       else return false
     placed[i] = free.tag
   }
@@ -139,7 +141,7 @@ fn Labeling.give_back(self, edit placed: List<Tag?>, places: [List<Place>], gap:
 }
 
 // No leader is made tight for a thing's sake, so two that are nearer than the gap count too.
-fn is_in_the_way(placed: Tag?, wanted: Place, gap: Int) -> Bool {
+fn is_in_the_way(placed: Tag?, wanted: TagOption, gap: Int) -> Bool {
   tag = placed else return false
   bounds(tag).is_within(max(gap, between_labels), bounds(wanted.tag))
     and not (are_apart(tag, wanted.tag, gap) and are_leaders_apart(tag, wanted.tag, gap))

@@ -11,7 +11,7 @@ import ./frame { Frame, Scale }
 import ./sides { is_swapped_by_moving, keeps_sides }
 import ./spots
 import ./spread { barriers, spread, stays_on_its_side }
-import ./table_tags { Labeling, Place, have_room, places_beside, places_for_table, shortfall }
+import ./table_tags { Labeling, TagOption, have_room, options_beside, options_for_table, shortfall }
 import ./tag_search
 import ./tags { are_all_apart, is_well_placed }
 import ./tucks { keeps_tucks }
@@ -71,7 +71,7 @@ pub fn Drawing.of_floor(plan: Plan) -> Drawing {
   figures = spread(plan.pieces.all, scale, field, gap)
   labeling = Labeling {
     tags: tag_search.place(figures, field, gap),
-    places: List.filled(figures.size, []),
+    options: List.filled(figures.size, []),
   }
 
   Drawing { figures, labeling, scale, field, gap }
@@ -97,12 +97,12 @@ pub fn Drawing.add(edit self, piece: Piece) -> Bool {
     == old @figures.map(it => it.piece) + if result { [piece] } else { [] }
 
   at = @figures.find_where(it => is_its_table(it, piece)) else return false
-  if @labeling.places[at].is_empty() and @labeling.tags[at] is some(tag) {
-    @labeling.places[at] = places_for_table(at, tag, @figures, @field, @gap)
+  if @labeling.options[at].is_empty() and @labeling.tags[at] is some(tag) {
+    @labeling.options[at] = options_for_table(at, tag, @figures, @field, @gap)
   }
 
   unmoved = Figure.of(piece, @scale)
-  beside = places_beside(unmoved, @gap)
+  beside = options_beside(unmoved, @gap)
   spot = @find_room(unmoved, @figures[at], beside) else return false
   self = @with_thing(unmoved.moved_to(spot), beside) else return false
   true
@@ -110,7 +110,7 @@ pub fn Drawing.add(edit self, piece: Piece) -> Bool {
 
 // A thing goes with its table, and then shifts within it by as little as gives it room. The quick
 // tests come first, and most of them say how far it has to go.
-fn Drawing.find_room(self, unmoved: Figure, table: Figure, beside: [Place]) -> Point? {
+fn Drawing.find_room(self, unmoved: Figure, table: Figure, beside: [TagOption]) -> Point? {
   proved require unmoved.is_to_scale(@scale) and unmoved.piece.kind.is_thing()
 
   lines = barriers(@figures, @scale)
@@ -123,7 +123,7 @@ fn Drawing.find_room(self, unmoved: Figure, table: Figure, beside: [Place]) -> P
     lack = shortfall(thing.outline(), thing.piece, @gap, neighbors)
     if lack > 0 { return lack }
 
-    lacks = beside.map(place => place.shifted(thing.shift()).shortfall(thing.piece, neighbors))
+    lacks = beside.map(option => option.shifted(thing.shift()).shortfall(thing.piece, neighbors))
     if lacks.min() is some(least) and least > 0 { return least }
     if @with_thing(thing, beside) is none { blind_step } else { 0 }
   })
@@ -165,15 +165,15 @@ spec fn keeps_its_order(area: Rect, thing: Piece, other: Figure) -> Bool {
 }
 
 // The drawing with the thing added where it is, if that breaks no rule.
-fn Drawing.with_thing(self, thing: Figure, beside: [Place]) -> Drawing? {
+fn Drawing.with_thing(self, thing: Figure, beside: [TagOption]) -> Drawing? {
   proved require thing.is_to_scale(@scale) and thing.piece.kind.is_thing()
   claim if result is some(next) {
     next.adds_to(self) and identical(next.figures, @figures + [thing])
   }
 
   if not @keeps_its_place(thing) or not @has_room_for(thing) { return none }
-  places = beside.map(place => place.shifted(thing.shift()))
-  labeling = try @labeling.with_thing(thing, places, @figures, @gap)
+  options = beside.map(option => option.shifted(thing.shift()))
+  labeling = try @labeling.with_thing(thing, options, @figures, @gap)
   figures = copy @figures + [thing]
   if not have_room(labeling.tags, figures, @field, @gap) { return none }
   prove every figure in @figures { stays_on_its_side(figure, figures, @scale) }

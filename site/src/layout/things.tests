@@ -189,7 +189,7 @@ test "in these sets, a thing is left off only if no spot on a grid of 2 mm has r
     for piece in plan.pieces.all.filter(it => it.base is not none) {
       if drawing.add(piece) { continue }
       unmoved = Figure.of(piece, drawing.scale)
-      (area, beside) = (drawing.leeway(unmoved), places_beside(unmoved, drawing.gap))
+      (area, beside) = (drawing.leeway(unmoved), options_beside(unmoved, drawing.gap))
       for x in area.left..=area.right by 2000 {
         for y in area.top..=area.bottom by 2000 {
           thing = unmoved.moved_to(Point(x, y))
