@@ -28,7 +28,7 @@ pub fn clear_of(
     directions.push(away)
   }
 
-  side = sides.on_stage(mover, other, scale)
+  side = sides.true_side(mover, other, scale)
   steps = directions.filter_map(direction => {
     if side.is_against(direction) { return none }
     shortfall = F64(wanted) - part.gap_along(direction, outline)

@@ -14,18 +14,19 @@ pub fn Side.is_against(self, way: Direction) -> Bool {
   F64(@x) * way.x < 0.0 or F64(@y) * way.y < 0.0
 }
 
-// Where they overlap, as a chair does that's tucked under a table, the smaller goes by its center.
-// If even that is inside the other, it's on no side of it, and tucks.stet has the rule.
-pub fn on_stage(figure: Figure, other: Figure, scale: Scale) -> Side {
+// The side of `other` that `figure` is on, on the stage. Where they overlap, the smaller goes by
+// its center, and of two of one size `other` does. If even that center is inside, it's on no side,
+// and only the rule in tucks.stet can hold it to one.
+pub fn true_side(figure: Figure, other: Figure, scale: Scale) -> Side {
   (shape, other_shape) = (scale.true_outline(figure.piece), scale.true_outline(other.piece))
   if side_of(shape, other_shape) is some(side) { return side }
-  tucked = if figure.piece.width * figure.piece.depth < other.piece.width * other.piece.depth {
+  by_center = if figure.piece.is_smaller_than(other.piece) {
     side_of(Shape.line(figure.home, figure.home, 0), other_shape)
   } else {
     side_of(shape, Shape.line(other.home, other.home, 0))
   }
 
-  tucked else Side { x: 0, y: 0 }
+  by_center else Side { x: 0, y: 0 }
 }
 
 // This is none for shapes that overlap.
@@ -47,7 +48,7 @@ fn sign(number: F64) -> Int {
 fn have_swapped(a: Figure, b: Figure, scale: Scale) -> Bool {
   if not a.bounds().is_within(2 * farthest_move, b.bounds()) { return false }
   drawn = side_of(a.outline(), b.outline()) else return false
-  truly = on_stage(a, b, scale)
+  truly = true_side(a, b, scale)
   drawn.x * truly.x < 0 or drawn.y * truly.y < 0
 }
 

@@ -55,15 +55,15 @@ fn has_corner_that_hits(shape: Shape, way: Point, other: Shape) -> Bool {
 }
 
 // One piece is in front of another if it would run into it by going straight back, and likewise
-// for the other three ways. A chair that's tucked under a table goes by its center.
+// for the other three ways. Of two that overlap, the smaller goes by its center.
 fn check_sides(layout: Layout) {
   far = 500_000
   for a in layout.figures {
     for b in layout.figures.filter(it => it.shift() != a.shift()) {
       (true_a, true_b) = (layout.scale.true_outline(a.piece), layout.scale.true_outline(b.piece))
-      is_tucked =
+      goes_by_center =
         true_a.gap(true_b) < 0 and a.piece.width * a.piece.depth < b.piece.width * b.piece.depth
-      on_stage = if is_tucked { ruler.speck(a.home) } else { true_a }
+      on_stage = if goes_by_center { ruler.speck(a.home) } else { true_a }
       for way in [Point(far, 0), Point(-far, 0), Point(0, far), Point(0, -far)] {
         if slides_into(on_stage, way, true_b) {
           expect not slides_into(a.outline(), Point(-way.x, -way.y), b.outline())

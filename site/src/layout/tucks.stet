@@ -1,5 +1,11 @@
-// Furniture on the floor whose center is inside a larger piece, as a chair's is that's pushed in at
-// a table. It's on no side of that piece, as sides.stet has them, and belongs at the nearest edge.
+// Furniture on the floor is *tucked* under a larger piece there if its center is inside that piece,
+// as a chair's is that's pushed in at a table. It's on no side of it, as sides.stet has them, and
+// belongs at the nearest edge.
+//
+// That rule is here in two forms. `keeps_to` is the plain one. The claims are about it, and
+// spreading passes over any round that breaks it. With that alone, one chair that had no room would
+// spoil every round, and nothing else would be parted. So each shove is first put to `Tuck.allows`,
+// which is the same rule made quick. No claim depends on that one, and a test compares the two.
 import ../geometry { Direction, Point, Pose, hair }
 import ../set/piece { Piece }
 import ./crowding { tight_gap }
@@ -9,14 +15,12 @@ import ./figure { Figure }
 // There are none unless one is tucked under the other.
 pub fn ways_apart(a: Figure, b: Figure) -> List<Direction> {
   if not is_floor_furniture(a.piece) or not is_floor_furniture(b.piece) { return [] }
-  if area(a.piece) < area(b.piece) { return ways_out(a.piece, b) }
-  if area(b.piece) < area(a.piece) { return ways_out(b.piece, a).map(way => way.opposite()) }
+  if a.piece.is_smaller_than(b.piece) { return ways_out(a.piece, b) }
+  if b.piece.is_smaller_than(a.piece) { return ways_out(b.piece, a).map(way => way.opposite()) }
   []
 }
 
 fn is_floor_furniture(piece: Piece) -> Bool { piece.is_movable() and piece.base is none }
-
-fn area(piece: Piece) -> Int { piece.width * piece.depth }
 
 // This is measured on the stage, so that the paper has no say in it.
 fn ways_out(tucked: Piece, larger: Figure) -> List<Direction> {
@@ -77,8 +81,9 @@ pub fn find(figures: [Figure]) -> List<Tuck> {
   found
 }
 
-// Whether the pair would keep to its side with the first's center this far from the second's. It's
-// asked at every shove, so the gap is measured only if there's no quicker way to tell.
+// Whether `keeps_to` would hold for one of the ways, with the first's center this far from the
+// second's. It's asked at every shove, so the gap is measured only if there's no quicker way to
+// tell.
 pub fn Tuck.allows(self, offset: Point, figures: [Figure], gap: Int) -> Bool {
   if @ways.all(((way, _)) => way.reach(offset) < -hair) { return false }
   if @ways.any(((way, clear)) => way.reach(offset) >= clear) { return true }

@@ -1,7 +1,9 @@
 // Furniture that's tucked under a larger piece is drawn at its own side of it, or else is listed.
 // The side is worked out here from the stage's own measurements.
+import random
 import ../geometry { Direction, Point, Pose }
 import ../set/piece { Piece, Position, Turn }
+import ./frame { Scale }
 import ./helpers { Sketch, laid, pushed_in, sized }
 import ./layout { Layout }
 import ./report { verdict }
@@ -166,6 +168,25 @@ test "a chair at each long side of a table gets room, whichever way the table is
   chairs = [pose.at(0, 30), pose.at(0, -30)].map(at => chair(at.x, -at.y, turn))
   layout = Layout.of(laid([sized(:table, 500, 300, 140, 80, turn: turn)] + chairs, []))
   expect check_tucks(layout) == 2 and verdict(layout) == "Everything has room"
+}
+
+test "the quick form of the rule allows just the moves that the plain one does" {
+  var rng = random.new(1), answers = Set<Bool>()
+  for seed in 0..100 {
+    figures = pushed_in(seed).pieces.all.map(piece => Figure.of(piece, Scale { per_cm: 250 }))
+    for tuck in find(figures) {
+      (a, b) = (figures[tuck.first], figures[tuck.second])
+      for _ in 0..20 {
+        step = Point(rng.between(-40_000, 40_000), rng.between(-40_000, 40_000))
+        moved = a.moved_to(a.home.plus(step))
+        is_allowed = tuck.allows(moved.pose.center.minus(b.home), figures, 5000)
+        expect is_allowed == not has_strayed(moved, b, 5000)
+        answers.add(is_allowed)
+      }
+    }
+  }
+
+  expect answers.size == 2
 }
 
 test "a chair at a round table is drawn beyond the tangent, and one in a corner beyond either edge" {

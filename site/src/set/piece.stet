@@ -40,6 +40,11 @@ pub fn Piece.new(kind: Kind, x: Position, y: Position) -> Piece {
 // Only furniture is moved to make room. The rest are the landmarks that a reader finds it by.
 pub fn Piece.is_movable(self) -> Bool { @kind.role == :furniture }
 
+// This goes by width times depth, even for a piece that's round.
+pub fn Piece.is_smaller_than(self, other: Piece) -> Bool {
+  @width * @depth < other.width * other.depth
+}
+
 // As a table is by "Table" or "Table 2", but not by "Table lamp".
 pub fn Piece.is_named_for_its_kind(self) -> Bool {
   number = @name.strip_prefix("{@kind.title} ") else return @name == @kind.title
