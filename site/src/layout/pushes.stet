@@ -6,6 +6,10 @@ import ./frame { Scale }
 import ./sides
 import ./tucks
 
+// With less of its direction left than this, a step would be over three times as long as the room
+// that it makes, since it runs almost along the other piece. With none left, it would be endless.
+const least_gain = 0.1
+
 // Steps that would each take `mover` to `wanted` from one part of `other`, with the shortest first.
 pub fn clear_of(
   mover: Figure,
@@ -15,35 +19,66 @@ pub fn clear_of(
   scale: Scale,
 ) -> List<Point> {
   ways = tucks.ways_apart(mover, other)
-  if not ways.is_empty() {
-    return ways
-      .filter_map(way => step_out(way, mover, other, wanted, scale))
-      .sorted_by(step => step.length())
+  steps = if other.piece.kind.role.is_barrier {
+    clear_of_barrier(mover, other, part_index, wanted, scale)
+  } else if ways.is_empty() {
+    clear_of_piece(mover, other, wanted, scale)
+  } else {
+    ways.filter_map(way => step_out(way, mover, other, wanted, scale))
   }
 
-  (outline, part) = (mover.outline(), other.parts()[part_index])
-  barrier = other.barriers(scale)[part_index]
-  var directions = part.facings() + outline.facings() + compass
+  steps.sorted_by(step => step.length())
+}
+
+// A figure is only ever pushed to the side of a wall, or of a rug's edge, that it really stands on.
+fn clear_of_barrier(
+  mover: Figure,
+  other: Figure,
+  part_index: Size,
+  wanted: Int,
+  scale: Scale,
+) -> List<Point> {
+  (part, line) = (other.parts()[part_index], other.barriers(scale)[part_index])
+  outline = mover.outline()
+  directions_from(part, mover, other, scale)
+    .filter(direction => is_on_side(mover.home, line, direction))
+    .map(direction => direction.times(F64(wanted) - part.gap_along(direction, outline)))
+}
+
+fn is_on_side(home: Point, line: Shape, side: Direction) -> Bool {
+  // The corners were rounded, so one may be a little beyond a point that's right on the line.
+  line.corners.all(corner => side.reach(corner) <= side.reach(home) + 2.0)
+}
+
+// Any other piece has just one part, which is its outline.
+fn clear_of_piece(mover: Figure, other: Figure, wanted: Int, scale: Scale) -> List<Point> {
+  (outline, part) = (mover.outline(), other.outline())
+  directions_from(part, mover, other, scale).filter_map(direction => {
+    step_apart(direction, F64(wanted) - part.gap_along(direction, outline), mover, other)
+  })
+}
+
+// The directions that are worth trying, less any that lead to the wrong side of `other`.
+fn directions_from(part: Shape, mover: Figure, other: Figure, scale: Scale) -> List<Direction> {
+  var directions = part.facings() + mover.outline().facings() + compass
   if Direction.of(mover.pose.center.minus(other.pose.center)) is some(away) {
     directions.push(away)
   }
 
   side = sides.true_side(mover, other, scale)
-  steps = directions.filter_map(direction => {
-    if side.is_against(direction) { return none }
-    shortfall = F64(wanted) - part.gap_along(direction, outline)
-    if other.piece.kind.role.is_barrier {
-      if is_on_side(mover.home, barrier, direction) {
-        some(direction.times(shortfall))
-      } else {
-        none
-      }
-    } else {
-      step_apart(direction, shortfall, mover.home.minus(other.home))
-    }
-  })
+  directions.filter(direction => not side.is_against(direction))
+}
 
-  steps.sorted_by(step => step.length())
+// A step that makes up `shortfall` in a direction. It goes left only if the mover is already on the
+// left, and likewise for the other three ways, since any other step would carry both along. `gain`
+// is how much of the direction that leaves, from 0 to 1.
+fn step_apart(direction: Direction, shortfall: F64, mover: Figure, other: Figure) -> Point? {
+  offset = mover.home.minus(other.home)
+  x = if direction.x * F64(offset.x) > 0.0 { direction.x } else { 0.0 }
+  y = if direction.y * F64(offset.y) > 0.0 { direction.y } else { 0.0 }
+  gain = x * x + y * y
+  if gain < least_gain { return none }
+  Point(nearest(x * shortfall / gain), nearest(y * shortfall / gain))
 }
 
 // Where one is tucked under the other, they part square to its edge, as far as the order of their
@@ -57,7 +92,7 @@ fn step_out(way: Direction, mover: Figure, other: Figure, wanted: Int, scale: Sc
     short_of_passing(square.y, drawn.y, (other.piece.y - mover.piece.y) * lead),
   )
   if step == square { return step }
-  step.plus(try step_apart(way, shortfall - way.reach(step), mover.home.minus(other.home)))
+  step.plus(try step_apart(way, shortfall - way.reach(step), mover, other))
 }
 
 // As much of a step as leaves the offset between two centers no nearer to zero than `least`.
@@ -69,20 +104,4 @@ fn short_of_passing(step: Int, offset: Int, least: Int) -> Int {
   } else {
     0
   }
-}
-
-// A figure is only ever pushed to the side of a wall that it really stands on.
-fn is_on_side(home: Point, line: Shape, side: Direction) -> Bool {
-  // The corners were rounded, so one may be a little beyond a point that's right on the line.
-  line.corners.all(corner => side.reach(corner) <= side.reach(home) + 2.0)
-}
-
-// A step that gains `shortfall` in a direction. It goes left only if the mover is already on the
-// left, and likewise for the other three ways, since any other step would carry both along.
-fn step_apart(direction: Direction, shortfall: F64, offset: Point) -> Point? {
-  x = if direction.x * F64(offset.x) > 0.0 { direction.x } else { 0.0 }
-  y = if direction.y * F64(offset.y) > 0.0 { direction.y } else { 0.0 }
-  gain = x * x + y * y
-  if gain < 0.1 { return none }
-  Point(nearest(x * shortfall / gain), nearest(y * shortfall / gain))
 }
