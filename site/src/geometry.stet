@@ -53,6 +53,9 @@ pub fn Direction.reach(self, point: Point) -> F64 { F64(point.x) * @x + F64(poin
 // Where a thing stands, and which way its width runs.
 pub data Pose { center: Point, across: Direction }
 
+// The way that it faces, which is down the paper until it's turned.
+pub fn Pose.frontward(self) -> Direction { Direction { x: -@across.y, y: @across.x } }
+
 // The place on the paper of a point that's measured from the thing's center, before it was turned.
 pub fn Pose.at(self, x: Int, y: Int) -> Point {
   Point(
@@ -64,7 +67,7 @@ pub fn Pose.at(self, x: Int, y: Int) -> Point {
 // How far a point is inside a box that stands here, which is negative if it's outside. A round one
 // has the shape that `Shape.round` gives.
 pub fn Pose.depth_of(self, point: Point, width: Int, depth: Int, is_round: Bool) -> F64 {
-  (offset, frontward) = (point.minus(@center), Direction { x: -@across.y, y: @across.x })
+  (offset, frontward) = (point.minus(@center), @frontward())
   radius = if is_round { F64(min(width, depth)) / 2.0 } else { 0.0 }
   x = @across.reach(offset).abs() - F64(width) / 2.0 + radius
   y = frontward.reach(offset).abs() - F64(depth) / 2.0 + radius
@@ -82,7 +85,7 @@ pub fn Pose.ways_out(
 ) -> List<Direction> {
   inside = @depth_of(point, width, depth, is_round)
   if inside <= hair { return [] }
-  (offset, frontward) = (point.minus(@center), Direction { x: -@across.y, y: @across.x })
+  (offset, frontward) = (point.minus(@center), @frontward())
   (along, out) = (@across.reach(offset), frontward.reach(offset))
   straight = [
     (@across, F64(width) / 2.0 - along),

@@ -2,9 +2,9 @@
 // at.
 import ../geometry { Point, Rect, mm }
 import ../set/piece { Piece }
+import ../set/scale { Scale }
 import ./axis { Axis, Slot }
 import ./figure { Figure }
-import ./frame { Scale }
 import ./tucks { Tuck }
 
 // Past this much in either direction, the drawing would say more that's false than useful.

@@ -2,14 +2,11 @@
 import ../geometry { Shape }
 import ../set/kinds { Kind }
 import ../set/piece { Piece }
+import ../set/scale { stage_fine }
 import ./figure { Figure }
-import ./frame { Scale }
-
-// Whether pieces meet is measured on the stage, so that the paper has no say in it.
-const on_stage = Scale { per_cm: 1000 }
 
 // Pieces that are within 10 cm of each other count as touching. The rest allows for rounding.
-const touching = 10 * on_stage.per_cm + 5
+const touching = 10 * stage_fine.per_cm + 5
 
 // `first` and `second` are positions in a list of figures.
 pub data Crowding { first: Size, second: Size, gap: Int }
@@ -115,9 +112,11 @@ fn meet_on_stage(a: Piece, b: Piece) -> Bool {
   true_parts(a).any(part => others.any(other => part.gap(other) <= touching))
 }
 
-// Things stand on a floor without meeting it, so only its edge counts.
+// A piece may stand on a rug or a platform without meeting it, so only the edge of those counts.
 fn true_parts(piece: Piece) -> List<Shape> {
-  outline = on_stage.true_outline(piece)
-  if piece.kind.role != :floor { return [outline] }
-  outline.sides().map(((from, to)) => Shape.line(from, to, 0))
+  if piece.kind.role == :floor {
+    stage_fine.true_edges(piece)
+  } else {
+    [stage_fine.true_outline(piece)]
+  }
 }

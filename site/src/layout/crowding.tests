@@ -1,6 +1,7 @@
 import ../set/kinds { Kind }
 import ../set/piece { Piece }
 import ../set/plan { Paper, Plan }
+import ../set/scale { Scale }
 import ./helpers { at_one_to_forty, sized }
 import ./layout { Layout }
 

@@ -2,7 +2,7 @@
 import ../geometry { Direction, Point, Pose, Rect, Shape, mm, nearest }
 import ../set/kinds { Kind }
 import ../set/piece { Piece }
-import ./frame { Scale }
+import ../set/scale { Scale }
 
 // A finger can't tell the shape of anything smaller than this.
 pub const smallest_symbol = 9 * mm
@@ -160,8 +160,7 @@ pub fn Figure.parts(self) -> List<Shape> {
 // For each of the parts of a line or a floor, the line that nothing may be moved across. A floor's
 // are its true edges, since its ink is inside those, or outside them if it's enlarged.
 pub fn Figure.barriers(self, scale: Scale) -> List<Shape> {
-  if @piece.kind.role != :floor { return [@outline()] }
-  scale.true_outline(@piece).sides().map(((from, to)) => Shape.line(from, to, 0))
+  if @piece.kind.role == :floor { scale.true_edges(@piece) } else { [@outline()] }
 }
 
 pub fn Figure.gap_to(self, shape: Shape) -> Int {

@@ -1,8 +1,8 @@
 // How a sheet is divided up, and the scale at which the stage fits on it.
 import ../braille
-import ../geometry { Direction, Point, Pose, Rect, Shape, mm }
-import ../set/piece { Piece }
+import ../geometry { Point, Rect, mm }
 import ../set/plan { Plan }
+import ../set/scale { Scale, stage_cm }
 
 const margin = 12 * mm
 
@@ -26,37 +26,13 @@ pub fn Frame.of(plan: Plan) -> Frame {
   }
 }
 
-// A centimeter of the stage is a whole number of units, so scaling never rounds. `origin` is where
-// the stage's front left corner is drawn.
-pub data Scale { per_cm: Int, origin: Point = Point(0, 0) } where per_cm >= 1
-
 // The largest scale at which the whole set fits in the middle of the field.
-pub fn Scale.fitting(plan: Plan, field: Rect) -> Scale {
-  (room, whole) = (field.grown(-surround), extent(plan, Scale { per_cm: 1 }))
+pub fn fitting_scale(plan: Plan, field: Rect) -> Scale {
+  (room, whole) = (field.grown(-surround), extent(plan, stage_cm))
   per_cm = min(room.width() / whole.width(), room.height() / whole.height())
   middle = Point((whole.left + whole.right) * per_cm / 2, (whole.top + whole.bottom) * per_cm / 2)
   Scale { per_cm, origin: room.center().minus(middle) }
 }
-
-// The audience is at the bottom of the sheet, so the farther back a piece is, the less its y is.
-pub fn Scale.pose(self, piece: Piece) -> Pose {
-  Pose {
-    center: Point(@origin.x + piece.x * @per_cm, @origin.y - piece.y * @per_cm),
-    across: Direction.at(F64(piece.turn) / 10.0),
-  }
-}
-
-// The floor that a piece really takes up.
-pub fn Scale.true_outline(self, piece: Piece) -> Shape {
-  (pose, width, depth) = (@pose(piece), piece.width * @per_cm, piece.depth * @per_cm)
-  if piece.kind.is_round { Shape.round(pose, width, depth) } else { Shape.box(pose, width, depth) }
-}
-
-// What a length on the paper stands for, to the nearest centimeter.
-pub fn Scale.on_stage(self, length: Int) -> Int { (length + @per_cm / 2) / @per_cm }
-
-// The 40 of "about 1:40".
-pub fn Scale.ratio(self) -> Int { @on_stage(10 * mm) }
 
 // The stage and whatever hangs over its edges.
 pub fn extent(plan: Plan, scale: Scale) -> Rect {

@@ -1,6 +1,6 @@
 import ./helpers { at_one_to_forty, sized }
 
-fn scale_of(plan: Plan) -> Scale { Scale.fitting(plan, Frame.of(plan).field) }
+fn scale_of(plan: Plan) -> Scale { fitting_scale(plan, Frame.of(plan).field) }
 
 test "the stage is as large as fits, and in the middle of the sheet" {
   plan = at_one_to_forty([])

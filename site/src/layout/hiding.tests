@@ -1,6 +1,6 @@
 import ../set/kinds { Kind }
 import ../set/piece { Piece }
-import ./frame { Scale }
+import ../set/scale { Scale }
 import ./helpers { sized }
 
 // The positions of the pieces that are hidden at 1:40, where 4 cm is drawn as 1 mm.

@@ -18,14 +18,16 @@ pub fn find(mover: Figure, other: Figure, layout: Layout) -> Hold? {
   lead = least_lead(layout.scale.per_cm)
   for fixed in layout.figures.filter(it => not it.piece.is_movable()) {
     drawn = fixed.pose.center.minus(mover.pose.center)
-    (wanted, on_paper, on_stage) = if step.x.abs() > step.y.abs() {
+    (wanted, drawn_offset, true_offset) = if step.x.abs() > step.y.abs() {
       (step.x, drawn.x, fixed.piece.x - mover.piece.x)
     } else {
       (step.y, drawn.y, mover.piece.y - fixed.piece.y)
     }
 
-    if on_stage == 0 { return :level_with(fixed.piece.name) }
-    if wanted * on_stage > 0 and on_paper == on_stage * lead { return :short_of(fixed.piece.name) }
+    if true_offset == 0 { return :level_with(fixed.piece.name) }
+    if wanted * true_offset > 0 and drawn_offset == true_offset * lead {
+      return :short_of(fixed.piece.name)
+    }
   }
 
   none

@@ -3,10 +3,11 @@ import ../braille
 import ../geometry { Rect, mm }
 import ../set/piece { Piece }
 import ../set/plan { Plan }
+import ../set/scale { Scale }
 import ./arrangement { are_in_order }
 import ./crowding { Crowding, is_crowded, tight_gap }
 import ./figure { Figure }
-import ./frame { Frame, Scale }
+import ./frame { Frame }
 import ./hiding { hidden_by }
 import ./leaders { TightLeader, is_tight }
 import ./sides { keeps_sides }

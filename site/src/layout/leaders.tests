@@ -2,7 +2,7 @@
 import ../geometry { Point }
 import ../ruler
 import ../set/plan { Plan }
-import ./frame { Scale }
+import ../set/scale { Scale }
 import ./helpers { Sketch, bar_and_stools, sized, throng }
 import ./layout { Layout }
 import ./report

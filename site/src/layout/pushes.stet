@@ -1,8 +1,8 @@
 // The ways to push a figure clear of something that it's too close to.
 import ../geometry { Direction, Point, Shape, compass, nearest }
+import ../set/scale { Scale }
 import ./axis { least_lead }
 import ./figure { Figure }
-import ./frame { Scale }
 import ./sides
 import ./tucks
 
@@ -18,7 +18,7 @@ pub fn clear_of(
   wanted: Int,
   scale: Scale,
 ) -> List<Point> {
-  ways = tucks.ways_apart(mover, other)
+  ways = tucks.ways_apart(mover.piece, other.piece)
   steps = if other.piece.kind.role.is_barrier {
     clear_of_barrier(mover, other, part_index, wanted, scale)
   } else if ways.is_empty() {

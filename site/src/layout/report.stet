@@ -41,7 +41,7 @@ pub fn changes(layout: Layout) -> List<Change> {
       label: figure.piece.label,
       name: figure.piece.name,
       moved: shift.length(),
-      moved_on_stage: layout.scale.on_stage(shift.length()),
+      moved_on_stage: layout.scale.to_cm(shift.length()),
       direction: direction(shift),
       enlargement,
     })

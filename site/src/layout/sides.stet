@@ -1,9 +1,9 @@
 // Which side of one piece another is on. The order of their centers doesn't settle that, since a
 // lamp that's behind the downstage end of a slanted table is still in front of the table's center.
 import ../geometry { Direction, Shape }
+import ../set/scale { Scale }
 import ./arrangement { farthest_move }
 import ./figure { Figure }
-import ./frame { Scale }
 
 // `x` is 1 for a piece that would run into the other by going straight left, -1 for one that would
 // by going right, and otherwise 0. Likewise `y` is 1 if it's in front, and -1 if it's behind.

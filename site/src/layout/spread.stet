@@ -3,10 +3,10 @@
 // pieces, and a round is passed over if it has left anything on the wrong side of something else.
 import ../geometry { Point, Rect, Shape, crosses }
 import ../set/piece { Piece }
+import ../set/scale { Scale }
 import ./arrangement { Arrangement, keeps_order }
 import ./crowding { Crowding }
 import ./figure { Figure }
-import ./frame { Scale }
 import ./pushes
 import ./sides { have_any_swapped, keeps_sides }
 import ./tucks { have_any_strayed, keeps_tucks }

@@ -1,4 +1,4 @@
-import ./frame { Scale }
+import ../set/scale { Scale }
 import ./helpers { sized }
 
 test "a place beside a piece is 2 mm nearer to it than a label may be to any other" {

@@ -1,7 +1,7 @@
 import ../geometry { Point, Shape }
 import ../ruler
 import ../set/piece { Piece }
-import ./frame { Scale }
+import ../set/scale { Scale }
 import ./helpers { sized, throng }
 import ./layout { Layout }
 

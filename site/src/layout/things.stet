@@ -3,11 +3,12 @@
 import ../geometry { Point, Rect, crosses, mm }
 import ../set/piece { Piece }
 import ../set/plan { Plan }
+import ../set/scale { Scale }
 import ./arrangement { are_in_order, farthest_move, keeps_order }
 import ./axis { least_lead }
 import ./crowding { tight_gap }
 import ./figure { Figure }
-import ./frame { Frame, Scale }
+import ./frame { Frame, fitting_scale }
 import ./sides { is_swapped_by_moving, keeps_sides }
 import ./spots
 import ./spread { barriers, spread, stays_on_its_side }
@@ -67,7 +68,7 @@ pub fn Drawing.of_floor(plan: Plan) -> Drawing {
   claim result.field == Frame.of(plan).field and result.gap == plan.gap * mm
 
   (field, gap) = (Frame.of(plan).field, plan.gap * mm)
-  scale = Scale.fitting(plan, field)
+  scale = fitting_scale(plan, field)
   figures = spread(plan.pieces.all, scale, field, gap)
   labeling = Labeling {
     tags: tag_search.place(figures, field, gap),

@@ -6,27 +6,30 @@
 // spreading passes over any round that breaks it. With that alone, one chair that had no room would
 // spoil every round, and nothing else would be parted. So each shove is first put to `Tuck.allows`,
 // which is the same rule made quick. No claim depends on that one, and a test compares the two.
-import ../geometry { Direction, Point, Pose, hair }
+import ../geometry { Direction, Point, hair }
 import ../set/piece { Piece }
+import ../set/scale { stage_cm }
 import ./crowding { tight_gap }
 import ./figure { Figure }
 
 // The ways that lead `a` straight out from under `b`, or off it if `b` is the one that's tucked.
 // There are none unless one is tucked under the other.
-pub fn ways_apart(a: Figure, b: Figure) -> List<Direction> {
-  if not is_floor_furniture(a.piece) or not is_floor_furniture(b.piece) { return [] }
-  if a.piece.is_smaller_than(b.piece) { return ways_out(a.piece, b) }
-  if b.piece.is_smaller_than(a.piece) { return ways_out(b.piece, a).map(way => way.opposite()) }
+pub fn ways_apart(a: Piece, b: Piece) -> List<Direction> {
+  if not is_floor_furniture(a) or not is_floor_furniture(b) { return [] }
+  if a.is_smaller_than(b) { return ways_out(a, b) }
+  if b.is_smaller_than(a) { return ways_out(b, a).map(way => way.opposite()) }
   []
 }
 
 fn is_floor_furniture(piece: Piece) -> Bool { piece.is_movable() and piece.base is none }
 
-// This is measured on the stage, so that the paper has no say in it.
-fn ways_out(tucked: Piece, larger: Figure) -> List<Direction> {
-  piece = larger.piece
-  pose = Pose { ..larger.pose, center: Point(piece.x, -piece.y) }
-  pose.ways_out(Point(tucked.x, -tucked.y), piece.width, piece.depth, piece.kind.is_round)
+fn ways_out(smaller: Piece, larger: Piece) -> List<Direction> {
+  // This is asked of every pair in every round, and most are too far apart to be worth a sine.
+  apart = max((smaller.x - larger.x).abs(), (smaller.y - larger.y).abs())
+  if 2 * apart > larger.width + larger.depth { return [] }
+
+  (pose, center) = (stage_cm.pose(larger), stage_cm.center(smaller))
+  pose.ways_out(center, larger.width, larger.depth, larger.kind.is_round)
 }
 
 // The tucked one's center hasn't crossed the other's middle line, and either all of it is beyond
@@ -38,7 +41,7 @@ fn keeps_to(way: Direction, a: Figure, b: Figure, gap: Int) -> Bool {
 
 fn has_strayed(a: Figure, b: Figure, gap: Int) -> Bool {
   if a.pose.center == a.home and b.pose.center == b.home { return false }
-  ways = ways_apart(a, b)
+  ways = ways_apart(a.piece, b.piece)
   not ways.is_empty() and not ways.any(way => keeps_to(way, a, b, gap))
 }
 
@@ -72,7 +75,7 @@ pub fn find(figures: [Figure]) -> List<Tuck> {
   for second, b in figures {
     for first, a in figures[..second] {
       offset = a.pose.center.minus(b.pose.center)
-      ways = ways_apart(a, b)
+      ways = ways_apart(a.piece, b.piece)
         .map(way => (way, way.reach(offset) - b.outline().gap_along(way, a.outline())))
       if not ways.is_empty() { found.push(Tuck { first, second, ways }) }
     }

@@ -3,7 +3,7 @@
 import random
 import ../geometry { Direction, Point, Pose }
 import ../set/piece { Piece, Position, Turn }
-import ./frame { Scale }
+import ../set/scale { Scale }
 import ./helpers { Sketch, laid, pushed_in, sized }
 import ./layout { Layout }
 import ./report { verdict }

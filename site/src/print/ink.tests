@@ -2,9 +2,9 @@
 // shape alone, so nothing here knows where the layout meant to put it.
 import ../geometry { Direction, Point, Shape }
 import ../layout/figure { Figure }
-import ../layout/frame { Scale }
 import ../ruler
 import ../set/piece { Piece }
+import ../set/scale { Scale }
 import ./marks { Mark, Sheet }
 import ./reading { inked, is_raised, wiped }
 import ./symbols

@@ -2,9 +2,9 @@
 import ../braille
 import ../geometry { Point, Rect, mm }
 import ../layout/figure { Figure }
-import ../layout/frame { Scale }
 import ../layout/layout { Layout }
 import ../layout/tags { Tag, leader_thickness }
+import ../set/scale { Scale }
 import ./key
 import ./marks { Mark, Sheet, corner_mark, has_ruler_marks, ruler_marks, words }
 import ./symbols

@@ -2,9 +2,9 @@
 // it notices shape. Points here are measured from a figure's center, and its back is at the top.
 import ../geometry { Point, Rect, Shape, mm }
 import ../layout/figure { Figure, bar_thickness, outline_thickness, smallest_symbol }
-import ../layout/frame { Scale }
 import ../set/kinds { Kind }
 import ../set/piece { Piece }
+import ../set/scale { Scale }
 import ./marks { Mark, dashes, ring }
 
 pub const sample_width = 18 * mm

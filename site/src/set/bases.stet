@@ -1,7 +1,7 @@
 // Things that stand on furniture, and what becomes of them when they or their bases are changed.
-// Points here are in centimeters on the stage, seen as on the paper.
-import ../geometry { Direction, Point, Pose, hair }
+import ../geometry { Pose, hair }
 import ./piece { Piece, Position }
+import ./scale { heading, stage_cm }
 
 // Whether the thing's center is within the base's true outline, edge included.
 pub fn can_stand_on(thing: Piece, base: Piece) -> Bool {
@@ -10,11 +10,8 @@ pub fn can_stand_on(thing: Piece, base: Piece) -> Bool {
 
 fn is_within(x: Position, y: Position, base: Piece) -> Bool {
   if x == base.x and y == base.y { return true }
-  pose(base, base.turn).depth_of(Point(x, -y), base.width, base.depth, base.kind.is_round) >= -hair
-}
-
-fn pose(piece: Piece, turn: Int) -> Pose {
-  Pose { center: Point(piece.x, -piece.y), across: Direction.at(F64(turn) / 10.0) }
+  (pose, point) = (stage_cm.pose(base), stage_cm.point(x, y))
+  pose.depth_of(point, base.width, base.depth, base.kind.is_round) >= -hair
 }
 
 // It's on the floor, or else it's a thing and is within a base that's one of these pieces.
@@ -62,7 +59,9 @@ pub fn carried(thing: Piece, before: Piece, after: Piece) -> Piece {
   if (before.width, before.depth) != (after.width, after.depth) { return put_on(thing, after) }
 
   turned = Piece { ..thing, turn: (thing.turn + after.turn - before.turn).floor_mod(3600) }
-  at = pose(after, after.turn - before.turn).at(thing.x - before.x, before.y - thing.y)
+  offset = stage_cm.center(thing).minus(stage_cm.center(before))
+  swing = Pose { center: stage_cm.center(after), across: heading(after.turn - before.turn) }
+  at = swing.at(offset.x, offset.y)
   (x, y) = match (Position.of(at.x), Position.of(-at.y)) {
     (some(x), some(y)) => (x, y)
     else => (after.x, after.y)

@@ -1,11 +1,12 @@
 import json
 import random
-import ../layout/frame { Scale }
+import ../geometry { Point }
 import ../layout/helpers { laid, prop, sideboard, sized }
 import ../ruler
 import ./dragging
 import ./kinds { Kind }
 import ./pieces { Pieces }
+import ./scale { Scale }
 
 fn move(edit pieces: Pieces, index: Size, x: Position, y: Position) -> Int? {
   pieces.update(Piece { ..pieces.all[index], x, y })

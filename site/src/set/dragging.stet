@@ -1,11 +1,8 @@
-// What a drag does to a piece. Points here are in millimeters on the stage, seen as on the paper,
-// so they're negative toward the back.
-import ../geometry { Direction, Point, nearest }
-import ../layout/frame { Scale }
+// What a drag does to a piece. Points here are in `stage_mm`, so they're negative toward the back.
+import ../geometry { Point, nearest }
 import ./piece { Piece, Turn, longest }
 import ./plan { Plan }
-
-pub const on_floor = Scale { per_cm: 10 }
+import ./scale { stage_mm }
 
 const grid = 50
 
@@ -17,8 +14,8 @@ const pull = 200
 pub type Grip = body | end(side: Int) | corner(x_side: Int, y_side: Int) | knob(reach: Int)
 
 pub fn grip_point(piece: Piece, grip: Grip) -> Point {
-  pose = on_floor.pose(piece)
-  (half_width, half_depth) = (piece.width * on_floor.per_cm / 2, piece.depth * on_floor.per_cm / 2)
+  pose = stage_mm.pose(piece)
+  (half_width, half_depth) = (piece.width * stage_mm.per_cm / 2, piece.depth * stage_mm.per_cm / 2)
   match grip {
     :body => pose.center
     :end(side) => pose.at(side * half_width, 0)
@@ -45,8 +42,8 @@ pub fn dragged(piece: Piece, grip: Grip, offset: Point, plan: Plan) -> Piece {
 pub fn centered(piece: Piece, center: Point, plan: Plan) -> Piece {
   Piece {
     ..piece,
-    x: in_cm(center.x).clamp(0, max(plan.stage_width, piece.x)),
-    y: in_cm(-center.y).clamp(0, max(plan.stage_depth, piece.y)),
+    x: stage_mm.to_cm(center.x).clamp(0, max(plan.stage_width, piece.x)),
+    y: stage_mm.to_cm(-center.y).clamp(0, max(plan.stage_depth, piece.y)),
   }
 }
 
@@ -65,7 +62,7 @@ pub fn moved(piece: Piece, center: Point, plan: Plan) -> Piece {
 }
 
 fn nearest_on(wall: Piece, point: Point) -> Point {
-  (pose, half) = (on_floor.pose(wall), wall.width * on_floor.per_cm / 2)
+  (pose, half) = (stage_mm.pose(wall), wall.width * stage_mm.per_cm / 2)
   pose.at(nearest(pose.across.reach(point.minus(pose.center))).clamp(-half, half), 0)
 }
 
@@ -75,7 +72,7 @@ fn stretched(piece: Piece, side: Int, pointer: Point, plan: Plan) -> Piece {
   if along.length() < grid { return piece }
   Piece {
     ..centered(piece, other.toward(held, 1, 2), plan),
-    width: in_cm(along.length()).clamp(1, longest),
+    width: stage_mm.to_cm(along.length()).clamp(1, longest),
     turn: turn_of(degrees_of(along)),
   }
 }
@@ -89,19 +86,19 @@ fn landing(piece: Piece, pointer: Point, plan: Plan) -> Point {
     return end
   }
 
-  (width, depth) = (plan.stage_width * on_floor.per_cm, plan.stage_depth * on_floor.per_cm)
+  (width, depth) = (plan.stage_width * stage_mm.per_cm, plan.stage_depth * stage_mm.per_cm)
   on_grid(Point(pointer.x.clamp(0, width), pointer.y.clamp(-depth, 0)))
 }
 
 // The opposite corner stays where it is. With a `y_side` of 0, only the width changes.
 fn resized(piece: Piece, x_side: Int, y_side: Int, offset: Point, plan: Plan) -> Piece {
-  pose = on_floor.pose(piece)
-  frontward = Direction { x: -pose.across.y, y: pose.across.x }
-  growth = on_grid(Point(nearest(pose.across.reach(offset)), nearest(frontward.reach(offset))))
+  pose = stage_mm.pose(piece)
+  (along, out) = (pose.across.reach(offset), pose.frontward().reach(offset))
+  growth = on_grid(Point(nearest(along), nearest(out)))
   grown = Piece {
     ..piece,
-    width: (piece.width + x_side * in_cm(growth.x)).clamp(min(piece.width, 5), longest),
-    depth: (piece.depth + y_side * in_cm(growth.y)).clamp(min(piece.depth, 5), longest),
+    width: (piece.width + x_side * stage_mm.to_cm(growth.x)).clamp(min(piece.width, 5), longest),
+    depth: (piece.depth + y_side * stage_mm.to_cm(growth.y)).clamp(min(piece.depth, 5), longest),
   }
 
   opposite = Grip.corner(-x_side, -y_side)
@@ -116,6 +113,5 @@ pub fn on_grid(point: Point) -> Point {
   Point((point.x + grid / 2).floor_div(grid) * grid, (point.y + grid / 2).floor_div(grid) * grid)
 }
 
-fn in_cm(length: Int) -> Int { (length + on_floor.per_cm / 2).floor_div(on_floor.per_cm) }
 fn degrees_of(step: Point) -> F64 { F64(step.y).atan2(F64(step.x)).to_degrees() }
 fn turn_of(degrees: F64) -> Turn { nearest(degrees * 10.0).floor_mod(3600) }

@@ -1,8 +1,8 @@
 // Where names are written on the stage, and which are left out so that others can be read. The
 // units are millimeters on the stage, and `pixel` is about the size of a pixel on the screen.
 import ../geometry { Direction, Point, Pose, Shape }
-import ./dragging { on_floor }
 import ./piece { Piece }
+import ./scale { stage_mm }
 
 // In pixels.
 pub const font_size = 13
@@ -13,8 +13,8 @@ pub data Placing { center: Point, degrees: Int, is_on_piece: Bool = false }
 // A name runs along the back of a wall or a door. Otherwise it's on its piece if it fits, or else
 // in front.
 pub fn placing(piece: Piece, pixel: Int) -> Placing {
-  (pose, upright) = (on_floor.pose(piece), (piece.turn / 10 + 90) % 180 - 90)
-  (width, depth) = (piece.width * on_floor.per_cm, piece.depth * on_floor.per_cm)
+  (pose, upright) = (stage_mm.pose(piece), (piece.turn / 10 + 90) % 180 - 90)
+  (width, depth) = (piece.width * stage_mm.per_cm, piece.depth * stage_mm.per_cm)
   if not piece.kind.role.has_depth {
     Placing { center: pose.at(0, -16 * pixel), degrees: upright }
   } else if piece.kind.role == :floor {
@@ -22,7 +22,7 @@ pub fn placing(piece: Piece, pixel: Int) -> Placing {
   } else if piece.name.char_count() * 7 * pixel < width and 16 * pixel < depth {
     Placing { center: pose.center, degrees: upright, is_on_piece: true }
   } else {
-    front = on_floor.true_outline(piece).bounds().bottom
+    front = stage_mm.true_outline(piece).bounds().bottom
     Placing { center: Point(pose.center.x, front + 10 * pixel), degrees: 0 }
   }
 }

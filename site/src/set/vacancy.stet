@@ -1,8 +1,9 @@
 // Where a new piece is put down.
 import ../geometry { Point }
-import ./dragging { grip_point, moved, on_floor, on_grid }
+import ./dragging { grip_point, moved, on_grid }
 import ./piece { Piece }
 import ./plan { Plan }
+import ./scale { stage_mm }
 
 // In millimeters on the stage.
 const elbow_room = 400
@@ -25,14 +26,14 @@ pub fn put_down(piece: Piece, plan: Plan) -> Piece {
 
 // A point that's some sixteenths of the way across the stage, and back from its front.
 fn spot(plan: Plan, across: Int, back: Int) -> Point {
-  (width, depth) = (plan.stage_width * on_floor.per_cm, plan.stage_depth * on_floor.per_cm)
+  (width, depth) = (plan.stage_width * stage_mm.per_cm, plan.stage_depth * stage_mm.per_cm)
   on_grid(Point(width * across / 16, -depth * back / 16))
 }
 
 fn is_free(piece: Piece, plan: Plan) -> Bool {
-  outline = on_floor.true_outline(piece)
+  outline = stage_mm.true_outline(piece)
   plan.pieces.all.all(other => {
     (piece.kind.role, other.kind.role) is (:opening, :line) | (:furniture, :floor)
-      or outline.gap(on_floor.true_outline(other)) >= elbow_room
+      or outline.gap(stage_mm.true_outline(other)) >= elbow_room
   })
 }

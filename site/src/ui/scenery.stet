@@ -1,12 +1,12 @@
 // Pieces as they look on the stage, at their true size. The units are millimeters on the stage.
-import ../set/dragging { on_floor }
 import ../set/name_tags
 import ../set/piece { Piece }
+import ../set/scale { stage_mm }
 
 // `pixel` is about the size of a pixel on the screen, for what shouldn't shrink with the stage.
 pub view Scenery(piece: Piece, pixel: Int) {
-  center = on_floor.pose(piece).center
-  (width, depth) = (piece.width * on_floor.per_cm, piece.depth * on_floor.per_cm)
+  center = stage_mm.center(piece)
+  (width, depth) = (piece.width * stage_mm.per_cm, piece.depth * stage_mm.per_cm)
   (target_width, target_depth) = (max(width, 20 * pixel), max(depth, 20 * pixel))
 
   <g

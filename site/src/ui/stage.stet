@@ -3,9 +3,10 @@ import browser { document }
 import ../geometry { Point, nearest }
 import ../layout/frame
 import ../set/bases
-import ../set/dragging { Grip, grip_point, on_floor }
+import ../set/dragging { Grip, grip_point }
 import ../set/name_tags
 import ../set/piece { Piece }
+import ../set/scale { stage_mm }
 import ./scenery { NameTag, Scenery }
 import ./work
 
@@ -24,7 +25,7 @@ data Drag {
 pub view Stage() {
   var drag: Drag? = none
 
-  live extent = frame.extent(work.plan, on_floor)
+  live extent = frame.extent(work.plan, stage_mm)
   live pixel = max(@extent.width() / 900, @extent.height() / 550)
   live window = @extent.grown(48 * @pixel)
 
@@ -166,10 +167,10 @@ fn in_mid_drag(piece: Piece, dragged: Piece?) -> Piece {
 
 // Handles on the corners of a small piece would leave nothing to pick it up by.
 fn grips(piece: Piece, pixel: Int) -> List<Grip> {
-  knob = Grip.knob(piece.depth * on_floor.per_cm / 2 + 32 * pixel)
+  knob = Grip.knob(piece.depth * stage_mm.per_cm / 2 + 32 * pixel)
   match piece.kind.role {
     :line => [:end(-1), :end(1)]
-    _ if max(piece.width, piece.depth) * on_floor.per_cm < 28 * pixel => [knob]
+    _ if max(piece.width, piece.depth) * stage_mm.per_cm < 28 * pixel => [knob]
     :opening => [:corner(-1, 0), :corner(1, 0), knob]
     else => [:corner(-1, -1), :corner(1, -1), :corner(1, 1), :corner(-1, 1), knob]
   }
@@ -199,7 +200,7 @@ fn nudge(piece: Piece, step: Point) {
 // The boards, with a line and a number at each meter.
 view Floor(pixel: Int) {
   (width, depth) =
-    (work.plan.stage_width * on_floor.per_cm, work.plan.stage_depth * on_floor.per_cm)
+    (work.plan.stage_width * stage_mm.per_cm, work.plan.stage_depth * stage_mm.per_cm)
 
   <g class="boards" aria-hidden="true">
     <rect y={-depth} width={width} height={depth}/>
