@@ -6,8 +6,9 @@ import widgets/tooltips
 import ./ui/master_step { MasterStep }
 import ./ui/plan_menu { PlanMenu }
 import ./ui/stage_step { StageStep }
+import ./ui/steps { Step }
 import ./ui/touch_step { TouchStep }
-import ./ui/work { Step }
+import ./ui/work
 
 type Shortcut = undo | redo
 
@@ -38,8 +39,8 @@ view Page() {
         id="steps"
         aria-label="Steps"
         items={Step.all}
-        selected={work.step}
-        on.select={work.go_to(value)}
+        selected={steps.current}
+        on.select={steps.go_to(value)}
       >
         view label(step) {
           <span class="step-number" aria-hidden="true">"{Int(step) + 1}"</span> {step.title}
@@ -57,7 +58,7 @@ view Page() {
         </p>
       }
       <tabs.Panel id="steps">
-        match work.step {
+        match steps.current {
           :stage => <StageStep/>
           :touch => <TouchStep/>
           :master => <MasterStep/>

@@ -3,6 +3,7 @@ import icons { Icon }
 import extra/data_table
 import ../layout/report { millimeters }
 import ../set/piece { Piece }
+import ./selection
 import ./work
 
 pub view Verdict() {
@@ -43,7 +44,7 @@ pub view Problems() {
 }
 
 view Edit(piece: Piece) {
-  <button class="link" aria-label="Edit {piece.name}" on.click={work.inspect(piece.id)}>
+  <button class="link" aria-label="Edit {piece.name}" on.click={selection.inspect(piece.id)}>
     "Edit"
   </button>
 }

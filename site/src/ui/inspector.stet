@@ -5,7 +5,9 @@ import ../set/kinds { Kind }
 import ../set/labels { Label }
 import ../set/piece { Name, Piece, longest }
 import ../set/plan { Plan }
+import ./edits
 import ./list_field { ListField }
+import ./selection
 import ./work
 
 type Meters = Decimal(2)
@@ -16,13 +18,13 @@ pub view Inspector() {
     <select
       aria-label="What to measure"
       class="subject"
-      value={work.selected?.id}
-      on.change={work.select(value)}
+      value={selection.current?.id}
+      on.change={selection.select(value)}
     >
       <option value="">"The stage"</option>
       for piece in work.plan.pieces.all { <option value="{piece.id}">{piece.name}</option> }
     </select>
-    if work.selected is some(piece) {
+    if selection.current is some(piece) {
       <PieceFields key={piece.id} piece={piece}/>
     } else {
       <StageFields/>
@@ -57,10 +59,10 @@ view StageFields() {
 
 view PieceFields(piece: Piece) {
   fn set_label(typed: Str) {
-    if typed.is_blank() { return work.update(work.plan.pieces.relabeled(piece)) }
+    if typed.is_blank() { return edits.update(work.plan.pieces.relabeled(piece)) }
     label = Label.of(unicode.lower(typed.trim()))
-      else return work.refuse("A label is two or three letters, from a to z.")
-    work.update(Piece { ..piece, label, is_label_chosen: true })
+      else return edits.refuse("A label is two or three letters, from a to z.")
+    edits.update(Piece { ..piece, label, is_label_chosen: true })
   }
 
   <ListField class="list">
@@ -76,7 +78,7 @@ view PieceFields(piece: Piece) {
   <NameField
     label="Name in the key"
     name={piece.name}
-    on.enter={work.update(work.plan.pieces.renamed(piece, value))}
+    on.enter={edits.update(work.plan.pieces.renamed(piece, value))}
   />
   <div class="pair">
     <label>
@@ -87,33 +89,33 @@ view PieceFields(piece: Piece) {
       "Turn (°)"
       <input
         value={Degrees.units(piece.turn)}
-        on.change={work.update(Piece { ..piece, turn: value.units.floor_mod(3600) })}
+        on.change={edits.update(Piece { ..piece, turn: value.units.floor_mod(3600) })}
       />
     </label>
     <LengthField
       label="Center from left"
       cm={piece.x}
       least={0}
-      on.enter={work.update(Piece { ..piece, x: value })}
+      on.enter={edits.update(Piece { ..piece, x: value })}
     />
     <LengthField
       label="Center from front"
       cm={piece.y}
       least={0}
-      on.enter={work.update(Piece { ..piece, y: value })}
+      on.enter={edits.update(Piece { ..piece, y: value })}
     />
     <LengthField
       label={if piece.kind.role == :line { "Length" } else { "Width" }}
       cm={piece.width}
       least={1}
-      on.enter={work.update(Piece { ..piece, width: value })}
+      on.enter={edits.update(Piece { ..piece, width: value })}
     />
     if piece.kind.role.has_depth {
       <LengthField
         label="Depth"
         cm={piece.depth}
         least={1}
-        on.enter={work.update(Piece { ..piece, depth: value })}
+        on.enter={edits.update(Piece { ..piece, depth: value })}
       />
     }
   </div>
@@ -133,8 +135,8 @@ view PieceFields(piece: Piece) {
     </ListField>
   }
   <div class="pair">
-    <button on.click={work.add(piece)}><Icon name={icons.copy_plus}/>"Duplicate"</button>
-    <button on.click={work.remove(piece.id)}><Icon name={icons.trash}/>"Remove"</button>
+    <button on.click={edits.add(piece)}><Icon name={icons.copy_plus}/>"Duplicate"</button>
+    <button on.click={edits.remove(piece.id)}><Icon name={icons.trash}/>"Remove"</button>
   </div>
 }
 
@@ -142,7 +144,7 @@ view NameField(label: Str, name: Str, on.enter: Name) {
   fn enter(typed: Str) {
     on.enter(
       Name.of(unicode.trim(typed))
-        else return work.refuse("{label} has to have 1 to 60 characters.")
+        else return edits.refuse("{label} has to have 1 to 60 characters.")
     )
   }
 
@@ -153,7 +155,7 @@ view NameField(label: Str, name: Str, on.enter: Name) {
 view LengthField(label: Str, cm: Int, least: Int, on.enter: Int) {
   fn enter(typed: Meters) {
     if least <= typed.units <= longest { return on.enter(typed.units) }
-    work.refuse("{label} has to be from {Meters.units(least)} to {longest / 100} m.")
+    edits.refuse("{label} has to be from {Meters.units(least)} to {longest / 100} m.")
   }
 
   <label>

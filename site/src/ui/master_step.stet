@@ -9,6 +9,7 @@ import ../print/marks { Sheet, between_ruler_marks }
 import ../print/master
 import ../print/pdf
 import ../print/svg
+import ./downloads
 import ./findings
 import ./paper { Marks, Paper }
 import ./work
@@ -40,7 +41,7 @@ pub view MasterStep() {
         <h2>"The master"</h2>
         <button
           class="primary"
-          on.click={work.download(pdf.write(@sheets), ".pdf", "application/pdf")}
+          on.click={downloads.give(pdf.write(@sheets), ".pdf", "application/pdf")}
         >
           <Icon name={icons.download}/>"Download PDF"
         </button>
@@ -52,7 +53,7 @@ pub view MasterStep() {
 }
 
 fn download_svg(sheet: Sheet) {
-  work.download(svg.write(sheet), " - {sheet.name}.svg", "image/svg+xml")
+  downloads.give(svg.write(sheet), " - {sheet.name}.svg", "image/svg+xml")
 }
 
 view Instructions(sheet_count: Int) {

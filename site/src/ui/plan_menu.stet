@@ -5,6 +5,11 @@ import uploads
 import widgets/menus
 import ../set/plan { Plan }
 import ../set/samples
+import ./downloads
+import ./edits
+import ./replacing
+import ./selection
+import ./steps
 import ./work
 
 pub view PlanMenu() {
@@ -15,7 +20,7 @@ pub view PlanMenu() {
       "Sample: a morning room"
     </menus.MenuItem>
     <menus.MenuItem on.click={start(samples.garret())}>"Sample: a garret"</menus.MenuItem>
-    for i, plan in work.replaced_plans key i {
+    for i, plan in replacing.replaced_plans key i {
       <menus.MenuItem on.click={start(plan)}>
         <span class="replaced">
           "Bring back “{plan.title}” ({plan.pieces.all.size.with_noun("piece", "pieces")})"
@@ -31,23 +36,23 @@ pub view PlanMenu() {
   >
     <Icon name={icons.folder_open}/>"Open"
   </uploads.FileButton>
-  <button class="ghost" data-tip="Save this plan as a file" on.click={work.download_plan()}>
+  <button class="ghost" data-tip="Save this plan as a file" on.click={downloads.give_plan()}>
     <Icon name={icons.save}/>"Save"
   </button>
 }
 
 fn start(plan: Plan) {
-  work.select(none)
-  work.go_to(:stage)
-  if plan != work.plan { work.switch_to(plan) }
+  selection.select(none)
+  steps.go_to(:stage)
+  if plan != work.plan { replacing.switch_to(plan) }
 }
 
 action open(file: File) {
   queue if running
 
-  text = await Files.read_text(file) else return work.refuse("That file couldn't be read as text.")
+  text = await Files.read_text(file) else return edits.refuse("That file couldn't be read as text.")
   start(
     json.try_decode<Plan>(text)
-      else return work.refuse("That file isn't a plan that this page saved.")
+      else return edits.refuse("That file isn't a plan that this page saved.")
   )
 }

@@ -7,7 +7,9 @@ import ../set/dragging { Grip, grip_point }
 import ../set/name_tags
 import ../set/piece { Piece }
 import ../set/scale { stage_mm }
+import ./edits
 import ./scenery { NameTag, Scenery }
+import ./selection
 import ./work
 
 const meter = 1000
@@ -43,13 +45,13 @@ pub view Stage() {
 
   live named_ids = name_tags.shown(
     work.plan.pieces.all.map(piece => in_mid_drag(piece, @held)),
-    work.selected?.id,
+    selection.current?.id,
     @pixel,
   )
 
   // Undo or another tab can take a piece away in mid-drag, and then its release is never heard.
   task abandon_stale_drag {
-    run while @drag is some(drag) and work.selected != drag.piece
+    run while @drag is some(drag) and selection.current != drag.piece
 
     @drag = none
   }
@@ -66,9 +68,9 @@ pub view Stage() {
       await next_draw()
     }
 
-    work.select(piece_id)
+    selection.select(piece_id)
     @drag = Drag {
-      piece: work.selected else return,
+      piece: selection.current else return,
       grip,
       pointer_id: pointer.id,
       from_x: pointer.client_x,
@@ -87,7 +89,7 @@ pub view Stage() {
   fn put_down(pointer: PointerEvent) {
     current = @drag else return
     if pointer.id != current.pointer_id { return }
-    if @held is some(piece) { work.update(piece) }
+    if @held is some(piece) { edits.update(piece) }
     Window.focus("piece-{current.piece.id}")
     @drag = none
   }
@@ -103,7 +105,7 @@ pub view Stage() {
     on.pointermove={follow(event)}
     on.pointerup={put_down(event)}
     on.pointercancel={@drag = none}
-    on.keydown.escape={if @drag is none { work.select(none) } else { @drag = none }}
+    on.keydown.escape={if @drag is none { selection.select(none) } else { @drag = none }}
   >
     <rect
       class="wings"
@@ -112,7 +114,7 @@ pub view Stage() {
       y={@window.top}
       width="100%"
       height="100%"
-      on.click={work.select(none)}
+      on.click={selection.select(none)}
     />
     <Floor pixel={@pixel}/>
     for piece in @pieces {
@@ -122,10 +124,10 @@ pub view Stage() {
         role="button"
         tabindex="0"
         aria-label={piece.name}
-        aria-pressed={work.selected?.id == piece.id}
+        aria-pressed={selection.current?.id == piece.id}
         on.pointerdown={pick_up(piece.id, :body, event)}
         on.pointermove={}
-        on.click={work.select(piece.id)}
+        on.click={selection.select(piece.id)}
         on.keydown={if @drag is none { press(piece, event) }}
       >
         <Scenery piece={piece} pixel={@pixel}/>
@@ -136,7 +138,7 @@ pub view Stage() {
         if @named_ids.has(piece.id) { <NameTag piece={piece} pixel={@pixel}/> }
       }
     </g>
-    if work.selected is some(piece) {
+    if selection.current is some(piece) {
       for i, grip in grips(piece, @pixel) key i {
         if @held is not none and @drag?.grip != grip { continue }
         point = grip_point(@held else piece, grip)
@@ -184,8 +186,8 @@ fn press(piece: Piece, key: KeyEvent) {
     "ArrowRight" => nudge(piece, Point(step, 0))
     "ArrowUp" => nudge(piece, Point(0, -step))
     "ArrowDown" => nudge(piece, Point(0, step))
-    "Delete" | "Backspace" => work.remove(piece.id)
-    "Enter" | " " => work.select(piece.id)
+    "Delete" | "Backspace" => edits.remove(piece.id)
+    "Enter" | " " => selection.select(piece.id)
     else => return
   }
 
@@ -193,8 +195,8 @@ fn press(piece: Piece, key: KeyEvent) {
 }
 
 fn nudge(piece: Piece, step: Point) {
-  work.select(piece.id)
-  work.update(dragging.centered(piece, grip_point(piece, :body).plus(step), work.plan))
+  selection.select(piece.id)
+  edits.update(dragging.centered(piece, grip_point(piece, :body).plus(step), work.plan))
 }
 
 // The boards, with a line and a number at each meter.

@@ -4,10 +4,12 @@ import ../print/master
 import ../print/symbols
 import ../set/kinds { Kind }
 import ../set/piece { Piece }
+import ./edits
 import ./findings
 import ./inspector { Inspector }
 import ./paper { Marks, Paper }
 import ./stage { Stage }
+import ./steps
 import ./work
 
 pub view StageStep() {
@@ -30,7 +32,7 @@ view Palette() {
       <button
         class="ghost"
         aria-label="Add {kind.title.lower_ascii()}"
-        on.click={work.add(Piece(kind, 0, 0))}
+        on.click={edits.add(Piece(kind, 0, 0))}
       >
         <svg viewBox="-10 -6 20 12" aria-hidden="true">
           <Marks marks={symbols.draw(symbols.sample(kind, Point(0, 0)))}/>
@@ -45,7 +47,7 @@ view Preview() {
   live sheet = master.drawing(work.layout)
 
   <section>
-    <button class="plain preview" aria-label="Open the touch plan" on.click={work.go_to(:touch)}>
+    <button class="plain preview" aria-label="Open the touch plan" on.click={steps.go_to(:touch)}>
       <Paper sheet={@sheet} label="A preview of the touch plan">
         <Marks marks={@sheet.marks}/>
       </Paper>
