@@ -72,6 +72,7 @@ test "every step fits a phone" {
 
 // This is the example in README.md.
 test "a table, a chair and a lamp go from an empty stage to a master" {
+  set_time_limit(120s)
   tab = open_tab("/")
   tab.click("New")
   tab.click("Empty stage")

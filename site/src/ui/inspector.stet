@@ -70,7 +70,7 @@ view PieceFields(piece: Piece) {
     <select
       class="kind"
       value={piece.kind}
-      on.change={work.choose(plan => plan.pieces.change_kind(piece.id, value))}
+      on.change={list_field.choose(plan => plan.pieces.change_kind(piece.id, value))}
     >
       for kind in Kind.all { <option value={kind.name}>{kind.title}</option> }
     </select>
@@ -125,7 +125,7 @@ view PieceFields(piece: Piece) {
       <select
         class="base"
         value={piece.base}
-        on.change={work.choose(plan => plan.pieces.stand(piece.id, value))}
+        on.change={list_field.choose(plan => plan.pieces.stand(piece.id, value))}
       >
         <option value="">"The floor"</option>
         for base in work.plan.pieces.all.filter(it => it.kind.is_base()) {

@@ -51,7 +51,7 @@ view PaperSettings() {
     <div class="pair">
       <ListField>
         "Size"
-        <select value={work.plan.paper} on.change={work.choose(plan => plan.paper = value)}>
+        <select value={work.plan.paper} on.change={list_field.choose(plan => plan.paper = value)}>
           for choice in Paper.all { <option value={choice.name}>{choice.title}</option> }
         </select>
       </ListField>
@@ -59,7 +59,7 @@ view PaperSettings() {
         "Way round"
         <select
           value={if work.plan.is_landscape { "landscape" } else { "portrait" }}
-          on.change={work.choose(plan => plan.is_landscape = value == "landscape")}
+          on.change={list_field.choose(plan => plan.is_landscape = value == "landscape")}
         >
           <option value="landscape">"Landscape"</option>
           <option value="portrait">"Portrait"</option>
@@ -68,7 +68,7 @@ view PaperSettings() {
     </div>
     <ListField>
       "Gap for a fingertip"
-      <select value={work.plan.gap} on.change={work.choose(plan => plan.gap = value)}>
+      <select value={work.plan.gap} on.change={list_field.choose(plan => plan.gap = value)}>
         for gap in 3..=10 { <option value="{gap}">"{gap} mm"</option> }
       </select>
     </ListField>

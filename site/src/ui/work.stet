@@ -1,66 +1,66 @@
-// The plan that's being worked on, which is saved in the browser at every change.
+// The plan that's being worked on, which is saved in the browser at every change, and its history.
 import storage
 import extra/undo { History }
 import ../layout/layout { Layout }
 import ../set/plan { Plan }
 import ../set/samples
 
+type Move = to(Plan) | back | forward
+
 var history = History<Plan>.new(max_steps: 200)
 
-// The plan as it was when keys in a closed list began a choice. That's saved as it goes, but isn't
-// in the history until it ends.
-var before_choice: Plan? = none
-var is_key_down_in_list = false
+// A draft is a change that's shown and saved, but that another may still replace. It isn't in the
+// history until it's kept, and meanwhile this is the plan as it was before.
+var before_draft: Plan? = none
 
 // After another tab has changed the plan, Undo here would erase its work.
 live store = storage.slot("plan", samples.morning_room(), on.outside_change: forget_history())
 
-live has_chosen = @before_choice is some(before) and before != @plan
+live has_draft = @before_draft is some(before) and before != @plan
 
 pub live plan = @store.value
 pub live is_unreadable = @store.is_unreadable
 pub live layout = Layout.of(@plan)
-pub live can_undo = @has_chosen or @history.can_undo()
-pub live can_redo = not @has_chosen and @history.can_redo()
+pub live can_undo = @has_draft or @history.can_undo()
+pub live can_redo = not @has_draft and @history.can_redo()
 
 // Each save that changes something is one step for Undo.
-pub fn save(changed: Plan) {
-  end_choice()
-  if changed == @plan { return }
-  @history.record(@plan)
-  @store.set(changed)
+pub fn save(changed: Plan) { go(:to(changed)) }
+
+pub fn undo_change() { go(:back) }
+pub fn redo_change() { go(:forward) }
+
+// Every move through the history starts from the plan that's shown, so a draft is kept first.
+fn go(move: Move) {
+  keep_draft()
+  var next = copy @plan
+  match move {
+    :to(changed) => @history.change(edit next, it => it = changed)
+    :back => @history.undo(edit next)
+    :forward => @history.redo(edit next)
+  }
+
+  show(next)
 }
 
-pub fn set_key_down(is_down: Bool) { @is_key_down_in_list = is_down }
-
-// Chooses an entry of a list. One that a key has reached takes the place of any that the keys have
-// passed, so it's applied to the plan as it was before those.
-pub fn choose(apply: fn(edit Plan)) {
-  if not @is_key_down_in_list { end_choice() }
-  var changed = copy (@before_choice else @plan)
-  if @before_choice is none { @before_choice = @plan }
+// Makes a change as a draft, in place of any that hasn't been kept.
+pub fn draft(apply: fn(edit Plan)) {
+  var changed = copy (@before_draft else @plan)
+  if @before_draft is none { @before_draft = @plan }
   apply(edit changed)
-  if changed != @plan { @store.set(changed) }
-  if not @is_key_down_in_list { end_choice() }
+  show(changed)
 }
 
-pub fn end_choice() {
-  if @before_choice.take() is some(before) and before != @plan { @history.record(before) }
+// Makes the draft one step for Undo, if there is one and it changed anything.
+pub fn keep_draft() {
+  if @before_draft.take() is some(before) and before != @plan { @history.record(before) }
+}
+
+fn show(next: Plan) {
+  if next != @plan { @store.set(next) }
 }
 
 fn forget_history() {
   @history.clear()
-  @before_choice = none
-}
-
-pub fn undo_change() {
-  end_choice()
-  var earlier = copy @plan
-  if @history.undo(edit earlier) { @store.set(earlier) }
-}
-
-pub fn redo_change() {
-  end_choice()
-  var later = copy @plan
-  if @history.redo(edit later) { @store.set(later) }
+  @before_draft = none
 }
