@@ -1,8 +1,8 @@
+import ../plans { at_one_to_forty, sized }
 import ../set/kinds { Kind }
 import ../set/piece { Piece }
 import ../set/plan { Paper, Plan }
 import ../set/scale { Scale }
-import ./helpers { at_one_to_forty, sized }
 import ./layout { Layout }
 
 fn gaps(pieces: [Piece]) -> List<Int> {

@@ -1,4 +1,4 @@
-import ./helpers { sized }
+import ../plans { sized }
 
 const one_to_forty = Scale { per_cm: 250 }
 

@@ -1,4 +1,4 @@
-import ./helpers { at_one_to_forty, sized }
+import ../plans { at_one_to_forty, sized }
 
 fn scale_of(plan: Plan) -> Scale { fitting_scale(plan, Frame.of(plan).field) }
 

@@ -1,7 +1,7 @@
+import ../plans { sized }
 import ../set/kinds { Kind }
 import ../set/piece { Piece }
 import ../set/scale { Scale }
-import ./helpers { sized }
 
 // The positions of the pieces that are hidden at 1:40, where 4 cm is drawn as 1 mm.
 fn hidden(pieces: [Piece]) -> List<Int> {

@@ -1,8 +1,9 @@
 import ../geometry { Point, Shape, crosses }
+import ../plans { at_one_to_forty, laid, sideboard, sized }
+import ../random_plans { Sketch }
 import ../ruler
 import ../set/plan { Paper }
 import ../set/samples
-import ./helpers { Sketch, at_one_to_forty, laid, sideboard, sized }
 import ./joints { is_meant_to_touch }
 
 test "the samples have room for everything" {

@@ -1,9 +1,10 @@
 // What the describer is told about each leader, against what the ruler finds.
 import ../geometry { Point }
+import ../plans { bar_and_stools, sized }
+import ../random_plans { Sketch, throng }
 import ../ruler
 import ../set/plan { Plan }
 import ../set/scale { Scale }
-import ./helpers { Sketch, bar_and_stools, sized, throng }
 import ./layout { Layout }
 import ./report
 

@@ -1,6 +1,6 @@
-import ../set/plan { Plan }
+import ../plans { at_one_to_forty, bar_and_stools, sized, strongroom }
 import ../ruler
-import ./helpers { at_one_to_forty, bar_and_stools, sized, strongroom }
+import ../set/plan { Plan }
 
 fn explained(pieces: [Piece]) -> List<Text> {
   layout = Layout.of(at_one_to_forty(pieces))

@@ -1,10 +1,10 @@
 // Each piece is drawn on the side of the others that it's on. What's true is worked out from the
 // stage's own measurements, and what's drawn is measured with the ruler.
 import ../geometry { Point, Shape }
+import ../random_plans { Sketch, huddle, supper }
 import ../ruler
 import ../set/kinds { Kind }
 import ../set/piece { Piece }
-import ./helpers { Sketch, huddle, supper }
 import ./layout { Layout }
 
 // How many centimeters a piece's center is inside a floor's edge, which is negative if it's off it.

@@ -1,4 +1,4 @@
-import ./helpers { sized }
+import ../plans { sized }
 
 // At 1:40, with a gap of 5 mm, in a field that ends 10 mm left of the stage.
 fn shifts(pieces: [Piece]) -> List<(Int, Int)> {

@@ -1,5 +1,5 @@
+import ../plans { sized }
 import ../set/scale { Scale }
-import ./helpers { sized }
 
 test "a place beside a piece is 2 mm nearer to it than a label may be to any other" {
   gap = each(3..=10) * 1000

@@ -1,8 +1,9 @@
 import ../geometry { Point, Shape }
+import ../plans { sized }
+import ../random_plans { throng }
 import ../ruler
 import ../set/piece { Piece }
 import ../set/scale { Scale }
-import ./helpers { sized, throng }
 import ./layout { Layout }
 
 // At 1:40, where the point 400, 400 of the stage is at 0, 0.

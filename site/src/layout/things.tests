@@ -1,7 +1,8 @@
 import random
+import ../plans { dining_table, laid, prop, sized }
+import ../random_plans { Sketch, supper, with_things }
 import ../set/kinds
 import ../set/plan { Plan }
-import ./helpers { Sketch, dining_table, laid, prop, sized, supper, with_things }
 import ./layout { Layout }
 import ./report
 

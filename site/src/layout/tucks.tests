@@ -1,10 +1,11 @@
 // Furniture that's tucked under a larger piece is drawn at its own side of it, or else is listed.
 // The side is worked out here from the stage's own measurements.
 import random
-import ../geometry { Direction, Point, Pose }
+import ../geometry { Point }
+import ../plans { laid, point_on, sized }
+import ../random_plans { Sketch, pushed_in }
 import ../set/piece { Piece, Position, Turn }
 import ../set/scale { Scale }
-import ./helpers { Sketch, laid, pushed_in, sized }
 import ./layout { Layout }
 import ./report { verdict }
 
@@ -164,9 +165,9 @@ test "a table and a chair in a far corner are parted, however the pushed-in chai
 // Giving up would keep the rule too. Here each chair has room 17 mm straight out from its edge.
 test "a chair at each long side of a table gets room, whichever way the table is turned" {
   turn = each(0..72) * 50
-  pose = Pose { center: Point(500, -300), across: Direction.at(F64(turn) / 10.0) }
-  chairs = [pose.at(0, 30), pose.at(0, -30)].map(at => chair(at.x, -at.y, turn))
-  layout = Layout.of(laid([sized(:table, 500, 300, 140, 80, turn: turn)] + chairs, []))
+  table = sized(:table, 500, 300, 140, 80, turn: turn)
+  chairs = [30, -30].map(out => point_on(table, 0, out)).map(((x, y)) => chair(x, y, turn))
+  layout = Layout.of(laid([table] + chairs, []))
   expect check_tucks(layout) == 2 and verdict(layout) == "Everything has room"
 }
 

@@ -3,10 +3,11 @@
 import random
 import ../braille
 import ../geometry { Direction, Point, Pose, Rect, Shape }
-import ../layout/helpers { Doodle, Sketch, at_one_to_forty, set_of, sized, supper, with_things }
 import ../layout/joints { is_meant_to_touch }
 import ../layout/layout { Layout }
 import ../layout/report
+import ../plans { at_one_to_forty, sized }
+import ../random_plans { Doodle, Sketch, set_of, supper, with_things }
 import ../ruler
 import ../set/kinds { Kind }
 import ../set/piece { Piece }

@@ -1,6 +1,6 @@
-import ../layout/helpers { at_one_to_forty, dining_table, laid, prop, sideboard, sized }
-import ../set/plan { Paper, Plan }
+import ../plans { at_one_to_forty, dining_table, laid, prop, sideboard, sized }
 import ../set/piece { Name }
+import ../set/plan { Paper, Plan }
 import ./audit { check_ruler_marks }
 import ./reading { is_readable, lines_of, spelled }
 

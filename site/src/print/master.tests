@@ -1,4 +1,5 @@
-import ../layout/helpers { Sketch, at_one_to_forty, laid, sized }
+import ../plans { at_one_to_forty, laid, sized }
+import ../random_plans { Sketch }
 import ../ruler
 import ../set/kinds { Kind }
 import ../set/piece { Name, Piece }

@@ -2,8 +2,8 @@
 // nothing of the code that wrote them. It panics at anything else, such as a dot of another size.
 import ../braille { Cell }
 import ../geometry { Point, nearest }
-import ../layout/helpers { Sketch }
 import ../layout/layout { Layout }
+import ../random_plans { Sketch }
 import ./marks { Mark, Sheet }
 import ./master
 import ./pdf

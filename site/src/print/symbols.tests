@@ -1,5 +1,6 @@
 import ../geometry { compass }
-import ../layout/helpers { Doodle, sized }
+import ../plans { sized }
+import ../random_plans { Doodle }
 import ./reading { inked }
 
 fn figure_of(it: Doodle) -> Figure {

@@ -1,7 +1,7 @@
 import json
 import random
 import ../geometry { Point }
-import ../layout/helpers { laid, prop, sideboard, sized }
+import ../plans { laid, prop, sideboard, sized }
 import ../ruler
 import ./dragging
 import ./kinds { Kind }

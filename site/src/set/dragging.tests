@@ -1,4 +1,4 @@
-import ../layout/helpers { at_one_to_forty, sized }
+import ../plans { at_one_to_forty, sized }
 
 fn after(piece: Piece, grip: Grip, x: Int, y: Int, others: [Piece] = []) -> Piece {
   dragged(piece, grip, Point(x, y), at_one_to_forty(others))

@@ -1,4 +1,4 @@
-import ../layout/helpers { dining_table, laid, prop, sized }
+import ../plans { dining_table, laid, prop, sized }
 import ./plan { Plan }
 
 // On a stage of 10 m by 6 m, a pixel is 11 mm.

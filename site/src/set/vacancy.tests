@@ -1,4 +1,4 @@
-import ../layout/helpers { at_one_to_forty, sized }
+import ../plans { at_one_to_forty, sized }
 
 test "a new piece goes in the middle, or beside what's there" {
   expect put_down(Piece(:chair, 0, 0), at_one_to_forty([Piece(:rug, 740, 400)]))

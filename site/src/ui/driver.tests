@@ -1,7 +1,7 @@
 // Helpers for the page tests.
 import json
 import test_tabs { BrowserTab, css, open_tab }
-import ../layout/helpers { at_one_to_forty }
+import ../plans { at_one_to_forty }
 import ../set/piece { Piece }
 import ../set/plan { Plan }
 

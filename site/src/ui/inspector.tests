@@ -1,6 +1,6 @@
 import json
 import test_tabs { BrowserTab, becomes_true, css }
-import ../layout/helpers { desk_and_letter, laid, prop, sideboard, sized }
+import ../plans { desk_and_letter, laid, prop, sideboard, sized }
 import ../set/plan { Plan }
 import ./driver { enter, open_plan, open_with, saved, saved_bases, saved_places }
 

@@ -1,6 +1,6 @@
 import random
 import test_tabs { BrowserTab, css, open_tab }
-import ../layout/helpers { laid, prop, sized }
+import ../plans { laid, prop, sized }
 import ../set/kinds { Kind }
 import ../set/piece { Piece }
 import ../set/plan { Plan }

@@ -1,12 +1,13 @@
 import test_tabs { BrowserTab, css }
-import ../layout/helpers { bar_and_stools, set_of, sideboard, sized, supper }
 import ../layout/layout { Layout }
+import ../layout/report
+import ../plans { bar_and_stools, sideboard, sized }
 import ../print/audit { audit, check_ruler_marks }
 import ../print/printout { read_pdf, read_svg }
+import ../random_plans { set_of, supper }
 import ../set/piece { Piece }
 import ../set/plan { Plan }
 import ./driver { open_plan, open_with }
-import ../layout/report
 
 with test_tabs
 

@@ -2,7 +2,7 @@ import codec
 import random
 import sha256
 import test_tabs { BrowserTab, becomes_true, css, open_tab, wait }
-import ../layout/helpers { laid, sideboard }
+import ../plans { laid, sideboard }
 import ../set/piece { Piece }
 import ./driver { enter, open_plan, open_with, saved, saved_bases, saved_places }
 

@@ -1,5 +1,5 @@
 import test_tabs { BrowserTab, css, role }
-import ../layout/helpers { desk_and_letter, dining_table, laid, prop, sideboard, sized }
+import ../plans { desk_and_letter, dining_table, laid, prop, sideboard, sized }
 import ../set/piece { Name }
 import ./driver { enter, open_plan, open_with, saved, saved_bases, saved_places }
 

@@ -1,5 +1,5 @@
 import test_tabs { BrowserTab, css, open_tab, role }
-import ../layout/helpers { dining_table, laid, prop, sideboard, sized, strongroom }
+import ../plans { dining_table, laid, prop, sideboard, sized, strongroom }
 import ../set/piece { Piece }
 import ../set/plan { Plan }
 import ./driver { moves, open_plan, open_with }

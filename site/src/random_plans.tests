@@ -1,97 +1,11 @@
-// Plans for the tests of the layout.
+// Generated plans, for any test. Each is the same for the same seed.
 import random { Rng }
-import ../geometry { Direction, Point, Pose }
-import ../set/kinds { Kind }
-import ../set/labels { Label }
-import ../set/piece { Length, Name, Piece, Position, Turn, longest }
-import ../set/pieces { most_pieces }
-import ../set/plan { Gap, Paper, Plan }
-
-pub fn sized(
-  kind: Kind,
-  x: Position,
-  y: Position,
-  width: Length,
-  depth: Length = 10,
-  turn: Turn = 0,
-) -> Piece {
-  Piece { ..Piece(kind, x, y), width, depth, turn }
-}
-
-// This stage fills a landscape A3 sheet at exactly 1:40, so 4 cm is drawn as 1 mm. Its front left
-// corner is 25 mm from the left of the sheet, and 248.5 mm from the top.
-pub fn at_one_to_forty(pieces: [Piece]) -> Plan {
-  var plan = Plan { ..Plan(), stage_width: 1480, stage_depth: 800 }
-  for piece in pieces { _ = plan.pieces.add(piece) }
-  plan
-}
-
-// A stage of 10 m by 6 m. Each of the things stands on the last of the other pieces.
-pub fn laid(pieces: [Piece], things: [Piece]) -> Plan {
-  var plan = Plan { ..Plan(), stage_width: 1000, stage_depth: 600 }
-  for piece in pieces { _ = plan.pieces.add(piece) }
-  for thing in things {
-    id = plan.pieces.add(thing)
-    plan.pieces.stand(id, pieces.size)
-  }
-
-  plan
-}
-
-pub fn prop(name: Name, x: Position, y: Position, side: Length = 20) -> Piece {
-  Piece { ..sized(:prop, x, y, side, side), name }
-}
-
-pub fn dining_table(things: [Piece]) -> Plan {
-  laid([Piece { ..sized(:table, 500, 300, 220, 100), name: "Dining table" }], things)
-}
-
-pub fn sideboard() -> Plan {
-  laid(
-    [Piece { ..sized(:cabinet, 300, 500, 180, 45), name: "Sideboard" }],
-    [
-      prop("Telephone", 350, 500),
-      Piece(:lamp, 240, 500),
-      prop("Clock", 300, 500),
-    ],
-  )
-}
-
-pub fn desk_and_letter() -> Plan {
-  laid(
-    [Piece { ..sized(:cabinet, 500, 300, 220, 100), name: "Desk" }],
-    [prop("Letter", 500, 300, side: 15)],
-  )
-}
-
-// Five stools that are so close along a bar that some of their labels need leaders.
-pub fn bar_and_stools() -> Plan {
-  var plan = Plan { ..Plan(), stage_width: 1200, stage_depth: 700, paper: :a4 }
-  _ = plan.pieces.add(Piece { ..sized(:table, 900, 600, 400, 60), name: "Bar" })
-  for i, x in [750, 825, 900, 975, 1050] {
-    name = Name.of("Stool {i + 1}") else panic("that's a name")
-    _ = plan.pieces.add(Piece { ..sized(:chair, x, 545, 35, 35, turn: 1800), name })
-  }
-
-  plan
-}
-
-// The only way to the safe's label is through an opening in front, which is 7.12 mm on the paper.
-pub fn strongroom() -> Plan {
-  var plan = Plan { ..Plan(), stage_width: 1000, stage_depth: 600, paper: :a4 }
-  for piece in [
-    Piece { ..sized(:prop, 500, 300, 20, 20), name: "Safe" },
-    Piece { ..sized(:wall, 500, 360, 120), name: "Back" },
-    Piece { ..sized(:wall, 440, 300, 120, turn: 900), name: "Left" },
-    Piece { ..sized(:wall, 560, 300, 120, turn: 900), name: "Right" },
-    Piece { ..sized(:wall, 380, 240, 200), name: "Front left" },
-    Piece { ..sized(:wall, 620, 240, 200), name: "Front right" },
-  ] {
-    _ = plan.pieces.add(piece)
-  }
-
-  plan
-}
+import ./plans { at_one_to_forty, laid, point_on, sized }
+import ./set/kinds { Kind }
+import ./set/labels { Label }
+import ./set/piece { Piece, Turn, longest }
+import ./set/pieces { most_pieces }
+import ./set/plan { Gap, Paper, Plan }
 
 pub data Doodle { kind: Kind, x: u8, y: u8, width: u8, depth: u8, turn: Turn }
 
@@ -115,7 +29,7 @@ pub fn Sketch.plan(self) -> Plan {
   filled(plan, count, edit rng)
 }
 
-// A plan with this many pieces, which is the same for the same seed.
+// A plan with this many pieces.
 pub fn set_of(count: Int, seed: Int, paper: Paper) -> Plan {
   var rng = random.new(seed)
   filled(Plan { ..Plan(), paper }, count, edit rng)
@@ -170,15 +84,14 @@ pub fn huddle(kinds: [Kind], seed: Int) -> Plan {
   middle = sized(one_of(kinds, edit rng), 700, 400, width, depth, turn: rng.below(3600))
   _ = plan.pieces.add(middle)
 
-  pose = Pose { center: Point(700, -400), across: Direction.at(F64(middle.turn) / 10.0) }
   for _ in 0..rng.between(1, 4) {
     out = depth / 2 + one_of([rng.between(-3, 3), rng.between(0, 40)], edit rng)
-    at = pose.at(rng.between(-width / 2, width / 2), one_of([out, -out], edit rng))
+    (x, y) = point_on(middle, rng.between(-width / 2, width / 2), one_of([out, -out], edit rng))
     kind = one_of([Kind.prop, :lamp, :chair], edit rng)
-    _ = plan.pieces.add(sized(kind, at.x, -at.y, rng.between(2, 45), rng.between(2, 45)))
+    _ = plan.pieces.add(sized(kind, x, y, rng.between(2, 45), rng.between(2, 45)))
     match rng.below(3) {
-      0 => _ = plan.pieces.add(Piece(:door, at.x, 800))
-      1 => _ = plan.pieces.add(Piece(:door, 100, -at.y))
+      0 => _ = plan.pieces.add(Piece(:door, x, 800))
+      1 => _ = plan.pieces.add(Piece(:door, 100, y))
       else => {}
     }
   }
@@ -285,13 +198,6 @@ pub fn with_things(take plan: Plan, count: Int, seed: Int) -> Plan {
   }
 
   plan
-}
-
-fn point_on(piece: Piece, across: Int, out: Int) -> (Position, Position) {
-  at = Pose { center: Point(piece.x, -piece.y), across: Direction.at(F64(piece.turn) / 10.0) }.at(
-    across, out,
-  )
-  (at.x.clamp(0, longest), (-at.y).clamp(0, longest))
 }
 
 fn one_of<T: Copy>(choices: [T], edit rng: Rng) -> T { choices[rng.below(choices.size)] }
