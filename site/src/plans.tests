@@ -35,38 +35,39 @@ pub fn at_one_to_forty(pieces: [Piece]) -> Plan {
   plan
 }
 
-// A stage of 10 m by 6 m. Each of the things stands on the last of the other pieces.
-pub fn laid(pieces: [Piece], things: [Piece]) -> Plan {
+// These pieces on the floor of a stage of 10 m by 6 m.
+pub fn ten_by_six(pieces: [Piece]) -> Plan {
   var plan = Plan { ..Plan(), stage_width: 1000, stage_depth: 600 }
   for piece in pieces { _ = plan.pieces.add(piece) }
+  plan
+}
+
+// A base with things on it, on that same stage. Any pieces that it's among are added first.
+pub fn base_with(base: Piece, things: [Piece], among: [Piece] = []) -> Plan {
+  var plan = ten_by_six(among)
+  base_id = plan.pieces.add(base)
   for thing in things {
     id = plan.pieces.add(thing)
-    plan.pieces.stand(id, pieces.size)
+    plan.pieces.stand(id, base_id)
   }
 
   plan
 }
 
 pub fn dining_table(things: [Piece]) -> Plan {
-  laid([Piece { ..sized(:table, 500, 300, 220, 100), name: "Dining table" }], things)
+  base_with(Piece { ..sized(:table, 500, 300, 220, 100), name: "Dining table" }, things)
 }
 
 pub fn sideboard() -> Plan {
-  laid(
-    [Piece { ..sized(:cabinet, 300, 500, 180, 45), name: "Sideboard" }],
-    [
-      prop("Telephone", 350, 500),
-      Piece(:lamp, 240, 500),
-      prop("Clock", 300, 500),
-    ],
-  )
+  base_with(Piece { ..sized(:cabinet, 300, 500, 180, 45), name: "Sideboard" }, [
+    prop("Telephone", 350, 500), Piece(:lamp, 240, 500), prop("Clock", 300, 500),
+  ])
 }
 
 pub fn desk_and_letter() -> Plan {
-  laid(
-    [Piece { ..sized(:cabinet, 500, 300, 220, 100), name: "Desk" }],
-    [prop("Letter", 500, 300, side: 15)],
-  )
+  base_with(Piece { ..sized(:cabinet, 500, 300, 220, 100), name: "Desk" }, [
+    prop("Letter", 500, 300, side: 15),
+  ])
 }
 
 // Five stools that are so close along a bar that some of their labels need leaders.

@@ -1,6 +1,6 @@
 // Generated plans, for any test. Each is the same for the same seed.
 import random { Rng }
-import ./plans { at_one_to_forty, laid, point_on, sized }
+import ./plans { at_one_to_forty, point_on, sized, ten_by_six }
 import ./set/kinds { Kind }
 import ./set/labels { Label }
 import ./set/piece { Piece, Turn, longest }
@@ -103,7 +103,7 @@ pub fn huddle(kinds: [Kind], seed: Int) -> Plan {
 // are under it. Some are held in line by a distant door.
 pub fn pushed_in(seed: Int) -> Plan {
   var rng = random.new(seed)
-  var plan = Plan { ..laid([], []), paper: one_of(Paper.all, edit rng), gap: rng.between(3, 7) }
+  var plan = Plan { ..ten_by_six([]), paper: one_of(Paper.all, edit rng), gap: rng.between(3, 7) }
   (width, depth) = (rng.between(60, 300), rng.between(50, 140))
   turn = one_of([900 * rng.below(4), 150 * rng.below(24), rng.below(3600)], edit rng)
   table = sized(one_of([Kind.table, :round_table], edit rng), 500, 300, width, depth, turn: turn)
@@ -146,7 +146,7 @@ pub fn throng(seed: Int) -> Plan {
 pub fn supper(seed: Int) -> Plan {
   var rng = random.new(seed)
   var plan = Plan {
-    ..laid([], []),
+    ..ten_by_six([]),
     paper: one_of(Paper.all, edit rng),
     gap: one_of([3, 5, 5, rng.between(3, 10)], edit rng),
   }

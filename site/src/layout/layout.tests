@@ -1,5 +1,5 @@
 import ../geometry { Point, Shape, crosses }
-import ../plans { at_one_to_forty, laid, sideboard, sized }
+import ../plans { at_one_to_forty, base_with, sideboard, sized, ten_by_six }
 import ../random_plans { Sketch }
 import ../ruler
 import ../set/plan { Paper }
@@ -114,6 +114,6 @@ test "a sideboard is drawn alone, and isn't moved for the things on it" {
 
 test "a thing that hangs over the stage's edge from a base doesn't change the scale" {
   chair = sized(:chair, 30, 300, 45, 45)
-  expect Layout.of(laid([chair], [sized(:plant, 30, 300, 300, 300)])).scale
-    == Layout.of(laid([chair], [])).scale
+  expect Layout.of(base_with(chair, [sized(:plant, 30, 300, 300, 300)])).scale
+    == Layout.of(ten_by_six([chair])).scale
 }

@@ -1,5 +1,5 @@
 import random
-import ../plans { dining_table, laid, prop, sized }
+import ../plans { base_with, dining_table, prop, sized, ten_by_six }
 import ../random_plans { Sketch, supper, with_things }
 import ../set/kinds
 import ../set/plan { Plan }
@@ -32,11 +32,11 @@ test "a letter goes with its desk, but not past the center of a window" {
   room = [
     Piece { ..sized(:wall, 500, 600, 1000), name: "Back wall" },
     sized(:window, 0, 550, 60, turn: 900),
-    Piece { ..sized(:table, 300, 545, 220, 100), name: "Desk" },
   ]
-  layout = Layout.of(laid(room, [prop("Letter", 340, 555)]))
+  table = Piece { ..sized(:table, 300, 545, 220, 100), name: "Desk" }
+  layout = Layout.of(base_with(table, [prop("Letter", 340, 555)], among: room))
   [_, window, desk, letter] = layout.figures else panic("they aren't all drawn")
-  expect layout.figures[..3] == Layout.of(laid(room, [])).figures
+  expect layout.figures[..3] == Layout.of(ten_by_six(room + [table])).figures
   expect (report.millimeters(desk.shift().y), desk.shift().x) == ("4.4 mm", 0)
   expect letter.shift().y > 0 and letter.pose.center.y < window.pose.center.y
   expect letter.pose.center.x > desk.pose.center.x and is_inside(layout, 3, 2)
@@ -45,13 +45,13 @@ test "a letter goes with its desk, but not past the center of a window" {
     == [("Desk", "forward"), ("Letter", "forward")]
 
   // With no window, it goes all the way.
-  free = Layout.of(laid([room[0], room[2]], [prop("Letter", 340, 555)]))
+  free = Layout.of(base_with(table, [prop("Letter", 340, 555)], among: room[..1]))
   expect free.figures[2].shift() == free.figures[1].shift()
 }
 
 test "only a table or a round table has a thing drawn on it, however large the base" {
   kind = each(kinds.Kind.all.filter(it => it.is_base()))
-  layout = Layout.of(laid([sized(kind, 500, 300, 300, 300)], [Piece(:lamp, 500, 300)]))
+  layout = Layout.of(base_with(sized(kind, 500, 300, 300, 300), [Piece(:lamp, 500, 300)]))
   expect layout.left_off.is_empty() == (kind is :table | :round_table)
 }
 
@@ -71,7 +71,7 @@ fn boxed_in(width: Int, things: [Piece]) -> Layout {
     sized(:wall, 500, 300 + side * 50, width + 40),
     sized(:wall, 500 + side * (width / 2 + 20), 300, 100, turn: 900),
   ])
-  Layout.of(laid(walls + [sized(:table, 500, 300, width, 60)], things))
+  Layout.of(base_with(sized(:table, 500, 300, width, 60), things, among: walls))
 }
 
 test "a table's label that can't go outside goes by its edge, or else keeps a thing off" {
@@ -80,7 +80,7 @@ test "a table's label that can't go outside goes by its edge, or else keeps a th
 
   // This table has room for either label, but not for both.
   expect boxed_in(100, [prop("Vase", 480, 300)]).tags == boxed_in(100, []).tags
-  expect Layout.of(laid([sized(:table, 500, 300, 100, 60)], [prop("Vase", 480, 300)])).left_off
+  expect Layout.of(base_with(sized(:table, 500, 300, 100, 60), [prop("Vase", 480, 300)])).left_off
     .is_empty()
 }
 
@@ -108,13 +108,13 @@ test "a thing that would have to go more than 20 mm is left off" {
   table = sized(:table, 500, 300, 600, 400)
 
   // A tray of 1 m is 37 mm wide, and so its center has to be 24.3 mm inside the table's edge.
-  layouts = [788, 789].map(x => Layout.of(laid([table], [prop("Tray", x, 300, side: 100)])))
+  layouts = [788, 789].map(x => Layout.of(base_with(table, [prop("Tray", x, 300, side: 100)])))
   expect layouts.map(layout => layout.left_off.size) == [0, 1]
 }
 
 test "a thing isn't moved across a rug's edge with its table" {
-  floor = [sized(:rug, 300, 300, 400, 400), sized(:table, 420, 300, 180, 100)]
-  layouts = [460, 505].map(x => Layout.of(laid(floor, [prop("Cup", x, 300)])))
+  (rug, table) = (sized(:rug, 300, 300, 400, 400), sized(:table, 420, 300, 180, 100))
+  layouts = [460, 505].map(x => Layout.of(base_with(table, [prop("Cup", x, 300)], among: [rug])))
   expect layouts.map(layout => layout.left_off.size) == [0, 1]
 }
 
@@ -170,12 +170,12 @@ test "a lone thing is drawn if a plain sum says that there's room for it" (seed:
   // It's on the right, where it can shift toward the center, and its label can go on its left.
   thing =
     prop("Cup", 500 + rng.between(20, width / 2), 300 + rng.between(0, depth / 2) * Int(depth > 57))
-  expect Layout.of(laid([sized(:table, 500, 300, width, depth)], [thing])).left_off.is_empty()
+  expect Layout.of(base_with(sized(:table, 500, 300, width, depth), [thing])).left_off.is_empty()
 }
 
 test "a thing at the back of a narrow table comes in as far as it has to, and stays behind its center" {
   (depth, y) = each((72, 332), (60, 330))
-  layout = Layout.of(laid([sized(:table, 500, 300, 283, depth)], [prop("Cup", 563, y)]))
+  layout = Layout.of(base_with(sized(:table, 500, 300, 283, depth), [prop("Cup", 563, y)]))
   [table, cup] = layout.figures else panic("they aren't both drawn")
   expect cup.pose.center.y < table.pose.center.y
   expect 5800 <= cup.bounds().top - table.bounds().top <= 6100

@@ -2,7 +2,7 @@
 // The side is worked out here from the stage's own measurements.
 import random
 import ../geometry { Point }
-import ../plans { laid, point_on, sized }
+import ../plans { point_on, sized, ten_by_six }
 import ../random_plans { Sketch, pushed_in }
 import ../set/piece { Piece, Position, Turn }
 import ../set/scale { Scale }
@@ -47,26 +47,21 @@ fn chair(x: Position, y: Position, turn: Turn) -> Piece { Piece { ..Piece(:chair
 
 test "a chair that's pushed in at a slanted table stays on the audience's side of it" {
   table = sized(:table, 500, 300, 200, 60, turn: 300)
-  expect is_at_side(front, Layout.of(laid([table, chair(460, 305, 2100)], [])), 0, 1)
+  expect is_at_side(front, Layout.of(ten_by_six([table, chair(460, 305, 2100)])), 0, 1)
 
-  layout = Layout.of(laid([table, chair(460, 295, 2100)], []))
+  layout = Layout.of(ten_by_six([table, chair(460, 295, 2100)]))
   expect is_beyond(front, layout.figures[0], layout.figures[1])
   expect verdict(layout) == "Everything has room"
 }
 
 test "four chairs at a table that's turned 15° are drawn two on each side" {
-  layout = Layout.of(
-    laid(
-      [
-        sized(:table, 500, 300, 140, 80, turn: 150),
-        chair(458, 280, 1950),
-        chair(526, 262, 1950),
-        chair(474, 338, 150),
-        chair(542, 320, 150),
-      ],
-      [],
-    )
-  )
+  layout = Layout.of(ten_by_six([
+    sized(:table, 500, 300, 140, 80, turn: 150),
+    chair(458, 280, 1950),
+    chair(526, 262, 1950),
+    chair(474, 338, 150),
+    chair(542, 320, 150),
+  ]))
   for i, side in [front, front, back, back] {
     expect is_beyond(side, layout.figures[0], layout.figures[i + 1])
   }
@@ -84,12 +79,12 @@ test "four chairs that have no room at their sides are listed, and don't hold up
   ]
   far: List<Piece> = [Piece(:table, 150, 500), Piece(:chair, 245, 500)]
   has_far_pair = each(false, true)
-  layout = Layout.of(laid(if has_far_pair { dining + far } else { dining }, []))
+  layout = Layout.of(ten_by_six(if has_far_pair { dining + far } else { dining }))
   for i, side in [front, front, back, back] { expect is_at_side(side, layout, 0, i + 1) }
   expect [1, 2, 3, 4].any(i => is_listed(layout, 0, i))
   if has_far_pair {
     expect layout.figures[5..].map(it => it.shift())
-      == Layout.of(laid(far, [])).figures.map(it => it.shift())
+      == Layout.of(ten_by_six(far)).figures.map(it => it.shift())
     expect not is_listed(layout, 5, 6)
   }
 }
@@ -167,7 +162,7 @@ test "a chair at each long side of a table gets room, whichever way the table is
   turn = each(0..72) * 50
   table = sized(:table, 500, 300, 140, 80, turn: turn)
   chairs = [30, -30].map(out => point_on(table, 0, out)).map(((x, y)) => chair(x, y, turn))
-  layout = Layout.of(laid([table] + chairs, []))
+  layout = Layout.of(ten_by_six([table] + chairs))
   expect check_tucks(layout) == 2 and verdict(layout) == "Everything has room"
 }
 
@@ -191,11 +186,11 @@ test "the quick form of the rule allows just the moves that the plain one does" 
 }
 
 test "a chair at a round table is drawn beyond the tangent, and one in a corner beyond either edge" {
-  round = Layout.of(laid([sized(:round_table, 500, 300, 200, 100), chair(574, 282, 0)], []))
+  round = Layout.of(ten_by_six([sized(:round_table, 500, 300, 200, 100), chair(574, 282, 0)]))
   expect is_beyond(18.0.atan2(24.0).to_degrees(), round.figures[0], round.figures[1])
 
   // The doors hold the table and the chair from going forward or back.
   doors: List<Piece> = [Piece(:door, 50, 300), Piece(:door, 50, 270)]
-  corner = Layout.of(laid([Piece(:table, 500, 300), chair(560, 270, 0)] + doors, []))
+  corner = Layout.of(ten_by_six([Piece(:table, 500, 300), chair(560, 270, 0)] + doors))
   expect is_beyond(0.0, corner.figures[0], corner.figures[1]) and not is_listed(corner, 0, 1)
 }

@@ -1,4 +1,4 @@
-import ../plans { at_one_to_forty, dining_table, laid, prop, sideboard, sized }
+import ../plans { at_one_to_forty, base_with, dining_table, prop, sideboard, sized }
 import ../set/piece { Name }
 import ../set/plan { Paper, Plan }
 import ./audit { check_ruler_marks }
@@ -64,10 +64,9 @@ test "a base's row names the things that are left off, in the order that they we
 }
 
 test "a base that has no label says so before it names its things" {
-  closet = [
-    sized(:wall, 400, 400, 600), sized(:wall, 400, 440, 600), sized(:chair, 400, 420, 20, 20),
-  ]
-  expect wordings(laid(closet, [prop("Hat", 400, 420)]))[0] == "Chair (no label), with Hat on it"
+  closet = [sized(:wall, 400, 400, 600), sized(:wall, 400, 440, 600)]
+  plan = base_with(sized(:chair, 400, 420, 20, 20), [prop("Hat", 400, 420)], among: closet)
+  expect wordings(plan)[0] == "Chair (no label), with Hat on it"
 }
 
 test "a row that's too long for a column runs on, and loses no word" {
@@ -79,8 +78,9 @@ test "a row that's too long for a column runs on, and loses no word" {
 
   // The bed's row comes before the sideboard's, and the wall's comes after it.
   cabinet = sideboard().pieces.all[0]
-  plan =
-    laid([Piece(:bed, 800, 200), Piece(:wall, 200, 100), cabinet], names.map(it => prop(it, 0, 0)))
+  plan = base_with(cabinet, names.map(it => prop(it, 0, 0)), among: [
+    Piece(:bed, 800, 200), Piece(:wall, 200, 100),
+  ])
   all_sheets = sheets(Layout.of(Plan { ..plan, paper, is_landscape }))
   expect names.all(name => name.size == 60) and all_sheets.size > 1
   for sheet in all_sheets {
@@ -99,7 +99,7 @@ test "a row that just fills a column is kept in one, and a line more makes it ru
   // A portrait A4 sheet has room for 24 lines, and each of these names takes one.
   starts = [23, 24].map(count => {
     things = List.filled_by(count, i => prop(Name.of("Candlesticks {10 + i}") else "?", 0, 0))
-    plan = laid([Piece(:bed, 800, 200), sideboard().pieces.all[0]], things)
+    plan = base_with(sideboard().pieces.all[0], things, among: [Piece(:bed, 800, 200)])
     row = rows(Layout.of(Plan { ..plan, paper: :a4, is_landscape: false }))[1]
     (row.lines.size, row.sheet, last_sheet(row))
   })

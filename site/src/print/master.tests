@@ -1,4 +1,4 @@
-import ../plans { at_one_to_forty, laid, sized }
+import ../plans { at_one_to_forty, sized, ten_by_six }
 import ../random_plans { Sketch }
 import ../ruler
 import ../set/kinds { Kind }
@@ -105,7 +105,7 @@ test "a rug's edge stops at a fireplace or at steps, and not at a platform" {
 // The PDF of a wall, a chair, and a piece near both whose kind is changed as its details are typed.
 fn pdf_with(kind: Kind, changed_to: Kind) -> Text {
   chair = Piece { ..Piece(:chair, 600, 540), name: "Pew" }
-  var plan = laid([Piece(:wall, 500, 600), Piece(kind, 0, 0), chair], [])
+  var plan = ten_by_six([Piece(:wall, 500, 600), Piece(kind, 0, 0), chair])
   plan.pieces.update(Piece { ..plan.pieces.all[1], x: 500, y: 560, width: 123, turn: 150 })
   plan.pieces.change_kind(2, changed_to)
 

@@ -1,7 +1,7 @@
 import json
 import random
 import ../geometry { Point }
-import ../plans { laid, prop, sideboard, sized }
+import ../plans { base_with, prop, sideboard, sized, ten_by_six }
 import ../ruler
 import ./dragging
 import ./kinds { Kind }
@@ -17,7 +17,7 @@ fn places(pieces: Pieces) -> List<(Int, Int)> { pieces.all.map(piece => (piece.x
 
 test "only a lamp, a plant or a prop stands on anything, and only on a base" {
   (upper, lower) = (each(Kind.all), each(Kind.all))
-  expect (laid([Piece(lower, 300, 300)], [Piece(upper, 600, 300)]).pieces.all[1].base == 1)
+  expect (base_with(Piece(lower, 300, 300), [Piece(upper, 600, 300)]).pieces.all[1].base == 1)
     == ([Kind.lamp, :plant, :prop].has(upper)
       and [Kind.table, :round_table, :cabinet, :chair, :sofa, :bed, :fireplace].has(lower))
 }
@@ -35,15 +35,10 @@ test "a base's edge is within it, however it's turned" {
 }
 
 test "a thing goes on the last added of the bases that it comes into" {
-  var pieces = laid(
-    [
-      sized(:table, 300, 300, 200, 100),
-      sized(:bed, 400, 300, 200, 100),
-      sized(:rug, 300, 300, 500, 500),
-      prop("Book", 100, 100),
-    ],
-    [],
-  ).pieces
+  var pieces = ten_by_six([
+    sized(:table, 300, 300, 200, 100), sized(:bed, 400, 300, 200, 100),
+    sized(:rug, 300, 300, 500, 500), prop("Book", 100, 100),
+  ]).pieces
   expect move(edit pieces, 3, 350, 300) == 2
 
   // It leaves the bed, and is still within the table.
@@ -54,28 +49,23 @@ test "a thing goes on the last added of the bases that it comes into" {
 }
 
 test "a thing that leaves its base goes on the last added that it's still within, or one it enters" {
-  var pieces = laid(
-    [
-      sized(:cabinet, 450, 300, 100, 100),
-      sized(:table, 300, 300, 400, 100),
-      sized(:bed, 300, 300, 400, 100),
-      sized(:chair, 300, 300, 40, 40),
-    ],
-    [prop("Book", 300, 300)],
-  ).pieces
+  var pieces = base_with(sized(:chair, 300, 300, 40, 40), [prop("Book", 300, 300)], among: [
+    sized(:cabinet, 450, 300, 100, 100), sized(:table, 300, 300, 400, 100),
+    sized(:bed, 300, 300, 400, 100),
+  ]).pieces
   (x, base) = each((310, some(4)), (350, some(3)), (450, some(1)), (600, none))
   expect move(edit pieces, 4, x, 300) == base
 }
 
 test "a base that's moved under a thing doesn't pick it up" {
-  var pieces = laid([Piece(:table, 300, 300), prop("Book", 600, 300)], []).pieces
+  var pieces = ten_by_six([Piece(:table, 300, 300), prop("Book", 600, 300)]).pieces
   _ = move(edit pieces, 0, 600, 300)
   expect pieces.all[1].base is none
 }
 
 test "things turn with their base, to the nearest centimeter" {
   var pieces =
-    laid([sized(:table, 300, 300, 200, 100, turn: 3500)], [prop("Book", 350, 310)]).pieces
+    base_with(sized(:table, 300, 300, 200, 100, turn: 3500), [prop("Book", 350, 310)]).pieces
   pieces.update(Piece { ..pieces.all[0], turn: 200 })
 
   // 30° clockwise takes 50, 10 to 48.3, -16.3.
@@ -90,7 +80,7 @@ test "a thing that would be outside its base, or off the stage's measure, goes t
   expect places(pieces)[1] == (4951, 500)
 
   // This corner is turned to 0, -70.7, which rounds to just outside.
-  pieces = laid([sized(:table, 300, 300, 100, 100)], [prop("Book", 350, 250)]).pieces
+  pieces = base_with(sized(:table, 300, 300, 100, 100), [prop("Book", 350, 250)]).pieces
   pieces.update(Piece { ..pieces.all[0], turn: 450 })
   expect (places(pieces)[1], pieces.all[1].turn, pieces.all[1].base) == ((300, 300), 450, 1)
 }
@@ -126,9 +116,10 @@ test "a thing stays on its base as another kind of thing, and is otherwise on th
 }
 
 test "a thing in a corner that's rounded off is left there, on the floor" {
-  var pieces = laid(
-    [sized(:bed, 300, 300, 200, 200), sized(:table, 300, 300, 100, 100)],
+  var pieces = base_with(
+    sized(:table, 300, 300, 100, 100),
     [prop("Book", 331, 340), prop("Cup", 330, 340)],
+    among: [sized(:bed, 300, 300, 200, 200)],
   ).pieces
   pieces.change_kind(2, :round_table)
   expect base_ids(pieces) == [0, 0, 0, 2] and places(pieces)[2..] == [(331, 340), (330, 340)]
@@ -136,7 +127,7 @@ test "a thing in a corner that's rounded off is left there, on the floor" {
 
 test "a change of kind puts nothing on a base" {
   var pieces =
-    laid([Piece(:rug, 300, 300), prop("Book", 300, 300), Piece(:chair, 320, 300)], []).pieces
+    ten_by_six([Piece(:rug, 300, 300), prop("Book", 300, 300), Piece(:chair, 320, 300)]).pieces
   pieces.change_kind(1, :table)
   pieces.change_kind(3, :lamp)
   expect base_ids(pieces) == [0, 0, 0]

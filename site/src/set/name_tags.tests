@@ -1,4 +1,4 @@
-import ../plans { dining_table, laid, prop, sized }
+import ../plans { base_with, dining_table, prop, sized, ten_by_six }
 import ./plan { Plan }
 
 // On a stage of 10 m by 6 m, a pixel is 11 mm.
@@ -14,7 +14,7 @@ test "of names in one place, the selected piece's is shown, or else the base's" 
 }
 
 test "a base's name comes first, though it was added after its thing" {
-  var plan = laid([prop("Teapot", 500, 310), Piece(:table, 500, 300)], [])
+  var plan = ten_by_six([prop("Teapot", 500, 310), Piece(:table, 500, 300)])
   plan.pieces.stand(1, 2)
   expect names(plan) == ["Table"]
 }
@@ -42,7 +42,7 @@ test "a name that's just in front of another, or just beside it, is shown" {
 test "a name is turned with its base" {
   for (turn, count) in [(0, 2), (900, 1)] {
     table = Piece { ..sized(:table, 500, 300, 220, 100, turn: turn), name: "Dining table" }
-    expect names(laid([table], [prop("Cup", 500, 290)])).size == count
+    expect names(base_with(table, [prop("Cup", 500, 290)])).size == count
   }
 }
 

@@ -1,6 +1,6 @@
 import json
 import test_tabs { BrowserTab, becomes_true, css }
-import ../plans { desk_and_letter, laid, prop, sideboard, sized }
+import ../plans { base_with, desk_and_letter, prop, sideboard, sized, ten_by_six }
 import ../set/plan { Plan }
 import ./driver { enter, open_plan, open_with, saved, saved_bases, saved_places }
 
@@ -58,13 +58,13 @@ test "an entry that can't be used is explained, and the field goes back" {
 }
 
 test "a stage is from 1 m to 50 m each way" {
-  tab = open_plan(laid([], []))
+  tab = open_plan(ten_by_six([]))
   enter(tab, "Stage width (m)", "0.99")
   expect tab.is_visible("Stage width has to be from 1.00 to 50 m.")
   expect tab.value("Stage width (m)") == "10.00"
   enter(tab, "Stage depth (m)", "50.01")
   expect tab.is_visible("Stage depth has to be from 1.00 to 50 m.")
-  expect saved(tab) == laid([], []) and tab.is_disabled("Undo")
+  expect saved(tab) == ten_by_six([]) and tab.is_disabled("Undo")
 
   enter(tab, "Stage width (m)", "1")
   enter(tab, "Stage depth (m)", "50")
@@ -72,7 +72,7 @@ test "a stage is from 1 m to 50 m each way" {
 }
 
 test "a plan of 80 pieces takes no more, and says so" {
-  full = laid(List.filled_by(80, i => Piece(:chair, 50 + i % 10 * 100, 40 + i / 10 * 75)), [])
+  full = ten_by_six(List.filled_by(80, i => Piece(:chair, 50 + i % 10 * 100, 40 + i / 10 * 75)))
   tab = open_plan(full)
   tab.type("What to measure", "Chair")
   tab.click(each("Add lamp", "Duplicate"))
@@ -245,7 +245,7 @@ fn name_and_label(tab: BrowserTab) -> Text { values(tab, ["Name in the key", "Br
 fn width_and_depth(tab: BrowserTab) -> Text { values(tab, ["Width (m)", "Depth (m)"]) }
 
 test "a table is made round, as one step for Undo, and its own kind is no step" {
-  tab = open_plan(laid([], []))
+  tab = open_plan(ten_by_six([]))
   tab.click("Add table")
   place = ["Center from left (m)", "Center from front (m)", "Turn (°)"]
   for i, typed in ["3", "2", "30"] { enter(tab, place[i], typed) }
@@ -266,7 +266,7 @@ test "a table is made round, as one step for Undo, and its own kind is no step" 
 }
 
 test "a name and a label follow the kind, unless they were typed" {
-  tab = open_plan(laid([], []))
+  tab = open_plan(ten_by_six([]))
   tab.click("Add chair")
   tab.click("Add table")
   tab.type("Kind", "Chair")
@@ -288,7 +288,7 @@ test "a name that's left half typed is kept when a kind is chosen" {
 }
 
 fn against_the_back_wall(piece: Piece) -> Plan {
-  laid([Piece { ..sized(:wall, 500, 600, 1000), name: "Back wall" }, piece], [])
+  ten_by_six([Piece { ..sized(:wall, 500, 600, 1000), name: "Back wall" }, piece])
 }
 
 // What the page's PDF has, once it's back at the first step.
@@ -386,7 +386,7 @@ fn open_cabinet() -> BrowserTab {
 }
 
 fn cabinet_and_letter() -> Plan {
-  laid([sized(:cabinet, 500, 300, 220, 100)], [prop("Letter", 500, 300)])
+  base_with(sized(:cabinet, 500, 300, 220, 100), [prop("Letter", 500, 300)])
 }
 
 test "a kind that's typed in the closed list keeps the depth and the things, and is one step" {
@@ -413,7 +413,7 @@ test "going up the closed list of kinds and down again changes nothing" {
 
 test "a lamp stays put when the keys pass a chair on the way to its table" {
   plan =
-    laid([Piece(:chair, 200, 200), sized(:table, 500, 300, 220, 100), Piece(:lamp, 580, 330)], [])
+    ten_by_six([Piece(:chair, 200, 200), sized(:table, 500, 300, 220, 100), Piece(:lamp, 580, 330)])
   tab = open_plan(plan)
   tab.type("What to measure", "Lamp")
   press_all(tab, "Stands on", ["down", "down", "tab"])

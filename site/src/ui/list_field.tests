@@ -1,6 +1,6 @@
 import random
 import test_tabs { BrowserTab, css, open_tab }
-import ../plans { laid, prop, sized }
+import ../plans { base_with, prop, sized }
 import ../set/kinds { Kind }
 import ../set/piece { Piece }
 import ../set/plan { Plan }
@@ -10,15 +10,9 @@ with test_tabs
 
 // Most of the kinds and bases here would lose something, if they were chosen in passing.
 fn study() -> Plan {
-  laid(
-    [
-      Piece(:chair, 200, 200),
-      Piece(:table, 800, 200),
-      Piece(:table, 500, 300),
-      sized(:cabinet, 500, 300, 220, 100),
-    ],
-    [prop("Letter", 550, 320)],
-  )
+  base_with(sized(:cabinet, 500, 300, 220, 100), [prop("Letter", 550, 320)], among: [
+    Piece(:chair, 200, 200), Piece(:table, 800, 200), Piece(:table, 500, 300),
+  ])
 }
 
 // `way` is a piece to select, or a step to go to.

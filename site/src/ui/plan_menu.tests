@@ -2,7 +2,7 @@ import codec
 import random
 import sha256
 import test_tabs { BrowserTab, becomes_true, css, open_tab, wait }
-import ../plans { laid, sideboard }
+import ../plans { sideboard, ten_by_six }
 import ../set/piece { Piece }
 import ./driver { enter, open_plan, open_with, saved, saved_bases, saved_places }
 
@@ -173,7 +173,7 @@ test "going back and forth between two plans leaves a third in the menu, and the
 }
 
 fn act(number: Int) -> Plan {
-  Plan { ..laid([Piece(:table, 500, 300)], []), title: "Act {number}" }
+  Plan { ..ten_by_six([Piece(:table, 500, 300)]), title: "Act {number}" }
 }
 
 test "a plan that a full browser can't keep is downloaded, and the page says so" {

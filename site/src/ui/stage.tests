@@ -1,5 +1,5 @@
 import test_tabs { BrowserTab, css, role }
-import ../plans { desk_and_letter, dining_table, laid, prop, sideboard, sized }
+import ../plans { desk_and_letter, dining_table, prop, sideboard, sized, ten_by_six }
 import ../set/piece { Name }
 import ./driver { enter, open_plan, open_with, saved, saved_bases, saved_places }
 
@@ -66,7 +66,7 @@ test "the keys move a piece, and remove it" {
 }
 
 test "the keys select a piece and let it go, remove it, and undo and redo that" {
-  tab = open_plan(laid([Piece(:table, 500, 300)], []))
+  tab = open_plan(ten_by_six([Piece(:table, 500, 300)]))
   tab.focus(css("#piece-1"))
   for (key, is_selected) in [("enter", true), ("escape", false), ("space", true)] {
     tab.press(key)
@@ -158,7 +158,8 @@ test "a thing's name is left out before it touches its base's, and not long befo
 }
 
 test "a teapot that's nudged over a tucked-in chair and back is on its table again" {
-  var plan = laid([Piece(:table, 500, 300), Piece(:chair, 520, 255), prop("Teapot", 530, 280)], [])
+  var plan =
+    ten_by_six([Piece(:table, 500, 300), Piece(:chair, 520, 255), prop("Teapot", 530, 280)])
   plan.pieces.stand(3, 1)
   tab = open_plan(plan)
   tab.press_in(css("#piece-3"), "down")

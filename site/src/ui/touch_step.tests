@@ -1,5 +1,5 @@
 import test_tabs { BrowserTab, css, open_tab, role }
-import ../plans { dining_table, laid, prop, sideboard, sized, strongroom }
+import ../plans { dining_table, prop, sideboard, sized, strongroom, ten_by_six }
 import ../set/piece { Piece }
 import ../set/plan { Plan }
 import ./driver { moves, open_plan, open_with }
@@ -138,7 +138,7 @@ test "a decanter that has room on its table is drawn there, enlarged and not mov
 
 // The verdict, the problems and the moves, for these pieces on a stage of 10 m by 6 m.
 fn findings_for(pieces: [Piece]) -> List<Text> {
-  tab = open_plan(laid(pieces, []))
+  tab = open_plan(ten_by_six(pieces))
   tab.click("Check the spacing")
   tab.texts(css(".verdict")) + tab.texts(css(".problems span")) + moves(tab).sorted()
 }
