@@ -1,7 +1,7 @@
 import test_tabs { css, open_tab, role }
 import ./print/printout { read_pdf }
 import ./set/piece { Piece }
-import ./ui/driver { enter, moves, open_with, saved_places }
+import ./ui/driver { enter, moves, open_with, pick_new, saved_places }
 
 with test_tabs
 
@@ -74,8 +74,7 @@ test "every step fits a phone" {
 test "a table, a chair and a lamp go from an empty stage to a master" {
   set_time_limit(120s)
   tab = open_tab("/")
-  tab.click("New")
-  tab.click("Empty stage")
+  pick_new(tab, "Empty stage")
   expect (tab.value("Stage width (m)"), tab.value("Stage depth (m)")) == ("9.00", "5.50")
   for (kind, x, y) in [("table", "4.5", "3"), ("chair", "4.8", "2.5"), ("lamp", "4.1", "3.1")] {
     tab.click("Add {kind}")

@@ -20,6 +20,24 @@ pub fn enter(tab: BrowserTab, field: Str, text: Str) {
   tab.press("enter")
 }
 
+pub fn pick_new(tab: BrowserTab, item: Str) {
+  tab.click("New")
+  tab.click(item)
+}
+
+pub fn open_file(tab: BrowserTab, name: Str, contents: Str) {
+  tab.add_file(name, "application/json", contents)
+  tab.type(css("input[type=file]"), name)
+}
+
+// Clicks a button, and reads the file that it gives.
+pub fn download(tab: BrowserTab, button: Str) -> Text {
+  count = tab.downloads().size
+  tab.click(button)
+  [file] = tab.downloads()[count..] else panic("expected one download")
+  file.text()
+}
+
 pub fn saved(tab: BrowserTab) -> Plan { json.decode<Plan>(tab.stored(:local, "plan") else "") }
 
 // The id of each piece's base, or 0 for the floor.

@@ -2,7 +2,9 @@ import json
 import test_tabs { BrowserTab, becomes_true, css }
 import ../plans { base_with, desk_and_letter, prop, sideboard, sized, ten_by_six }
 import ../set/plan { Plan }
-import ./driver { enter, open_plan, open_with, saved, saved_bases, saved_places }
+import ./driver {
+  download, enter, open_file, open_plan, open_with, pick_new, saved, saved_bases, saved_places,
+}
 
 with test_tabs
 
@@ -294,9 +296,9 @@ fn against_the_back_wall(piece: Piece) -> Plan {
 // What the page's PDF has, once it's back at the first step.
 fn master_of(tab: BrowserTab) -> Text {
   tab.click("Print the master")
-  tab.click("Download PDF")
+  file = download(tab, "Download PDF")
   tab.click("Set the stage")
-  tab.downloads().last()?.text() else panic("expected a download")
+  file
 }
 
 test "a cabinet that's made a fireplace is drawn as one, and no longer moved" {
@@ -332,11 +334,9 @@ test "a window is made a door, steps, a curtain and a rug, which is saved" {
   expect width_and_depth(tab) == "1.20|1.60" and tab.is_visible("Depth (m)")
 
   as_rug = saved(tab)
-  tab.click("Save")
-  tab.click("New")
-  tab.click("Empty stage")
-  tab.add_file("plan.json", "application/json", tab.downloads().last()?.text() else "")
-  tab.type(css("input[type=file]"), "plan.json")
+  file = download(tab, "Save")
+  pick_new(tab, "Empty stage")
+  open_file(tab, "plan.json", file)
   expect becomes_true(5s, () => saved(tab) == as_rug) and as_rug.pieces.all[1].kind == :rug
 
   added = Piece { ..Piece(:door, 300, 600), width: 120, name: "Garden" }

@@ -7,7 +7,7 @@ import ../print/printout { read_pdf, read_svg }
 import ../random_plans { set_of, supper }
 import ../set/piece { Piece }
 import ../set/plan { Plan }
-import ./driver { open_plan, open_with }
+import ./driver { download, open_plan, open_with }
 
 with test_tabs
 
@@ -35,8 +35,7 @@ test "the downloaded braille is the same size on every paper" {
     tab.click("Check the spacing")
     tab.type("Size", paper)
     tab.click("Print the master")
-    tab.click("Download Plan as SVG")
-    file = tab.downloads().last()?.text() else panic("expected a download")
+    file = download(tab, "Download Plan as SVG")
     expect file.contains("width=\"{width}mm\"")
     dots = file.lines().filter(line => line.starts_with("<circle"))
     expect dots.all(dot => dot.ends_with("r='0.75'/>"))
@@ -54,8 +53,7 @@ test "the downloaded braille is the same size on every paper" {
 test "the screen has a label's dots where the file does" {
   tab = open_with([Piece(:table, 300, 300)])
   tab.click("Print the master")
-  tab.click("Download Plan as SVG")
-  file = tab.downloads()[0].text()
+  file = download(tab, "Download Plan as SVG")
 
   // The table's center is at 100, 173.5. Its label is dots 2, 3, 4 and 5, and then dots 1 and 2.
   for (x, y) in [
@@ -68,11 +66,6 @@ test "the screen has a label's dots where the file does" {
 
   expect tab.count(css("[aria-label=Plan] circle"))
     == file.lines().count(line => line.starts_with("<circle"))
-}
-
-fn download(tab: BrowserTab, button: Str) -> Text {
-  tab.click(button)
-  tab.downloads().last()?.text() else panic("expected a download")
 }
 
 // The page runs as JavaScript, and the other tests of the ink don't.

@@ -4,24 +4,20 @@ import sha256
 import test_tabs { BrowserTab, becomes_true, css, open_tab, wait }
 import ../plans { sideboard, ten_by_six }
 import ../set/piece { Piece }
-import ./driver { enter, open_plan, open_with, saved, saved_bases, saved_places }
+import ./driver {
+  download, enter, open_file, open_plan, open_with, pick_new, saved, saved_bases, saved_places,
+}
 
 with test_tabs
-
-fn choose(tab: BrowserTab, name: Str, contents: Str) {
-  tab.add_file(name, "application/json", contents)
-  tab.type(css("input[type=file]"), name)
-}
 
 test "a plan that's saved to a file can be opened again, more than once" {
   tab = open_with([Piece(:table, 300, 300), Piece(:chair, 600, 300)])
   original = saved(tab)
-  tab.click("Save")
+  file = download(tab, "Save")
   for _ in 0..2 {
-    tab.click("New")
-    tab.click("Empty stage")
+    pick_new(tab, "Empty stage")
     expect tab.texts(css(".verdict")) == ["The stage is empty"]
-    choose(tab, "plan.json", tab.downloads()[0].text())
+    open_file(tab, "plan.json", file)
     expect saved(tab) == original
   }
 }
@@ -29,8 +25,7 @@ test "a plan that's saved to a file can be opened again, more than once" {
 test "Undo brings back the plan that a sample replaced" {
   tab = open_with([Piece(:table, 300, 300)])
   original = saved(tab)
-  tab.click("New")
-  tab.click("Sample: a garret")
+  pick_new(tab, "Sample: a garret")
   expect tab.value("Title") == "La bohème, the garret"
   tab.click("Undo")
   expect saved(tab) == original
@@ -39,7 +34,7 @@ test "Undo brings back the plan that a sample replaced" {
 test "a file in which two pieces share a label is refused" {
   tab = open_with([Piece(:table, 300, 300), Piece(:chair, 600, 300)])
   original = saved(tab)
-  choose(tab, "edited.json", json.encode(original).replace(`"ch"`, `"tb"`))
+  open_file(tab, "edited.json", json.encode(original).replace(`"ch"`, `"tb"`))
   expect becomes_true(5s, () => tab.is_visible("That file isn't a plan that this page saved."))
   expect saved(tab) == original
 }
@@ -55,11 +50,9 @@ test "the page says so if the browser's saved plan is damaged" {
 test "a plan that a sample replaced can still be brought back after a reload" {
   tab = open_with([Piece(:table, 300, 300)])
   original = saved(tab)
-  tab.click("New")
-  tab.click("Sample: a garret")
+  pick_new(tab, "Sample: a garret")
   tab.reload()
-  tab.click("New")
-  tab.click("Bring back “Untitled set” (1 piece)")
+  pick_new(tab, "Bring back “Untitled set” (1 piece)")
   expect saved(tab) == original
 }
 
@@ -69,10 +62,12 @@ test "however a plan is replaced, and whatever is looked at next, the browser st
   original = json.encode(saved(tab))
   for start in [each("Empty stage", "Sample: a morning room", "Sample: a garret", "Open"), "Open"] {
     if start == "Open" {
-      choose(tab, "other.json", json.encode(Plan { ..Plan(), title: "After {saved(tab).title}" }))
+      open_file(tab, "other.json", json.encode(Plan {
+        ..Plan(),
+        title: "After {saved(tab).title}",
+      }))
     } else {
-      tab.click("New")
-      tab.click(start)
+      pick_new(tab, start)
     }
 
     expect json.encode(saved(tab)) != original
@@ -85,41 +80,51 @@ test "a replaced plan's long title fits the menu on a phone" {
   title = "The Persecution and Assassination of Jean-Paul Marat, act 2"
   tab = open_plan(Plan { ..Plan(), title })
   tab.resize(390, 800)
-  for item in ["New", "Sample: a garret", "New"] { tab.click(item) }
+  pick_new(tab, "Sample: a garret")
+  tab.click("New")
   expect tab.is_visible("Bring back “{title}” (0 pieces)")
   expect not tab.overflows_horizontally(css("[role=menu]"))
 }
 
 test "things are still on their base when a saved file is opened again" {
   tab = open_plan(sideboard())
-  for button in ["Save", "New", "Empty stage"] { tab.click(button) }
-  choose(tab, "plan.json", tab.downloads()[0].text())
+  file = download(tab, "Save")
+  pick_new(tab, "Empty stage")
+  open_file(tab, "plan.json", file)
   expect saved(tab) == sideboard() and saved_bases(tab) == [0, 1, 1, 1]
 }
 
-// The file, and the hash of its PDF, are from the page as it was before there were bases.
-test "an older file opens with everything on the floor, and gives the PDF that it gave" {
-  file = """
+// A file as the page wrote them before there were bases. Its sideboard is 5 m from the front, and a
+// telephone, a lamp and a clock are `y` cm from the front.
+fn older_file(y: Int) -> Text {
+  """
     \{"title":"Untitled set","stage_width":1000,"stage_depth":600,"paper":"a3","is_landscape":true,
     "gap":5,"pieces":\{"all":[
     \{"id":1,"kind":"cabinet","name":"Sideboard","label":"sd","is_label_chosen":false,
     "x":300,"y":500,"width":180,"depth":45,"turn":0},
     \{"id":2,"kind":"prop","name":"Telephone","label":"tl","is_label_chosen":false,
-    "x":350,"y":500,"width":20,"depth":20,"turn":0},
+    "x":350,"y":{y},"width":20,"depth":20,"turn":0},
     \{"id":3,"kind":"lamp","name":"Lamp","label":"lm","is_label_chosen":false,
-    "x":240,"y":500,"width":25,"depth":25,"turn":0},
+    "x":240,"y":{y},"width":25,"depth":25,"turn":0},
     \{"id":4,"kind":"prop","name":"Clock","label":"cl","is_label_chosen":false,
-    "x":300,"y":500,"width":20,"depth":20,"turn":0}]}}
+    "x":300,"y":{y},"width":20,"depth":20,"turn":0}]}}
     """
-  tab = open_with([])
-  choose(tab, "older.json", file)
-  expect saved_bases(tab) == [0, 0, 0, 0]
+}
 
-  // With their centers in front of the sideboard, they overlap it but aren't tucked under it.
-  choose(tab, "untucked.json", file.replace(`"y":500,"width":2`, `"y":470,"width":2`))
+test "an older file opens with everything on the floor, even what's within a base" {
+  tab = open_with([])
+  open_file(tab, "older.json", older_file(500))
+  expect saved_bases(tab) == [0, 0, 0, 0]
+}
+
+// The hash is from that older page. The three things overlap the sideboard, but their centers are
+// in front of it.
+test "an older file in which nothing is tucked gives the PDF that it gave" {
+  tab = open_with([])
+  open_file(tab, "older.json", older_file(470))
   expect saved_places(tab) == [(300, 500), (350, 470), (240, 470), (300, 470)]
-  for button in ["Print the master", "Download PDF"] { tab.click(button) }
-  expect codec.hex(sha256.sha256(tab.downloads()[0].text()))
+  tab.click("Print the master")
+  expect codec.hex(sha256.sha256(download(tab, "Download PDF")))
     == "f403619186fe82d088978dfc1c5d358d3ce5df3ba06076b174b3e57f516d286a"
 }
 
@@ -134,14 +139,9 @@ test "a file is refused if a base is gone or is no base, or if what's on it is o
   )
   tab = open_with([Piece(:table, 300, 300)])
   original = saved(tab)
-  choose(tab, "edited.json", file.replace(from, to))
+  open_file(tab, "edited.json", file.replace(from, to))
   expect becomes_true(5s, () => tab.is_visible("That file isn't a plan that this page saved."))
   expect saved(tab) == original
-}
-
-fn pick_new(tab: BrowserTab, item: Str) {
-  tab.click("New")
-  tab.click(item)
 }
 
 test "going back and forth between two plans leaves a third in the menu, and the latest of each" {
@@ -190,7 +190,7 @@ test "a plan that a full browser can't keep is downloaded, and the page says so"
   tab.set_storage_full(false)
   tab.store(:local, "plan", json.encode(Plan()))
   tab.reload()
-  choose(tab, "Act 1.json", tab.downloads()[0].text())
+  open_file(tab, "Act 1.json", tab.downloads()[0].text())
   expect saved(tab) == act(1)
 }
 
@@ -219,10 +219,7 @@ fn is_on_stored_shelf(tab: BrowserTab, plan: Plan) -> Bool {
 }
 
 // What's on the page, which a full browser may not have stored.
-fn shown(tab: BrowserTab) -> Plan {
-  tab.click("Save")
-  json.decode<Plan>(tab.downloads().last()?.text() else "")
-}
+fn shown(tab: BrowserTab) -> Plan { json.decode<Plan>(download(tab, "Save")) }
 
 test "however plans are replaced as the browser fills and empties, each is stored or downloaded" {
   set_time_limit(120s)
@@ -230,12 +227,14 @@ test "however plans are replaced as the browser fills and empties, each is store
   tab = open_plan(act(1))
   pick_new(tab, "Empty stage")
   for turn in 2..12 {
+    // The browser drops any download after the tenth in a second.
+    wait(1s)
     tab.set_storage_full(rng.chance(0.6))
     if rng.chance(0.5) { enter(tab, "Title", "Act {turn}") }
     before = shown(tab)
     files_before = tab.downloads().size
     match rng.below(5) {
-      0 => choose(tab, "other {turn}.json", json.encode(act(100 + turn)))
+      0 => open_file(tab, "other {turn}.json", json.encode(act(100 + turn)))
       1 => pick_new(tab, "Empty stage")
       2 => pick_new(tab, "Sample: a garret")
       else => if before != act(1) { pick_new(tab, css("[role=menuitem]:nth-child(4)")) }
