@@ -64,10 +64,9 @@ pub fn sideboard() -> Plan {
   ])
 }
 
-pub fn desk_and_letter() -> Plan {
-  base_with(Piece { ..sized(:cabinet, 500, 300, 220, 100), name: "Desk" }, [
-    prop("Letter", 500, 300, side: 15),
-  ])
+pub fn cabinet_and_letter(name: Name) -> Plan {
+  cabinet = Piece { ..sized(:cabinet, 500, 300, 220, 100), name }
+  base_with(cabinet, [prop("Letter", 500, 300, side: 15)])
 }
 
 // Five stools that are so close along a bar that some of their labels need leaders.

@@ -1,6 +1,6 @@
 import json
 import test_tabs { BrowserTab, becomes_true, css }
-import ../plans { base_with, desk_and_letter, prop, sideboard, sized, ten_by_six }
+import ../plans { cabinet_and_letter, sideboard, sized, ten_by_six }
 import ../set/plan { Plan }
 import ./driver {
   download, enter, open_file, open_plan, open_with, pick_new, saved, saved_bases, saved_places,
@@ -344,7 +344,7 @@ test "a window is made a door, steps, a curtain and a rug, which is saved" {
 }
 
 test "a letter is drawn on its desk once that's a table" {
-  tab = open_plan(desk_and_letter())
+  tab = open_plan(cabinet_and_letter("Desk"))
   tab.click("Print the master")
   expect tab.texts(css("#key td:last-child")) == ["Desk, with Letter on it"]
   tab.click("Set the stage")
@@ -371,53 +371,4 @@ test "one Undo puts things back on a base that was made a platform" {
   expect tab.value("Stands on") == "1"
   tab.type("Kind", "Chair")
   expect not tab.is_visible("Stands on") and saved_bases(tab) == [0, 1, 1, 0]
-}
-
-// The focus is put on the list without opening it.
-fn press_all(tab: BrowserTab, list: Str, keys: [Str]) {
-  tab.focus(list)
-  for key in keys { tab.press(key) }
-}
-
-fn open_cabinet() -> BrowserTab {
-  tab = open_plan(cabinet_and_letter())
-  tab.type("What to measure", "Cabinet")
-  tab
-}
-
-fn cabinet_and_letter() -> Plan {
-  base_with(sized(:cabinet, 500, 300, 220, 100), [prop("Letter", 500, 300)])
-}
-
-test "a kind that's typed in the closed list keeps the depth and the things, and is one step" {
-  (keys, name, rows) = each(
-    ("s o f a tab", "Sofa", "Sofa, with Letter on it"),
-    ("r o u n d tab", "Round table", "Letter (on Round table)|Round table"),
-  )
-  tab = open_cabinet()
-  press_all(tab, "Kind", keys.words().list())
-  expect tab.value("Name in the key") == name and width_and_depth(tab) == "2.20|1.00"
-  tab.click("Print the master")
-  expect tab.texts(css("#key td:last-child")).join("|") == rows
-  tab.click("Undo")
-  expect saved(tab) == cabinet_and_letter() and tab.is_disabled("Undo")
-}
-
-test "going up the closed list of kinds and down again changes nothing" {
-  tab = open_cabinet()
-  press_all(tab, "Kind", List.filled(6, "up"))
-  expect tab.value("Kind") == "rug"
-  for _ in 0..6 { tab.press("down") }
-  expect saved(tab) == cabinet_and_letter() and tab.is_disabled("Undo")
-}
-
-test "a lamp stays put when the keys pass a chair on the way to its table" {
-  plan =
-    ten_by_six([Piece(:chair, 200, 200), sized(:table, 500, 300, 220, 100), Piece(:lamp, 580, 330)])
-  tab = open_plan(plan)
-  tab.type("What to measure", "Lamp")
-  press_all(tab, "Stands on", ["down", "down", "tab"])
-  expect saved_bases(tab) == [0, 0, 2] and saved_places(tab)[2] == (580, 330)
-  tab.click("Undo")
-  expect saved(tab) == plan
 }

@@ -1,12 +1,58 @@
 import random
 import test_tabs { BrowserTab, css, open_tab }
-import ../plans { base_with, prop, sized }
+import ../plans { base_with, cabinet_and_letter, prop, sized, ten_by_six }
 import ../set/kinds { Kind }
 import ../set/piece { Piece }
 import ../set/plan { Plan }
 import ./driver { open_plan, saved, saved_bases, saved_places }
 
 with test_tabs
+
+// The focus is put on the list without opening it.
+fn press_all(tab: BrowserTab, list: Str, keys: [Str]) {
+  tab.focus(list)
+  for key in keys { tab.press(key) }
+}
+
+fn open_cabinet() -> BrowserTab {
+  tab = open_plan(cabinet_and_letter("Cabinet"))
+  tab.type("What to measure", "Cabinet")
+  tab
+}
+
+test "a kind that's typed in the closed list keeps the depth and the things, and is one step" {
+  (keys, name, rows) = each(
+    ("s o f a tab", "Sofa", "Sofa, with Letter on it"),
+    ("r o u n d tab", "Round table", "Letter (on Round table)|Round table"),
+  )
+  tab = open_cabinet()
+  press_all(tab, "Kind", keys.words().list())
+  expect ["Name in the key", "Width (m)", "Depth (m)"].map(field => tab.value(field))
+    == [name, "2.20", "1.00"]
+  tab.click("Print the master")
+  expect tab.texts(css("#key td:last-child")).join("|") == rows
+  tab.click("Undo")
+  expect saved(tab) == cabinet_and_letter("Cabinet") and tab.is_disabled("Undo")
+}
+
+test "going up the closed list of kinds and down again changes nothing" {
+  tab = open_cabinet()
+  press_all(tab, "Kind", List.filled(6, "up"))
+  expect tab.value("Kind") == "rug"
+  for _ in 0..6 { tab.press("down") }
+  expect saved(tab) == cabinet_and_letter("Cabinet") and tab.is_disabled("Undo")
+}
+
+test "a lamp stays put when the keys pass a chair on the way to its table" {
+  plan =
+    ten_by_six([Piece(:chair, 200, 200), sized(:table, 500, 300, 220, 100), Piece(:lamp, 580, 330)])
+  tab = open_plan(plan)
+  tab.type("What to measure", "Lamp")
+  press_all(tab, "Stands on", ["down", "down", "tab"])
+  expect saved_bases(tab) == [0, 0, 2] and saved_places(tab)[2] == (580, 330)
+  tab.click("Undo")
+  expect saved(tab) == plan
+}
 
 // Most of the kinds and bases here would lose something, if they were chosen in passing.
 fn study() -> Plan {
@@ -53,7 +99,7 @@ fn check_keys(tab: BrowserTab, list: Str, seed: Int) {
   tab.press("ctrl+z")
 }
 
-fn cabinet(tab: BrowserTab) -> (Kind, Int) {
+fn kind_and_depth(tab: BrowserTab) -> (Kind, Int) {
   piece = saved(tab).pieces.all[3]
   (piece.kind, piece.depth)
 }
@@ -71,9 +117,9 @@ test "leaving the list or opening it ends a choice, so the next is a step of its
   tab.press("home")
   for key in between.words() { tab.press(key) }
   tab.press("end")
-  expect cabinet(tab) == (:prop, 20)
+  expect kind_and_depth(tab) == (:prop, 20)
   tab.click("Undo")
-  expect cabinet(tab) == (:wall, 10)
+  expect kind_and_depth(tab) == (:wall, 10)
   tab.click("Undo")
   expect saved(tab) == study()
 }
@@ -84,7 +130,7 @@ test "each pick is a choice of its own, even after keys" {
   tab.type("Kind", "Sofa")
   tab.type("Kind", "Bed")
   for earlier in [(Kind.bed, 85), (:sofa, 85), (:wall, 10)] {
-    expect cabinet(tab) == earlier
+    expect kind_and_depth(tab) == earlier
     tab.click("Undo")
   }
 
@@ -103,10 +149,10 @@ test "a space that's typed as part of an entry doesn't end the choice" {
 test "Undo ends a choice, and keys that end where they began leave it to be redone" {
   tab = focus_on_kind()
   for key in ["home", "down", "ctrl+z", "up"] { tab.press(key) }
-  expect cabinet(tab) == (:bed, 100) and tab.is_disabled("Redo")
+  expect kind_and_depth(tab) == (:bed, 100) and tab.is_disabled("Redo")
   tab.press("down")
   tab.click("Redo")
-  expect cabinet(tab) == (:curtain, 10)
+  expect kind_and_depth(tab) == (:curtain, 10)
 }
 
 test "a choice that's under way is saved, and doesn't erase another tab's change" {
@@ -115,8 +161,8 @@ test "a choice that's under way is saved, and doesn't erase another tab's change
   second = open_tab("/")
   second.click("Add lamp")
   first.press("up")
-  expect cabinet(first) == (:sofa, 100) and saved(first).pieces.all.size == 6
+  expect kind_and_depth(first) == (:sofa, 100) and saved(first).pieces.all.size == 6
   first.click("Undo")
-  expect cabinet(first) == (:bed, 100) and saved(first).pieces.all.size == 6
+  expect kind_and_depth(first) == (:bed, 100) and saved(first).pieces.all.size == 6
   expect first.is_disabled("Undo")
 }

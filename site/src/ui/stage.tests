@@ -1,5 +1,5 @@
 import test_tabs { BrowserTab, css, role }
-import ../plans { desk_and_letter, dining_table, prop, sideboard, sized, ten_by_six }
+import ../plans { cabinet_and_letter, dining_table, prop, sideboard, sized, ten_by_six }
 import ../set/piece { Name }
 import ./driver { enter, open_plan, open_with, saved, saved_bases, saved_places }
 
@@ -113,7 +113,7 @@ test "things follow a base while it's dragged, and can be dragged off it and on 
 fn names(tab: BrowserTab) -> List<Text> { tab.texts(css(".names text")) }
 
 test "a desk and the letter at its center show one name, and a screen reader gets both" {
-  tab = open_plan(desk_and_letter())
+  tab = open_plan(cabinet_and_letter("Desk"))
   tab.resize(1400, 900)
   tab.type("What to measure", "Desk")
   tab.type("Kind", "Table")
