@@ -50,13 +50,13 @@ pub fn Direction.times(self, length: F64) -> Point {
 // How far a point lies in this direction.
 pub fn Direction.reach(self, point: Point) -> F64 { F64(point.x) * @x + F64(point.y) * @y }
 
-// Where a thing stands, and which way its width runs.
+// Where a shape is, and which way its width runs.
 pub data Pose { center: Point, across: Direction }
 
 // The way that it faces, which is down the paper until it's turned.
 pub fn Pose.frontward(self) -> Direction { Direction { x: -@across.y, y: @across.x } }
 
-// The place on the paper of a point that's measured from the thing's center, before it was turned.
+// The place on the paper of a point that's measured from the center, before the shape was turned.
 pub fn Pose.at(self, x: Int, y: Int) -> Point {
   Point(
     @center.x + nearest(F64(x) * @across.x - F64(y) * @across.y),
@@ -64,8 +64,8 @@ pub fn Pose.at(self, x: Int, y: Int) -> Point {
   )
 }
 
-// How far a point is inside a box that stands here, which is negative if it's outside. A round one
-// has the shape that `Shape.round` gives.
+// How far a point is inside a box that has this pose, which is negative if it's outside. A round
+// one has the shape that `Shape.round` gives.
 pub fn Pose.depth_of(self, point: Point, width: Int, depth: Int, is_round: Bool) -> F64 {
   (offset, frontward) = (point.minus(@center), @frontward())
   radius = if is_round { F64(min(width, depth)) / 2.0 } else { 0.0 }

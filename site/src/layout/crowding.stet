@@ -114,7 +114,7 @@ fn meet_on_stage(a: Piece, b: Piece) -> Bool {
 
 // A piece may stand on a rug or a platform without meeting it, so only the edge of those counts.
 fn true_parts(piece: Piece) -> List<Shape> {
-  if piece.kind.role == :floor {
+  if piece.kind.role == :zone {
     stage_fine.true_edges(piece)
   } else {
     [stage_fine.true_outline(piece)]

@@ -150,17 +150,17 @@ fn Figure.inset(self, back: Int, sides: Int) -> Shape {
   Shape.box(middle, @width - 2 * sides, @depth - back - outline_thickness)
 }
 
-// What other things have to keep clear of. They may stand on a floor, but not on its edge.
+// What other pieces have to keep clear of. They may stand within a zone, but not on its edge.
 pub fn Figure.parts(self) -> List<Shape> {
-  if @piece.kind.role != :floor { return [@outline()] }
+  if @piece.kind.role != :zone { return [@outline()] }
   edge = Shape.box(@pose, @width - outline_thickness, @depth - outline_thickness)
   edge.sides().map(((from, to)) => Shape.line(from, to, outline_thickness))
 }
 
-// For each of the parts of a line or a floor, the line that nothing may be moved across. A floor's
+// For each of the parts of a line or a zone, the line that nothing may be moved across. A zone's
 // are its true edges, since its ink is inside those, or outside them if it's enlarged.
 pub fn Figure.barriers(self, scale: Scale) -> List<Shape> {
-  if @piece.kind.role == :floor { scale.true_edges(@piece) } else { [@outline()] }
+  if @piece.kind.role == :zone { scale.true_edges(@piece) } else { [@outline()] }
 }
 
 pub fn Figure.gap_to(self, shape: Shape) -> Int {

@@ -57,7 +57,7 @@ pub fn Layout.of(plan: Plan) -> Layout {
   }
 
   // The other pieces are drawn as they would be with no things on bases, and lose no label to them.
-  claim if Drawing.of_floor(plan.without_things()) returns floor {
+  claim if Drawing.of_floor(plan.on_the_floor()) returns floor {
     result.scale == floor.scale
       and floor.figures.size <= result.figures.size
       and (every i, figure in floor.figures {
@@ -134,11 +134,11 @@ pub fn Layout.of(plan: Plan) -> Layout {
 // The drawing, and the things that are left off it. Those that were added earlier get room first.
 fn draw(plan: Plan) -> (Drawing, List<Piece>) {
   claim result.0.field == Frame.of(plan).field and result.0.gap == plan.gap * mm
-  claim if Drawing.of_floor(plan.without_things()) returns floor { result.0.adds_to(floor) }
+  claim if Drawing.of_floor(plan.on_the_floor()) returns floor { result.0.adds_to(floor) }
   claim is_permutation(result.0.figures.map(it => it.piece) + result.1, plan.pieces.all)
   claim every piece in result.1 { piece.base is not none }
 
-  var drawing = Drawing.of_floor(plan.without_things()), left_off = List<Piece>()
+  var drawing = Drawing.of_floor(plan.on_the_floor()), left_off = List<Piece>()
   spec floor = drawing
   things = plan.pieces.all.filter(piece => piece.base is not none)
   for i, thing in things {
@@ -176,12 +176,18 @@ fn crowded(figures: [Figure], wanted: Int) -> List<Problem> {
   crowding.find(figures, wanted).map(pair => Problem.crowded(pair))
 }
 
+// `Layout.of` claims that a pair or a leader is listed only if it's short of room. So each other
+// part of its list has to claim that it adds none of those.
+spec fn lists_no_pair_or_leader(problems: [Problem]) -> Bool {
+  every problem in problems { problem is not :crowded(_) | :tight_leader(_) }
+}
+
 fn hidden(figures: [Figure], gap: Int) -> List<Problem> {
   claim every i in 0..figures.size {
     if hidden_by(figures, i, gap) is some(by) { result.has(:hidden(i, by)) }
   }
 
-  claim every problem in result { problem is not :crowded(_) | :tight_leader(_) }
+  claim lists_no_pair_or_leader(result)
 
   var problems = List<Problem>()
   for i in 0..figures.size {
@@ -215,7 +221,7 @@ fn tight_leaders(figures: [Figure], placed: [Tag?], gap: Int) -> List<Problem> {
 }
 
 fn wording_problems(plan: Plan, title_lines: Int) -> List<Problem> {
-  claim every problem in result { problem is not :crowded(_) | :tight_leader(_) }
+  claim lists_no_pair_or_leader(result)
 
   var problems = List<Problem>()
   if title_lines > 1 { problems.push(:long_title) }
@@ -227,7 +233,7 @@ fn wording_problems(plan: Plan, title_lines: Int) -> List<Problem> {
 fn misfits(figures: [Figure], placed: [Tag?], field: Rect) -> List<Problem> {
   require placed.size == figures.size
   claim every i, figure in figures { fits_or_is_listed(result, i, figure, placed[i], field) }
-  claim every problem in result { problem is not :crowded(_) | :tight_leader(_) }
+  claim lists_no_pair_or_leader(result)
 
   var problems = List<Problem>()
   for i, figure in figures {

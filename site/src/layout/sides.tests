@@ -7,36 +7,36 @@ import ../set/kinds { Kind }
 import ../set/piece { Piece }
 import ./layout { Layout }
 
-// How many centimeters a piece's center is inside a floor's edge, which is negative if it's off it.
-fn depth_on(floor: Piece, piece: Piece) -> F64 {
-  angle = (F64(floor.turn) / 10.0).to_radians()
-  (right, forward) = (F64(piece.x - floor.x), F64(floor.y - piece.y))
+// How many centimeters a piece's center is inside a zone's edge, which is negative if it's off it.
+fn depth_on(zone: Piece, piece: Piece) -> F64 {
+  angle = (F64(zone.turn) / 10.0).to_radians()
+  (right, forward) = (F64(piece.x - zone.x), F64(zone.y - piece.y))
   along = right * angle.cos() + forward * angle.sin()
   out = forward * angle.cos() - right * angle.sin()
-  min(F64(floor.width) / 2.0 - along.abs(), F64(floor.depth) / 2.0 - out.abs())
+  min(F64(zone.width) / 2.0 - along.abs(), F64(zone.depth) / 2.0 - out.abs())
 }
 
 // A center that's within 2 mm of the edge may go either way, since the paper's units are rounded.
-fn check_floors(layout: Layout) {
-  for floor in layout.figures.filter(it => it.piece.kind is :rug | :platform) {
+fn check_zones(layout: Layout) {
+  for zone in layout.figures.filter(it => it.piece.kind is :rug | :platform) {
     for figure in layout.figures.filter(it => it.piece.is_movable()) {
-      inside = depth_on(floor.piece, figure.piece)
-      is_drawn_on = ruler.distance(floor.outline(), ruler.speck(figure.pose.center)) == 0.0
+      inside = depth_on(zone.piece, figure.piece)
+      is_drawn_on = ruler.distance(zone.outline(), ruler.speck(figure.pose.center)) == 0.0
       if inside > 0.2 { expect is_drawn_on }
 
-      // An enlarged floor may reach under a piece that can't be moved, and that pair is listed.
-      if inside < -0.2 { expect not is_drawn_on or floor.gap(figure) <= 0 }
+      // An enlarged zone may reach under a piece that can't be moved, and that pair is listed.
+      if inside < -0.2 { expect not is_drawn_on or zone.gap(figure) <= 0 }
     }
   }
 }
 
 test "furniture is drawn on a rug or a platform just if it stands on it" (sketch: Sketch) {
-  check_floors(Layout.of(sketch.plan()))
+  check_zones(Layout.of(sketch.plan()))
 }
 
 test "furniture that's huddled round an edge is drawn on its own side of it" {
   set_time_limit(120s)
-  for seed in 0..300 { check_floors(Layout.of(huddle([:rug, :platform], seed))) }
+  for seed in 0..300 { check_zones(Layout.of(huddle([:rug, :platform], seed))) }
 }
 
 // Whether a shape that's clear of another would run into it, if it were slid a long way. A
@@ -63,9 +63,9 @@ fn check_sides(layout: Layout) {
       (true_a, true_b) = (layout.scale.true_outline(a.piece), layout.scale.true_outline(b.piece))
       goes_by_center =
         true_a.gap(true_b) < 0 and a.piece.width * a.piece.depth < b.piece.width * b.piece.depth
-      on_stage = if goes_by_center { ruler.speck(a.home) } else { true_a }
+      truly = if goes_by_center { ruler.speck(a.home) } else { true_a }
       for way in [Point(far, 0), Point(-far, 0), Point(0, far), Point(0, -far)] {
-        if slides_into(on_stage, way, true_b) {
+        if slides_into(truly, way, true_b) {
           expect not slides_into(a.outline(), Point(-way.x, -way.y), b.outline())
         }
       }
@@ -87,11 +87,11 @@ test "a lamp whose center is right on a chair's left edge is neither behind it n
   check_sides(Layout.of(huddle(Kind.all, 9754)))
 }
 
-test "a thing on a table is drawn on its own side of each other piece, and of a floor's edge" {
+test "a thing on a table is drawn on its own side of each other piece, and of a zone's edge" {
   set_time_limit(120s)
   for seed in 0..200 {
     layout = Layout.of(supper(seed))
     check_sides(layout)
-    check_floors(layout)
+    check_zones(layout)
   }
 }

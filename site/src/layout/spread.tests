@@ -43,7 +43,7 @@ test "nothing is pushed out of the field" {
   expect shifts([sized(:table, 0, 100, 80, 80), chair(60, 100)]) == [(0, 0), (5200, 0)]
 }
 
-test "two things with the same center can't be parted" {
+test "two pieces with the same center can't be parted" {
   expect shifts([chair(100, 100), chair(100, 100)]) == [(0, 0), (0, 0)]
 }
 

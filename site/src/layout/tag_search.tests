@@ -58,7 +58,7 @@ fn is_free(tag: Tag, owner: Size, layout: Layout, for_leader: Int, slack: Int) -
   layout.frame.field.holds(tag.box)
     and is_far(box, pieces + lines, gap + slack)
     and not labels.any(label => tag.box.is_within(max(gap, 6000), label.bounds()))
-    and (own.piece.kind.role != :floor or is_far(box, own.parts(), 3000 + slack))
+    and (own.piece.kind.role != :zone or is_far(box, own.parts(), 3000 + slack))
 }
 
 fn is_far(shape: Shape, others: [Shape], distance: Int) -> Bool {

@@ -113,7 +113,7 @@ pub fn Obstacles.allow(self, owner: Size, tag: Tag) -> Bool {
 
   // A place that's clear of one edge of a rug may be too near another.
   own = @figures[owner]
-  if own.piece.kind.role == :floor and own.gap_to(box) < clearance { return false }
+  if own.piece.kind.role == :zone and own.gap_to(box) < clearance { return false }
 
   @are_clear_of(owner, box, label_room(@gap)) and @allow_leader(owner, tag, least_leader_room)
 }

@@ -186,7 +186,7 @@ test "in these sets, a thing is left off only if no spot on a grid of 2 mm has r
   set_time_limit(120s)
   for seed in 0..60 {
     plan = supper(seed)
-    var drawing = Drawing.of_floor(plan.without_things())
+    var drawing = Drawing.of_floor(plan.on_the_floor())
     for piece in plan.pieces.all.filter(it => it.base is not none) {
       if drawing.add(piece) { continue }
       unmoved = Figure.of(piece, drawing.scale)

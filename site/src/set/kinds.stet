@@ -1,13 +1,13 @@
-// The kinds of thing that a set is made of.
+// The kinds of piece that a set is made of.
 
 // A line, such as a wall, and an opening in one have a length but no depth. A fixture is built in.
-// A floor is something that other things stand on, so only its edge is raised.
+// A zone is a rug or a platform. Other pieces stand within it, so only its edge is raised.
 // A higher layer is drawn over a lower one.
 pub table Role | has_depth: Bool | is_barrier: Bool | layer: Int {
   line         | false           | true             | 2
   opening      | false           | false            | 3
   fixture      | true            | false            | 1
-  floor        | true            | true             | 0
+  zone         | true            | true             | 0
   furniture    | true            | false            | 4
 }
 
@@ -20,8 +20,8 @@ pub table Kind | title: Str    | role: Role | is_round: Bool | width: Int | dept
   window       | "Window"      | :opening   | false          | 120        | 10
   fireplace    | "Fireplace"   | :fixture   | false          | 130        | 45
   steps        | "Steps"       | :fixture   | false          | 100        | 80
-  platform     | "Platform"    | :floor     | false          | 300        | 200
-  rug          | "Rug"         | :floor     | false          | 240        | 160
+  platform     | "Platform"    | :zone      | false          | 300        | 200
+  rug          | "Rug"         | :zone      | false          | 240        | 160
   table        | "Table"       | :furniture | false          | 140        | 80
   round_table  | "Round table" | :furniture | true           | 90         | 90
   chair        | "Chair"       | :furniture | false          | 45         | 45
@@ -33,7 +33,8 @@ pub table Kind | title: Str    | role: Role | is_round: Bool | width: Int | dept
   prop         | "Prop"        | :furniture | false          | 20         | 20
 }
 
-// A thing is what may stand on a base.
+// "Thing" always means one of these, which may stand on a base. A piece with no base is on the
+// floor.
 pub fn Kind.is_thing(self) -> Bool { self is :lamp | :plant | :prop }
 
 pub fn Kind.is_base(self) -> Bool {

@@ -1,4 +1,4 @@
-// One thing on the stage, at its true size.
+// One piece of a set, at its true size.
 import ./kinds { Kind }
 import ./labels { Label }
 

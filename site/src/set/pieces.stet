@@ -6,7 +6,7 @@ import ./kinds { Kind }
 import ./labels { Label }
 import ./piece { Name, Piece }
 
-// A sheet with half this many things on it is already hard to read by touch.
+// A sheet with half this many pieces on it is already hard to read by touch.
 pub const most_pieces = 80
 
 pub type Refusal = full | label_taken(by: Text)

@@ -32,4 +32,4 @@ Plan is Json
 pub fn Plan.new() -> Plan { Plan { pieces: Pieces() } }
 
 // The plan as it would be if the things on bases weren't there.
-pub fn Plan.without_things(self) -> Plan { Plan { ..self, pieces: @pieces.on_the_floor() } }
+pub fn Plan.on_the_floor(self) -> Plan { Plan { ..self, pieces: @pieces.on_the_floor() } }

@@ -18,8 +18,8 @@ pub fn put_down(piece: Piece, plan: Plan) -> Piece {
     spots.append([2, 1, 3].map(quarters => start.toward(end, quarters, 4)))
   }
 
-  floor = List.filled_by(15 * 15, i => spot(plan, 1 + i % 15, 1 + i / 15))
-  spots.append(floor.sorted_by(it => it.minus(middle).length()))
+  grid = List.filled_by(15 * 15, i => spot(plan, 1 + i % 15, 1 + i / 15))
+  spots.append(grid.sorted_by(it => it.minus(middle).length()))
   free = spots.first_where(it => is_free(moved(piece, it, plan), plan))
   moved(piece, free else middle, plan)
 }
@@ -33,7 +33,7 @@ fn spot(plan: Plan, across: Int, back: Int) -> Point {
 fn is_free(piece: Piece, plan: Plan) -> Bool {
   outline = stage_mm.true_outline(piece)
   plan.pieces.all.all(other => {
-    (piece.kind.role, other.kind.role) is (:opening, :line) | (:furniture, :floor)
+    (piece.kind.role, other.kind.role) is (:opening, :line) | (:furniture, :zone)
       or outline.gap(stage_mm.true_outline(other)) >= elbow_room
   })
 }

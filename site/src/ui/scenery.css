@@ -6,7 +6,7 @@ path { fill: none }
 .line { --paint: #ece5d6 }
 .fixture { --paint: #b9b2a8 }
 .furniture { --paint: #dfae70 }
-.floor .body { stroke: #fff7; stroke-dasharray: 5 4 }
+.zone .body { stroke: #fff7; stroke-dasharray: 5 4 }
 .is-curtain { --paint: #cf3f55 }
 .is-door { --paint: #f08c3a }
 .is-window { --paint: #8fcdec }

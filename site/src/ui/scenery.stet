@@ -1,5 +1,5 @@
 // Pieces as they look on the stage, at their true size. The units are millimeters on the stage.
-import ../set/name_tags
+import ../set/captions
 import ../set/piece { Piece }
 import ../set/scale { stage_mm }
 
@@ -46,8 +46,8 @@ fn detail(piece: Piece, x: Int, y: Int) -> Text {
   }
 }
 
-pub view NameTag(piece: Piece, pixel: Int) {
-  at = name_tags.placing(piece, pixel)
+pub view Caption(piece: Piece, pixel: Int) {
+  at = captions.placing(piece, pixel)
 
   <text
     class.on-piece={at.is_on_piece}

@@ -3,12 +3,12 @@ import browser { document }
 import ../geometry { Point, nearest }
 import ../layout/frame
 import ../set/bases
+import ../set/captions
 import ../set/dragging { Grip, grip_point }
-import ../set/name_tags
 import ../set/piece { Piece }
 import ../set/scale { stage_mm }
 import ./edits
-import ./scenery { NameTag, Scenery }
+import ./scenery { Caption, Scenery }
 import ./selection
 import ./work
 
@@ -38,12 +38,12 @@ pub view Stage() {
     none
   }
 
-  // Small things are drawn last, so that they can always be picked up.
+  // Small pieces are drawn last, so that they can always be picked up.
   live pieces = work.plan.pieces.all
     .sorted_by(piece => (piece.kind.role.layer, -piece.width * piece.depth))
     .map(piece => in_mid_drag(piece, @held))
 
-  live named_ids = name_tags.shown(
+  live named_ids = captions.shown(
     work.plan.pieces.all.map(piece => in_mid_drag(piece, @held)),
     selection.current?.id,
     @pixel,
@@ -100,7 +100,7 @@ pub view Stage() {
     aria-label="The stage from above"
     tabindex="-1"
     viewBox="{@window.left} {@window.top} {@window.width()} {@window.height()}"
-    font-size={name_tags.font_size * @pixel}
+    font-size={captions.font_size * @pixel}
     style.--shape={F64(@window.width()) / F64(@window.height())}
     on.pointermove={follow(event)}
     on.pointerup={put_down(event)}
@@ -116,7 +116,9 @@ pub view Stage() {
       height="100%"
       on.click={selection.select(none)}
     />
-    <Floor pixel={@pixel}/>
+    <Boards pixel={@pixel}/>
+    // An element keeps the pointer through a drag only if it has an `on.pointermove`, so each piece
+    // and grip has an empty one. The moves bubble up to the `<svg>`, which follows them.
     for piece in @pieces {
       <g
         id="piece-{piece.id}"
@@ -135,7 +137,7 @@ pub view Stage() {
     }
     <g class="names" aria-hidden="true">
       for piece in @pieces {
-        if @named_ids.has(piece.id) { <NameTag piece={piece} pixel={@pixel}/> }
+        if @named_ids.has(piece.id) { <Caption piece={piece} pixel={@pixel}/> }
       }
     </g>
     if selection.current is some(piece) {
@@ -200,7 +202,7 @@ fn nudge(piece: Piece, step: Point) {
 }
 
 // The boards, with a line and a number at each meter.
-view Floor(pixel: Int) {
+view Boards(pixel: Int) {
   (width, depth) =
     (work.plan.stage_width * stage_mm.per_cm, work.plan.stage_depth * stage_mm.per_cm)
 

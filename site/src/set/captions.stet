@@ -1,5 +1,6 @@
-// Where names are written on the stage, and which are left out so that others can be read. The
-// units are millimeters on the stage, and `pixel` is about the size of a pixel on the screen.
+// A caption is a piece's name as it's written on the stage. This says where each goes, and which
+// are left out so that others can be read. The units are `stage_mm`, and `pixel` is about the size
+// of a pixel on the screen.
 import ../geometry { Direction, Point, Pose, Shape }
 import ./piece { Piece }
 import ./scale { stage_mm }
@@ -17,7 +18,7 @@ pub fn placing(piece: Piece, pixel: Int) -> Placing {
   (width, depth) = (piece.width * stage_mm.per_cm, piece.depth * stage_mm.per_cm)
   if not piece.kind.role.has_depth {
     Placing { center: pose.at(0, -16 * pixel), degrees: upright }
-  } else if piece.kind.role == :floor {
+  } else if piece.kind.role == :zone {
     Placing { center: pose.at(0, depth / 2 - 12 * pixel), degrees: upright }
   } else if piece.name.char_count() * 7 * pixel < width and 16 * pixel < depth {
     Placing { center: pose.center, degrees: upright, is_on_piece: true }
@@ -28,20 +29,20 @@ pub fn placing(piece: Piece, pixel: Int) -> Placing {
 }
 
 // A base and its things share a `group`, which is the base's id.
-data Tag { id: Int, group: Int, box: Shape }
+data Caption { id: Int, group: Int, box: Shape }
 
 // The ids of the pieces whose names are shown. Among a base and its things, the selected piece gets
 // room first, then the base, and then the rest in the order of `pieces`.
 pub fn shown(pieces: [Piece], selected: Int?, pixel: Int) -> List<Int> {
-  var tags = List<Tag>()
+  var kept = List<Caption>()
   for piece in pieces.sorted_by(it => (it.id != selected, it.base is not none)) {
-    tag = Tag { id: piece.id, group: piece.base else piece.id, box: box_of(piece, pixel) }
-    if not tags.any(other => other.group == tag.group and overlap(other.box, tag.box)) {
-      tags.push(tag)
+    caption = Caption { id: piece.id, group: piece.base else piece.id, box: box_of(piece, pixel) }
+    if not kept.any(other => other.group == caption.group and overlap(other.box, caption.box)) {
+      kept.push(caption)
     }
   }
 
-  tags.map(tag => tag.id)
+  kept.map(caption => caption.id)
 }
 
 fn overlap(a: Shape, b: Shape) -> Bool { a.bounds().is_within(0, b.bounds()) and a.gap(b) < 0 }
