@@ -6,6 +6,7 @@ import ../set/plan { Plan }
 import ../set/scale { Scale }
 import ./arrangement { are_in_order }
 import ./crowding { Crowding, is_crowded, tight_gap }
+import ./drawing { Drawing, stands_clear }
 import ./figure { Figure }
 import ./frame { Frame }
 import ./hiding { hidden_by }
@@ -13,7 +14,7 @@ import ./leaders { TightLeader, is_tight }
 import ./sides { keeps_sides }
 import ./spread { stays_on_its_side }
 import ./tags { Tag, are_all_apart, is_well_placed }
-import ./things { Drawing, stands_clear }
+import ./things
 import ./tucks { keeps_tucks }
 
 // The numbers are positions among the figures.
@@ -140,15 +141,15 @@ fn draw(plan: Plan) -> (Drawing, List<Piece>) {
 
   var drawing = Drawing.of_floor(plan.on_the_floor()), left_off = List<Piece>()
   spec floor = drawing
-  things = plan.pieces.all.filter(piece => piece.base is not none)
-  for i, thing in things {
+  on_bases = plan.pieces.all.filter(piece => piece.base is not none)
+  for i, thing in on_bases {
     invariant drawing.adds_to(floor)
     invariant is_permutation(
       drawing.figures.map(it => it.piece) + left_off,
-      floor.figures.map(it => it.piece) + things[..i],
+      floor.figures.map(it => it.piece) + on_bases[..i],
     )
 
-    if not drawing.add(thing) { left_off.push(thing) }
+    if not things.add(edit drawing, thing) { left_off.push(thing) }
   }
 
   prove floor.figures.map(it => it.piece) == plan.pieces.all.filter(piece => piece.base is none)

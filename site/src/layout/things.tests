@@ -188,7 +188,7 @@ test "in these sets, a thing is left off only if no spot on a grid of 2 mm has r
     plan = supper(seed)
     var drawing = Drawing.of_floor(plan.on_the_floor())
     for piece in plan.pieces.all.filter(it => it.base is not none) {
-      if drawing.add(piece) { continue }
+      if add(edit drawing, piece) { continue }
       unmoved = Figure.of(piece, drawing.scale)
       (area, beside) = (drawing.leeway(unmoved), options_beside(unmoved, drawing.gap))
       for x in area.left..=area.right by 2000 {
